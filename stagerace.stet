@@ -1,0 +1,1 @@
+// Steps an imagined desert runner's heat, stomach, water and fuel through a stage race.
