@@ -1,0 +1,54 @@
+// The food and gear on the runner's back. Nothing is added once the race has begun.
+
+import ./units { Grams, Kilocalories, Percent }
+
+// One kind of food. Its weight and energy are those of one portion.
+pub data Food {
+  name: Text,
+  grams: Grams,
+  kcal: Kilocalories,
+  // The share of its energy that can refill glycogen. The rest counts as fat.
+  carb_percent: Percent,
+  // How many portions are packed for the whole race.
+  portions: u16,
+}
+
+// A food, and how many of its portions are gone.
+pub data Supply { food: Food, eaten: Size }
+
+pub fn Supply.left(self) -> Int { Int(@food.portions) - @eaten }
+
+pub type Pack { pub readonly gear_grams: Grams, pub readonly supplies: List<Supply> }
+  // **Only what's packed.**
+  claim every supply in @supplies { supply.eaten <= supply.food.portions }
+
+pub fn Pack.new(gear_grams: Grams, foods: [Food]) -> Pack {
+  claim result.was_packed_with(foods)
+  claim every supply in result.supplies { supply.eaten == 0 }
+
+  Pack { gear_grams, supplies: foods.map(food => Supply { food, eaten: 0 }) }
+}
+
+pub spec fn Pack.was_packed_with(self, foods: [Food]) -> Bool {
+  @supplies.size == foods.size and every i in 0..foods.size { @supplies[i].food == foods[i] }
+}
+
+pub fn Pack.grams(self) -> Int {
+  @gear_grams + @supplies.sum(supply => supply.left() * supply.food.grams)
+}
+
+pub fn Pack.eaten_kcal(self) -> Int { @supplies.sum(supply => supply.eaten * supply.food.kcal) }
+
+// Returns the position of the food with this name, unless none of it is left.
+pub fn Pack.find(self, name: Str) -> Size? {
+  @supplies.find_where(supply => supply.food.name == name and supply.left() > 0)
+}
+
+pub fn Pack.take_portion(edit self, at: Size) {
+  require at < @supplies.size and @supplies[at].left() > 0
+
+  claim @grams() == (old self).grams() - @supplies[at].food.grams
+  claim @eaten_kcal() == (old self).eaten_kcal() + @supplies[at].food.kcal
+
+  @supplies[at].eaten += 1
+}
