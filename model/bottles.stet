@@ -1,0 +1,53 @@
+// The runner's water, and an account of where it went.
+
+import ./units { Milligrams, Millilitres, milli }
+
+pub data Checkpoint {
+  name: Text,
+  // The most water that a runner may take here.
+  ration_ml: Millilitres,
+}
+
+pub type Bottles {
+  pub readonly water: Milligrams = 0,
+  pub readonly taken_ml: Int = 0,
+  pub readonly drunk: Milligrams = 0,
+  pub readonly poured_away: Milligrams = 0,
+}
+  // **Rations.** All of the water came from `refill`.
+  claim @water + @drunk + @poured_away == @taken_ml * milli
+  claim every method except [refill] { @taken_ml == old @taken_ml }
+
+pub fn Bottles.new() -> Bottles { Bottles {} }
+
+// Brings the water as near to `wanted_ml` as the ration allows, pouring away any that's over it.
+// With no `wanted_ml`, takes the whole ration. Returns how much was taken.
+pub fn Bottles.refill(edit self, checkpoint: Checkpoint, wanted_ml: Millilitres?) -> Millilitres {
+  // **Rations.**
+  claim result <= checkpoint.ration_ml
+  claim @taken_ml == old @taken_ml + result
+
+  // The runner leaves short of water only if the ration is used up.
+  claim result == checkpoint.ration_ml or (wanted_ml is some(ml) and @water > (ml - 1) * milli)
+  claim if wanted_ml is some(ml) { @water <= ml * milli }
+
+  var taken = checkpoint.ration_ml
+  if wanted_ml is some(ml) {
+    excess = max(@water - ml * milli, 0)
+    @water -= excess
+    @poured_away += excess
+    taken = min(taken, (ml * milli - @water) / milli)
+  }
+
+  @water += taken * milli
+  @taken_ml += taken
+  taken
+}
+
+// Returns what was wanted, or all that's left if that's less.
+pub fn Bottles.draw(edit self, wanted: Milligrams) -> Milligrams {
+  drawn = min(wanted, @water)
+  @water -= drawn
+  @drunk += drawn
+  drawn
+}

@@ -1,0 +1,24 @@
+const well = Checkpoint { name: "Well", ration_ml: 1500 }
+
+test "a refill stops at the ration, or at what's wanted" {
+  var bottles = Bottles()
+  expect bottles.refill(well, 2000) == 1500
+  expect bottles.refill(well, 2000) == 500
+  expect bottles.refill(well, none) == 1500
+  expect bottles.water == 3500 * milli
+}
+
+test "water beyond what's wanted is poured away" {
+  var bottles = Bottles()
+  _ = bottles.refill(well, none)
+  expect bottles.refill(well, 600) == 0
+  expect bottles.water == 600 * milli and bottles.poured_away == 900 * milli
+}
+
+test "bottles give only what they hold" {
+  var bottles = Bottles()
+  expect bottles.draw(1) == 0
+  _ = bottles.refill(well, 100)
+  expect bottles.draw(70_000) == 70_000
+  expect bottles.draw(70_000) == 30_000
+}
