@@ -1,0 +1,85 @@
+// Food and drink wait here until they're absorbed, which takes longer at high effort.
+
+import ./pack { Food }
+import ./rates { BodyRates, HourlyRate }
+import ./units { Calories, Effort, Milligrams, Percent, StepMs, by_effort, in_step, milli }
+
+pub data Nutrients {
+  water: Milligrams = 0,
+  solids: Milligrams = 0,
+  carbs: Calories = 0,
+  fat: Calories = 0,
+}
+
+pub fn Nutrients.in_portion(food: Food) -> Nutrients {
+  energy = food.kcal * milli
+  carbs = energy * food.carb_percent / 100
+  Nutrients { solids: food.grams * milli, carbs, fat: energy - carbs }
+}
+
+pub fn Nutrients.mass(self) -> Milligrams { @water + @solids }
+pub fn Nutrients.energy(self) -> Calories { @carbs + @fat }
+
+pub type Stomach { pub readonly contents: Nutrients = Nutrients {} }
+
+pub fn Stomach.new() -> Stomach { Stomach {} }
+
+pub fn Stomach.swallow(edit self, mouthful: Nutrients) {
+  @contents.water += mouthful.water
+  @contents.solids += mouthful.solids
+  @contents.carbs += mouthful.carbs
+  @contents.fat += mouthful.fat
+}
+
+// Removes and returns what's absorbed in one step.
+pub fn Stomach.release(edit self, rates: BodyRates, effort: Effort, ms: StepMs) -> Nutrients {
+  claim @contents.water + result.water == old @contents.water
+  claim @contents.solids + result.solids == old @contents.solids
+  claim @contents.carbs + result.carbs == old @contents.carbs
+  claim @contents.fat + result.fat == old @contents.fat
+
+  water = in_step(gut_rate(rates.gut_ml_per_hour, rates.gut_percent_flat_out, effort), ms)
+  energy = in_step(gut_rate(rates.gut_kcal_per_hour, rates.gut_percent_flat_out, effort), ms)
+
+  // The food is well mixed, so each part of it leaves in proportion to its energy.
+  held = @contents.energy()
+  released = Nutrients {
+    water: min(water, @contents.water),
+    solids: share_of(@contents.solids, energy, held),
+    carbs: share_of(@contents.carbs, energy, held),
+    fat: share_of(@contents.fat, energy, held),
+  }
+
+  @contents.water -= released.water
+  @contents.solids -= released.solids
+  @contents.carbs -= released.carbs
+  @contents.fat -= released.fat
+  released
+}
+
+// Returns how much the stomach can pass on in an hour, in thousandths of the unit of `at_rest`.
+fn gut_rate(at_rest: HourlyRate, percent_flat_out: Percent, effort: Effort) -> Int {
+  claim 0 <= result <= at_rest * milli
+
+  by_effort(at_rest * milli, at_rest * milli * percent_flat_out / 100, effort)
+}
+
+pub proof fn effort_never_speeds_the_gut(
+  rate: HourlyRate,
+  kept: Percent,
+  easy: Effort,
+  hard: Effort,
+) {
+  require easy <= hard
+
+  claim gut_rate(rate, kept, hard) <= gut_rate(rate, kept, easy)
+
+  spec change = rate * milli * kept / 100 - rate * milli
+  prove change <= 0
+  prove easy * easy <= hard * hard
+  prove change * (hard * hard) <= change * (easy * easy)
+}
+
+fn share_of(amount: Int, part: Calories, whole: Calories) -> Int {
+  if part >= whole { amount } else { Int(i128(amount) * part / whole) }
+}
