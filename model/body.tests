@@ -1,8 +1,11 @@
 const round_rates = BodyRates { resting_kcal_per_hour: 60, max_work_kcal_per_hour: 1080 }
 
-fn after(minutes: Int, work_kcal: Int) -> Body {
+const mild = Weather { celsius: 20, humidity_percent: 20, sun_watts: 0 }
+const noon = Weather { celsius: 42, humidity_percent: 10, sun_watts: 1000 }
+
+fn after(minutes: Int, work_kcal: Int, weather: Weather = mild) -> Body {
   var body = Body(round_rates)
-  for _ in 0..minutes { body.exert(round_rates, work_kcal * milli, 60_000) }
+  for _ in 0..minutes { body.exert(round_rates, work_kcal * milli, weather, 60_000) }
   body
 }
 
@@ -24,4 +27,28 @@ test "only carbohydrate refills glycogen, and only until it's full" {
   expect body.glycogen == 1800 * milli
   body.absorb(round_rates, Nutrients { carbs: 900_000 })
   expect body.glycogen == 2000 * milli and body.energy_absorbed == 1440 * milli
+}
+
+test "resting in mild air costs no sweat" {
+  body = after(60, 0)
+  expect body.stored_heat == 0 and body.water_deficit == 60 * 833
+}
+
+test "sweat holds the temperature steady at an easy effort, but not flat out at noon" {
+  expect after(120, 400, noon).core_rise(round_rates)
+    == after(180, 400, noon).core_rise(round_rates)
+  expect after(30, 1080, noon).core_rise(round_rates) > 4000
+}
+
+test "the same work costs more water in the heat, and more again in damp heat" {
+  damp = Weather { ..noon, humidity_percent: 50 }
+  expect after(60, 300).water_deficit < after(60, 300, noon).water_deficit
+  expect after(60, 300, noon).water_deficit < after(60, 300, damp).water_deficit
+}
+
+test "water can't be stored up ahead of need" {
+  var body = Body(round_rates)
+  body.absorb(round_rates, Nutrients { water: 900_000 })
+  body.exert(round_rates, 0, mild, 60_000)
+  expect body.water_deficit == 833
 }
