@@ -6,6 +6,12 @@ pub type BodyGrams = Grams where it >= 20_000
 pub type HourlyRate = Int where 0 <= it <= 5000
 pub type AirRate = Int where 0 <= it <= 200
 pub type WorkRate = Int where 1 <= it <= 5000
+pub type LowGlycogen = Kilocalories where it >= 1
+pub type Level = Int where 0 <= it <= 100_000
+
+// Between these two levels of a strain, the work that's allowed falls steadily from all to none.
+pub data Tolerance { slows_at: Level, stops_at: Level }
+  where slows_at < stops_at, "slows_at has to be below stops_at"
 
 // The defaults are guesses that make a plausible story. They weren't measured on anyone.
 pub data BodyRates {
@@ -35,4 +41,15 @@ pub data BodyRates {
   air_kcal_per_hour_per_degree: AirRate = 12,
   // The heat that's taken in from sunshine of 1,000 W/m².
   full_sun_kcal_per_hour: HourlyRate = 110,
+
+  // The rise in core temperature, in thousandths of a °C. Reaching `stops_at` ends the race.
+  heat_millidegrees: Tolerance = Tolerance { slows_at: 1200, stops_at: 3000 },
+  // The water deficit. Reaching `stops_at` ends the race.
+  water_deficit_ml: Tolerance = Tolerance { slows_at: 1400, stops_at: 6000 },
+  // What's in the stomach, with a gram of food as a millilitre. It holds no more than `stops_at`.
+  stomach_ml: Tolerance = Tolerance { slows_at: 500, stops_at: 1500 },
+  // Below this much glycogen, the work that's allowed falls steadily.
+  low_glycogen_kcal: LowGlycogen = 600,
+  // The share of full effort that's still allowed with no glycogen.
+  work_percent_on_fat: Percent = 40,
 }
