@@ -6,6 +6,8 @@ pub type BodyGrams = Grams where it >= 20_000
 pub type HourlyRate = Int where 0 <= it <= 5000
 pub type AirRate = Int where 0 <= it <= 200
 pub type WorkRate = Int where 1 <= it <= 5000
+pub type RunningCost = Int where 1 <= it <= 10_000
+pub type ClimbingCost = Int where 0 <= it <= 100
 pub type LowGlycogen = Kilocalories where it >= 1
 pub type Level = Int where 0 <= it <= 100_000
 
@@ -16,6 +18,10 @@ pub data Tolerance { slows_at: Level, stops_at: Level }
 // The defaults are guesses that make a plausible story. They weren't measured on anyone.
 pub data BodyRates {
   grams: BodyGrams = 70_000,
+  // The cost of firm, level ground, in thousandths of a kcal for each kg that's moved a km.
+  running_cost: RunningCost = 950,
+  // The cost of climbing, in thousandths of a kcal for each kg that's raised a metre.
+  climbing_cost: ClimbingCost = 9,
 
   // What the body burns while it does nothing.
   resting_kcal_per_hour: HourlyRate = 75,

@@ -1,0 +1,101 @@
+// The whole runner. Food and water go one way: from the pack and the bottles, through the stomach,
+// into the body.
+
+import ./body { Body, effort_of }
+import ./bottles { Bottles, Checkpoint }
+import ./heat { Weather }
+import ./limits { CaloriesPerKm, Condition }
+import ./pack { Pack }
+import ./rates { BodyRates }
+import ./route { Segment }
+import ./stomach { Nutrients, Stomach }
+import ./units { Calories, Milligrams, Millilitres, StepMs, milli }
+
+pub type Runner {
+  pub readonly rates: BodyRates,
+  pub readonly pack: Pack,
+  pub readonly bottles: Bottles,
+  pub readonly stomach: Stomach,
+  pub readonly body: Body,
+}
+  // **Stomach first.** The body has absorbed just what was swallowed and has left the stomach.
+  claim @body.water_absorbed == @bottles.drunk - @stomach.contents.water
+  claim @body.energy_absorbed
+    == @pack.supplies.sum(supply => supply.eaten * supply.food.kcal) * milli
+      - @stomach.contents.carbs
+      - @stomach.contents.fat
+  claim every method except [pass_time] { identical(@body, old @body) }
+  // **Rations.**
+  claim every method except [refill] { @bottles.taken_ml == old @bottles.taken_ml }
+
+// A rested runner, with empty bottles and an empty stomach.
+pub fn Runner.new(rates: BodyRates, take pack: Pack) -> Runner {
+  require every supply in pack.supplies { supply.eaten == 0 }
+
+  Runner { rates, pack, bottles: Bottles(), stomach: Stomach(), body: Body(rates) }
+}
+
+pub fn Runner.condition(self) -> Condition {
+  Condition {
+    core_rise_millidegrees: @body.core_rise(@rates),
+    water_deficit_ml: @body.water_deficit / milli,
+    glycogen_kcal: @body.glycogen / milli,
+    stomach_ml: @stomach.contents.mass() / milli,
+  }
+}
+
+// What's in the stomach counts, or swallowing would help at once by lightening the pack.
+pub fn Runner.load(self) -> Int {
+  @pack.grams() * milli + @bottles.water + @stomach.contents.mass()
+}
+
+pub fn Runner.cost_of(self, segment: Segment) -> CaloriesPerKm {
+  grams = @rates.grams + @load() / milli
+  level = (grams * @rates.running_cost * segment.ground_cost_percent).ceil_div(1000 * 100)
+  level + grams * @rates.climbing_cost * segment.climb_metres / segment.metres
+}
+
+// How much of the water deficit isn't already on its way.
+pub fn Runner.thirst(self) -> Milligrams { max(@body.water_deficit - @stomach.contents.water, 0) }
+
+fn Runner.stomach_room(self) -> Int {
+  @rates.stomach_ml.stops_at * milli - @stomach.contents.mass()
+}
+
+pub fn Runner.refill(edit self, checkpoint: Checkpoint, wanted_ml: Millilitres?) -> Millilitres {
+  @bottles.refill(checkpoint, wanted_ml)
+}
+
+// Drinks as much of `wanted` as the bottles hold and the stomach has room for.
+pub fn Runner.drink(edit self, wanted: Milligrams) {
+  claim @load() == (old self).load()
+
+  water = @bottles.draw(min(wanted, @stomach_room()))
+  @stomach.swallow(Nutrients { water })
+}
+
+pub type Bite = eaten | no_room | none_left
+
+pub fn Runner.eat(edit self, name: Str) -> Bite {
+  claim @load() == (old self).load()
+
+  at = @pack.find(name) else return :none_left
+  portion = Nutrients.in_portion(@pack.supplies[at].food)
+  if portion.mass() > @stomach_room() { return :no_room }
+
+  @pack.take_portion(at)
+  @stomach.swallow(portion)
+  :eaten
+}
+
+// Lives through one step. `work` is what moving costs in an hour.
+pub fn Runner.pass_time(edit self, work: Calories, weather: Weather, ms: StepMs) {
+  // **Stomach first.** The body gains no more than the stomach loses.
+  claim old @body.water_deficit - @body.water_deficit
+    <= old @stomach.contents.water - @stomach.contents.water
+  claim @body.glycogen - old @body.glycogen <= old @stomach.contents.carbs - @stomach.contents.carbs
+
+  @body.exert(@rates, work, weather, ms)
+  absorbed = @stomach.release(@rates, effort_of(@rates, work), ms)
+  @body.absorb(@rates, absorbed)
+}

@@ -1,0 +1,44 @@
+import ./pack { Food }
+
+const couscous = Food { name: "couscous", grams: 800, kcal: 1000, carb_percent: 80, portions: 2 }
+const mild = Weather { celsius: 20, humidity_percent: 20, sun_watts: 0 }
+const track = Segment { metres: 1000, climb_metres: 0, ground_cost_percent: 100 }
+
+// This runner and their load weigh 80 kg.
+fn loaded() -> Runner {
+  var runner = Runner(BodyRates {}, Pack(6400, [couscous]))
+  _ = runner.refill(Checkpoint { name: "Well", ration_ml: 2000 }, none)
+  runner
+}
+
+test "food and drink help only as they leave the stomach" {
+  var runner = loaded()
+  for _ in 0..90 { runner.pass_time(800_000, mild, 60_000) }
+  tired = runner.condition()
+  cost = runner.cost_of(track)
+
+  runner.drink(500_000)
+  expect runner.eat("couscous") == :eaten
+  expect runner.condition() == Condition { ..tired, stomach_ml: 1300 }
+  expect runner.cost_of(track) == cost
+
+  for _ in 0..30 { runner.pass_time(0, mild, 60_000) }
+  expect runner.condition().water_deficit_ml < tired.water_deficit_ml
+  expect runner.condition().glycogen_kcal > tired.glycogen_kcal
+}
+
+test "a portion that doesn't fit stays in the pack, and a drink stays in the bottles" {
+  var runner = loaded()
+  expect runner.eat("couscous") == :eaten
+  expect runner.eat("couscous") == :no_room
+  expect runner.eat("figs") == :none_left
+  runner.drink(2_000_000)
+  expect runner.pack.supplies[0].left() == 1 and runner.bottles.water == 1_300_000
+}
+
+test "weight, soft ground and climbing each add to the cost" {
+  expect Runner(BodyRates {}, Pack(0, [])).cost_of(track) == 66_500
+  expect loaded().cost_of(track) == 76_000
+  expect loaded().cost_of(Segment { ..track, ground_cost_percent: 150 }) == 114_000
+  expect loaded().cost_of(Segment { ..track, metres: 500, climb_metres: 50 }) == 76_000 + 72_000
+}
