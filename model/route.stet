@@ -1,5 +1,9 @@
 // The race as the caller lays it out.
 
+import ./bottles { Checkpoint }
+import ./heat { Weather }
+import ./units { Minutes }
+
 pub type Length = Int where 1 <= it <= 1_000_000
 pub type Climb = Int where 0 <= it <= 10_000
 pub type GroundCost = Int where 1 <= it <= 1000
@@ -12,3 +16,23 @@ pub data Segment {
   // The cost of this ground, where a firm track is 100 and soft dunes might be 160.
   ground_cost_percent: GroundCost,
 }
+
+// The way from one checkpoint to the next.
+pub data Leg {
+  // Where it begins. For a stage's first leg, that's the start line.
+  from: Checkpoint,
+  segments: List<Segment>,
+} where not segments.is_empty(), "a leg needs a segment"
+
+pub data Stage {
+  name: Text,
+  legs: List<Leg>,
+  // Its ration has to last until the next stage starts.
+  finish: Checkpoint,
+  // A runner who hasn't finished this long after the start is out of the race.
+  cutoff_minutes: Minutes,
+  // One entry for each hour from the start. The next stage starts when they run out.
+  hourly_weather: List<Weather>,
+}
+  where not legs.is_empty(), "a stage needs a leg",
+    cutoff_minutes <= hourly_weather.size * 60, "the weather has to last until the cutoff"

@@ -13,6 +13,7 @@ pub type Calories = Int where it >= 0
 pub type Grams = Int where 0 <= it <= 1_000_000
 pub type Millilitres = Int where 0 <= it <= 1_000_000
 pub type Kilocalories = Int where 0 <= it <= 100_000
+pub type Minutes = Int where 0 <= it <= 100_000
 pub type Percent = Int where 0 <= it <= 100
 
 pub const minute_ms = 60_000

@@ -1,0 +1,115 @@
+// Steps a runner through one stage.
+
+import ./bottles { Checkpoint }
+import ./limits { Limit, MetresPerHour, choose_pace, stopping_limit }
+import ./plan { LegPlan, StagePlan }
+import ./report { Activity, Outcome, Reading, Split, StageReport, Step, pack_contents }
+import ./route { Leg, Segment, Stage }
+import ./runner { Runner }
+import ./units { Calories, Millilitres, Minutes, StepMs, hour_ms, in_step, milli, minute_ms }
+
+// Distance is kept in parts this small so that a speed is also the distance gone in a millisecond,
+// and no step has to round it.
+const parts_per_metre = hour_ms
+
+type Day {
+  stage: Stage,
+  plan: StagePlan,
+  runner: Runner,
+  now_ms: Size = 0,
+  distance: Int = 0,
+  finish_ms: Int? = none,
+  splits: List<Split> = [],
+  steps: List<Step> = [],
+}
+
+// What ends a race early.
+type Halt = missed_cutoff | stopped(Limit)
+
+pub fn run_day(edit runner: Runner, stage: Stage, plan: StagePlan) -> StageReport {
+  start = Reading.of(runner)
+  var day = Day { stage, plan, runner }, outcome = Outcome.reached_finish
+  day.run_course() catch halt {
+    outcome = match halt {
+      :missed_cutoff => :missed_cutoff
+      :stopped(limit) => :stopped(limit)
+    }
+  }
+
+  runner = day.runner
+  StageReport {
+    name: stage.name,
+    outcome,
+    finish_ms: day.finish_ms,
+    splits: day.splits,
+    start,
+    end: Reading.of(runner),
+    steps: day.steps,
+  }
+}
+
+fn Day.run_course(edit self) {
+  for at in 0..@stage.legs.size {
+    @check_in(@stage.legs[at].from, @plan.legs[at].water_ml)
+    @run_leg(@stage.legs[at], @plan.legs[at])
+  }
+
+  @check_in(@stage.finish, none)
+  @finish_ms = @now_ms
+}
+
+fn Day.check_in(edit self, checkpoint: Checkpoint, wanted_ml: Millilitres?) {
+  refill_ml = @runner.refill(checkpoint, wanted_ml)
+  @splits.push(Split {
+    checkpoint: checkpoint.name,
+    metre: @metre(),
+    elapsed_ms: @now_ms,
+    refill_ml,
+    pack: pack_contents(@runner),
+    reading: Reading.of(@runner),
+  })
+}
+
+fn Day.run_leg(edit self, leg: Leg, plan: LegPlan) {
+  @rest(plan.rest_minutes)
+  for at, segment in leg.segments { @run_segment(segment, plan.speeds[at]) }
+}
+
+fn Day.rest(edit self, minutes: Minutes) {
+  until_ms = @now_ms + minutes * minute_ms
+  while @now_ms < until_ms { @step(:at_checkpoint, @step_length(until_ms - @now_ms)) }
+}
+
+fn Day.run_segment(edit self, segment: Segment, planned_speed: MetresPerHour) {
+  var left = segment.metres * parts_per_metre
+  while left > 0 {
+    cost = @runner.cost_of(segment)
+    pace = choose_pace(@runner.rates, @runner.condition(), cost, planned_speed)
+    ms = @step_length(if pace.speed == 0 { minute_ms } else { left.ceil_div(pace.speed) })
+    distance = min(pace.speed * ms, left)
+    @step(:running(pace), ms, distance, work: cost * pace.speed / 1000)
+    left -= distance
+  }
+}
+
+// No step crosses a whole minute, so none straddles the cutoff or a change of weather.
+fn Day.step_length(self, wanted_ms: Int) -> StepMs {
+  min(wanted_ms, minute_ms - @now_ms % minute_ms)
+}
+
+fn Day.step(edit self, activity: Activity, ms: StepMs, distance: Int = 0, work: Calories = 0) {
+  if @now_ms >= @stage.cutoff_minutes * minute_ms { fail Halt.missed_cutoff }
+
+  @runner.drink(in_step(@plan.drink_ml_per_hour * milli, ms))
+  @runner.pass_time(work, @stage.hourly_weather[@now_ms / hour_ms], ms)
+
+  (from_ms, from_metre) = (@now_ms, @metre())
+  @now_ms += ms
+  @distance += distance
+  reading = Reading.of(@runner)
+  @steps.push(Step { from_ms, to_ms: @now_ms, from_metre, to_metre: @metre(), activity, reading })
+
+  if stopping_limit(@runner.rates, reading.condition) is some(limit) { fail Halt.stopped(limit) }
+}
+
+fn Day.metre(self) -> Int { @distance / parts_per_metre }

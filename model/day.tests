@@ -1,0 +1,63 @@
+import ./fixtures { flat_stage, noon, steady }
+import ./pack { Pack }
+import ./rates { BodyRates }
+
+fn run(stage: Stage, plan: StagePlan, rates: BodyRates = BodyRates {}) -> StageReport {
+  var runner = Runner(rates, Pack(5000, []))
+  run_day(edit runner, stage, plan)
+}
+
+test "an unhindered runner's splits are the planned ones" {
+  var plan = steady(8000)
+  plan.legs[1] = LegPlan { water_ml: 1500, rest_minutes: 10, speeds: [5000] }
+  day = run(flat_stage(), plan)
+  expect day.splits.map(split => (split.checkpoint, split.metre, split.elapsed_ms))
+    == [("Start", 0, 0), ("Well", 10_000, 75 * minute_ms), ("Camp", 20_000, 205 * minute_ms)]
+  expect day.outcome == :reached_finish and day.finish_ms == 205 * minute_ms
+}
+
+test "bottles are topped up on the way, and the finish gives its whole ration" {
+  expect run(flat_stage(), steady(8000)).splits.map(split => split.refill_ml) == [1500, 750, 5000]
+}
+
+test "a short ration leaves the bottles dry until the next checkpoint" {
+  day = run(flat_stage(ration_ml: 300), steady(8000))
+  expect day.splits.map(split => split.refill_ml) == [300, 300, 5000]
+  expect day.steps[29..75].all(
+    step => step.reading.water_ml == 0 and step.reading.water_drunk_ml == 300
+  )
+}
+
+test "finishing on the stroke of the cutoff counts" {
+  expect run(Stage { ..flat_stage(), cutoff_minutes: 150 }, steady(8000)).outcome == :reached_finish
+
+  late = run(Stage { ..flat_stage(), cutoff_minutes: 150 }, steady(7999))
+  expect late.outcome == :missed_cutoff and late.finish_ms is none and late.splits.size == 2
+  expect late.steps.last()?.to_ms == 150 * minute_ms
+}
+
+test "the cutoff can pass during a rest" {
+  var plan = steady(8000)
+  plan.legs[1].rest_minutes = 100_000
+  day = run(flat_stage(), plan)
+  expect day.outcome == :missed_cutoff and day.steps.last()?.to_metre == 10_000
+}
+
+test "a runner who can't sweat is stopped by heat, and one with no water by thirst" {
+  expect run(flat_stage(noon), steady(8000), BodyRates { max_sweat_ml_per_hour: 0 }).outcome
+    == :stopped(:heat)
+  expect run(flat_stage(noon, ration_ml: 0), steady(2000)).outcome == :stopped(:water)
+}
+
+test "cutting a route into short segments hardly changes the result" {
+  var stage = flat_stage(noon), plan = steady(12_000)
+  whole = run(stage, plan).splits[2]
+  for edit leg in stage.legs {
+    leg.segments = List.filled(1000, Segment { ..leg.segments[0], metres: 10 })
+  }
+
+  for edit leg in plan.legs { leg.speeds = List.filled(1000, 12_000) }
+  cut = run(stage, plan).splits[2]
+  expect (cut.elapsed_ms - whole.elapsed_ms).abs() < whole.elapsed_ms / 200
+  expect (cut.reading.burned_kcal - whole.reading.burned_kcal).abs() < 5
+}

@@ -1,0 +1,94 @@
+// What the caller gets back. Times and distances count from the start of their stage.
+
+import ./limits { Condition, Limit, Pace }
+import ./runner { Runner }
+import ./units { milli }
+
+// How the imagined race ended. None of these says that a plan is safe.
+pub type Outcome =
+  | reached_finish
+  | missed_cutoff
+  // A strain reached its `stops_at`, on the course or in camp.
+  | stopped(Limit)
+
+// The runner at one moment. Its totals count from the start of the race, and are rounded down.
+pub data Reading {
+  condition: Condition,
+  // Gear, food and water, including what's in the stomach.
+  load_grams: Int,
+  // What's in the bottles.
+  water_ml: Int,
+  water_taken_ml: Int,
+  water_drunk_ml: Int,
+  water_absorbed_ml: Int,
+  water_lost_ml: Int,
+  eaten_kcal: Int,
+  absorbed_kcal: Int,
+  burned_kcal: Int,
+}
+
+pub fn Reading.of(runner: Runner) -> Reading {
+  Reading {
+    condition: runner.condition(),
+    load_grams: runner.load() / milli,
+    water_ml: runner.bottles.water / milli,
+    water_taken_ml: runner.bottles.taken_ml,
+    water_drunk_ml: runner.bottles.drunk / milli,
+    water_absorbed_ml: runner.body.water_absorbed / milli,
+    water_lost_ml: runner.body.water_lost / milli,
+    eaten_kcal: runner.pack.eaten_kcal(),
+    absorbed_kcal: runner.body.energy_absorbed / milli,
+    burned_kcal: runner.body.burned / milli,
+  }
+}
+
+// What has become of one food since the start of the race.
+pub data Portions { name: Text, eaten: Int, left: Int }
+
+pub fn pack_contents(runner: Runner) -> List<Portions> {
+  runner.pack.supplies.map(supply => Portions {
+    name: supply.food.name,
+    eaten: supply.eaten,
+    left: supply.left(),
+  })
+}
+
+// An arrival at a checkpoint, with the bottles just refilled.
+pub data Split {
+  checkpoint: Text,
+  metre: Int,
+  elapsed_ms: Int,
+  // What was taken from this checkpoint's ration.
+  refill_ml: Int,
+  // One for each of the plan's foods, in the same order.
+  pack: List<Portions>,
+  reading: Reading,
+}
+
+pub type Activity = running(Pace) | at_checkpoint
+
+// A minute of the race, or less where a segment or a rest ends partway through one.
+pub data Step {
+  from_ms: Int,
+  to_ms: Int,
+  from_metre: Int,
+  to_metre: Int,
+  activity: Activity,
+  // The runner as the step ends.
+  reading: Reading,
+}
+
+pub data StageReport {
+  name: Text,
+  outcome: Outcome,
+  // The time for the stage, if the runner got to its finish.
+  finish_ms: Int?,
+  // One for each checkpoint that was reached, beginning with the start line.
+  splits: List<Split>,
+  // The runner on coming to the start line.
+  start: Reading,
+  // The runner when the day is over.
+  end: Reading,
+  // All that happened in between, for charts.
+  steps: List<Step>,
+}
