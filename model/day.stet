@@ -1,6 +1,7 @@
-// Steps a runner through one stage.
+// Steps a runner through one stage, and the camp that follows it.
 
 import ./bottles { Checkpoint }
+import ./heat { Weather }
 import ./limits { Limit, MetresPerHour, choose_pace, stopping_limit }
 import ./plan { LegPlan, StagePlan }
 import ./report { Activity, Outcome, Reading, Split, StageReport, Step, pack_contents }
@@ -26,10 +27,10 @@ type Day {
 // What ends a race early.
 type Halt = missed_cutoff | stopped(Limit)
 
-pub fn run_day(edit runner: Runner, stage: Stage, plan: StagePlan) -> StageReport {
+pub fn run_day(edit runner: Runner, stage: Stage, plan: StagePlan, has_camp: Bool) -> StageReport {
   start = Reading.of(runner)
   var day = Day { stage, plan, runner }, outcome = Outcome.reached_finish
-  day.run_course() catch halt {
+  day.run(has_camp) catch halt {
     outcome = match halt {
       :missed_cutoff => :missed_cutoff
       :stopped(limit) => :stopped(limit)
@@ -48,7 +49,7 @@ pub fn run_day(edit runner: Runner, stage: Stage, plan: StagePlan) -> StageRepor
   }
 }
 
-fn Day.run_course(edit self) {
+fn Day.run(edit self, has_camp: Bool) {
   for at in 0..@stage.legs.size {
     @check_in(@stage.legs[at].from, @plan.legs[at].water_ml)
     @run_leg(@stage.legs[at], @plan.legs[at])
@@ -56,6 +57,7 @@ fn Day.run_course(edit self) {
 
   @check_in(@stage.finish, none)
   @finish_ms = @now_ms
+  if has_camp { @camp() }
 }
 
 fn Day.check_in(edit self, checkpoint: Checkpoint, wanted_ml: Millilitres?) {
@@ -77,7 +79,9 @@ fn Day.run_leg(edit self, leg: Leg, plan: LegPlan) {
 
 fn Day.rest(edit self, minutes: Minutes) {
   until_ms = @now_ms + minutes * minute_ms
-  while @now_ms < until_ms { @step(:at_checkpoint, @step_length(until_ms - @now_ms)) }
+  while @now_ms < until_ms {
+    @step_on_course(:at_checkpoint, @step_length(until_ms - @now_ms))
+  }
 }
 
 fn Day.run_segment(edit self, segment: Segment, planned_speed: MetresPerHour) {
@@ -87,8 +91,18 @@ fn Day.run_segment(edit self, segment: Segment, planned_speed: MetresPerHour) {
     pace = choose_pace(@runner.rates, @runner.condition(), cost, planned_speed)
     ms = @step_length(if pace.speed == 0 { minute_ms } else { left.ceil_div(pace.speed) })
     distance = min(pace.speed * ms, left)
-    @step(:running(pace), ms, distance, work: cost * pace.speed / 1000)
+    @step_on_course(:running(pace), ms, distance, work: cost * pace.speed / 1000)
     left -= distance
+  }
+}
+
+// The runner lies in the shade, and drinks to thirst as fast as the stomach can pass it on.
+fn Day.camp(edit self) {
+  until_ms = @stage.hourly_weather.size * hour_ms
+  while @now_ms < until_ms {
+    ms = @step_length(until_ms - @now_ms)
+    @runner.drink(min(@runner.thirst(), in_step(@runner.rates.gut_ml_per_hour * milli, ms)))
+    @step(:in_camp, ms, Weather { ..@weather(), sun_watts: 0 })
   }
 }
 
@@ -97,11 +111,28 @@ fn Day.step_length(self, wanted_ms: Int) -> StepMs {
   min(wanted_ms, minute_ms - @now_ms % minute_ms)
 }
 
-fn Day.step(edit self, activity: Activity, ms: StepMs, distance: Int = 0, work: Calories = 0) {
+fn Day.step_on_course(
+  edit self,
+  activity: Activity,
+  ms: StepMs,
+  distance: Int = 0,
+  work: Calories = 0,
+) {
   if @now_ms >= @stage.cutoff_minutes * minute_ms { fail Halt.missed_cutoff }
 
   @runner.drink(in_step(@plan.drink_ml_per_hour * milli, ms))
-  @runner.pass_time(work, @stage.hourly_weather[@now_ms / hour_ms], ms)
+  @step(activity, ms, @weather(), distance, work)
+}
+
+fn Day.step(
+  edit self,
+  activity: Activity,
+  ms: StepMs,
+  weather: Weather,
+  distance: Int = 0,
+  work: Calories = 0,
+) {
+  @runner.pass_time(work, weather, ms)
 
   (from_ms, from_metre) = (@now_ms, @metre())
   @now_ms += ms
@@ -113,3 +144,4 @@ fn Day.step(edit self, activity: Activity, ms: StepMs, distance: Int = 0, work: 
 }
 
 fn Day.metre(self) -> Int { @distance / parts_per_metre }
+fn Day.weather(self) -> Weather { @stage.hourly_weather[@now_ms / hour_ms] }

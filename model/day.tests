@@ -2,9 +2,14 @@ import ./fixtures { flat_stage, noon, steady }
 import ./pack { Pack }
 import ./rates { BodyRates }
 
-fn run(stage: Stage, plan: StagePlan, rates: BodyRates = BodyRates {}) -> StageReport {
+fn run(
+  stage: Stage,
+  plan: StagePlan,
+  rates: BodyRates = BodyRates {},
+  has_camp: Bool = false,
+) -> StageReport {
   var runner = Runner(rates, Pack(5000, []))
-  run_day(edit runner, stage, plan)
+  run_day(edit runner, stage, plan, has_camp)
 }
 
 test "an unhindered runner's splits are the planned ones" {
@@ -60,4 +65,37 @@ test "cutting a route into short segments hardly changes the result" {
   cut = run(stage, plan).splits[2]
   expect (cut.elapsed_ms - whole.elapsed_ms).abs() < whole.elapsed_ms / 200
   expect (cut.reading.burned_kcal - whole.reading.burned_kcal).abs() < 5
+}
+
+// A hot stage, and then a mild night.
+fn day_with_camp(ration_ml: Millilitres) -> StageReport {
+  var stage = flat_stage()
+  for hour in 0..3 { stage.hourly_weather[hour] = noon }
+  stage.finish.ration_ml = ration_ml
+  run(stage, steady(7000), has_camp: true)
+}
+
+test "in camp the runner drinks to thirst, until the weather runs out" {
+  day = day_with_camp(9000)
+  expect day.splits[2].reading.condition.water_deficit_ml > 1500
+  expect day.end.condition.water_deficit_ml == 0 and day.end.water_ml > 5000
+  expect day.steps.last()?.to_ms == 24 * hour_ms
+}
+
+test "a short camp ration makes up only its own worth of the deficit" {
+  expect day_with_camp(500).end.condition.water_deficit_ml
+    == day_with_camp(0).end.condition.water_deficit_ml - 500
+}
+
+test "camp is in the shade" {
+  var sunny = flat_stage()
+  for hour in 3..24 { sunny.hourly_weather[hour].sun_watts = 2000 }
+  expect run(sunny, steady(8000), has_camp: true) == run(flat_stage(), steady(8000), has_camp: true)
+}
+
+test "a runner who's stopped in camp keeps their time for the stage" {
+  var stage = flat_stage(noon)
+  stage.finish.ration_ml = 0
+  day = run(stage, steady(5000), has_camp: true)
+  expect day.outcome == :stopped(:water) and day.finish_ms == 4 * hour_ms
 }

@@ -65,7 +65,7 @@ pub data Split {
   reading: Reading,
 }
 
-pub type Activity = running(Pace) | at_checkpoint
+pub type Activity = running(Pace) | at_checkpoint | in_camp
 
 // A minute of the race, or less where a segment or a rest ends partway through one.
 pub data Step {
@@ -87,7 +87,7 @@ pub data StageReport {
   splits: List<Split>,
   // The runner on coming to the start line.
   start: Reading,
-  // The runner when the day is over.
+  // The runner when the next stage starts, or the race ends.
   end: Reading,
   // All that happened in between, for charts.
   steps: List<Step>,
