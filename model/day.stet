@@ -3,6 +3,7 @@
 import ./bottles { Checkpoint }
 import ./heat { Weather }
 import ./limits { Limit, MetresPerHour, choose_pace, stopping_limit }
+import ./menu { Menu }
 import ./plan { LegPlan, StagePlan }
 import ./report { Activity, Outcome, Reading, Split, StageReport, Step, pack_contents }
 import ./route { Leg, Segment, Stage }
@@ -17,6 +18,7 @@ type Day {
   stage: Stage,
   plan: StagePlan,
   runner: Runner,
+  menu: Menu = Menu(),
   now_ms: Size = 0,
   distance: Int = 0,
   finish_ms: Int? = none,
@@ -37,12 +39,14 @@ pub fn run_day(edit runner: Runner, stage: Stage, plan: StagePlan, has_camp: Boo
     }
   }
 
+  day.menu.close()
   runner = day.runner
   StageReport {
     name: stage.name,
     outcome,
     finish_ms: day.finish_ms,
     splits: day.splits,
+    missed_food: day.menu.missed,
     start,
     end: Reading.of(runner),
     steps: day.steps,
@@ -50,6 +54,8 @@ pub fn run_day(edit runner: Runner, stage: Stage, plan: StagePlan, has_camp: Boo
 }
 
 fn Day.run(edit self, has_camp: Bool) {
+  snack_ms = @plan.snack_every_minutes * minute_ms
+  @menu.schedule(@plan.snacks, first_ms: snack_ms, every_ms: snack_ms)
   for at in 0..@stage.legs.size {
     @check_in(@stage.legs[at].from, @plan.legs[at].water_ml)
     @run_leg(@stage.legs[at], @plan.legs[at])
@@ -99,8 +105,11 @@ fn Day.run_segment(edit self, segment: Segment, planned_speed: MetresPerHour) {
 // The runner lies in the shade, and drinks to thirst as fast as the stomach can pass it on.
 fn Day.camp(edit self) {
   until_ms = @stage.hourly_weather.size * hour_ms
+  meal_ms = (until_ms - @now_ms) / max(@plan.camp_meals.size, 1)
+  @menu.schedule(@plan.camp_meals, first_ms: @now_ms, every_ms: meal_ms)
   while @now_ms < until_ms {
     ms = @step_length(until_ms - @now_ms)
+    @menu.serve(edit @runner, @now_ms)
     @runner.drink(min(@runner.thirst(), in_step(@runner.rates.gut_ml_per_hour * milli, ms)))
     @step(:in_camp, ms, Weather { ..@weather(), sun_watts: 0 })
   }
@@ -120,6 +129,7 @@ fn Day.step_on_course(
 ) {
   if @now_ms >= @stage.cutoff_minutes * minute_ms { fail Halt.missed_cutoff }
 
+  @menu.serve(edit @runner, @now_ms)
   @runner.drink(in_step(@plan.drink_ml_per_hour * milli, ms))
   @step(activity, ms, @weather(), distance, work)
 }

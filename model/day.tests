@@ -1,4 +1,4 @@
-import ./fixtures { flat_stage, noon, steady }
+import ./fixtures { dates, flat_stage, noon, steady }
 import ./pack { Pack }
 import ./rates { BodyRates }
 
@@ -8,7 +8,7 @@ fn run(
   rates: BodyRates = BodyRates {},
   has_camp: Bool = false,
 ) -> StageReport {
-  var runner = Runner(rates, Pack(5000, []))
+  var runner = Runner(rates, Pack(4850, [dates]))
   run_day(edit runner, stage, plan, has_camp)
 }
 
@@ -98,4 +98,29 @@ test "a runner who's stopped in camp keeps their time for the stage" {
   stage.finish.ration_ml = 0
   day = run(stage, steady(5000), has_camp: true)
   expect day.outcome == :stopped(:water) and day.finish_ms == 4 * hour_ms
+}
+
+fn minutes_of_eating(day: StageReport) -> List<Int> {
+  var minutes = List<Int>(), eaten_kcal = 0
+  for step in day.steps {
+    if step.reading.eaten_kcal > eaten_kcal { minutes.push(step.from_ms / minute_ms) }
+    eaten_kcal = step.reading.eaten_kcal
+  }
+
+  minutes
+}
+
+test "snacks are eaten on time, and those that the finish comes before stay in the pack" {
+  plan = StagePlan { ..steady(8000), snacks: ["dates", "dates", "dates"], snack_every_minutes: 60 }
+  day = run(flat_stage(), plan, has_camp: true)
+  expect minutes_of_eating(day) == [60, 120] and day.missed_food.is_empty()
+  expect day.splits.map(split => split.pack[0].left) == [3, 2, 1]
+}
+
+test "meals are spread over the camp, until the pack runs out" {
+  plan = StagePlan { ..steady(5000), camp_meals: ["dates", "dates", "dates", "dates"] }
+  day = run(flat_stage(), plan, has_camp: true)
+  expect minutes_of_eating(day) == [4 * 60, 9 * 60, 14 * 60]
+  expect day.missed_food.map(food => (food.due_ms, food.because.name))
+    == [(19 * hour_ms, "none_left")]
 }

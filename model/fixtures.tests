@@ -3,12 +3,14 @@
 import ./bottles { Checkpoint }
 import ./heat { Weather }
 import ./limits { MetresPerHour }
+import ./pack { Food }
 import ./plan { LegPlan, StagePlan }
 import ./route { Leg, Segment, Stage }
 import ./units { Millilitres }
 
 pub const mild = Weather { celsius: 20, humidity_percent: 20, sun_watts: 0 }
 pub const noon = Weather { celsius: 42, humidity_percent: 10, sun_watts: 1000 }
+pub const dates = Food { name: "dates", grams: 50, kcal: 150, carb_percent: 100, portions: 3 }
 
 // Two legs of 10 km on a level track, in a day of 24 hours.
 pub fn flat_stage(weather: Weather = mild, ration_ml: Millilitres = 1500) -> Stage {

@@ -1,6 +1,7 @@
 // What the caller gets back. Times and distances count from the start of their stage.
 
 import ./limits { Condition, Limit, Pace }
+import ./menu { MissedFood }
 import ./runner { Runner }
 import ./units { milli }
 
@@ -85,6 +86,7 @@ pub data StageReport {
   finish_ms: Int?,
   // One for each checkpoint that was reached, beginning with the start line.
   splits: List<Split>,
+  missed_food: List<MissedFood>,
   // The runner on coming to the start line.
   start: Reading,
   // The runner when the next stage starts, or the race ends.

@@ -1,0 +1,58 @@
+// The portions that the runner means to eat, and when.
+
+import ./runner { Runner }
+
+pub type MissedBecause =
+  // Every portion that was packed had been eaten.
+  | none_left
+  // The stomach didn't make room for it before the stage, or the camp, was over.
+  | no_room
+
+// A portion that fell due, and was never eaten.
+pub data MissedFood { name: Text, due_ms: Int, because: MissedBecause }
+
+data Serving { name: Text, due_ms: Int }
+
+pub type Menu {
+  upcoming: Deque<Serving> = Deque(),
+  due: Deque<Serving> = Deque(),
+  pub readonly missed: List<MissedFood> = [],
+}
+
+pub fn Menu.new() -> Menu { Menu {} }
+
+// Replaces whatever was still on the menu.
+pub fn Menu.schedule(edit self, names: [Text], first_ms: Int, every_ms: Int) {
+  @close()
+  for at, name in names {
+    @upcoming.push_back(Serving { name, due_ms: first_ms + at * every_ms })
+  }
+}
+
+// Feeds the runner what's due, in order, for as long as their stomach has room.
+pub fn Menu.serve(edit self, edit runner: Runner, now_ms: Int) {
+  while @upcoming.first() is some(serving) and serving.due_ms <= now_ms {
+    @due.push_back(serving)
+    _ = @upcoming.pop_front()
+  }
+
+  while @due.first() is some(serving) {
+    match runner.eat(serving.name) {
+      :eaten => {}
+      :none_left => @missed.push(serving.missed(:none_left))
+      :no_room => return
+    }
+
+    _ = @due.pop_front()
+  }
+}
+
+// Gives up on what hasn't been eaten, which stays in the pack.
+pub fn Menu.close(edit self) {
+  while @due.pop_front() is some(serving) { @missed.push(serving.missed(:no_room)) }
+  @upcoming = Deque()
+}
+
+fn Serving.missed(self, because: MissedBecause) -> MissedFood {
+  MissedFood { name: @name, due_ms: @due_ms, because }
+}
