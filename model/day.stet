@@ -8,6 +8,7 @@ import ./plan { LegPlan, StagePlan }
 import ./report { Activity, Outcome, Reading, Split, StageReport, Step, pack_contents }
 import ./route { Leg, Segment, Stage }
 import ./runner { Runner }
+import ./slowdowns { find_slowdowns }
 import ./units { Calories, Millilitres, Minutes, StepMs, hour_ms, in_step, milli, minute_ms }
 
 // Distance is kept in parts this small so that a speed is also the distance gone in a millisecond,
@@ -46,6 +47,7 @@ pub fn run_day(edit runner: Runner, stage: Stage, plan: StagePlan, has_camp: Boo
     outcome,
     finish_ms: day.finish_ms,
     splits: day.splits,
+    slowdowns: find_slowdowns(day.steps),
     missed_food: day.menu.missed,
     start,
     end: Reading.of(runner),

@@ -77,7 +77,18 @@ pub data Step {
   activity: Activity,
   // The runner as the step ends.
   reading: Reading,
-}
+} where from_ms < to_ms
+
+// An unbroken stretch in which one limit held the runner below the planned speed.
+pub data Slowdown {
+  limit: Limit,
+  from_ms: Int,
+  to_ms: Int,
+  from_metre: Int,
+  to_metre: Int,
+  // How much longer the stretch took than it would have at the planned speed.
+  lost_ms: Int,
+} where from_ms < to_ms
 
 pub data StageReport {
   name: Text,
@@ -86,6 +97,7 @@ pub data StageReport {
   finish_ms: Int?,
   // One for each checkpoint that was reached, beginning with the start line.
   splits: List<Split>,
+  slowdowns: List<Slowdown>,
   missed_food: List<MissedFood>,
   // The runner on coming to the start line.
   start: Reading,

@@ -1,0 +1,74 @@
+// Gathers the steps that were slower than planned into stretches that a person can read.
+
+import ./limits { Limit }
+import ./report { Slowdown, Step }
+
+pub fn find_slowdowns(steps: [Step]) -> List<Slowdown> {
+  // **Named slowdowns.** None is left out, and no limit is blamed for time that wasn't its own.
+  claim every step in steps { is_explained(step, result) }
+  claim every limit: Limit { ms_blamed_on(limit, result) == ms_held_by(limit, steps) }
+
+  var slowdowns = List<Slowdown>()
+  for at, step in steps {
+    invariant every done in steps[..at] { is_explained(done, slowdowns) }
+    invariant every limit: Limit {
+      ms_blamed_on(limit, slowdowns) == ms_held_by(limit, steps[..at])
+    }
+
+    if slowdown_in(step) is some(slowdown) { append(edit slowdowns, slowdown) }
+  }
+
+  slowdowns
+}
+
+fn slowdown_in(step: Step) -> Slowdown? {
+  :running(pace) = step.activity else return none
+  Slowdown {
+    limit: try pace.limit,
+    from_ms: step.from_ms,
+    to_ms: step.to_ms,
+    from_metre: step.from_metre,
+    to_metre: step.to_metre,
+    lost_ms: (step.to_ms - step.from_ms) * (pace.planned_speed - pace.speed) / pace.planned_speed,
+  }
+}
+
+// Extends the last slowdown, if this one carries straight on from it.
+fn append(edit slowdowns: List<Slowdown>, next: Slowdown) {
+  if slowdowns.last() is some(last) and last.limit == next.limit and last.to_ms == next.from_ms {
+    slowdowns[slowdowns.size - 1] = Slowdown {
+      ..last,
+      to_ms: next.to_ms,
+      to_metre: next.to_metre,
+      lost_ms: last.lost_ms + next.lost_ms,
+    }
+  } else {
+    slowdowns.push(next)
+  }
+}
+
+// If the step is slower than planned, it's within a slowdown that names its limit.
+pub spec fn is_explained(step: Step, slowdowns: [Slowdown]) -> Bool {
+  :running(pace) = step.activity else return true
+  pace.speed == pace.planned_speed or any slowdown in slowdowns {
+    pace.limit == slowdown.limit
+      and slowdown.from_ms <= step.from_ms
+      and step.to_ms <= slowdown.to_ms
+  }
+}
+
+spec fn ms_blamed_on(limit: Limit, slowdowns: [Slowdown]) -> Int {
+  slowdowns.sum(slowdown => if slowdown.limit == limit {
+    slowdown.to_ms - slowdown.from_ms
+  } else {
+    0
+  })
+}
+
+spec fn ms_held_by(limit: Limit, steps: [Step]) -> Int {
+  steps.sum(step => if step.activity is :running(pace) and pace.limit == limit {
+    step.to_ms - step.from_ms
+  } else {
+    0
+  })
+}
