@@ -1,1 +1,28 @@
 // Steps an imagined desert runner's heat, stomach, water and fuel through a stage race.
+
+import ./model/day { run_day }
+import ./model/pack { Pack }
+import ./model/plan { BadPlan, Plan }
+import ./model/rates { BodyRates }
+import ./model/report { Outcome, Report, StageReport }
+import ./model/route { Stage }
+import ./model/runner { Runner }
+
+const notice = "This is an imagined runner with assumed rates. It isn't medical advice, "
+  + "and it can't tell you whether any plan is safe."
+
+// Tries one plan on a race. The same arguments always give the same report.
+export fn simulate(race: [Stage], rates: BodyRates, plan: Plan) -> Report fails BadPlan {
+  plan.validate(race, rates)
+
+  var runner = Runner(rates, Pack(plan.gear_grams, plan.foods))
+  var stages = List<StageReport>(), outcome = Outcome.reached_finish
+  for at, stage in race {
+    day = run_day(edit runner, stage, plan.stages[at], has_camp: at < race.size - 1)
+    outcome = day.outcome
+    stages.push(day)
+    if outcome is not :reached_finish { break }
+  }
+
+  Report { outcome, stages, notice }
+}

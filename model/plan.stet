@@ -1,8 +1,10 @@
 // What the runner means to do.
 
 import ./limits { MetresPerHour }
-import ./rates { HourlyRate }
-import ./units { Millilitres, Minutes }
+import ./pack { Food }
+import ./rates { BodyRates, HourlyRate }
+import ./route { Stage }
+import ./units { Grams, Millilitres, Minutes }
 
 pub data LegPlan {
   // How much water to have on filling up where the leg begins. Any more is poured away.
@@ -25,4 +27,58 @@ pub data StagePlan {
   snack_every_minutes: Minutes = 45,
   // Names of foods too. The first is due at the finish, and they're spread evenly over the camp.
   camp_meals: List<Text> = [],
+}
+
+pub data Plan {
+  // All that's carried apart from food and water.
+  gear_grams: Grams,
+  foods: List<Food>,
+  // One for each of the race's stages.
+  stages: List<StagePlan>,
+}
+
+// Why a plan can't be tried. Stages and legs are numbered from 0 here, and from 1 in the message.
+pub type BadPlan =
+  | wrong_stage_count
+  | wrong_leg_count(stage: Size)
+  | wrong_speed_count(stage: Size, leg: Size)
+  | repeated_food(Text)
+  | unknown_food(Text)
+  // A portion on a menu is larger than the stomach, so it would hold up all that come after it.
+  | portion_too_large(Text)
+
+pub BadPlan is Shown {
+  fn text(self) -> Text {
+    match self {
+      :wrong_stage_count => "the plan and the race have different numbers of stages"
+      :wrong_leg_count(stage) => "stage {stage + 1} needs one plan for each leg"
+      :wrong_speed_count(stage, leg) =>
+        "leg {leg + 1} of stage {stage + 1} needs one speed for each segment"
+      :repeated_food(name) => "two foods are called {name}"
+      :unknown_food(name) => "{name} is on a menu, but isn't one of the plan's foods"
+      :portion_too_large(name) => "a portion of {name} is more than the stomach holds"
+    }
+  }
+}
+
+pub fn Plan.validate(self, race: [Stage], rates: BodyRates) fails BadPlan {
+  if @stages.size != race.size { fail :wrong_stage_count }
+
+  var portion_grams = Map<Text, Grams>()
+  for food in @foods {
+    if portion_grams.has(food.name) { fail :repeated_food(food.name) }
+    portion_grams[food.name] = food.grams
+  }
+
+  for stage, plan in @stages {
+    if plan.legs.size != race[stage].legs.size { fail :wrong_leg_count(stage) }
+    for leg, route in race[stage].legs {
+      if plan.legs[leg].speeds.size != route.segments.size { fail :wrong_speed_count(stage, leg) }
+    }
+
+    for name in plan.snacks + plan.camp_meals {
+      grams = portion_grams.get(name) else fail :unknown_food(name)
+      if grams > rates.stomach_ml.stops_at { fail :portion_too_large(name) }
+    }
+  }
 }

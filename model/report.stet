@@ -106,3 +106,11 @@ pub data StageReport {
   // All that happened in between, for charts.
   steps: List<Step>,
 }
+
+pub data Report {
+  outcome: Outcome,
+  // One for each stage that the runner started.
+  stages: List<StageReport>,
+  // Show this wherever the results are shown.
+  notice: Text,
+}
