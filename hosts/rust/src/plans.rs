@@ -1,0 +1,89 @@
+//! A steady plan, and three that each differ from it in one way.
+
+use stet_stagerace::{Food, Leg, LegPlan, Plan, Segment, Stage, StagePlan};
+
+const STEADY_SPEED: i64 = 6500;
+
+pub fn plans(race: &[Stage]) -> Vec<(&'static str, Plan)> {
+    let steady = steady(race);
+
+    let mut eager = steady.clone();
+    for (plan, stage) in eager.stages.iter_mut().zip(race).take(2) {
+        *plan = stage_plan(stage, 10_000);
+    }
+
+    let mut heavy = steady.clone();
+    heavy.gear_grams += 6000;
+
+    let mut hungry = steady.clone();
+    for food in &mut hungry.foods {
+        food.portions /= 2;
+    }
+
+    vec![
+        ("steady", steady),
+        ("eager", eager),
+        ("heavy", heavy),
+        ("hungry", hungry),
+    ]
+}
+
+/// Packs exactly what its menus ask for.
+fn steady(race: &[Stage]) -> Plan {
+    let stages: Vec<_> = race
+        .iter()
+        .map(|stage| stage_plan(stage, STEADY_SPEED))
+        .collect();
+    let food = |name: &str, grams, kcal, carb_percent| {
+        let menus = stages
+            .iter()
+            .flat_map(|plan| plan.snacks.iter().chain(&plan.camp_meals));
+        let portions = menus.map(|item| u16::from(item == name)).sum();
+        Food {
+            name: name.into(),
+            grams,
+            kcal,
+            carb_percent,
+            portions,
+        }
+    };
+    Plan {
+        gear_grams: 3500,
+        foods: vec![
+            food("dates", 45, 130, 95),
+            food("couscous", 160, 650, 65),
+            food("nuts", 60, 380, 15),
+        ],
+        stages,
+    }
+}
+
+fn stage_plan(stage: &Stage, track_speed: i64) -> StagePlan {
+    let days = stage.hourly_weather.len() / 24;
+    let meals = ["couscous", "nuts", "couscous"].repeat(days);
+    StagePlan {
+        legs: stage
+            .legs
+            .iter()
+            .map(|leg| leg_plan(leg, track_speed))
+            .collect(),
+        drink_ml_per_hour: 900,
+        snacks: vec!["dates".into(); stage.legs.len() * 5 / 2],
+        snack_every_minutes: 45,
+        camp_meals: meals.into_iter().map(String::from).collect(),
+    }
+}
+
+/// Aims for an even effort, counting a metre of climb as ten along a track.
+fn leg_plan(leg: &Leg, track_speed: i64) -> LegPlan {
+    let speed = |segment: &Segment| {
+        let as_track =
+            segment.metres * segment.ground_cost_percent / 100 + segment.climb_metres * 10;
+        track_speed * segment.metres / as_track
+    };
+    LegPlan {
+        water_ml: 2000,
+        rest_minutes: if leg.from.name == "Start" { 0 } else { 5 },
+        speeds: leg.segments.iter().map(speed).collect(),
+    }
+}

@@ -1,0 +1,102 @@
+use crate::{plans::plans, route::race};
+use stet_stagerace::{
+    simulate, stet, BadPlan, BodyRates, Limit, MissedBecause, Outcome, Plan, Report, Segment, Stage,
+};
+
+fn plan(name: &str) -> Plan {
+    plans(&race())
+        .into_iter()
+        .find(|plan| plan.0 == name)
+        .unwrap()
+        .1
+}
+
+fn run(race: &[Stage], plan: &Plan) -> Result<Report, stet::Error<BadPlan>> {
+    simulate(race, &BodyRates::default(), plan)
+}
+
+fn report(name: &str) -> Report {
+    run(&race(), &plan(name)).unwrap()
+}
+
+#[test]
+fn an_untroubled_plan_is_still_not_called_safe() {
+    let steady = report("steady");
+    assert_eq!(steady.outcome, Outcome::ReachedFinish);
+    assert!(steady.stages.iter().all(|stage| stage.slowdowns.is_empty()));
+    assert!(steady
+        .notice
+        .contains("can't tell you whether any plan is safe"));
+}
+
+#[test]
+fn early_pace_and_pack_weight_catch_up_on_the_long_stage() {
+    let steady = report("steady");
+    for other in [report("eager"), report("heavy")] {
+        assert!(other.stages[0].finish_ms.unwrap() <= steady.stages[0].finish_ms.unwrap());
+        assert!(other.stages[3].finish_ms.unwrap() > steady.stages[3].finish_ms.unwrap());
+        assert_eq!(other.stages[3].slowdowns[0].limit, Limit::Fuel);
+    }
+}
+
+#[test]
+fn half_the_food_runs_out() {
+    let last = report("hungry").stages.pop().unwrap();
+    assert!(last.splits[0].pack.iter().all(|food| food.left == 0));
+    assert_eq!(last.end.eaten_kcal, last.start.eaten_kcal);
+    assert_eq!(last.missed_food[0].because, MissedBecause::NoneLeft);
+}
+
+#[test]
+fn editing_the_route_under_a_plan_says_where_they_differ() {
+    let mut race = race();
+    race[1].legs[2].segments.pop();
+    let Err(stet::Error::Failed(problem)) = run(&race, &plan("steady")) else {
+        panic!("the plan wasn't refused");
+    };
+    assert_eq!(problem, BadPlan::WrongSpeedCount { stage: 1, leg: 2 });
+    assert_eq!(
+        problem.to_string(),
+        "leg 3 of stage 2 needs one speed for each segment"
+    );
+}
+
+#[test]
+fn a_route_that_breaks_its_types_is_rejected() {
+    let rejection = |edit: fn(&mut Stage)| {
+        let mut race = race();
+        edit(&mut race[0]);
+        let Err(stet::Error::Call(error)) = run(&race, &plan("steady")) else {
+            panic!("the route wasn't rejected");
+        };
+        error.to_string()
+    };
+    assert!(rejection(|stage| stage.finish.ration_ml = -1).contains("ration_ml"));
+    assert!(rejection(|stage| stage.legs.clear()).contains("a stage needs a leg"));
+    assert!(rejection(|stage| stage.hourly_weather.truncate(9)).contains("until the cutoff"));
+}
+
+#[test]
+fn a_route_with_a_segment_for_every_metre_is_run_to_its_end() {
+    let mut race = race();
+    for leg in race.iter_mut().flat_map(|stage| &mut stage.legs) {
+        let cut = |whole: &Segment| {
+            vec![
+                Segment {
+                    metres: 1,
+                    climb_metres: 0,
+                    ..*whole
+                };
+                whole.metres as usize
+            ]
+        };
+        leg.segments = leg.segments.iter().flat_map(cut).collect();
+    }
+
+    let report = run(&race, &plans(&race)[0].1).unwrap();
+    let metres = report
+        .stages
+        .iter()
+        .map(|stage| stage.splits.last().unwrap().metre);
+    assert_eq!(metres.sum::<i64>(), 225_000);
+}
