@@ -28,18 +28,16 @@ pub fn Bottles.refill(edit self, checkpoint: Checkpoint, wanted_ml: Millilitres?
   claim @taken_ml == old @taken_ml + result
 
   // The runner leaves short of water only if the ration is used up.
-  claim result == checkpoint.ration_ml or (wanted_ml is some(ml) and @water > (ml - 1) * milli)
+  claim result == checkpoint.ration_ml or (wanted_ml is some(ml) and @water == ml * milli)
   claim if wanted_ml is some(ml) { @water <= ml * milli }
 
-  var taken = checkpoint.ration_ml
-  if wanted_ml is some(ml) {
-    excess = max(@water - ml * milli, 0)
-    @water -= excess
-    @poured_away += excess
-    taken = min(taken, (ml * milli - @water) / milli)
-  }
+  available = @water + checkpoint.ration_ml * milli
+  kept = if wanted_ml is some(ml) { min(ml * milli, available) } else { available }
 
-  @water += taken * milli
+  // A ration is given in whole millilitres, and the odd drops are spilled.
+  taken = max(kept - @water, 0).ceil_div(milli)
+  @poured_away += @water + taken * milli - kept
+  @water = kept
   @taken_ml += taken
   taken
 }

@@ -22,3 +22,10 @@ test "bottles give only what they hold" {
   expect bottles.draw(70_000) == 70_000
   expect bottles.draw(70_000) == 30_000
 }
+
+test "a top-up after an odd sip reaches exactly what's wanted" {
+  var bottles = Bottles()
+  _ = bottles.refill(well, 1000)
+  _ = bottles.draw(2500)
+  expect bottles.refill(well, 1000) == 3 and bottles.water == 1000 * milli
+}
