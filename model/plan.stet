@@ -46,6 +46,8 @@ pub type BadPlan =
   | unknown_food(Text)
   // A portion on a menu is larger than the stomach, so it would hold up all that come after it.
   | portion_too_large(Text)
+  // The food weighs over a tonne. Without a bound, the cost of carrying it could overflow.
+  | food_too_heavy
 
 pub BadPlan is Shown {
   fn text(self) -> Text {
@@ -57,6 +59,7 @@ pub BadPlan is Shown {
       :repeated_food(name) => "two foods are called {name}"
       :unknown_food(name) => "{name} is on a menu, but isn't one of the plan's foods"
       :portion_too_large(name) => "a portion of {name} is more than the stomach holds"
+      :food_too_heavy => "the food weighs more than a tonne"
     }
   }
 }
@@ -64,10 +67,11 @@ pub BadPlan is Shown {
 pub fn Plan.validate(self, race: [Stage], rates: BodyRates) fails BadPlan {
   if @stages.size != race.size { fail :wrong_stage_count }
 
-  var portion_grams = Map<Text, Grams>()
+  var portion_grams = Map<Text, Grams>(), total: Grams = 0
   for food in @foods {
     if portion_grams.has(food.name) { fail :repeated_food(food.name) }
     portion_grams[food.name] = food.grams
+    total = Grams.of(total + food.grams * food.portions) else fail :food_too_heavy
   }
 
   for stage, plan in @stages {

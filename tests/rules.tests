@@ -1,0 +1,272 @@
+// Audits the reports of generated races against the rules in NOTES.md, as a caller could, without
+// calling any of the model's functions.
+
+import random
+import ../stagerace { simulate }
+import ../model/bottles { Checkpoint }
+import ../model/heat { Weather }
+import ../model/limits { MetresPerHour }
+import ../model/pack { Food }
+import ../model/plan { LegPlan, Plan, StagePlan }
+import ../model/rates { BodyRates, HourlyRate, Tolerance }
+import ../model/report { Reading, Report, StageReport, Step }
+import ../model/route { Leg, Segment, Stage }
+import ../model/units { Grams, Millilitres }
+
+fn audited(race: [Stage], rates: BodyRates, plan: Plan) -> Report {
+  report = simulate(race, rates, plan)
+  for at, day in report.stages {
+    if at > 0 { expect day.start == report.stages[at - 1].end }
+    audit_splits(day, race[at], plan.foods)
+    audit_steps(day, rates)
+    audit_time(day, race[at], plan.stages[at])
+  }
+
+  report
+}
+
+fn audit_splits(day: StageReport, stage: Stage, foods: [Food]) {
+  checkpoints = stage.legs.map(leg => leg.from) + [stage.finish]
+  for at, split in day.splits {
+    expect split.metre == stage.legs[..at].sum(leg => leg.segments.sum(segment => segment.metres))
+    expect 0 <= split.refill_ml <= checkpoints[at].ration_ml
+
+    var eaten_kcal = 0
+    for kind, portions in split.pack {
+      expect portions.left >= 0 and portions.eaten + portions.left == foods[kind].portions
+      eaten_kcal += portions.eaten * foods[kind].kcal
+    }
+
+    expect split.reading.eaten_kcal == eaten_kcal
+  }
+}
+
+fn audit_steps(day: StageReport, rates: BodyRates) {
+  var before = day.splits[0].reading, now_ms = 0
+  expect before.condition == day.start.condition
+  for step in day.steps {
+    expect step.from_ms == now_ms
+    audit_intake(before, step.reading, rates)
+    audit_pace(before, step, rates)
+    now_ms = step.to_ms
+    before = day.splits.first_where(split => split.elapsed_ms == now_ms)?.reading else step.reading
+  }
+
+  expect day.end == before
+}
+
+fn audit_intake(before: Reading, after: Reading, rates: BodyRates) {
+  expect after.water_taken_ml == before.water_taken_ml and after.water_ml <= before.water_ml
+  expect after.water_absorbed_ml <= after.water_drunk_ml <= after.water_taken_ml - after.water_ml
+  expect after.absorbed_kcal <= after.eaten_kcal
+  expect after.condition.stomach_ml <= rates.stomach_ml.stops_at
+
+  // Both sides are differences of numbers that were rounded down, so they can be 1 apart.
+  expect before.condition.water_deficit_ml - after.condition.water_deficit_ml
+    <= after.water_absorbed_ml - before.water_absorbed_ml + 1
+  expect after.condition.glycogen_kcal - before.condition.glycogen_kcal
+    <= after.absorbed_kcal - before.absorbed_kcal + 1
+}
+
+fn audit_pace(before: Reading, step: Step, rates: BodyRates) {
+  :running(pace) = step.activity else return
+  limit = pace.limit else return
+  condition = before.condition
+  expect match limit {
+    :effort => pace.speed < pace.planned_speed
+    :heat => condition.core_rise_millidegrees > rates.heat_millidegrees.slows_at
+    :water => condition.water_deficit_ml > rates.water_deficit_ml.slows_at
+    :fuel => condition.glycogen_kcal < rates.low_glycogen_kcal
+    :stomach => condition.stomach_ml > rates.stomach_ml.slows_at
+  }
+}
+
+// All the time beyond the plan's is in a named slowdown. A step rounds by under a millisecond for
+// its loss, and again if it ends a segment.
+fn audit_time(day: StageReport, stage: Stage, plan: StagePlan) {
+  finish_ms = day.finish_ms else return
+  var planned_ms = 0.0
+  for at, leg in plan.legs {
+    planned_ms += F64(leg.rest_minutes * 60_000)
+    for part, speed in leg.speeds {
+      planned_ms += F64(stage.legs[at].segments[part].metres * 3_600_000) / F64(speed)
+    }
+  }
+
+  unexplained_ms = F64(finish_ms - day.slowdowns.sum(slowdown => slowdown.lost_ms)) - planned_ms
+  roundings =
+    day.steps.count(step => step.activity is :running(_)) + plan.legs.sum(leg => leg.speeds.size)
+  expect unexplained_ms.abs() <= F64(roundings)
+  expect finish_ms <= stage.cutoff_minutes * 60_000
+}
+
+fn random_stage(edit rng: random.Rng) -> Stage {
+  legs = List.filled_by(1 + rng.below(3), _ => Leg {
+    from: Checkpoint { name: "Well", ration_ml: rng.below(3000) },
+    segments: List.filled_by(1 + rng.below(3), _ => Segment {
+      metres: 1 + rng.below(8000),
+      climb_metres: rng.below(200),
+      ground_cost_percent: 100 + rng.below(80),
+    }),
+  })
+
+  Stage {
+    name: "Random",
+    legs,
+    finish: Checkpoint { name: "Camp", ration_ml: rng.below(8000) },
+    cutoff_minutes: 360 + rng.below(361),
+    hourly_weather: List.filled_by(12, _ => Weather {
+      celsius: 10 + rng.below(40),
+      humidity_percent: rng.below(60),
+      sun_watts: rng.below(1100),
+    }),
+  }
+}
+
+fn random_plan(edit rng: random.Rng, stage: Stage, foods: [Food]) -> StagePlan {
+  StagePlan {
+    legs: stage.legs.map(leg => LegPlan {
+      water_ml: rng.below(3000),
+      rest_minutes: rng.below(15),
+      speeds: leg.segments.map(_ => 3000 + rng.below(9000)),
+    }),
+    drink_ml_per_hour: rng.below(2000),
+    snacks: List.filled_by(rng.below(10), _ => foods[rng.below(foods.size)].name),
+    snack_every_minutes: rng.below(60),
+    camp_meals: List.filled_by(rng.below(5), _ => foods[rng.below(foods.size)].name),
+  }
+}
+
+fn audit_random_race(seed: u64) -> Report {
+  var rng = random.new(seed)
+  foods = ["dates", "nuts"].map(name => Food {
+    name,
+    grams: rng.below(400),
+    kcal: rng.below(900),
+    carb_percent: rng.below(101),
+    portions: u16(rng.below(12)),
+  })
+
+  race = List.filled_by(3, _ => random_stage(edit rng))
+  stages = race.map(stage => random_plan(edit rng, stage, foods))
+  audited(race, BodyRates {}, Plan { gear_grams: rng.below(12_000), foods, stages })
+}
+
+test "plausible races keep the rules" (seed: u64) { _ = audit_random_race(seed) }
+
+test "the plausible races meet every limit, and finish as well as fail" {
+  var limits = Set<Text>(), finishes = 0
+  for seed in 0..40 {
+    report = audit_random_race(u64(seed))
+    if report.outcome is :reached_finish { finishes += 1 }
+    for slowdown in report.stages.flat_map(day => day.slowdowns) { limits.add(slowdown.limit.name) }
+  }
+
+  expect limits.size == 5 and 0 < finishes < 40
+}
+
+// Two stages of two hours, each made of one segment.
+fn audit_short_race(
+  rates: BodyRates,
+  segment: Segment,
+  weather: Weather,
+  foods: [Food],
+  speed: MetresPerHour,
+  gear_grams: Grams,
+  water_ml: Millilitres,
+  drink_ml_per_hour: HourlyRate,
+) {
+  well = Checkpoint { name: "Well", ration_ml: water_ml }
+  stage = Stage {
+    name: "Short",
+    legs: [Leg { from: well, segments: [segment] }],
+    finish: well,
+    cutoff_minutes: 120,
+    hourly_weather: [weather, weather],
+  }
+
+  menu = foods.filter(food => food.grams <= rates.stomach_ml.stops_at).map(food => food.name)
+  plan = StagePlan {
+    legs: [LegPlan { water_ml, rest_minutes: 0, speeds: [speed] }],
+    drink_ml_per_hour,
+    snacks: menu + menu,
+    snack_every_minutes: 0,
+    camp_meals: menu,
+  }
+
+  _ = audited([stage, stage], rates, Plan { gear_grams, foods, stages: [plan, plan] })
+}
+
+test "so does anything that the types allow" (
+  rates: BodyRates,
+  segment: Segment,
+  weather: Weather,
+  food: Food,
+  speed: MetresPerHour,
+  gear_grams: Grams,
+  water_ml: Millilitres,
+  drink: HourlyRate,
+) {
+  var is_refused = false
+  audit_short_race(
+    rates,
+    segment,
+    weather,
+    [food],
+    speed,
+    gear_grams,
+    water_ml,
+    drink,
+  ) catch :food_too_heavy {
+    is_refused = true
+  }
+
+  expect is_refused == (food.grams * food.portions > 1_000_000)
+}
+
+test "the largest numbers don't overflow" {
+  tough = Tolerance { slows_at: 99_999, stops_at: 100_000 }
+  rates = BodyRates {
+    grams: each(20_000, 1_000_000),
+    running_cost: 10_000,
+    climbing_cost: 100,
+    resting_kcal_per_hour: 5000,
+    max_work_kcal_per_hour: 5000,
+    gut_kcal_per_hour: 5000,
+    heat_millidegrees: tough,
+    water_deficit_ml: tough,
+    stomach_ml: tough,
+  }
+
+  wall = Segment { metres: each(1, 1_000_000), climb_metres: 10_000, ground_cost_percent: 1000 }
+  oven = Weather { celsius: 90, humidity_percent: 100, sun_watts: 2000 }
+  feast = Food { name: "feast", grams: 100_000, kcal: 100_000, carb_percent: 50, portions: 10 }
+  foods = [feast] + thousand_foods(grams: 0)
+  audit_short_race(rates, wall, oven, foods, 100_000, 1_000_000, 1_000_000, 5000)
+
+  too_much = each(
+    foods + [Food { ..feast, name: "crumb", grams: 1, portions: 1 }],
+    thousand_foods(grams: 100_000),
+    thousand_foods(grams: 1_000_000),
+  )
+  expect audit_short_race(
+    rates,
+    wall,
+    oven,
+    too_much,
+    100_000,
+    1_000_000,
+    1_000_000,
+    5000,
+  ) fails :food_too_heavy
+}
+
+fn thousand_foods(grams: Grams) -> List<Food> {
+  List.filled_by(1000, at => Food {
+    name: "{at}",
+    grams,
+    kcal: 100_000,
+    carb_percent: 50,
+    portions: 65_535,
+  })
+}
