@@ -4,8 +4,9 @@ import ./model/day { run_day }
 import ./model/pack { Pack }
 import ./model/plan { BadPlan, Plan }
 import ./model/rates { BodyRates }
-import ./model/report { Outcome, Report, StageReport }
+import ./model/report { Outcome, Reading, Report, StageReport }
 import ./model/route { Stage }
+import ./model/rules { keeps_the_rules }
 import ./model/runner { Runner }
 
 const notice = "This is an imagined runner with assumed rates. It isn't medical advice, "
@@ -13,11 +14,26 @@ const notice = "This is an imagined runner with assumed rates. It isn't medical 
 
 // Tries one plan on a race. The same arguments always give the same report.
 export fn simulate(race: [Stage], rates: BodyRates, plan: Plan) -> Report fails BadPlan {
+  claim if succeeds {
+    result.stages.size <= race.size
+      and every i, day in result.stages { keeps_the_rules(day, race[i], plan.foods) }
+  }
+
+  // **No fresh start.**
+  claim if succeeds {
+    every i in 1..result.stages.size { result.stages[i].start == result.stages[i - 1].end }
+  }
+
+  // **No medical verdict.**
+  claim if succeeds { result.notice == notice }
+
   plan.validate(race, rates)
 
   var runner = Runner(rates, Pack(plan.gear_grams, plan.foods))
   var stages = List<StageReport>(), outcome = Outcome.reached_finish
   for at, stage in race {
+    invariant if stages.last() is some(last) { last.end == Reading.of(runner) }
+
     day = run_day(edit runner, stage, plan.stages[at], has_camp: at < race.size - 1)
     outcome = day.outcome
     stages.push(day)

@@ -7,6 +7,7 @@ import ./menu { Menu }
 import ./plan { LegPlan, StagePlan }
 import ./report { Activity, Outcome, Reading, Split, StageReport, Step, pack_contents }
 import ./route { Leg, Segment, Stage }
+import ./rules { is_accounted_for, is_within_rations, keeps_the_rules, matches_packing }
 import ./runner { Runner }
 import ./slowdowns { find_slowdowns }
 import ./units { Calories, Millilitres, Minutes, StepMs, hour_ms, in_step, milli, minute_ms }
@@ -19,6 +20,7 @@ type Day {
   stage: Stage,
   plan: StagePlan,
   runner: Runner,
+  start: Reading,
   menu: Menu = Menu(),
   now_ms: Size = 0,
   distance: Int = 0,
@@ -26,13 +28,21 @@ type Day {
   splits: List<Split> = [],
   steps: List<Step> = [],
 }
+  claim @runner.bottles.taken_ml == @start.water_taken_ml + @splits.sum(split => split.refill_ml)
+  claim every split in @splits { matches_packing(split, @runner.pack.foods()) }
+  claim every step in @steps { is_accounted_for(step.reading) }
+  claim every method { @runner.pack.foods() == (old @runner).pack.foods() }
 
 // What ends a race early.
 type Halt = missed_cutoff | stopped(Limit)
 
 pub fn run_day(edit runner: Runner, stage: Stage, plan: StagePlan, has_camp: Bool) -> StageReport {
-  start = Reading.of(runner)
-  var day = Day { stage, plan, runner }, outcome = Outcome.reached_finish
+  claim keeps_the_rules(result, stage, runner.pack.foods())
+  claim runner.pack.foods() == (old runner).pack.foods()
+  claim result.start == Reading.of(old runner) and result.end == Reading.of(runner)
+
+  var day = Day { stage, plan, runner, start: Reading.of(runner) }
+  var outcome = Outcome.reached_finish
   day.run(has_camp) catch halt {
     outcome = match halt {
       :missed_cutoff => :missed_cutoff
@@ -49,13 +59,17 @@ pub fn run_day(edit runner: Runner, stage: Stage, plan: StagePlan, has_camp: Boo
     splits: day.splits,
     slowdowns: find_slowdowns(day.steps),
     missed_food: day.menu.missed,
-    start,
+    start: day.start,
     end: Reading.of(runner),
     steps: day.steps,
   }
 }
 
 fn Day.run(edit self, has_camp: Bool) {
+  require @splits.is_empty()
+
+  claim is_within_rations(@splits, @stage)
+
   snack_ms = @plan.snack_every_minutes * minute_ms
   @menu.schedule(@plan.snacks, first_ms: snack_ms, every_ms: snack_ms)
   for at in 0..@stage.legs.size {
@@ -69,10 +83,11 @@ fn Day.run(edit self, has_camp: Bool) {
 }
 
 fn Day.check_in(edit self, checkpoint: Checkpoint, wanted_ml: Millilitres?) {
+  metre = @metre()
   refill_ml = @runner.refill(checkpoint, wanted_ml)
   @splits.push(Split {
     checkpoint: checkpoint.name,
-    metre: @metre(),
+    metre,
     elapsed_ms: @now_ms,
     refill_ml,
     pack: pack_contents(@runner),

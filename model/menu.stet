@@ -31,6 +31,9 @@ pub fn Menu.schedule(edit self, names: [Text], first_ms: Int, every_ms: Int) {
 
 // Feeds the runner what's due, in order, for as long as their stomach has room.
 pub fn Menu.serve(edit self, edit runner: Runner, now_ms: Int) {
+  claim runner.pack.foods() == (old runner).pack.foods()
+  claim identical(runner.bottles, (old runner).bottles)
+
   while @upcoming.first() is some(serving) and serving.due_ms <= now_ms {
     @due.push_back(serving)
     _ = @upcoming.pop_front()

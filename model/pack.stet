@@ -21,17 +21,17 @@ pub fn Supply.left(self) -> Int { Int(@food.portions) - @eaten }
 pub type Pack { pub readonly gear_grams: Grams, pub readonly supplies: List<Supply> }
   // **Only what's packed.**
   claim every supply in @supplies { supply.eaten <= supply.food.portions }
+  claim every method { @foods() == (old self).foods() }
 
 pub fn Pack.new(gear_grams: Grams, foods: [Food]) -> Pack {
-  claim result.was_packed_with(foods)
+  claim result.foods() == foods
   claim every supply in result.supplies { supply.eaten == 0 }
 
   Pack { gear_grams, supplies: foods.map(food => Supply { food, eaten: 0 }) }
 }
 
-pub spec fn Pack.was_packed_with(self, foods: [Food]) -> Bool {
-  @supplies.size == foods.size and every i in 0..foods.size { @supplies[i].food == foods[i] }
-}
+// What was packed before the race.
+pub spec fn Pack.foods(self) -> [Food] { @supplies.map(supply => supply.food) }
 
 pub fn Pack.grams(self) -> Int {
   @gear_grams + @supplies.sum(supply => supply.left() * supply.food.grams)

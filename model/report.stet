@@ -2,6 +2,7 @@
 
 import ./limits { Condition, Limit, Pace }
 import ./menu { MissedFood }
+import ./rules { is_accounted_for }
 import ./runner { Runner }
 import ./units { milli }
 
@@ -29,6 +30,8 @@ pub data Reading {
 }
 
 pub fn Reading.of(runner: Runner) -> Reading {
+  claim is_accounted_for(result)
+
   Reading {
     condition: runner.condition(),
     load_grams: runner.load() / milli,

@@ -25,6 +25,8 @@ pub type Runner {
       - @stomach.contents.carbs
       - @stomach.contents.fat
   claim every method except [pass_time] { identical(@body, old @body) }
+  // **Only what's packed.**
+  claim every method { @pack.foods() == (old @pack).foods() }
   // **Rations.**
   claim every method except [refill] { @bottles.taken_ml == old @bottles.taken_ml }
 
