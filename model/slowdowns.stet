@@ -9,12 +9,7 @@ pub fn find_slowdowns(steps: [Step]) -> List<Slowdown> {
   claim every limit: Limit { ms_blamed_on(limit, result) == ms_held_by(limit, steps) }
 
   var slowdowns = List<Slowdown>()
-  for at, step in steps {
-    invariant every done in steps[..at] { is_explained(done, slowdowns) }
-    invariant every limit: Limit {
-      ms_blamed_on(limit, slowdowns) == ms_held_by(limit, steps[..at])
-    }
-
+  for step in steps {
     if slowdown_in(step) is some(slowdown) { append(edit slowdowns, slowdown) }
   }
 

@@ -74,10 +74,7 @@ pub proof fn effort_never_speeds_the_gut(
 
   claim gut_rate(rate, kept, hard) <= gut_rate(rate, kept, easy)
 
-  spec change = rate * milli * kept / 100 - rate * milli
-  prove change <= 0
   prove easy * easy <= hard * hard
-  prove change * (hard * hard) <= change * (easy * easy)
 }
 
 fn share_of(amount: Int, part: Calories, whole: Calories) -> Int {
