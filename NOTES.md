@@ -15,3 +15,23 @@
 4. **Named slowdowns.** Whenever I'm slower than I planned, I'm told which limit caused it.
 5. **No fresh start.** What I haven't made up overnight, I still lack the next morning.
 6. **No medical verdict.** No plan is ever called medically safe.
+
+## Other rules
+- The runner begins rested, with full glycogen, an empty stomach and empty bottles.
+- A planned speed is the speed over that segment's ground. The library doesn't ease it for dunes, and
+  never goes faster to make up lost time.
+- When several limits bite, the tightest is blamed for all of the loss. A tie goes to the first of
+  effort, heat, water, fuel and stomach.
+- Heat or water at its `stops_at` ends the race, even in camp or on the step that reaches the finish.
+- Finishing exactly at the cutoff counts. Rests count toward the cutoff.
+- A stage and its camp last as many hours as it has weather. The last stage has no camp, so its camp
+  meals stay in the pack.
+- Bottles are refilled once at a checkpoint, on arrival. Water beyond the plan's for the next leg is
+  poured away, including what's left from camp. At a finish the whole ration is taken.
+- Camp is in the shade, and there the runner drinks to thirst.
+- Water that's absorbed beyond the deficit is passed, and can't be stored up.
+- A portion is eaten whole, and waits for room in the stomach, holding up those after it. One that
+  hasn't fallen due when its stage or camp ends stays in the pack, and isn't reported as missed.
+- A plan is refused if a menu names an unlisted food or a portion larger than the stomach, or if two
+  foods share a name.
+- Numbers have generous ranges, and food is limited to a tonne, so that the arithmetic fits in 64 bits.
