@@ -24,8 +24,12 @@ export fn simulate(race: [Stage], rates: BodyRates, plan: Plan) -> Report fails 
     every i in 1..result.stages.size { result.stages[i].start == result.stages[i - 1].end }
   }
 
-  // **No medical verdict.**
-  claim if succeeds { result.notice == notice }
+  // **No medical verdict.** The words are written out again, so that a slip in `notice` is caught.
+  claim if succeeds {
+    result.notice
+      == "This is an imagined runner with assumed rates. It isn't medical advice, "
+        + "and it can't tell you whether any plan is safe."
+  }
 
   plan.validate(race, rates)
 

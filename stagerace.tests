@@ -84,6 +84,21 @@ test "a race of no stages is over at once" {
     == Report { outcome: :reached_finish, stages: [], notice }
 }
 
+test "whatever the outcome, the only word on safety is that it can't be judged" {
+  (stage, speed, outcome) = each(
+    (flat_stage(), 7000, Outcome.reached_finish),
+    (flat_stage(), 1000, Outcome.missed_cutoff),
+    (flat_stage(noon, ration_ml: 0), 2000, Outcome.stopped(:water)),
+  )
+  report = simulate([stage], typical, plan_of([steady(speed)]))
+  expect report.outcome == outcome
+
+  // This prints every field, including any that's added later.
+  words = "{report}".lower_ascii()
+  expect words.count("safe") == 1 and words.contains("can't tell you whether any plan is safe")
+  expect words.count("medical") == 1 and words.contains("isn't medical advice")
+}
+
 test "a plan has to match the route" {
   race = [flat_stage()]
   expect simulate(race, typical, plan_of([])) fails :wrong_stage_count
