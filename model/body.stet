@@ -58,5 +58,7 @@ pub fn Body.core_rise(self, rates: BodyRates) -> heat.Millidegrees {
 pub fn effort_of(rates: BodyRates, work: Calories) -> Effort {
   require work <= rates.max_work_kcal_per_hour * milli
 
+  claim result == work / rates.max_work_kcal_per_hour
+
   work * full_effort / (rates.max_work_kcal_per_hour * milli)
 }

@@ -5,6 +5,7 @@ import ./body { Body, effort_of }
 import ./bottles { Bottles, Checkpoint }
 import ./heat { Weather }
 import ./limits { CaloriesPerKm, Condition }
+import ./laws { is_digested }
 import ./pack { Pack }
 import ./rates { BodyRates }
 import ./route { Segment }
@@ -96,6 +97,15 @@ pub fn Runner.pass_time(edit self, work: Calories, weather: Weather, ms: StepMs)
   claim old @body.water_deficit - @body.water_deficit
     <= old @stomach.contents.water - @stomach.contents.water
   claim @body.glycogen - old @body.glycogen <= old @stomach.contents.carbs - @stomach.contents.carbs
+
+  // It loses what it can pass on at this very effort.
+  claim is_digested(
+    old @stomach.contents,
+    @stomach.contents,
+    @rates,
+    effort: work / @rates.max_work_kcal_per_hour,
+    ms,
+  )
 
   @body.exert(@rates, work, weather, ms)
   absorbed = @stomach.release(@rates, effort_of(@rates, work), ms)

@@ -27,6 +27,15 @@ test "food and drink help only as they leave the stomach" {
   expect runner.condition().glycogen_kcal > tired.glycogen_kcal
 }
 
+test "a runner absorbs food and drink more slowly the harder they work" {
+  (work, water, energy) = each((0, 20_000, 6000), (450_000, 16_500, 4950), (900_000, 6000, 1800))
+  var runner = loaded()
+  runner.drink(500_000)
+  expect runner.eat("couscous") == :eaten
+  runner.pass_time(work, mild, 60_000)
+  expect runner.body.water_absorbed == water and runner.body.energy_absorbed == energy
+}
+
 test "a portion that doesn't fit stays in the pack, and a drink stays in the bottles" {
   var runner = loaded()
   expect runner.eat("couscous") == :eaten

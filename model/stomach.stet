@@ -1,5 +1,6 @@
 // Food and drink wait here until they're absorbed, which takes longer at high effort.
 
+import ./laws { is_digested }
 import ./pack { Food }
 import ./rates { BodyRates, HourlyRate }
 import ./units { Calories, Effort, Milligrams, Percent, StepMs, by_effort, in_step, milli }
@@ -37,6 +38,7 @@ pub fn Stomach.release(edit self, rates: BodyRates, effort: Effort, ms: StepMs) 
   claim @contents.solids + result.solids == old @contents.solids
   claim @contents.carbs + result.carbs == old @contents.carbs
   claim @contents.fat + result.fat == old @contents.fat
+  claim is_digested(old @contents, @contents, rates, effort, ms)
 
   water = in_step(gut_rate(rates.gut_ml_per_hour, rates.gut_percent_flat_out, effort), ms)
   energy = in_step(gut_rate(rates.gut_kcal_per_hour, rates.gut_percent_flat_out, effort), ms)
@@ -60,6 +62,8 @@ pub fn Stomach.release(edit self, rates: BodyRates, effort: Effort, ms: StepMs) 
 // Returns how much the stomach can pass on in an hour, in thousandths of the unit of `at_rest`.
 fn gut_rate(at_rest: HourlyRate, percent_flat_out: Percent, effort: Effort) -> Int {
   claim 0 <= result <= at_rest * milli
+  claim result
+    == at_rest * 1000 - at_rest * 10 * (100 - percent_flat_out) * (effort * effort) / 1_000_000
 
   by_effort(at_rest * milli, at_rest * milli * percent_flat_out / 100, effort)
 }
