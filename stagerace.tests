@@ -66,6 +66,19 @@ test "a heavy pack that's no trouble on the first day catches up on the second" 
   expect heavy.stages[0].limits().is_empty() and heavy.stages[1].limits() == [:fuel]
 }
 
+test "a dinner refills glycogen by just its carbohydrate" {
+  percent = each(0, 10, 50, 100)
+  race = [flat_stage(), flat_stage()]
+  var plan = plan_of([with_dinner(steady(8000)), steady(8000)])
+  plan.foods = [Food { ..dates, kcal: 0 }]
+  unfed = simulate(race, typical, plan).stages[1].start
+
+  plan.foods = [Food { ..dates, kcal: 100, carb_percent: percent }]
+  fed = simulate(race, typical, plan).stages[1].start
+  expect fed.absorbed_kcal == 300
+  expect fed.condition.glycogen_kcal - unfed.condition.glycogen_kcal == 3 * percent
+}
+
 test "a missed cutoff ends the race" {
   race = [flat_stage(), flat_stage(), flat_stage()]
   report = simulate(race, typical, plan_of([steady(7000), steady(1000), steady(7000)]))

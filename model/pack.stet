@@ -39,6 +39,11 @@ pub fn Pack.grams(self) -> Int {
 
 pub fn Pack.eaten_kcal(self) -> Int { @supplies.sum(supply => supply.eaten * supply.food.kcal) }
 
+// In thousandths of a kcal.
+pub spec fn Pack.eaten_carbs(self) -> Int {
+  @supplies.sum(supply => supply.eaten * (supply.food.kcal * supply.food.carb_percent * 10))
+}
+
 // Returns the position of the food with this name, unless none of it is left.
 pub fn Pack.find(self, name: Str) -> Size? {
   @supplies.find_where(supply => supply.food.name == name and supply.left() > 0)

@@ -26,6 +26,12 @@ pub type Runner {
       - @stomach.contents.carbs
       - @stomach.contents.fat
   claim every method except [pass_time] { identical(@body, old @body) }
+  // Only carbohydrate that has left the stomach refills glycogen.
+  claim every method {
+    @body.glycogen - old @body.glycogen
+      <= (@pack.eaten_carbs() - @stomach.contents.carbs)
+        - ((old @pack).eaten_carbs() - old @stomach.contents.carbs)
+  }
   // **Only what's packed.**
   claim every method { @pack.foods() == (old @pack).foods() }
   // **Rations.**

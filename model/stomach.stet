@@ -13,6 +13,10 @@ pub data Nutrients {
 }
 
 pub fn Nutrients.in_portion(food: Food) -> Nutrients {
+  claim result.carbs == food.kcal * food.carb_percent * 10
+  claim result.carbs + result.fat == food.kcal * 1000
+  claim result.solids == food.grams * 1000 and result.water == 0
+
   energy = food.kcal * milli
   carbs = energy * food.carb_percent / 100
   Nutrients { solids: food.grams * milli, carbs, fat: energy - carbs }
