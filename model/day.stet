@@ -2,6 +2,7 @@
 
 import ./bottles { Checkpoint }
 import ./heat { Weather }
+import ./laws { is_weather_at, is_within_a_minute }
 import ./limits { Limit, MetresPerHour, choose_pace, stopping_limit }
 import ./menu { Menu }
 import ./plan { LegPlan, StagePlan }
@@ -144,6 +145,8 @@ fn Day.step_on_course(
   distance: Int = 0,
   work: Calories = 0,
 ) {
+  proved require is_within_a_minute(@now_ms, ms) and activity is not :in_camp
+
   if @now_ms >= @stage.cutoff_minutes * minute_ms { fail Halt.missed_cutoff }
 
   @menu.serve(edit @runner, @now_ms)
@@ -159,6 +162,10 @@ fn Day.step(
   distance: Int = 0,
   work: Calories = 0,
 ) {
+  // The whole step is spent in the weather of its own hour.
+  proved require is_within_a_minute(@now_ms, ms)
+  proved require is_weather_at(weather, @stage, @now_ms, is_shaded: activity is :in_camp)
+
   @runner.pass_time(work, weather, ms)
 
   (from_ms, from_metre) = (@now_ms, @metre())

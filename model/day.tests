@@ -67,6 +67,26 @@ test "cutting a route into short segments hardly changes the result" {
   expect (cut.reading.burned_kcal - whole.reading.burned_kcal).abs() < 5
 }
 
+test "an hour's weather is felt from its first minute to its last, on the course and in camp" {
+  // This runner neither sweats nor burns anything at rest, and 35 °C is their skin's temperature.
+  rates = BodyRates { max_sweat_ml_per_hour: 0, resting_kcal_per_hour: 0 }
+  var stage = flat_stage(Weather { celsius: 35, humidity_percent: 0, sun_watts: 0 })
+  var plan = steady(100_000)
+  for edit leg in stage.legs { leg.segments[0].metres = 1 }
+  plan.legs[0].rest_minutes = 180
+  hot_hour = each(0, 1, 2, 4, 23)
+  stage.hourly_weather[hot_hour].celsius = 45
+
+  var minutes_of_warming = List<Int>(), rise = 0
+  for step in run(stage, plan, rates, has_camp: true).steps {
+    now = step.reading.condition.core_rise_millidegrees
+    if now > rise + 10 { minutes_of_warming.push(step.from_ms / minute_ms) }
+    rise = now
+  }
+
+  expect minutes_of_warming == List.filled_by(60, minute => hot_hour * 60 + minute)
+}
+
 // A hot stage, and then a mild night.
 fn day_with_camp(ration_ml: Millilitres) -> StageReport {
   var stage = flat_stage()
