@@ -147,6 +147,16 @@ fn Day.step_on_course(
 ) {
   proved require is_within_a_minute(@now_ms, ms) and activity is not :in_camp
 
+  // Running or resting, the runner takes as much of the plan's sip as the bottles hold, and as the
+  // stomach has room for after any food.
+  spec was = old @runner
+  spec sip = min((old @plan).drink_ml_per_hour * ms / 3600, was.bottles.water)
+  spec room = was.rates.stomach_ml.stops_at * milli - was.stomach.contents.mass()
+  claim if succeeds {
+    @runner.bottles.drunk - was.bottles.drunk
+      == min(sip, room - (was.pack.food_grams() - @runner.pack.food_grams()) * milli)
+  }
+
   if @now_ms >= @stage.cutoff_minutes * minute_ms { fail Halt.missed_cutoff }
 
   @menu.serve(edit @runner, @now_ms)

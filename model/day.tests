@@ -33,6 +33,16 @@ test "a short ration leaves the bottles dry until the next checkpoint" {
   )
 }
 
+test "the runner goes on sipping and snacking through a rest" {
+  var plan = StagePlan { ..steady(8000), snacks: ["dates"], snack_every_minutes: 80 }
+  plan.legs[1].rest_minutes = 10
+  day = run(flat_stage(), plan)
+  expect day.steps[75..85].all(step => step.activity is :at_checkpoint)
+  expect day.steps.map(step => step.reading.water_drunk_ml)
+    == List.filled_by(160, minute => 10 * (minute + 1))
+  expect minutes_of_eating(day) == [80]
+}
+
 test "finishing on the stroke of the cutoff counts" {
   expect run(Stage { ..flat_stage(), cutoff_minutes: 150 }, steady(8000)).outcome == :reached_finish
 

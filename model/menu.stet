@@ -33,6 +33,7 @@ pub fn Menu.schedule(edit self, names: [Text], first_ms: Int, every_ms: Int) {
 pub fn Menu.serve(edit self, edit runner: Runner, now_ms: Int) {
   claim runner.pack.foods() == (old runner).pack.foods()
   claim identical(runner.bottles, (old runner).bottles)
+  claim runner.carried() == (old runner).carried()
 
   while @upcoming.first() is some(serving) and serving.due_ms <= now_ms {
     @due.push_back(serving)

@@ -39,6 +39,10 @@ pub fn Pack.grams(self) -> Int {
 
 pub fn Pack.eaten_kcal(self) -> Int { @supplies.sum(supply => supply.eaten * supply.food.kcal) }
 
+pub spec fn Pack.food_grams(self) -> Int {
+  @supplies.sum(supply => (supply.food.portions - supply.eaten) * supply.food.grams)
+}
+
 // In thousandths of a kcal.
 pub spec fn Pack.eaten_carbs(self) -> Int {
   @supplies.sum(supply => supply.eaten * (supply.food.kcal * supply.food.carb_percent * 10))

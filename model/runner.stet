@@ -25,6 +25,8 @@ pub type Runner {
     == @pack.supplies.sum(supply => supply.eaten * supply.food.kcal) * milli
       - @stomach.contents.carbs
       - @stomach.contents.fat
+  claim @stomach.contents.mass() <= @rates.stomach_ml.stops_at * milli
+  claim every method { @rates == old @rates }
   claim every method except [pass_time] { identical(@body, old @body) }
   // Only carbohydrate that has left the stomach refills glycogen.
   claim every method {
@@ -53,8 +55,18 @@ pub fn Runner.condition(self) -> Condition {
   }
 }
 
+// The load, in a form that proofs can use.
+pub spec fn Runner.carried(self) -> Int {
+  (@pack.gear_grams + @pack.food_grams()) * 1000
+    + @bottles.water
+    + @stomach.contents.water
+    + @stomach.contents.solids
+}
+
 // What's in the stomach counts, or swallowing would help at once by lightening the pack.
 pub fn Runner.load(self) -> Int {
+  claim result == @carried()
+
   @pack.grams() * milli + @bottles.water + @stomach.contents.mass()
 }
 
@@ -77,7 +89,9 @@ pub fn Runner.refill(edit self, checkpoint: Checkpoint, wanted_ml: Millilitres?)
 
 // Drinks as much of `wanted` as the bottles hold and the stomach has room for.
 pub fn Runner.drink(edit self, wanted: Milligrams) {
-  claim @load() == (old self).load()
+  claim @carried() == (old self).carried()
+  claim @bottles.drunk - old @bottles.drunk
+    == min(min(wanted, old @bottles.water), (old self).stomach_room())
 
   water = @bottles.draw(min(wanted, @stomach_room()))
   @stomach.swallow(Nutrients { water })
@@ -86,7 +100,7 @@ pub fn Runner.drink(edit self, wanted: Milligrams) {
 pub type Bite = eaten | no_room | none_left
 
 pub fn Runner.eat(edit self, name: Str) -> Bite {
-  claim @load() == (old self).load()
+  claim @carried() == (old self).carried()
 
   at = @pack.find(name) else return :none_left
   portion = Nutrients.in_portion(@pack.supplies[at].food)
