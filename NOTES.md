@@ -30,8 +30,9 @@
   poured away, including what's left from camp. At a finish the whole ration is taken.
 - Camp is in the shade, and there the runner drinks to thirst.
 - Water that's absorbed beyond the deficit is passed, and can't be stored up.
-- A portion is eaten whole, and waits for room in the stomach, holding up those after it. One that
-  hasn't fallen due when its stage or camp ends stays in the pack, and isn't reported as missed.
+- A portion is eaten whole as a step begins, and waits for room in the stomach, holding up those
+  after it. Each one that falls due before its stage or camp ends is eaten or reported as missed. One
+  that's due at that very moment, or later, stays in the pack and isn't reported.
 - A plan is refused if a menu names an unlisted food or a portion larger than the stomach, or if two
   foods share a name.
 - Numbers have generous ranges, and food is limited to a tonne, so that the arithmetic fits in 64 bits.

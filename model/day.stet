@@ -51,7 +51,6 @@ pub fn run_day(edit runner: Runner, stage: Stage, plan: StagePlan, has_camp: Boo
     }
   }
 
-  day.menu.close()
   runner = day.runner
   StageReport {
     name: stage.name,
@@ -59,7 +58,7 @@ pub fn run_day(edit runner: Runner, stage: Stage, plan: StagePlan, has_camp: Boo
     finish_ms: day.finish_ms,
     splits: day.splits,
     slowdowns: find_slowdowns(day.steps),
-    missed_food: day.menu.missed,
+    missed_food: day.menu.missed_by(day.now_ms),
     start: day.start,
     end: Reading.of(runner),
     steps: day.steps,
@@ -72,7 +71,7 @@ fn Day.run(edit self, has_camp: Bool) {
   claim is_within_rations(@splits, @stage)
 
   snack_ms = @plan.snack_every_minutes * minute_ms
-  @menu.schedule(@plan.snacks, first_ms: snack_ms, every_ms: snack_ms)
+  @menu.schedule(@now_ms, @plan.snacks, first_ms: snack_ms, every_ms: snack_ms)
   for at in 0..@stage.legs.size {
     @check_in(@stage.legs[at].from, @plan.legs[at].water_ml)
     @run_leg(@stage.legs[at], @plan.legs[at])
@@ -124,7 +123,7 @@ fn Day.run_segment(edit self, segment: Segment, planned_speed: MetresPerHour) {
 fn Day.camp(edit self) {
   until_ms = @stage.hourly_weather.size * hour_ms
   meal_ms = (until_ms - @now_ms) / max(@plan.camp_meals.size, 1)
-  @menu.schedule(@plan.camp_meals, first_ms: @now_ms, every_ms: meal_ms)
+  @menu.schedule(@now_ms, @plan.camp_meals, first_ms: @now_ms, every_ms: meal_ms)
   while @now_ms < until_ms {
     ms = @step_length(until_ms - @now_ms)
     @menu.serve(edit @runner, @now_ms)

@@ -1,6 +1,6 @@
-import ./fixtures { dates, flat_stage, noon, steady }
+import ./fixtures { dates, flat_stage, mild, noon, steady }
 import ./pack { Pack }
-import ./rates { BodyRates }
+import ./rates { BodyRates, Tolerance }
 
 fn run(
   stage: Stage,
@@ -151,6 +151,41 @@ test "meals are spread over the camp, until the pack runs out" {
   plan = StagePlan { ..steady(5000), camp_meals: ["dates", "dates", "dates", "dates"] }
   day = run(flat_stage(), plan, has_camp: true)
   expect minutes_of_eating(day) == [4 * 60, 9 * 60, 14 * 60]
-  expect day.missed_food.map(food => (food.due_ms, food.because.name))
-    == [(19 * hour_ms, "none_left")]
+  expect missed(day) == [(19 * hour_ms, "none_left")]
+}
+
+fn missed(day: StageReport) -> List<(Int, Text)> {
+  day.missed_food.map(food => (food.due_ms, food.because.name))
+}
+
+// This stomach holds one portion, and never empties.
+const blocked = BodyRates {
+  gut_kcal_per_hour: 0,
+  stomach_ml: Tolerance { slows_at: 59, stops_at: 60 },
+}
+
+test "a snack that's still waiting for room is reported, however the course ends" {
+  (cutoff_minutes, has_camp) = each((600, false), (600, true), (140, true))
+  plan = StagePlan {
+    ..steady(8000),
+    drink_ml_per_hour: 0,
+    snacks: ["dates", "dates", "dates"],
+    snack_every_minutes: 60,
+  }
+
+  day = run(Stage { ..flat_stage(), cutoff_minutes }, plan, blocked, has_camp)
+  expect missed(day) == [(2 * hour_ms, "no_room")]
+}
+
+test "so is a meal that's still waiting when the camp ends" {
+  plan = StagePlan { ..steady(5000), drink_ml_per_hour: 0, camp_meals: ["dates", "dates"] }
+  expect missed(run(flat_stage(), plan, blocked, has_camp: true)) == [(14 * hour_ms, "no_room")]
+}
+
+test "a meal that falls due in a camp's last step is reported" {
+  // The camp lasts for the last 40 seconds of the hour.
+  var stage = Stage { ..flat_stage(), cutoff_minutes: 60, hourly_weather: [mild] }
+  for edit leg in stage.legs { leg.segments[0].metres = 1780 }
+  day = run(stage, StagePlan { ..steady(3600), camp_meals: ["dates", "dates"] }, has_camp: true)
+  expect day.end.eaten_kcal == 150 and missed(day) == [(hour_ms - 20_000, "no_time")]
 }

@@ -7,6 +7,8 @@ pub type MissedBecause =
   | none_left
   // The stomach didn't make room for it before the stage, or the camp, was over.
   | no_room
+  // It fell due during the camp's last step, and food is only served as a step begins.
+  | no_time
 
 // A portion that fell due, and was never eaten.
 pub data MissedFood { name: Text, due_ms: Int, because: MissedBecause }
@@ -16,14 +18,14 @@ data Serving { name: Text, due_ms: Int }
 pub type Menu {
   upcoming: Deque<Serving> = Deque(),
   due: Deque<Serving> = Deque(),
-  pub readonly missed: List<MissedFood> = [],
+  missed: List<MissedFood> = [],
 }
 
 pub fn Menu.new() -> Menu { Menu {} }
 
 // Replaces whatever was still on the menu.
-pub fn Menu.schedule(edit self, names: [Text], first_ms: Int, every_ms: Int) {
-  @close()
+pub fn Menu.schedule(edit self, now_ms: Int, names: [Text], first_ms: Int, every_ms: Int) {
+  self = Menu { missed: @missed_by(now_ms) }
   for at, name in names {
     @upcoming.push_back(Serving { name, due_ms: first_ms + at * every_ms })
   }
@@ -51,10 +53,11 @@ pub fn Menu.serve(edit self, edit runner: Runner, now_ms: Int) {
   }
 }
 
-// Gives up on what hasn't been eaten, which stays in the pack.
-pub fn Menu.close(edit self) {
-  while @due.pop_front() is some(serving) { @missed.push(serving.missed(:no_room)) }
-  @upcoming = Deque()
+// Returns all that's been missed, if the menu ends now. What's left of it stays in the pack.
+pub fn Menu.missed_by(self, now_ms: Int) -> List<MissedFood> {
+  waiting = @due.map(serving => serving.missed(:no_room))
+  unserved = @upcoming.filter(serving => serving.due_ms < now_ms)
+  copy @missed + waiting + unserved.map(serving => serving.missed(:no_time))
 }
 
 fn Serving.missed(self, because: MissedBecause) -> MissedFood {
