@@ -4,11 +4,14 @@ import ./bottles { Checkpoint }
 import ./heat { Weather }
 import ./laws { is_weather_at, is_within_a_minute }
 import ./limits { Limit, MetresPerHour, choose_pace, stopping_limit }
-import ./menu { Menu }
+import ./menu { Menu, due_by }
 import ./plan { LegPlan, StagePlan }
 import ./report { Activity, Outcome, Reading, Split, StageReport, Step, pack_contents }
 import ./route { Leg, Segment, Stage }
-import ./rules { is_accounted_for, is_within_rations, keeps_the_rules, matches_packing }
+import ./rules {
+  ends_at, is_accounted_for, is_within_rations, keeps_the_rules, matches_packing, meals_due,
+  portions_due,
+}
 import ./runner { Runner }
 import ./slowdowns { find_slowdowns }
 import ./units { Calories, Millilitres, Minutes, StepMs, hour_ms, in_step, milli, minute_ms }
@@ -33,6 +36,22 @@ type Day {
   claim every split in @splits { matches_packing(split, @runner.pack.foods()) }
   claim every step in @steps { is_accounted_for(step.reading) }
   claim every method { @runner.pack.foods() == (old @runner).pack.foods() }
+  claim @now_ms == ends_at(@steps)
+  claim every method {
+    @stage == old @stage and @plan == old @plan and @now_ms >= old @now_ms
+  }
+  claim every method except [run, check_in] { @splits == old @splits }
+  claim every method except [run] { @finish_ms == old @finish_ms }
+  claim every method except [run, camp] {
+    every end_ms: Int {
+      if end_ms >= @now_ms { @portions_by(end_ms) == (old self).portions_by(end_ms) }
+    }
+  }
+
+// How many portions are eaten or missed, if the day ends at `end_ms`.
+spec fn Day.portions_by(self, end_ms: Int) -> Int {
+  @runner.pack.portions_eaten() + @menu.uneaten_by(end_ms)
+}
 
 // What ends a race early.
 type Halt = missed_cutoff | stopped(Limit)
@@ -41,6 +60,10 @@ pub fn run_day(edit runner: Runner, stage: Stage, plan: StagePlan, has_camp: Boo
   claim keeps_the_rules(result, stage, runner.pack.foods())
   claim runner.pack.foods() == (old runner).pack.foods()
   claim result.start == Reading.of(old runner) and result.end == Reading.of(runner)
+
+  // Each portion that fell due was eaten, or is reported as missed.
+  claim runner.pack.portions_eaten() - (old runner).pack.portions_eaten() + result.missed_food.size
+    == portions_due(stage, plan, has_camp, result.finish_ms, ends_at(result.steps))
 
   var day = Day { stage, plan, runner, start: Reading.of(runner) }
   var outcome = Outcome.reached_finish
@@ -67,12 +90,23 @@ pub fn run_day(edit runner: Runner, stage: Stage, plan: StagePlan, has_camp: Boo
 
 fn Day.run(edit self, has_camp: Bool) {
   require @splits.is_empty()
+  proved require @now_ms == 0 and @finish_ms is none
 
   claim is_within_rations(@splits, @stage)
+  claim @portions_by(@now_ms)
+    == (old self).portions_by(0) + portions_due(@stage, @plan, has_camp, @finish_ms, @now_ms)
 
   snack_ms = @plan.snack_every_minutes * minute_ms
   @menu.schedule(@now_ms, @plan.snacks, first_ms: snack_ms, every_ms: snack_ms)
   for at in 0..@stage.legs.size {
+    invariant @splits.size == at and is_within_rations(@splits, @stage)
+    invariant every end_ms: Int {
+      if end_ms >= @now_ms {
+        @portions_by(end_ms)
+          == (old self).portions_by(0) + due_by(end_ms, @plan.snacks.size, snack_ms, snack_ms)
+      }
+    }
+
     @check_in(@stage.legs[at].from, @plan.legs[at].water_ml)
     @run_leg(@stage.legs[at], @plan.legs[at])
   }
@@ -121,10 +155,20 @@ fn Day.run_segment(edit self, segment: Segment, planned_speed: MetresPerHour) {
 
 // The runner lies in the shade, and drinks to thirst as fast as the stomach can pass it on.
 fn Day.camp(edit self) {
+  claim @portions_by(@now_ms)
+    == (old self).portions_by(old @now_ms) + meals_due(@stage, @plan, old @now_ms, @now_ms)
+
   until_ms = @stage.hourly_weather.size * hour_ms
   meal_ms = (until_ms - @now_ms) / max(@plan.camp_meals.size, 1)
   @menu.schedule(@now_ms, @plan.camp_meals, first_ms: @now_ms, every_ms: meal_ms)
   while @now_ms < until_ms {
+    invariant @now_ms >= old @now_ms and every end_ms: Int {
+      if end_ms >= @now_ms {
+        @portions_by(end_ms)
+          == (old self).portions_by(old @now_ms) + meals_due(@stage, @plan, old @now_ms, end_ms)
+      }
+    }
+
     ms = @step_length(until_ms - @now_ms)
     @menu.serve(edit @runner, @now_ms)
     @runner.drink(min(@runner.thirst(), in_step(@runner.rates.gut_ml_per_hour * milli, ms)))
@@ -175,13 +219,14 @@ fn Day.step(
   proved require is_within_a_minute(@now_ms, ms)
   proved require is_weather_at(weather, @stage, @now_ms, is_shaded: activity is :in_camp)
 
-  @runner.pass_time(work, weather, ms)
-
   (from_ms, from_metre) = (@now_ms, @metre())
+  @runner.pass_time(work, weather, ms)
   @now_ms += ms
   @distance += distance
+
+  to_metre = @distance / parts_per_metre
   reading = Reading.of(@runner)
-  @steps.push(Step { from_ms, to_ms: @now_ms, from_metre, to_metre: @metre(), activity, reading })
+  @steps.push(Step { from_ms, to_ms: @now_ms, from_metre, to_metre, activity, reading })
 
   if stopping_limit(@runner.rates, reading.condition) is some(limit) { fail Halt.stopped(limit) }
 }

@@ -43,6 +43,8 @@ pub spec fn Pack.food_grams(self) -> Int {
   @supplies.sum(supply => (supply.food.portions - supply.eaten) * supply.food.grams)
 }
 
+pub spec fn Pack.portions_eaten(self) -> Int { @supplies.sum(supply => supply.eaten) }
+
 // In thousandths of a kcal.
 pub spec fn Pack.eaten_carbs(self) -> Int {
   @supplies.sum(supply => supply.eaten * (supply.food.kcal * supply.food.carb_percent * 10))

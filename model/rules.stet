@@ -1,7 +1,9 @@
 // The rules of NOTES.md, in terms of what a caller can see in a report. Only claims use these.
 
+import ./menu { due_by }
 import ./pack { Food }
-import ./report { Reading, Split, StageReport }
+import ./plan { StagePlan }
+import ./report { Reading, Split, StageReport, Step }
 import ./route { Stage }
 import ./slowdowns { is_explained }
 
@@ -27,6 +29,26 @@ pub spec fn is_within_rations(splits: [Split], stage: Stage) -> Bool {
     split.refill_ml
       <= if i < stage.legs.size { stage.legs[i].from.ration_ml } else { stage.finish.ration_ml }
   }
+}
+
+pub spec fn ends_at(steps: [Step]) -> Int { steps.last()?.to_ms else 0 }
+
+// How many snacks and meals fall due in a day that ends at `end_ms`.
+pub spec fn portions_due(
+  stage: Stage,
+  plan: StagePlan,
+  has_camp: Bool,
+  finish_ms: Int?,
+  end_ms: Int,
+) -> Int {
+  gap_ms = plan.snack_every_minutes * 60_000
+  snacks = due_by(finish_ms else end_ms, plan.snacks.size, gap_ms, gap_ms)
+  snacks + if has_camp and finish_ms is some(ms) { meals_due(stage, plan, ms, end_ms) } else { 0 }
+}
+
+pub spec fn meals_due(stage: Stage, plan: StagePlan, finish_ms: Int, end_ms: Int) -> Int {
+  gap_ms = (stage.hourly_weather.size * 3_600_000 - finish_ms) / max(plan.camp_meals.size, 1)
+  due_by(end_ms, plan.camp_meals.size, finish_ms, gap_ms)
 }
 
 pub spec fn keeps_the_rules(day: StageReport, stage: Stage, foods: [Food]) -> Bool {

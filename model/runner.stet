@@ -101,6 +101,8 @@ pub type Bite = eaten | no_room | none_left
 
 pub fn Runner.eat(edit self, name: Str) -> Bite {
   claim @carried() == (old self).carried()
+  claim @pack.portions_eaten()
+    == (old @pack).portions_eaten() + if result is :eaten { 1 } else { 0 }
 
   at = @pack.find(name) else return :none_left
   portion = Nutrients.in_portion(@pack.supplies[at].food)
