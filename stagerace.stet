@@ -1,7 +1,7 @@
 // Steps an imagined desert runner's heat, stomach, water and fuel through a stage race.
 
 import ./model/day { run_day }
-import ./model/pack { Pack }
+import ./model/pack { Pack, Packing }
 import ./model/plan { BadPlan, Plan }
 import ./model/rates { BodyRates }
 import ./model/report { Outcome, Reading, Report, StageReport }
@@ -14,9 +14,10 @@ const notice = "This is an imagined runner with assumed rates. It isn't medical 
 
 // Tries one plan on a race. The same arguments always give the same report.
 export fn simulate(race: [Stage], rates: BodyRates, plan: Plan) -> Report fails BadPlan {
+  spec packing = Packing { gear_grams: plan.gear_grams, foods: plan.foods }
   claim if succeeds {
     result.stages.size <= race.size
-      and every i, day in result.stages { keeps_the_rules(day, race[i], plan.foods) }
+      and every i, day in result.stages { keeps_the_rules(day, race[i], packing) }
   }
 
   // **No fresh start.**

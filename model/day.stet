@@ -9,8 +9,8 @@ import ./plan { LegPlan, StagePlan }
 import ./report { Activity, Outcome, Reading, Split, StageReport, Step, pack_contents }
 import ./route { Leg, Segment, Stage }
 import ./rules {
-  ends_at, is_accounted_for, is_within_rations, keeps_the_rules, matches_packing, meals_due,
-  portions_due,
+  ends_at, is_accounted_for, is_possible, is_within_rations, keeps_the_rules, matches_packing,
+  meals_due, portions_due,
 }
 import ./runner { Runner }
 import ./slowdowns { find_slowdowns }
@@ -33,12 +33,14 @@ type Day {
   steps: List<Step> = [],
 }
   claim @runner.bottles.taken_ml == @start.water_taken_ml + @splits.sum(split => split.refill_ml)
-  claim every split in @splits { matches_packing(split, @runner.pack.foods()) }
-  claim every step in @steps { is_accounted_for(step.reading) }
-  claim every method { @runner.pack.foods() == (old @runner).pack.foods() }
+  claim every split in @splits {
+    is_accounted_for(split.reading) and matches_packing(split, @runner.pack.packing())
+  }
+  claim every step in @steps { is_possible(step.reading, @runner.pack.packing()) }
+  claim every method { @runner.pack.packing() == (old @runner).pack.packing() }
   claim @now_ms == ends_at(@steps)
   claim every method {
-    @stage == old @stage and @plan == old @plan and @now_ms >= old @now_ms
+    @stage == old @stage and @plan == old @plan and @start == old @start and @now_ms >= old @now_ms
   }
   claim every method except [run, check_in] { @splits == old @splits }
   claim every method except [run] { @finish_ms == old @finish_ms }
@@ -57,8 +59,8 @@ spec fn Day.portions_by(self, end_ms: Int) -> Int {
 type Halt = missed_cutoff | stopped(Limit)
 
 pub fn run_day(edit runner: Runner, stage: Stage, plan: StagePlan, has_camp: Bool) -> StageReport {
-  claim keeps_the_rules(result, stage, runner.pack.foods())
-  claim runner.pack.foods() == (old runner).pack.foods()
+  claim keeps_the_rules(result, stage, runner.pack.packing())
+  claim runner.pack.packing() == (old runner).pack.packing()
   claim result.start == Reading.of(old runner) and result.end == Reading.of(runner)
 
   // Each portion that fell due was eaten, or is reported as missed.

@@ -48,7 +48,7 @@ pub fn Menu.schedule(edit self, now_ms: Int, names: [Text], first_ms: Int, every
 
 // Feeds the runner what's due, in order, for as long as their stomach has room.
 pub fn Menu.serve(edit self, edit runner: Runner, now_ms: Int) {
-  claim runner.pack.foods() == (old runner).pack.foods()
+  claim runner.pack.packing() == (old runner).pack.packing()
   claim identical(runner.bottles, (old runner).bottles)
   claim runner.carried() == (old runner).carried()
 

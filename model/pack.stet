@@ -21,23 +21,30 @@ pub fn Supply.left(self) -> Int { Int(@food.portions) - @eaten }
 pub type Pack { pub readonly gear_grams: Grams, pub readonly supplies: List<Supply> }
   // **Only what's packed.**
   claim every supply in @supplies { supply.eaten <= supply.food.portions }
-  claim every method { @foods() == (old self).foods() }
+  claim every method { @packing() == (old self).packing() }
 
 pub fn Pack.new(gear_grams: Grams, foods: [Food]) -> Pack {
-  claim result.foods() == foods
+  claim result.packing() == Packing { gear_grams, foods }
   claim every supply in result.supplies { supply.eaten == 0 }
 
   Pack { gear_grams, supplies: foods.map(food => Supply { food, eaten: 0 }) }
 }
 
 // What was packed before the race.
-pub spec fn Pack.foods(self) -> [Food] { @supplies.map(supply => supply.food) }
+pub spec data Packing { gear_grams: Int, foods: List<Food> }
+
+pub spec fn Pack.packing(self) -> Packing {
+  Packing { gear_grams: @gear_grams, foods: @supplies.map(supply => supply.food) }
+}
 
 pub fn Pack.grams(self) -> Int {
   @gear_grams + @supplies.sum(supply => supply.left() * supply.food.grams)
 }
 
 pub fn Pack.eaten_kcal(self) -> Int { @supplies.sum(supply => supply.eaten * supply.food.kcal) }
+
+// How many portions of each food are gone.
+pub spec fn Pack.eaten(self) -> [Int] { @supplies.map(supply => Int(supply.eaten)) }
 
 pub spec fn Pack.food_grams(self) -> Int {
   @supplies.sum(supply => (supply.food.portions - supply.eaten) * supply.food.grams)

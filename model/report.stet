@@ -2,7 +2,7 @@
 
 import ./limits { Condition, Limit, Pace }
 import ./menu { MissedFood }
-import ./rules { is_accounted_for }
+import ./rules { is_accounted_for, is_after_eating, is_fed_from_pack }
 import ./runner { Runner }
 import ./units { milli }
 
@@ -31,6 +31,8 @@ pub data Reading {
 
 pub fn Reading.of(runner: Runner) -> Reading {
   claim is_accounted_for(result)
+  claim is_after_eating(result, runner.pack.eaten(), runner.pack.packing())
+  claim is_fed_from_pack(result, runner.pack.packing())
 
   Reading {
     condition: runner.condition(),

@@ -35,7 +35,7 @@ pub type Runner {
         - ((old @pack).eaten_carbs() - old @stomach.contents.carbs)
   }
   // **Only what's packed.**
-  claim every method { @pack.foods() == (old @pack).foods() }
+  claim every method { @pack.packing() == (old @pack).packing() }
   // **Rations.**
   claim every method except [refill] { @bottles.taken_ml == old @bottles.taken_ml }
 
