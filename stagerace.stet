@@ -6,7 +6,7 @@ import ./model/plan { BadPlan, Plan }
 import ./model/rates { BodyRates }
 import ./model/report { Outcome, Reading, Report, StageReport }
 import ./model/route { Stage }
-import ./model/rules { keeps_the_rules }
+import ./model/rules { is_rested, keeps_the_rules }
 import ./model/runner { Runner }
 
 const notice = "This is an imagined runner with assumed rates. It isn't medical advice, "
@@ -20,7 +20,8 @@ export fn simulate(race: [Stage], rates: BodyRates, plan: Plan) -> Report fails 
       and every i, day in result.stages { keeps_the_rules(day, race[i], packing) }
   }
 
-  // **No fresh start.**
+  // **No fresh start,** after the first.
+  claim if succeeds and result.stages.first() is some(day) { is_rested(day.start, rates) }
   claim if succeeds {
     every i in 1..result.stages.size { result.stages[i].start == result.stages[i - 1].end }
   }
@@ -35,9 +36,18 @@ export fn simulate(race: [Stage], rates: BodyRates, plan: Plan) -> Report fails 
   plan.validate(race, rates)
 
   var runner = Runner(rates, Pack(plan.gear_grams, plan.foods))
+  spec fresh = runner
   var stages = List<StageReport>(), outcome = Outcome.reached_finish
   for at, stage in race {
     invariant if stages.last() is some(last) { last.end == Reading.of(runner) }
+    invariant if stages.first() is some(first) {
+      is_rested(first.start, rates)
+    } else {
+      runner == fresh
+    }
+
+    invariant stages.size == at and runner.pack.packing() == packing
+    invariant every i, day in stages { keeps_the_rules(day, race[i], packing) }
 
     day = run_day(edit runner, stage, plan.stages[at], has_camp: at < race.size - 1)
     outcome = day.outcome

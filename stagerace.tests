@@ -79,6 +79,18 @@ test "a dinner refills glycogen by just its carbohydrate" {
   expect fed.condition.glycogen_kcal - unfed.condition.glycogen_kcal == 3 * percent
 }
 
+test "a night with no food or water makes up nothing" {
+  var stage = flat_stage(ration_ml: 0)
+  stage.finish.ration_ml = 0
+  report = simulate([stage, stage], typical, plan_of([steady(8000), steady(8000)]))
+  evening = report.stages[0].splits[2].reading.condition
+  morning = report.stages[1].start.condition
+
+  // Resting for those 21½ hours costs 1,075 ml, and 322 kcal of glycogen.
+  expect morning.water_deficit_ml >= evening.water_deficit_ml + 1074
+  expect morning.glycogen_kcal <= evening.glycogen_kcal - 322
+}
+
 test "a missed cutoff ends the race" {
   race = [flat_stage(), flat_stage(), flat_stage()]
   report = simulate(race, typical, plan_of([steady(7000), steady(1000), steady(7000)]))

@@ -9,8 +9,8 @@ import ./plan { LegPlan, StagePlan }
 import ./report { Activity, Outcome, Reading, Split, StageReport, Step, pack_contents }
 import ./route { Leg, Segment, Stage }
 import ./rules {
-  ends_at, is_accounted_for, is_possible, is_within_rations, keeps_the_rules, matches_packing,
-  meals_due, portions_due,
+  follows_from, is_in_order, ends_at, is_accounted_for, is_possible, is_within_rations,
+  keeps_the_rules, matches_packing, meals_due, portions_due,
 }
 import ./runner { Runner }
 import ./slowdowns { find_slowdowns }
@@ -38,6 +38,14 @@ type Day {
   }
   claim every step in @steps { is_possible(step.reading, @runner.pack.packing()) }
   claim every method { @runner.pack.packing() == (old @runner).pack.packing() }
+  claim @start.leads_to(@runner)
+  claim every split in @splits {
+    follows_from(@start, split.reading) and split.reading.leads_to(@runner)
+  }
+  claim every step in @steps {
+    follows_from(@start, step.reading) and step.reading.leads_to(@runner)
+  }
+  claim is_in_order(@steps)
   claim @now_ms == ends_at(@steps)
   claim every method {
     @stage == old @stage and @plan == old @plan and @start == old @start and @now_ms >= old @now_ms

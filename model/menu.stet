@@ -50,6 +50,7 @@ pub fn Menu.schedule(edit self, now_ms: Int, names: [Text], first_ms: Int, every
 pub fn Menu.serve(edit self, edit runner: Runner, now_ms: Int) {
   claim runner.pack.packing() == (old runner).pack.packing()
   claim identical(runner.bottles, (old runner).bottles)
+  claim runner.descends_from(old runner)
   claim runner.carried() == (old runner).carried()
 
   // No portion is eaten early, and none leaves the menu unless it's eaten or missed.

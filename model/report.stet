@@ -2,7 +2,7 @@
 
 import ./limits { Condition, Limit, Pace }
 import ./menu { MissedFood }
-import ./rules { is_accounted_for, is_after_eating, is_fed_from_pack }
+import ./rules { follows_from, is_accounted_for, is_after_eating, is_fed_from_pack }
 import ./runner { Runner }
 import ./units { milli }
 
@@ -29,7 +29,28 @@ pub data Reading {
   burned_kcal: Int,
 }
 
+// The runner could have come from this reading, with nothing made up for free. It's `follows_from`
+// without the later reading's rounding, so that the slack doesn't add up over many steps.
+pub spec fn Reading.leads_to(self, runner: Runner) -> Bool {
+  body = runner.body
+  (@condition.water_deficit_ml + @water_absorbed_ml - @water_lost_ml - 1) * 1000
+      < body.water_deficit + body.water_absorbed - body.water_lost
+    and (@absorbed_kcal - @condition.glycogen_kcal - 1) * 1000
+      < body.energy_absorbed - body.glycogen
+    and @water_lost_ml * 1000 <= body.water_lost
+    and @water_absorbed_ml * 1000 <= body.water_absorbed
+    and @absorbed_kcal * 1000 <= body.energy_absorbed
+    and @burned_kcal * 1000 <= body.burned
+    and @water_drunk_ml * 1000 <= runner.bottles.drunk
+    and @eaten_kcal <= runner.pack.supplies.sum(supply => supply.eaten * supply.food.kcal)
+}
+
 pub fn Reading.of(runner: Runner) -> Reading {
+  claim result.leads_to(runner)
+  claim every earlier: Reading {
+    if earlier.leads_to(runner) { follows_from(earlier, result) }
+  }
+
   claim is_accounted_for(result)
   claim is_after_eating(result, runner.pack.eaten(), runner.pack.packing())
   claim is_fed_from_pack(result, runner.pack.packing())

@@ -3,6 +3,7 @@
 import ./menu { due_by }
 import ./pack { Packing }
 import ./plan { StagePlan }
+import ./rates { BodyRates }
 import ./report { Reading, Split, StageReport, Step }
 import ./route { Stage }
 import ./slowdowns { is_explained }
@@ -53,6 +54,40 @@ pub spec fn is_within_rations(splits: [Split], stage: Stage) -> Bool {
   }
 }
 
+// **No fresh start.** From any reading to any later one, however long after, what's lost is owed
+// until it's absorbed, and nothing else refills glycogen. The slack is for rounding each number
+// down.
+pub spec fn follows_from(earlier: Reading, later: Reading) -> Bool {
+  lost = later.water_lost_ml - earlier.water_lost_ml
+  absorbed = later.water_absorbed_ml - earlier.water_absorbed_ml
+  fed = later.absorbed_kcal - earlier.absorbed_kcal
+  later.condition.water_deficit_ml >= earlier.condition.water_deficit_ml + lost - absorbed - 2
+    and later.condition.glycogen_kcal <= earlier.condition.glycogen_kcal + fed + 1
+    and lost >= 0
+    and absorbed >= 0
+    and fed >= 0
+    and later.eaten_kcal >= earlier.eaten_kcal
+    and later.water_drunk_ml >= earlier.water_drunk_ml
+    and later.burned_kcal >= earlier.burned_kcal
+}
+
+spec fn carries_its_deficits(day: StageReport) -> Bool {
+  follows_from(day.start, day.end)
+    and (every split in day.splits { is_between(day.start, split.reading, day.end) })
+    and (every step in day.steps { is_between(day.start, step.reading, day.end) })
+    and is_in_order(day.steps)
+}
+
+spec fn is_between(start: Reading, reading: Reading, end: Reading) -> Bool {
+  follows_from(start, reading) and follows_from(reading, end)
+}
+
+pub spec fn is_in_order(steps: [Step]) -> Bool {
+  every j in 0..steps.size {
+    every i in 0..j { follows_from(steps[i].reading, steps[j].reading) }
+  }
+}
+
 pub spec fn ends_at(steps: [Step]) -> Int { steps.last()?.to_ms else 0 }
 
 // How many snacks and meals fall due in a day that ends at `end_ms`.
@@ -73,18 +108,37 @@ pub spec fn meals_due(stage: Stage, plan: StagePlan, finish_ms: Int, end_ms: Int
   due_by(end_ms, plan.camp_meals.size, finish_ms, gap_ms)
 }
 
+// Only the race's first reading is like this.
+pub spec fn is_rested(reading: Reading, rates: BodyRates) -> Bool {
+  condition = reading.condition
+  condition.glycogen_kcal == rates.glycogen_kcal
+    and condition.core_rise_millidegrees == 0
+    and condition.water_deficit_ml == 0
+    and condition.stomach_ml == 0
+    and reading.water_ml == 0
+    and reading.water_taken_ml == 0
+    and reading.water_drunk_ml == 0
+    and reading.water_absorbed_ml == 0
+    and reading.water_lost_ml == 0
+    and reading.eaten_kcal == 0
+    and reading.absorbed_kcal == 0
+    and reading.burned_kcal == 0
+}
+
 // This holds of every reading in a report.
 pub spec fn is_possible(reading: Reading, packing: Packing) -> Bool {
   is_accounted_for(reading) and is_fed_from_pack(reading, packing)
 }
 
 pub spec fn keeps_the_rules(day: StageReport, stage: Stage, packing: Packing) -> Bool {
+  opaque
   is_within_rations(day.splits, stage)
     and day.end.water_taken_ml
       == day.start.water_taken_ml + day.splits.sum(split => split.refill_ml)
     and (every split in day.splits {
       is_accounted_for(split.reading) and matches_packing(split, packing)
     })
+    and carries_its_deficits(day)
     and is_possible(day.start, packing)
     and is_possible(day.end, packing)
     and (every step in day.steps { is_possible(step.reading, packing) })

@@ -36,8 +36,26 @@ pub type Runner {
   }
   // **Only what's packed.**
   claim every method { @pack.packing() == (old @pack).packing() }
+  // **No fresh start.**
+  claim every method { @descends_from(old self) }
   // **Rations.**
   claim every method except [refill] { @bottles.taken_ml == old @bottles.taken_ml }
+
+// No total has fallen, and only what was absorbed has made up for water or glycogen.
+pub spec fn Runner.descends_from(self, earlier: Runner) -> Bool {
+  lost = @body.water_lost - earlier.body.water_lost
+  absorbed = @body.water_absorbed - earlier.body.water_absorbed
+  fed = @body.energy_absorbed - earlier.body.energy_absorbed
+  @body.water_deficit >= earlier.body.water_deficit + lost - absorbed
+    and @body.glycogen <= earlier.body.glycogen + fed
+    and lost >= 0
+    and absorbed >= 0
+    and fed >= 0
+    and @body.burned >= earlier.body.burned
+    and @bottles.drunk >= earlier.bottles.drunk
+    and @pack.supplies.sum(supply => supply.eaten * supply.food.kcal)
+      >= earlier.pack.supplies.sum(supply => supply.eaten * supply.food.kcal)
+}
 
 // A rested runner, with empty bottles and an empty stomach.
 pub fn Runner.new(rates: BodyRates, take pack: Pack) -> Runner {
