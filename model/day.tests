@@ -1,4 +1,5 @@
 import ./fixtures { dates, flat_stage, mild, noon, steady }
+import ./limits { Pace }
 import ./pack { Pack }
 import ./rates { BodyRates, Tolerance }
 
@@ -19,6 +20,14 @@ test "an unhindered runner's splits are the planned ones" {
   expect day.splits.map(split => (split.checkpoint, split.metre, split.elapsed_ms))
     == [("Start", 0, 0), ("Well", 10_000, 75 * minute_ms), ("Camp", 20_000, 205 * minute_ms)]
   expect day.outcome == :reached_finish and day.finish_ms == 205 * minute_ms
+}
+
+test "a limit is blamed only for a speed that it doesn't allow" {
+  // With 1.5 kg of water the runner weighs 76.5 kg, so a kilometre costs 72.675 kcal, and full
+  // effort is 12,383 metres an hour.
+  (planned_speed, limit) = each((12_383, none), (12_384, some(Limit.effort)))
+  expect run(flat_stage(), steady(planned_speed)).steps[0].activity
+    == :running(Pace { planned_speed, speed: 12_383, limit })
 }
 
 test "bottles are topped up on the way, and the finish gives its whole ration" {

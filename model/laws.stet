@@ -2,8 +2,9 @@
 // slip in one can't change the other.
 
 import ./heat { Weather }
-import ./rates { BodyRates }
-import ./route { Stage }
+import ./limits { Condition, Limit, Pace }
+import ./rates { BodyRates, Tolerance }
+import ./route { Segment, Stage }
 import ./stomach { Nutrients }
 
 // In a step, a stomach passes on all that it can at this effort, and no more. It may be a calorie
@@ -34,4 +35,55 @@ pub spec fn is_weather_at(weather: Weather, stage: Stage, now_ms: Int, is_shaded
   weather.celsius == given.celsius
     and weather.humidity_percent == given.humidity_percent
     and weather.sun_watts == if is_shaded { 0 } else { given.sun_watts }
+}
+
+// What a kilometre of this segment costs, in thousandths of a kcal.
+pub spec fn cost_per_km(rates: BodyRates, load_grams: Int, segment: Segment) -> Int {
+  grams = rates.grams + load_grams
+  (grams * rates.running_cost * segment.ground_cost_percent + 99_999) / 100_000
+    + grams * rates.climbing_cost * segment.climb_metres / segment.metres
+}
+
+// The most that a limit lets the runner burn on moving, in thousandths of a kcal an hour.
+pub spec fn work_limit(rates: BodyRates, condition: Condition, limit: Limit) -> Int {
+  opaque
+  full = rates.max_work_kcal_per_hour * 1000
+  on_fat = rates.max_work_kcal_per_hour * 10 * rates.work_percent_on_fat
+  low = rates.low_glycogen_kcal
+  match limit {
+    :effort => full
+    :heat => share_left(full, rates.heat_millidegrees, condition.core_rise_millidegrees)
+    :water => share_left(full, rates.water_deficit_ml, condition.water_deficit_ml)
+    :fuel => if condition.glycogen_kcal >= low {
+      full
+    } else {
+      on_fat + (full - on_fat) * condition.glycogen_kcal / low
+    }
+    :stomach => share_left(full, rates.stomach_ml, condition.stomach_ml)
+  }
+}
+
+spec fn share_left(work: Int, tolerance: Tolerance, level: Int) -> Int {
+  span = tolerance.stops_at - tolerance.slows_at
+  margin = tolerance.stops_at - level
+  if margin >= span { work } else if margin <= 0 { 0 } else { work * margin / span }
+}
+
+// **Named slowdowns.** Every limit allows this speed. If one is named, it's the tightest, and it
+// wouldn't allow another metre an hour.
+pub spec fn is_fastest_allowed(
+  pace: Pace,
+  rates: BodyRates,
+  condition: Condition,
+  cost: Int,
+) -> Bool {
+  opaque
+  every limit: Limit {
+    allowed = work_limit(rates, condition, limit)
+    pace.speed * cost <= allowed * 1000
+      and if pace.limit is some(named) {
+        least = work_limit(rates, condition, named)
+        least <= allowed and (pace.speed + 1) * cost > least * 1000
+      }
+  }
 }

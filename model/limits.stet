@@ -1,6 +1,7 @@
 // Decides how fast the runner can go, and which limit is to blame if that's slower than planned.
 
 import ./heat { Millidegrees }
+import ./laws { is_fastest_allowed, work_limit }
 import ./rates { BodyRates, Tolerance }
 import ./units { Calories, milli }
 
@@ -49,14 +50,7 @@ pub fn choose_pace(
   claim never panics
   claim result.planned_speed == planned_speed
 
-  // **Named slowdowns.** Every limit allows this speed, and the one that's named allows no more.
-  claim every limit: Limit {
-    result.speed * cost <= allowed_work(rates, condition, limit) * 1000
-  }
-
-  claim if result.limit is some(limit) {
-    (result.speed + 1) * cost > allowed_work(rates, condition, limit) * 1000
-  }
+  claim is_fastest_allowed(result, rates, condition, cost)
 
   // The runner is never sent to mend something that isn't wrong.
   claim if result.limit is some(limit) {
@@ -89,6 +83,7 @@ fn tightest_limit(rates: BodyRates, condition: Condition) -> Limit {
 // Returns the most that this limit lets the runner burn on moving, in an hour.
 fn allowed_work(rates: BodyRates, condition: Condition, limit: Limit) -> Calories {
   claim result <= rates.max_work_kcal_per_hour * milli
+  claim result == work_limit(rates, condition, limit)
 
   full = rates.max_work_kcal_per_hour * milli
   match limit {

@@ -5,7 +5,7 @@ import ./body { Body, effort_of }
 import ./bottles { Bottles, Checkpoint }
 import ./heat { Weather }
 import ./limits { CaloriesPerKm, Condition }
-import ./laws { is_digested }
+import ./laws { cost_per_km, is_digested }
 import ./pack { Pack }
 import ./rates { BodyRates }
 import ./route { Segment }
@@ -89,6 +89,8 @@ pub fn Runner.load(self) -> Int {
 }
 
 pub fn Runner.cost_of(self, segment: Segment) -> CaloriesPerKm {
+  claim result == cost_per_km(@rates, @carried() / 1000, segment)
+
   grams = @rates.grams + @load() / milli
   level = (grams * @rates.running_cost * segment.ground_cost_percent).ceil_div(1000 * 100)
   level + grams * @rates.climbing_cost * segment.climb_metres / segment.metres
