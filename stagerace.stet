@@ -16,8 +16,9 @@ const notice = "This is an imagined runner with assumed rates. It isn't medical 
 export fn simulate(race: [Stage], rates: BodyRates, plan: Plan) -> Report fails BadPlan {
   spec packing = Packing { gear_grams: plan.gear_grams, foods: plan.foods }
   claim if succeeds {
-    result.stages.size <= race.size
-      and every i, day in result.stages { keeps_the_rules(day, race[i], packing) }
+    result.stages.size <= race.size and every i, day in result.stages {
+      i < plan.stages.size and keeps_the_rules(day, race[i], plan.stages[i], rates, packing)
+    }
   }
 
   // **No fresh start,** after the first.
@@ -46,8 +47,10 @@ export fn simulate(race: [Stage], rates: BodyRates, plan: Plan) -> Report fails 
       runner == fresh
     }
 
-    invariant stages.size == at and runner.pack.packing() == packing
-    invariant every i, day in stages { keeps_the_rules(day, race[i], packing) }
+    invariant stages.size == at and runner.pack.packing() == packing and runner.rates == rates
+    invariant every i, day in stages {
+      i < plan.stages.size and keeps_the_rules(day, race[i], plan.stages[i], rates, packing)
+    }
 
     day = run_day(edit runner, stage, plan.stages[at], has_camp: at < race.size - 1)
     outcome = day.outcome

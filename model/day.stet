@@ -9,8 +9,9 @@ import ./plan { LegPlan, StagePlan }
 import ./report { Activity, Outcome, Reading, Split, StageReport, Step, pack_contents }
 import ./route { Leg, Segment, Stage }
 import ./rules {
-  follows_from, is_in_order, ends_at, is_accounted_for, is_possible, is_within_rations,
-  keeps_the_rules, matches_packing, meals_due, portions_due,
+  is_all_paced, is_paced, metres_to, metres_to_leg, follows_from, is_in_order, ends_at,
+  is_accounted_for, is_possible, is_within_rations, keeps_the_rules, matches_packing, meals_due,
+  portions_due,
 }
 import ./runner { Runner }
 import ./slowdowns { find_slowdowns }
@@ -37,7 +38,9 @@ type Day {
     is_accounted_for(split.reading) and matches_packing(split, @runner.pack.packing())
   }
   claim every step in @steps { is_possible(step.reading, @runner.pack.packing()) }
-  claim every method { @runner.pack.packing() == (old @runner).pack.packing() }
+  claim every method {
+    @runner.pack.packing() == (old @runner).pack.packing() and @runner.rates == old @runner.rates
+  }
   claim @start.leads_to(@runner)
   claim every split in @splits {
     follows_from(@start, split.reading) and split.reading.leads_to(@runner)
@@ -46,7 +49,13 @@ type Day {
     follows_from(@start, step.reading) and step.reading.leads_to(@runner)
   }
   claim is_in_order(@steps)
+  claim is_all_paced(@splits, @steps, @stage, @plan, @runner.rates)
   claim @now_ms == ends_at(@steps)
+  claim every step in @steps { step.from_ms < @now_ms }
+  claim every split in @splits {
+    split.elapsed_ms <= @splits[@splits.size - 1].elapsed_ms <= @now_ms
+  }
+  claim if @splits.size > 0 { @splits[0].elapsed_ms == 0 } else { @now_ms == 0 }
   claim every method {
     @stage == old @stage and @plan == old @plan and @start == old @start and @now_ms >= old @now_ms
   }
@@ -63,12 +72,26 @@ spec fn Day.portions_by(self, end_ms: Int) -> Int {
   @runner.pack.portions_eaten() + @menu.uneaten_by(end_ms)
 }
 
+// The reading that the next step follows.
+spec fn Day.latest(self) -> Reading {
+  if @splits.last() is some(split) and split.elapsed_ms == @now_ms { return split.reading }
+  @steps.last()?.reading else @start
+}
+
+// Between steps, the latest reading is still true of the runner.
+spec fn Day.is_between_steps(self) -> Bool { @splits.size > 0 and @latest().shows(@runner) }
+
+spec fn Day.may_go(self, activity: Activity) -> Bool {
+  @splits.size > 0
+    and is_paced(activity, @distance / parts_per_metre, @latest(), @stage, @plan, @runner.rates)
+}
+
 // What ends a race early.
 type Halt = missed_cutoff | stopped(Limit)
 
 pub fn run_day(edit runner: Runner, stage: Stage, plan: StagePlan, has_camp: Bool) -> StageReport {
-  claim keeps_the_rules(result, stage, runner.pack.packing())
-  claim runner.pack.packing() == (old runner).pack.packing()
+  claim keeps_the_rules(result, stage, plan, runner.rates, runner.pack.packing())
+  claim runner.pack.packing() == (old runner).pack.packing() and runner.rates == (old runner).rates
   claim result.start == Reading.of(old runner) and result.end == Reading.of(runner)
 
   // Each portion that fell due was eaten, or is reported as missed.
@@ -100,7 +123,7 @@ pub fn run_day(edit runner: Runner, stage: Stage, plan: StagePlan, has_camp: Boo
 
 fn Day.run(edit self, has_camp: Bool) {
   require @splits.is_empty()
-  proved require @now_ms == 0 and @finish_ms is none
+  proved require @now_ms == 0 and @distance == 0 and @finish_ms is none
 
   claim is_within_rations(@splits, @stage)
   claim @portions_by(@now_ms)
@@ -109,6 +132,7 @@ fn Day.run(edit self, has_camp: Bool) {
   snack_ms = @plan.snack_every_minutes * minute_ms
   @menu.schedule(@now_ms, @plan.snacks, first_ms: snack_ms, every_ms: snack_ms)
   for at in 0..@stage.legs.size {
+    invariant @distance == metres_to_leg(@stage, at) * parts_per_metre
     invariant @splits.size == at and is_within_rations(@splits, @stage)
     invariant every end_ms: Int {
       if end_ms >= @now_ms {
@@ -118,7 +142,7 @@ fn Day.run(edit self, has_camp: Bool) {
     }
 
     @check_in(@stage.legs[at].from, @plan.legs[at].water_ml)
-    @run_leg(@stage.legs[at], @plan.legs[at])
+    @run_leg(at)
   }
 
   @check_in(@stage.finish, none)
@@ -127,6 +151,8 @@ fn Day.run(edit self, has_camp: Bool) {
 }
 
 fn Day.check_in(edit self, checkpoint: Checkpoint, wanted_ml: Millilitres?) {
+  claim @is_between_steps() and @distance == old @distance
+
   metre = @metre()
   refill_ml = @runner.refill(checkpoint, wanted_ml)
   @splits.push(Split {
@@ -139,21 +165,46 @@ fn Day.check_in(edit self, checkpoint: Checkpoint, wanted_ml: Millilitres?) {
   })
 }
 
-fn Day.run_leg(edit self, leg: Leg, plan: LegPlan) {
-  @rest(plan.rest_minutes)
-  for at, segment in leg.segments { @run_segment(segment, plan.speeds[at]) }
+fn Day.run_leg(edit self, leg: Size) {
+  proved require @is_between_steps() and @distance == metres_to_leg(@stage, leg) * parts_per_metre
+
+  claim if succeeds {
+    @distance == metres_to_leg(@stage, leg + 1) * parts_per_metre
+  }
+
+  @rest(@plan.legs[leg].rest_minutes)
+  for part in 0..@stage.legs[leg].segments.size {
+    invariant @is_between_steps() and @distance == metres_to(@stage, leg, part) * parts_per_metre
+
+    @run_segment(leg, part)
+  }
 }
 
 fn Day.rest(edit self, minutes: Minutes) {
+  proved require @is_between_steps()
+
+  claim if succeeds { @is_between_steps() and @distance == old @distance }
+
   until_ms = @now_ms + minutes * minute_ms
   while @now_ms < until_ms {
     @step_on_course(:at_checkpoint, @step_length(until_ms - @now_ms))
   }
 }
 
-fn Day.run_segment(edit self, segment: Segment, planned_speed: MetresPerHour) {
+fn Day.run_segment(edit self, leg: Size, part: Size) {
+  proved require @is_between_steps() and @distance == metres_to(@stage, leg, part) * parts_per_metre
+
+  claim if succeeds {
+    @is_between_steps() and @distance == metres_to(@stage, leg, part + 1) * parts_per_metre
+  }
+
+  segment = @stage.legs[leg].segments[part]
+  planned_speed = @plan.legs[leg].speeds[part]
   var left = segment.metres * parts_per_metre
   while left > 0 {
+    invariant @is_between_steps() and 0 <= left <= segment.metres * parts_per_metre
+    invariant @distance + left == old @distance + segment.metres * parts_per_metre
+
     cost = @runner.cost_of(segment)
     pace = choose_pace(@runner.rates, @runner.condition(), cost, planned_speed)
     ms = @step_length(if pace.speed == 0 { minute_ms } else { left.ceil_div(pace.speed) })
@@ -165,6 +216,8 @@ fn Day.run_segment(edit self, segment: Segment, planned_speed: MetresPerHour) {
 
 // The runner lies in the shade, and drinks to thirst as fast as the stomach can pass it on.
 fn Day.camp(edit self) {
+  proved require @splits.size > 0
+
   claim @portions_by(@now_ms)
     == (old self).portions_by(old @now_ms) + meals_due(@stage, @plan, old @now_ms, @now_ms)
 
@@ -199,6 +252,11 @@ fn Day.step_on_course(
   work: Calories = 0,
 ) {
   proved require is_within_a_minute(@now_ms, ms) and activity is not :in_camp
+  proved require @may_go(activity)
+
+  claim if succeeds {
+    @is_between_steps() and @distance == old @distance + distance
+  }
 
   // Running or resting, the runner takes as much of the plan's sip as the bottles hold, and as the
   // stomach has room for after any food.
@@ -228,6 +286,9 @@ fn Day.step(
   // The whole step is spent in the weather of its own hour.
   proved require is_within_a_minute(@now_ms, ms)
   proved require is_weather_at(weather, @stage, @now_ms, is_shaded: activity is :in_camp)
+  proved require @may_go(activity)
+
+  claim @is_between_steps() and @distance == old @distance + distance
 
   (from_ms, from_metre) = (@now_ms, @metre())
   @runner.pass_time(work, weather, ms)

@@ -48,7 +48,7 @@ pub fn Menu.schedule(edit self, now_ms: Int, names: [Text], first_ms: Int, every
 
 // Feeds the runner what's due, in order, for as long as their stomach has room.
 pub fn Menu.serve(edit self, edit runner: Runner, now_ms: Int) {
-  claim runner.pack.packing() == (old runner).pack.packing()
+  claim runner.pack.packing() == (old runner).pack.packing() and runner.rates == (old runner).rates
   claim identical(runner.bottles, (old runner).bottles)
   claim runner.descends_from(old runner)
   claim runner.carried() == (old runner).carried()

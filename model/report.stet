@@ -29,6 +29,11 @@ pub data Reading {
   burned_kcal: Int,
 }
 
+// Its condition and load are this runner's.
+pub spec fn Reading.shows(self, runner: Runner) -> Bool {
+  runner.is_in(@condition) and @load_grams == runner.carried() / 1000
+}
+
 // The runner could have come from this reading, with nothing made up for free. It's `follows_from`
 // without the later reading's rounding, so that the slack doesn't add up over many steps.
 pub spec fn Reading.leads_to(self, runner: Runner) -> Bool {
@@ -46,7 +51,7 @@ pub spec fn Reading.leads_to(self, runner: Runner) -> Bool {
 }
 
 pub fn Reading.of(runner: Runner) -> Reading {
-  claim result.leads_to(runner)
+  claim result.shows(runner) and result.leads_to(runner)
   claim every earlier: Reading {
     if earlier.leads_to(runner) { follows_from(earlier, result) }
   }

@@ -1,10 +1,11 @@
 // The rules of NOTES.md, in terms of what a caller can see in a report. Only claims use these.
 
+import ./laws { cost_per_km, is_fastest_allowed }
 import ./menu { due_by }
 import ./pack { Packing }
 import ./plan { StagePlan }
 import ./rates { BodyRates }
-import ./report { Reading, Split, StageReport, Step }
+import ./report { Activity, Reading, Split, StageReport, Step }
 import ./route { Stage }
 import ./slowdowns { is_explained }
 
@@ -88,6 +89,63 @@ pub spec fn is_in_order(steps: [Step]) -> Bool {
   }
 }
 
+// **Named slowdowns.** A step that's run has the plan's speed for the ground where it begins, and
+// is as fast as the limits allow a runner who's in the state of the reading before it.
+pub spec fn is_paced(
+  activity: Activity,
+  metre: Int,
+  before: Reading,
+  stage: Stage,
+  plan: StagePlan,
+  rates: BodyRates,
+) -> Bool {
+  opaque
+  :running(pace) = activity else return true
+  any leg in 0..min(stage.legs.size, plan.legs.size) {
+    any part in 0..min(stage.legs[leg].segments.size, plan.legs[leg].speeds.size) {
+      segment = stage.legs[leg].segments[part]
+      0 <= metre - metres_to(stage, leg, part) < segment.metres
+        and pace.planned_speed == plan.legs[leg].speeds[part]
+        and is_fastest_allowed(
+          pace,
+          rates,
+          before.condition,
+          cost_per_km(rates, before.load_grams, segment),
+        )
+    }
+  }
+}
+
+// How far it is to the beginning of a leg.
+pub spec fn metres_to_leg(stage: Stage, leg: Int) -> Int {
+  if not (0 <= leg <= stage.legs.size) { return 0 }
+  stage.legs[..leg].sum(earlier => earlier.segments.sum(segment => segment.metres))
+}
+
+pub spec fn metres_to(stage: Stage, leg: Int, part: Int) -> Int {
+  if not (0 <= leg < stage.legs.size and 0 <= part <= stage.legs[leg].segments.size) { return 0 }
+  metres_to_leg(stage, leg) + stage.legs[leg].segments[..part].sum(segment => segment.metres)
+}
+
+// The reading before a step is that of a split at that moment, or else that of the step before.
+pub spec fn is_all_paced(
+  splits: [Split],
+  steps: [Step],
+  stage: Stage,
+  plan: StagePlan,
+  rates: BodyRates,
+) -> Bool {
+  every i, step in steps {
+    (any split in splits {
+      split.elapsed_ms == step.from_ms
+        and is_paced(step.activity, step.from_metre, split.reading, stage, plan, rates)
+    })
+      or (i > 0
+        and (every split in splits { split.elapsed_ms != step.from_ms })
+        and is_paced(step.activity, step.from_metre, steps[i - 1].reading, stage, plan, rates))
+  }
+}
+
 pub spec fn ends_at(steps: [Step]) -> Int { steps.last()?.to_ms else 0 }
 
 // How many snacks and meals fall due in a day that ends at `end_ms`.
@@ -130,7 +188,13 @@ pub spec fn is_possible(reading: Reading, packing: Packing) -> Bool {
   is_accounted_for(reading) and is_fed_from_pack(reading, packing)
 }
 
-pub spec fn keeps_the_rules(day: StageReport, stage: Stage, packing: Packing) -> Bool {
+pub spec fn keeps_the_rules(
+  day: StageReport,
+  stage: Stage,
+  plan: StagePlan,
+  rates: BodyRates,
+  packing: Packing,
+) -> Bool {
   opaque
   is_within_rations(day.splits, stage)
     and day.end.water_taken_ml
@@ -143,4 +207,5 @@ pub spec fn keeps_the_rules(day: StageReport, stage: Stage, packing: Packing) ->
     and is_possible(day.end, packing)
     and (every step in day.steps { is_possible(step.reading, packing) })
     and (every step in day.steps { is_explained(step, day.slowdowns) })
+    and is_all_paced(day.splits, day.steps, stage, plan, rates)
 }

@@ -64,7 +64,17 @@ pub fn Runner.new(rates: BodyRates, take pack: Pack) -> Runner {
   Runner { rates, pack, bottles: Bottles(), stomach: Stomach(), body: Body(rates) }
 }
 
+pub spec fn Runner.is_in(self, condition: Condition) -> Bool {
+  calories_per_degree = @rates.grams * 830 / 1000
+  condition.core_rise_millidegrees == @body.stored_heat * 1000 / calories_per_degree
+    and condition.water_deficit_ml == @body.water_deficit / 1000
+    and condition.glycogen_kcal == @body.glycogen / 1000
+    and condition.stomach_ml == (@stomach.contents.water + @stomach.contents.solids) / 1000
+}
+
 pub fn Runner.condition(self) -> Condition {
+  claim @is_in(result)
+
   Condition {
     core_rise_millidegrees: @body.core_rise(@rates),
     water_deficit_ml: @body.water_deficit / milli,
