@@ -21,6 +21,13 @@ export fn simulate(race: [Stage], rates: BodyRates, plan: Plan) -> Report fails 
     }
   }
 
+  // The race goes on until a stage isn't finished, and its outcome is that of the last stage.
+  claim if succeeds {
+    result.outcome == (result.stages.last()?.outcome else :reached_finish)
+      and (result.outcome is not :reached_finish or result.stages.size == race.size)
+      and every i in 1..result.stages.size { result.stages[i - 1].outcome is :reached_finish }
+  }
+
   // **No fresh start,** after the first.
   claim if succeeds and result.stages.first() is some(day) { is_rested(day.start, rates) }
   claim if succeeds {
@@ -47,6 +54,7 @@ export fn simulate(race: [Stage], rates: BodyRates, plan: Plan) -> Report fails 
       runner == fresh
     }
 
+    invariant outcome is :reached_finish and every day in stages { day.outcome is :reached_finish }
     invariant stages.size == at and runner.pack.packing() == packing and runner.rates == rates
     invariant every i, day in stages {
       i < plan.stages.size and keeps_the_rules(day, race[i], plan.stages[i], rates, packing)

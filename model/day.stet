@@ -9,9 +9,9 @@ import ./plan { LegPlan, StagePlan }
 import ./report { Activity, Outcome, Reading, Split, StageReport, Step, pack_contents }
 import ./route { Leg, Segment, Stage }
 import ./rules {
-  is_all_paced, is_paced, metres_to, metres_to_leg, follows_from, is_in_order, ends_at,
-  is_accounted_for, is_possible, is_within_rations, keeps_the_rules, matches_packing, meals_due,
-  portions_due,
+  is_short_of_stopping, is_all_paced, is_paced, metres_to, metres_to_leg, follows_from, is_in_order,
+  ends_at, is_accounted_for, is_possible, is_within_rations, keeps_the_rules, matches_packing,
+  meals_due, portions_due,
 }
 import ./runner { Runner }
 import ./slowdowns { find_slowdowns }
@@ -60,6 +60,14 @@ type Day {
     @stage == old @stage and @plan == old @plan and @start == old @start and @now_ms >= old @now_ms
   }
   claim every method except [run, check_in] { @splits == old @splits }
+  claim every method {
+    if succeeds and is_short_of_stopping(old @steps, @runner.rates) {
+      is_short_of_stopping(@steps, @runner.rates)
+    }
+  }
+  claim every method except [run, camp, step] {
+    @now_ms <= max(old @now_ms, @stage.cutoff_minutes * minute_ms)
+  }
   claim every method except [run] { @finish_ms == old @finish_ms }
   claim every method except [run, camp] {
     every end_ms: Int {
@@ -126,6 +134,12 @@ fn Day.run(edit self, has_camp: Bool) {
   proved require @now_ms == 0 and @distance == 0 and @finish_ms is none
 
   claim is_within_rations(@splits, @stage)
+  claim if succeeds {
+    @splits.size == @stage.legs.size + 1
+      and @finish_ms == @splits[@stage.legs.size].elapsed_ms
+      and @splits[@stage.legs.size].elapsed_ms <= @stage.cutoff_minutes * minute_ms
+  }
+
   claim @portions_by(@now_ms)
     == (old self).portions_by(0) + portions_due(@stage, @plan, has_camp, @finish_ms, @now_ms)
 

@@ -47,11 +47,13 @@ pub spec fn matches_packing(split: Split, packing: Packing) -> Bool {
     }
 }
 
-// **Rations.** Each checkpoint gives water once, and within its ration.
+// **Rations.** Each checkpoint gives water once, where it stands, and within its ration.
 pub spec fn is_within_rations(splits: [Split], stage: Stage) -> Bool {
   splits.size <= stage.legs.size + 1 and every i, split in splits {
-    split.refill_ml
-      <= if i < stage.legs.size { stage.legs[i].from.ration_ml } else { stage.finish.ration_ml }
+    checkpoint = if i < stage.legs.size { stage.legs[i].from } else { stage.finish }
+    split.checkpoint == checkpoint.name
+      and split.metre == metres_to_leg(stage, i)
+      and 0 <= split.refill_ml <= checkpoint.ration_ml
   }
 }
 
@@ -146,6 +148,21 @@ pub spec fn is_all_paced(
   }
 }
 
+pub spec fn is_short_of_stopping(steps: [Step], rates: BodyRates) -> Bool {
+  every step in steps {
+    step.reading.condition.core_rise_millidegrees < rates.heat_millidegrees.stops_at
+      and step.reading.condition.water_deficit_ml < rates.water_deficit_ml.stops_at
+  }
+}
+
+// The runner came through every checkpoint in time, and never reached a level that ends the race.
+spec fn is_finished(day: StageReport, stage: Stage, rates: BodyRates) -> Bool {
+  day.splits.size == stage.legs.size + 1
+    and day.finish_ms == day.splits[stage.legs.size].elapsed_ms
+    and day.splits[stage.legs.size].elapsed_ms <= stage.cutoff_minutes * 60_000
+    and is_short_of_stopping(day.steps, rates)
+}
+
 pub spec fn ends_at(steps: [Step]) -> Int { steps.last()?.to_ms else 0 }
 
 // How many snacks and meals fall due in a day that ends at `end_ms`.
@@ -208,4 +225,5 @@ pub spec fn keeps_the_rules(
     and (every step in day.steps { is_possible(step.reading, packing) })
     and (every step in day.steps { is_explained(step, day.slowdowns) })
     and is_all_paced(day.splits, day.steps, stage, plan, rates)
+    and (day.outcome is not :reached_finish or is_finished(day, stage, rates))
 }
