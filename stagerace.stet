@@ -14,6 +14,9 @@ const notice = "This is an imagined runner with assumed rates. It isn't medical 
 
 // Tries one plan on a race. The same arguments always give the same report.
 export fn simulate(race: [Stage], rates: BodyRates, plan: Plan) -> Report fails BadPlan {
+  // No plan that fits the race is refused.
+  claim succeeds == plan.fits(race, rates)
+
   spec packing = Packing { gear_grams: plan.gear_grams, foods: plan.foods }
   claim if succeeds {
     result.stages.size <= race.size and every i, day in result.stages {

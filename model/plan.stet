@@ -64,11 +64,43 @@ pub BadPlan is Shown {
   }
 }
 
+pub spec fn Plan.fits(self, race: [Stage], rates: BodyRates) -> Bool {
+  @stages.size == race.size
+    and has_distinct_names(@foods)
+    and @foods.sum(food => food.grams * food.portions) <= 1_000_000
+    and every i, plan in @stages { plan.fits(race[i], @foods, rates) }
+}
+
+spec fn has_distinct_names(foods: [Food]) -> Bool {
+  every j in 0..foods.size {
+    every i in 0..j { foods[i].name != foods[j].name }
+  }
+}
+
+spec fn StagePlan.fits(self, stage: Stage, foods: [Food], rates: BodyRates) -> Bool {
+  @legs.size == stage.legs.size
+    and (every i, leg in @legs { leg.speeds.size == stage.legs[i].segments.size })
+    and every name in @snacks + @camp_meals {
+      any food in foods {
+        food.name == name and food.grams <= rates.stomach_ml.stops_at
+      }
+    }
+}
+
 pub fn Plan.validate(self, race: [Stage], rates: BodyRates) fails BadPlan {
+  claim succeeds == @fits(race, rates)
+
   if @stages.size != race.size { fail :wrong_stage_count }
 
   var portion_grams = Map<Text, Grams>(), total: Grams = 0
-  for food in @foods {
+  for at, food in @foods {
+    invariant has_distinct_names(@foods[..at])
+    invariant total == @foods[..at].sum(earlier => earlier.grams * earlier.portions)
+    invariant every earlier in @foods[..at] { portion_grams.get(earlier.name) == earlier.grams }
+    invariant every name, _ in portion_grams {
+      any earlier in @foods[..at] { earlier.name == name }
+    }
+
     if portion_grams.has(food.name) { fail :repeated_food(food.name) }
     portion_grams[food.name] = food.grams
     total = Grams.of(total + food.grams * food.portions) else fail :food_too_heavy
