@@ -14,6 +14,8 @@ const notice = "This is an imagined runner with assumed rates. It isn't medical 
 
 // Tries one plan on a race. The same arguments always give the same report.
 export fn simulate(race: [Stage], rates: BodyRates, plan: Plan) -> Report fails BadPlan {
+  claim terminates
+
   // No plan that fits the race is refused.
   claim succeeds == plan.fits(race, rates)
 

@@ -216,6 +216,8 @@ fn Day.run_segment(edit self, leg: Size, part: Size) {
   planned_speed = @plan.legs[leg].speeds[part]
   var left = segment.metres * parts_per_metre
   while left > 0 {
+    // A runner who's held at a standstill is still caught by the cutoff.
+    decreases max(@stage.cutoff_minutes * minute_ms - @now_ms, 0)
     invariant @is_between_steps() and 0 <= left <= segment.metres * parts_per_metre
     invariant @distance + left == old @distance + segment.metres * parts_per_metre
 
@@ -269,7 +271,10 @@ fn Day.step_on_course(
   proved require @may_go(activity)
 
   claim if succeeds {
-    @is_between_steps() and @distance == old @distance + distance
+    @is_between_steps()
+      and @distance == old @distance + distance
+      and @now_ms == old @now_ms + ms
+      and @now_ms <= @stage.cutoff_minutes * minute_ms
   }
 
   // Running or resting, the runner takes as much of the plan's sip as the bottles hold, and as the
