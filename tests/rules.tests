@@ -1,7 +1,8 @@
 // Audits the reports of generated races against the rules in NOTES.md, as a caller could, without
-// calling any of the model's functions.
+// calling any of the model's functions, and compares them with the plain version's.
 
 import random
+import ./plain { plain_stages }
 import ../stagerace { simulate }
 import ../model/bottles { Checkpoint }
 import ../model/heat { Weather }
@@ -15,13 +16,19 @@ import ../model/units { Grams, Millilitres }
 
 fn audited(race: [Stage], rates: BodyRates, plan: Plan) -> Report {
   report = simulate(race, rates, plan)
+  plain = plain_stages(race, rates, plan)
   for at, day in report.stages {
+    // The steps are compared first, so that a failure shows just the first that differs.
+    for i, step in day.steps { expect step == plain[at].steps.get(i) }
+    expect day == plain[at]
+
     if at > 0 { expect day.start == report.stages[at - 1].end }
     audit_splits(day, race[at], plan.foods)
     audit_steps(day, rates)
     audit_time(day, race[at], plan.stages[at])
   }
 
+  expect report.stages.size == plain.size
   report
 }
 

@@ -1,0 +1,350 @@
+// The whole race again, written as plainly as it can be, to compare reports with. It takes only the
+// library's types. Don't share any code with the model, or one slip would change both.
+
+import ../model/bottles { Checkpoint }
+import ../model/heat { Weather }
+import ../model/limits { Condition, Limit, Pace }
+import ../model/menu { MissedBecause, MissedFood }
+import ../model/plan { Plan, StagePlan }
+import ../model/rates { BodyRates, Tolerance }
+import ../model/report { Activity, Outcome, Portions, Reading, Slowdown, Split, StageReport, Step }
+import ../model/route { Segment, Stage }
+
+const minute = 60_000
+const hour = 3_600_000
+
+// Masses are in milligrams, and energy is in thousandths of a kcal.
+type Plain {
+  rates: BodyRates,
+  plan: Plan,
+  eaten: List<Int>,
+  glycogen: Int,
+  heat: Int = 0,
+  deficit: Int = 0,
+  bottles: Int = 0,
+  gut_water: Int = 0,
+  gut_solids: Int = 0,
+  gut_carbs: Int = 0,
+  gut_fat: Int = 0,
+
+  taken_ml: Int = 0,
+  drunk: Int = 0,
+  water_absorbed: Int = 0,
+  lost: Int = 0,
+  absorbed: Int = 0,
+  burned: Int = 0,
+}
+
+// `position` is in 3,600,000ths of a metre, and `menu` has names and the times that they're due.
+type Log { report: StageReport, now: Int = 0, position: Int = 0, menu: List<(Text, Int)> = [] }
+
+type Over { outcome: Outcome }
+
+pub fn plain_stages(race: [Stage], rates: BodyRates, plan: Plan) -> List<StageReport> {
+  eaten = List.filled(plan.foods.size, 0)
+  var runner = Plain { rates, plan, eaten, glycogen: rates.glycogen_kcal * 1000 }
+  var days = List<StageReport>()
+  for at, stage in race {
+    start = runner.reading()
+    var log = Log {
+      report: StageReport {
+        name: stage.name,
+        outcome: :reached_finish,
+        finish_ms: none,
+        splits: [],
+        slowdowns: [],
+        missed_food: [],
+        start,
+        end: start,
+        steps: [],
+      },
+    }
+
+    {
+      runner.run(edit log, stage, plan.stages[at])
+      if at + 1 < race.size { runner.camp(edit log, stage, plan.stages[at]) }
+    } catch over {
+      log.report.outcome = over.outcome
+    }
+
+    log.clear_menu()
+    log.report.end = runner.reading()
+    days.push(log.report)
+    if log.report.outcome is not :reached_finish { break }
+  }
+
+  days
+}
+
+fn Plain.run(edit self, edit log: Log, stage: Stage, plan: StagePlan) {
+  for at, name in plan.snacks {
+    log.menu.push((name, (at + 1) * plan.snack_every_minutes * minute))
+  }
+
+  for at, leg in stage.legs {
+    @refill(edit log, leg.from, plan.legs[at].water_ml)
+    leaves_at = log.now + plan.legs[at].rest_minutes * minute
+    while log.now < leaves_at {
+      ms = min(leaves_at - log.now, minute - log.now % minute)
+      weather = @prepare(edit log, stage, plan, ms)
+      @live(edit log, :at_checkpoint, weather, ms, work: 0, reached: log.position)
+    }
+
+    for part, segment in leg.segments {
+      goal = log.position + segment.metres * hour
+      while log.position < goal {
+        cost = @cost(segment)
+        pace = @pace(cost, plan.legs[at].speeds[part])
+        var ms = minute - log.now % minute
+        if log.position + pace.speed * ms > goal { ms = (goal - log.position).ceil_div(pace.speed) }
+        weather = @prepare(edit log, stage, plan, ms)
+        reached = min(log.position + pace.speed * ms, goal)
+        @live(edit log, :running(pace), weather, ms, work: cost * pace.speed / 1000, reached)
+      }
+    }
+  }
+
+  @refill(edit log, stage.finish, none)
+  log.report.finish_ms = log.now
+}
+
+fn Plain.prepare(edit self, edit log: Log, stage: Stage, plan: StagePlan, ms: Int) -> Weather {
+  if log.now >= stage.cutoff_minutes * minute { fail Over { outcome: :missed_cutoff } }
+  @eat(edit log)
+  @drink(plan.drink_ml_per_hour * ms / 3600)
+  stage.hourly_weather[log.now / hour]
+}
+
+fn Plain.camp(edit self, edit log: Log, stage: Stage, plan: StagePlan) {
+  log.clear_menu()
+  morning = stage.hourly_weather.size * hour
+  for at, name in plan.camp_meals {
+    log.menu.push((name, log.now + at * ((morning - log.now) / plan.camp_meals.size)))
+  }
+
+  while log.now < morning {
+    ms = minute - log.now % minute
+    @eat(edit log)
+    @drink(min(max(@deficit - @gut_water, 0), @rates.gut_ml_per_hour * ms / 3600))
+    shade = Weather { ..stage.hourly_weather[log.now / hour], sun_watts: 0 }
+    @live(edit log, :in_camp, shade, ms, work: 0, reached: log.position)
+  }
+}
+
+fn Plain.refill(edit self, edit log: Log, checkpoint: Checkpoint, wanted_ml: Int?) {
+  var refill_ml = checkpoint.ration_ml
+  if wanted_ml is some(ml) {
+    refill_ml = (ml - @bottles / 1000).clamp(0, checkpoint.ration_ml)
+  }
+
+  @taken_ml += refill_ml
+  @bottles += refill_ml * 1000
+  if wanted_ml is some(ml) { @bottles = min(@bottles, ml * 1000) }
+
+  log.report.splits.push(Split {
+    checkpoint: checkpoint.name,
+    metre: log.position / hour,
+    elapsed_ms: log.now,
+    refill_ml,
+    pack: List.filled_by(@eaten.size, at => Portions {
+      name: @plan.foods[at].name,
+      eaten: @eaten[at],
+      left: Int(@plan.foods[at].portions) - @eaten[at],
+    }),
+    reading: @reading(),
+  })
+}
+
+fn Plain.room(self) -> Int { @rates.stomach_ml.stops_at * 1000 - @gut_water - @gut_solids }
+
+fn Plain.drink(edit self, wanted: Int) {
+  sip = min(wanted, min(@bottles, @room()))
+  @bottles -= sip
+  @gut_water += sip
+  @drunk += sip
+}
+
+fn Plain.eat(edit self, edit log: Log) {
+  while log.menu.first() is some((name, due_ms)) and due_ms <= log.now {
+    at = @plan.foods.find_where(food => food.name == name) else panic("the plan was checked")
+    food = @plan.foods[at]
+    if @eaten[at] == food.portions {
+      log.report.missed_food.push(MissedFood { name, due_ms, because: :none_left })
+    } else if food.grams * 1000 <= @room() {
+      @eaten[at] += 1
+      @gut_solids += food.grams * 1000
+      @gut_carbs += food.kcal * 10 * food.carb_percent
+      @gut_fat += food.kcal * 10 * (100 - food.carb_percent)
+    } else {
+      return
+    }
+
+    _ = log.menu.remove(0)
+  }
+}
+
+fn Log.clear_menu(edit self) {
+  last_served = @report.steps.last()?.from_ms else 0
+  for (name, due_ms) in @menu {
+    if due_ms >= @now { continue }
+    because = if due_ms <= last_served { MissedBecause.no_room } else { :no_time }
+    @report.missed_food.push(MissedFood { name, due_ms, because })
+  }
+
+  @menu = []
+}
+
+fn Plain.cost(self, segment: Segment) -> Int {
+  grams = @rates.grams + @reading().load_grams
+  (grams * @rates.running_cost * segment.ground_cost_percent).ceil_div(100_000)
+    + grams * @rates.climbing_cost * segment.climb_metres / segment.metres
+}
+
+fn tapered(work: Int, tolerance: Tolerance, level: Int) -> Int {
+  span = tolerance.stops_at - tolerance.slows_at
+  work * (tolerance.stops_at - level).clamp(0, span) / span
+}
+
+fn Plain.pace(self, cost: Int, planned_speed: Int) -> Pace {
+  condition = @reading().condition
+  full = @rates.max_work_kcal_per_hour * 1000
+  on_fat = full / 100 * @rates.work_percent_on_fat
+  low = @rates.low_glycogen_kcal
+  allowances: List<(Limit, Int)> = [
+    (:effort, full),
+    (:heat, tapered(full, @rates.heat_millidegrees, condition.core_rise_millidegrees)),
+    (:water, tapered(full, @rates.water_deficit_ml, condition.water_deficit_ml)),
+    (:fuel, on_fat + (full - on_fat) * min(condition.glycogen_kcal, low) / low),
+    (:stomach, tapered(full, @rates.stomach_ml, condition.stomach_ml)),
+  ]
+
+  (limit, work) = allowances.sorted_by(((_, work)) => work)[0]
+  if planned_speed * cost <= work * 1000 {
+    return Pace { planned_speed, speed: planned_speed, limit: none }
+  }
+
+  Pace { planned_speed, speed: work * 1000 / cost, limit }
+}
+
+fn Plain.live(
+  edit self,
+  edit log: Log,
+  activity: Activity,
+  weather: Weather,
+  ms: Int,
+  work: Int,
+  reached: Int,
+) {
+  effort = work / @rates.max_work_kcal_per_hour
+  @burn(weather, ms, work, effort * effort)
+  @digest(ms, effort * effort)
+
+  reading = @reading()
+  log.record(Step {
+    from_ms: log.now,
+    to_ms: log.now + ms,
+    from_metre: log.position / hour,
+    to_metre: reached / hour,
+    activity,
+    reading,
+  })
+
+  log.now += ms
+  log.position = reached
+  if reading.condition.core_rise_millidegrees >= @rates.heat_millidegrees.stops_at {
+    fail Over { outcome: :stopped(:heat) }
+  }
+
+  if reading.condition.water_deficit_ml >= @rates.water_deficit_ml.stops_at {
+    fail Over { outcome: :stopped(:water) }
+  }
+}
+
+// `strain` is the square of the effort, in millionths.
+fn Plain.burn(edit self, weather: Weather, ms: Int, work: Int, strain: Int) {
+  burned = (@rates.resting_kcal_per_hour * 1000 + work) * ms / hour
+  easy_carbs = burned * @rates.carb_percent_at_rest / 100
+  @glycogen = max(@glycogen - easy_carbs - (burned - easy_carbs) * strain / 1_000_000, 0)
+  @burned += burned
+
+  rise = @reading().condition.core_rise_millidegrees
+  sweat = @rates.max_sweat_ml_per_hour * 1000 * min(rise, 1500) / 1500 * ms / hour
+  lost = sweat + @rates.resting_ml_per_hour * ms / 3600
+  @deficit += lost
+  @lost += lost
+
+  air = @rates.air_kcal_per_hour_per_degree * ((weather.celsius - 35) * 1000 - rise)
+  sun = @rates.full_sun_kcal_per_hour * weather.sun_watts
+  evaporated = sweat - sweat * weather.humidity_percent * weather.humidity_percent / 10_000
+  @heat = max(@heat + burned + (air + sun) * ms / hour - evaporated * 580 / 1000, 0)
+}
+
+fn Plain.digest(edit self, ms: Int, strain: Int) {
+  water = min(@gut_passes(@rates.gut_ml_per_hour, ms, strain), @gut_water)
+  @gut_water -= water
+  @water_absorbed += water
+  @deficit = max(@deficit - water, 0)
+
+  energy = @gut_passes(@rates.gut_kcal_per_hour, ms, strain)
+  held = @gut_carbs + @gut_fat
+  (share, whole) = if energy < held { (energy, held) } else { (1, 1) }
+  (carbs, fat) = (@gut_carbs * share / whole, @gut_fat * share / whole)
+  @gut_solids -= @gut_solids * share / whole
+  @gut_carbs -= carbs
+  @gut_fat -= fat
+  @absorbed += carbs + fat
+  @glycogen = min(@glycogen + carbs, @rates.glycogen_kcal * 1000)
+}
+
+fn Plain.gut_passes(self, per_hour: Int, ms: Int, strain: Int) -> Int {
+  (per_hour * 1000 - per_hour * (100 - @rates.gut_percent_flat_out) * strain / 100_000) * ms / hour
+}
+
+fn Log.record(edit self, step: Step) {
+  @report.steps.push(step)
+  :running(pace) = step.activity else return
+  limit = pace.limit else return
+  var slowdown = Slowdown {
+    limit,
+    from_ms: step.from_ms,
+    to_ms: step.to_ms,
+    from_metre: step.from_metre,
+    to_metre: step.to_metre,
+    lost_ms: (step.to_ms - step.from_ms) * (pace.planned_speed - pace.speed) / pace.planned_speed,
+  }
+
+  if @report.slowdowns.last() is some(last) and last.to_ms == step.from_ms and last.limit == limit {
+    slowdown.from_ms = last.from_ms
+    slowdown.from_metre = last.from_metre
+    slowdown.lost_ms += last.lost_ms
+    _ = @report.slowdowns.pop()
+  }
+
+  @report.slowdowns.push(slowdown)
+}
+
+fn Plain.reading(self) -> Reading {
+  var pack_grams: Int = @plan.gear_grams, eaten_kcal = 0
+  for at, food in @plan.foods {
+    pack_grams += (Int(food.portions) - @eaten[at]) * food.grams
+    eaten_kcal += @eaten[at] * food.kcal
+  }
+
+  Reading {
+    condition: Condition {
+      core_rise_millidegrees: @heat * 1000 / (@rates.grams * 83 / 100),
+      water_deficit_ml: @deficit / 1000,
+      glycogen_kcal: @glycogen / 1000,
+      stomach_ml: (@gut_water + @gut_solids) / 1000,
+    },
+    load_grams: pack_grams + (@bottles + @gut_water + @gut_solids) / 1000,
+    water_ml: @bottles / 1000,
+    water_taken_ml: @taken_ml,
+    water_drunk_ml: @drunk / 1000,
+    water_absorbed_ml: @water_absorbed / 1000,
+    water_lost_ml: @lost / 1000,
+    eaten_kcal,
+    absorbed_kcal: @absorbed / 1000,
+    burned_kcal: @burned / 1000,
+  }
+}
