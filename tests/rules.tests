@@ -172,6 +172,91 @@ test "the plausible races meet every limit, and finish as well as fail" {
   expect limits.size == 5 and 0 < finishes < 40
 }
 
+fn random_tolerance(edit rng: random.Rng, most: Int) -> Tolerance {
+  slows_at = rng.below(most / 2)
+  Tolerance { slows_at, stops_at: slows_at + 1 + rng.below(most / 2) }
+}
+
+fn random_rates(edit rng: random.Rng) -> BodyRates {
+  BodyRates {
+    grams: 40_000 + rng.below(60_000),
+    running_cost: 500 + rng.below(1000),
+    climbing_cost: rng.below(15),
+    resting_kcal_per_hour: rng.below(150),
+    max_work_kcal_per_hour: 400 + rng.below(1000),
+    glycogen_kcal: rng.below(1000),
+    carb_percent_at_rest: rng.below(101),
+    gut_ml_per_hour: rng.below(2000),
+    gut_kcal_per_hour: rng.below(600),
+    gut_percent_flat_out: rng.below(101),
+    max_sweat_ml_per_hour: rng.below(2500),
+    resting_ml_per_hour: rng.below(200),
+    air_kcal_per_hour_per_degree: rng.below(30),
+    full_sun_kcal_per_hour: rng.below(200),
+    heat_millidegrees: random_tolerance(edit rng, 6000),
+    water_deficit_ml: random_tolerance(edit rng, 3000),
+    stomach_ml: random_tolerance(edit rng, 1500),
+    low_glycogen_kcal: 1 + rng.below(800),
+    work_percent_on_fat: rng.below(101),
+  }
+}
+
+// An odd body, and days of an hour or two, so that stages and camps often end with food still due.
+fn audit_cramped_race(seed: u64) -> Report {
+  var rng = random.new(seed)
+  rates = random_rates(edit rng)
+  foods = ["dates", "nuts", "soup"].map(name => Food {
+    name,
+    grams: rng.below(rates.stomach_ml.stops_at + 1),
+    kcal: rng.below(300),
+    carb_percent: rng.below(101),
+    portions: u16(rng.below(12)),
+  })
+
+  var race = List.filled_by(3, _ => random_stage(edit rng))
+  for edit stage in race {
+    stage.finish.ration_ml /= 20
+    stage.cutoff_minutes = 45 + rng.below(76)
+    stage.hourly_weather.truncate(stage.cutoff_minutes.ceil_div(60))
+    for edit leg in stage.legs {
+      for edit segment in leg.segments {
+        segment.metres = 1 + segment.metres / 6
+        segment.climb_metres /= 10
+      }
+    }
+  }
+
+  var stages = race.map(stage => random_plan(edit rng, stage, foods))
+  for edit plan in stages { plan.camp_meals += plan.snacks + plan.snacks }
+  audited(race, rates, Plan { gear_grams: rng.below(12_000), foods, stages })
+}
+
+test "cramped races keep the rules" (seed: u64) { _ = audit_cramped_race(seed) }
+
+test "the cramped races end in every way, and miss food for every reason" {
+  var seen = Set<Text>()
+  for seed in 0..300 {
+    for day in audit_cramped_race(u64(seed)).stages {
+      seen.add(
+        "{day.outcome}, {if day.finish_ms is none { "short of" } else { "past" }} the finish"
+      )
+      for food in day.missed_food { seen.add(food.because.name) }
+    }
+  }
+
+  expect seen.keys().sorted() == [
+    "missed_cutoff, short of the finish",
+    "no_room",
+    "no_time",
+    "none_left",
+    "reached_finish, past the finish",
+    "stopped(heat), past the finish",
+    "stopped(heat), short of the finish",
+    "stopped(water), past the finish",
+    "stopped(water), short of the finish",
+  ]
+}
+
 // Two stages of two hours, each made of one segment.
 fn audit_short_race(
   rates: BodyRates,
