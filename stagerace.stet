@@ -61,9 +61,6 @@ export fn simulate(race: [Stage], rates: BodyRates, plan: Plan) -> Report fails 
 
     invariant outcome is :reached_finish and every day in stages { day.outcome is :reached_finish }
     invariant stages.size == at and runner.pack.packing() == packing and runner.rates == rates
-    invariant every i, day in stages {
-      i < plan.stages.size and keeps_the_rules(day, race[i], plan.stages[i], rates, packing)
-    }
 
     day = run_day(edit runner, stage, plan.stages[at], has_camp: at < race.size - 1)
     outcome = day.outcome

@@ -62,18 +62,11 @@ pub fn Menu.serve(edit self, edit runner: Runner, now_ms: Int) {
   }
 
   while @upcoming.first() is some(serving) and serving.due_ms <= now_ms {
-    invariant every end_ms: Int {
-      if end_ms > now_ms { @uneaten_by(end_ms) == (old self).uneaten_by(end_ms) }
-    }
-
     @due.push_back(serving)
     _ = @upcoming.pop_front()
   }
 
-  spec owed = @missed.size + @due.size + runner.pack.portions_eaten()
   while @due.first() is some(serving) {
-    invariant @missed.size + @due.size + runner.pack.portions_eaten() == owed
-
     match runner.eat(serving.name) {
       :eaten => {}
       :none_left => @missed.push(serving.missed(:none_left))

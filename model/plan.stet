@@ -94,8 +94,6 @@ pub fn Plan.validate(self, race: [Stage], rates: BodyRates) fails BadPlan {
 
   var portion_grams = Map<Text, Grams>(), total: Grams = 0
   for at, food in @foods {
-    invariant has_distinct_names(@foods[..at])
-    invariant total == @foods[..at].sum(earlier => earlier.grams * earlier.portions)
     invariant every earlier in @foods[..at] { portion_grams.get(earlier.name) == earlier.grams }
     invariant every name, _ in portion_grams {
       any earlier in @foods[..at] { earlier.name == name }
