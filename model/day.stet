@@ -9,9 +9,9 @@ import ./plan { LegPlan, StagePlan }
 import ./report { Activity, Outcome, Reading, Split, StageReport, Step, pack_contents }
 import ./route { Leg, Segment, Stage }
 import ./rules {
-  is_short_of_stopping, is_all_paced, is_paced, metres_to, metres_to_leg, follows_from, is_in_order,
-  ends_at, is_accounted_for, is_possible, is_within_rations, keeps_the_rules, matches_packing,
-  meals_due, portions_due,
+  ends_at, follows_from, is_accounted_for, is_all_paced, is_in_order, is_paced, is_possible,
+  is_short_of_stopping, is_within_rations, keeps_the_rules, matches_packing, meals_due, metres_to,
+  metres_to_leg, portions_due,
 }
 import ./runner { Runner }
 import ./slowdowns { find_slowdowns }
@@ -33,14 +33,33 @@ type Day {
   splits: List<Split> = [],
   steps: List<Step> = [],
 }
-  claim @runner.bottles.taken_ml == @start.water_taken_ml + @splits.sum(split => split.refill_ml)
+  // What the methods leave alone.
+  claim every method {
+    @stage == old @stage and @plan == old @plan and @start == old @start
+  }
+  claim every method {
+    @runner.pack.packing() == (old @runner).pack.packing() and @runner.rates == old @runner.rates
+  }
+  claim every method except [run, check_in] { @splits == old @splits }
+  claim every method except [run] { @finish_ms == old @finish_ms }
+  // Time only goes forward, and splits and steps are recorded in order.
+  claim every method { @now_ms >= old @now_ms }
+  claim @now_ms == ends_at(@steps)
+  claim every step in @steps { step.from_ms < @now_ms }
+  claim every split in @splits {
+    split.elapsed_ms <= @splits[@splits.size - 1].elapsed_ms <= @now_ms
+  }
+  claim if @splits.size > 0 { @splits[0].elapsed_ms == 0 } else { @now_ms == 0 }
+  // **Stomach first,** and **only what's packed.**
   claim every split in @splits {
     is_accounted_for(split.reading) and matches_packing(split, @runner.pack.packing())
   }
   claim every step in @steps { is_possible(step.reading, @runner.pack.packing()) }
-  claim every method {
-    @runner.pack.packing() == (old @runner).pack.packing() and @runner.rates == old @runner.rates
-  }
+  // **Rations.**
+  claim @runner.bottles.taken_ml == @start.water_taken_ml + @splits.sum(split => split.refill_ml)
+  // **Named slowdowns.**
+  claim is_all_paced(@splits, @steps, @stage, @plan, @runner.rates)
+  // **No fresh start.**
   claim @start.leads_to(@runner)
   claim every split in @splits {
     follows_from(@start, split.reading) and split.reading.leads_to(@runner)
@@ -49,17 +68,7 @@ type Day {
     follows_from(@start, step.reading) and step.reading.leads_to(@runner)
   }
   claim is_in_order(@steps)
-  claim is_all_paced(@splits, @steps, @stage, @plan, @runner.rates)
-  claim @now_ms == ends_at(@steps)
-  claim every step in @steps { step.from_ms < @now_ms }
-  claim every split in @splits {
-    split.elapsed_ms <= @splits[@splits.size - 1].elapsed_ms <= @now_ms
-  }
-  claim if @splits.size > 0 { @splits[0].elapsed_ms == 0 } else { @now_ms == 0 }
-  claim every method {
-    @stage == old @stage and @plan == old @plan and @start == old @start and @now_ms >= old @now_ms
-  }
-  claim every method except [run, check_in] { @splits == old @splits }
+  // Nobody goes on past a level that ends the race, or stays on the course past the cutoff.
   claim every method {
     if succeeds and is_short_of_stopping(old @steps, @runner.rates) {
       is_short_of_stopping(@steps, @runner.rates)
@@ -68,7 +77,7 @@ type Day {
   claim every method except [run, camp, step] {
     @now_ms <= max(old @now_ms, @stage.cutoff_minutes * minute_ms)
   }
-  claim every method except [run] { @finish_ms == old @finish_ms }
+  // No portion goes astray. The two exceptions set a menu, and have claims of their own.
   claim every method except [run, camp] {
     every end_ms: Int {
       if end_ms >= @now_ms { @portions_by(end_ms) == (old self).portions_by(end_ms) }
@@ -89,6 +98,7 @@ spec fn Day.latest(self) -> Reading {
 // Between steps, the latest reading is still true of the runner.
 spec fn Day.is_between_steps(self) -> Bool { @splits.size > 0 and @latest().shows(@runner) }
 
+// The next step may be spent in this way.
 spec fn Day.may_go(self, activity: Activity) -> Bool {
   @splits.size > 0
     and is_paced(activity, @distance / parts_per_metre, @latest(), @stage, @plan, @runner.rates)

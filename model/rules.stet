@@ -17,8 +17,8 @@ pub spec fn is_accounted_for(reading: Reading) -> Bool {
 }
 
 // **Only what's packed.** `eaten` counts the portions of each food that have left the pack. The
-// reading has just their energy, and the weight of the rest. Its water and stomach are rounded
-// down.
+// reading has just their energy, and the weight of the rest. The load's gram of slack is there
+// because the bottles and the stomach are each rounded down.
 pub spec fn is_after_eating(reading: Reading, eaten: [Int], packing: Packing) -> Bool {
   foods = packing.foods
   if eaten.size != foods.size { return false }
@@ -58,8 +58,8 @@ pub spec fn is_within_rations(splits: [Split], stage: Stage) -> Bool {
 }
 
 // **No fresh start.** From any reading to any later one, however long after, what's lost is owed
-// until it's absorbed, and nothing else refills glycogen. The slack is for rounding each number
-// down.
+// until it's absorbed, and nothing else refills glycogen. Each number in a reading is rounded down,
+// which is what the slack is for.
 pub spec fn follows_from(earlier: Reading, later: Reading) -> Bool {
   lost = later.water_lost_ml - earlier.water_lost_ml
   absorbed = later.water_absorbed_ml - earlier.water_absorbed_ml
@@ -124,6 +124,7 @@ pub spec fn metres_to_leg(stage: Stage, leg: Int) -> Int {
   stage.legs[..leg].sum(earlier => earlier.segments.sum(segment => segment.metres))
 }
 
+// How far it is to the beginning of one of its segments.
 pub spec fn metres_to(stage: Stage, leg: Int, part: Int) -> Int {
   if not (0 <= leg < stage.legs.size and 0 <= part <= stage.legs[leg].segments.size) { return 0 }
   metres_to_leg(stage, leg) + stage.legs[leg].segments[..part].sum(segment => segment.metres)
@@ -163,6 +164,7 @@ spec fn is_finished(day: StageReport, stage: Stage, rates: BodyRates) -> Bool {
     and is_short_of_stopping(day.steps, rates)
 }
 
+// When the last of these steps ends.
 pub spec fn ends_at(steps: [Step]) -> Int { steps.last()?.to_ms else 0 }
 
 // How many snacks and meals fall due in a day that ends at `end_ms`.
@@ -183,7 +185,7 @@ pub spec fn meals_due(stage: Stage, plan: StagePlan, finish_ms: Int, end_ms: Int
   due_by(end_ms, plan.camp_meals.size, finish_ms, gap_ms)
 }
 
-// Only the race's first reading is like this.
+// The runner as the race begins.
 pub spec fn is_rested(reading: Reading, rates: BodyRates) -> Bool {
   condition = reading.condition
   condition.glycogen_kcal == rates.glycogen_kcal

@@ -4,8 +4,8 @@
 import ./body { Body, effort_of }
 import ./bottles { Bottles, Checkpoint }
 import ./heat { Weather }
-import ./limits { CaloriesPerKm, Condition }
 import ./laws { cost_per_km, is_digested }
+import ./limits { CaloriesPerKm, Condition }
 import ./pack { Pack }
 import ./rates { BodyRates }
 import ./route { Segment }
