@@ -88,25 +88,53 @@ It leaves out salt, the harm of drinking too much, cold, sleep, sore legs, injur
 Dehydration doesn't reduce sweating, fat never runs out, and the body's own weight doesn't change.
 
 ## What's proved
-For every report that `simulate` returns:
-- At each step, no more has been absorbed than was swallowed, and no more drunk than was taken.
-- At each split, the portions eaten and left add up to those packed, and neither is negative.
-- The water taken in a stage is the sum of its refills, with at most one for each checkpoint, each
-  within that checkpoint's ration.
-- Every step that's slower than its planned speed lies within a slowdown that names its limit.
-- Each stage starts with the very reading that the day before ended with.
-- It carries the notice, whatever the outcome.
+Every call of `simulate` ends, and a plan is refused just when it doesn't fit the race. In every report:
+- **Stomach first.** At each reading, no more has been absorbed than was swallowed, and no more drunk
+  than was taken.
+- **Only what's packed.** Each reading's `eaten_kcal` is the energy of whole portions that were packed,
+  and its load is the rest of the pack, the bottles and the stomach, to within a gram. At a split,
+  those are the portions that it lists as eaten and left.
+- **Rations.** The water taken in a stage is the sum of its refills. There's at most one for each
+  checkpoint, at that checkpoint's place on the route, and within its ration.
+- **Named slowdowns.** Each step that's run has the plan's speed for its segment, or else the fastest
+  that every limit allows, going by the reading before it. Then it lies within a slowdown that names
+  the tightest limit.
+- **No fresh start.** The race begins with a rested runner, and each later stage with the very reading
+  that the day before ended with. Between any two of a day's start, steps and end, camp included, lost
+  water is owed until it's absorbed, and glycogen rises by no more than the food absorbed. That's to
+  within 2 ml and 1 kcal of rounding, however far apart the two are.
+- **No medical verdict.** It carries the notice, word for word, whatever the outcome.
+- If it says that the finish was reached, the runner came through every checkpoint of every stage by
+  its cutoff, and no step ended with heat or water at `stops_at`.
 
 Inside the model:
-- Swallowing changes neither the body nor the load. In a step, the body gains no more water or
-  glycogen than the stomach loses. More effort never raises the stomach's rates.
-- A forced speed is the fastest that every limit allows. The limit that's named allows no more, and
-  really is past its threshold.
+- Swallowing changes neither the body nor the load. In a step, the body gains no more water than the
+  stomach loses, and no more glycogen than the carbohydrate that it loses. A portion brings just its
+  food's share of carbohydrate.
+- The stomach empties at the rates for the work that a step is charged with, and more effort never
+  raises them. It never holds more than its `stops_at`.
+- A limit that's named really is past its threshold.
+- Each step is spent in the weather of its own hour, with no sun in camp.
+- A step on the course, running or resting, takes the plan's sip, as far as the bottles and the stomach
+  allow. That rests are made of such steps is only tested.
+- In each day, the portions eaten and those reported as missed add up to the number that fell due.
+
+The claims take the cost of ground, the limits and the stomach's rates from model/laws.stet, which
+states them apart from the code. So they show that the code follows those formulas, and not that the
+formulas are true of any runner.
 
 ## What's only tested
-The formulas, the times and distances, when food is served, cutoffs and stops, the refusal of bad
-plans, and that a call ends. So is the code that gives each step its planned speed and condition, and
-that copies the runner's condition into a reading. Generated races are audited against the rules, which
-includes that all the time beyond the plan's is in a named slowdown. The Rust caller has its own tests.
+- What's burned, heat and sweat, and so how large the deficits grow, and the heat that's carried over.
+- That a step is charged with the work of its pace, and covers the distance of its speed. So too the
+  lengths of rests and camps, and that all the time beyond the plan's is in a named slowdown.
+- Which portion is eaten when, the name, time and reason of one that's missed, and drinking in camp.
+- That a race ends early only for the reason given, and which `BadPlan` a bad plan gets.
+- That nothing else in a report, or in the demo's output, speaks of safety.
 
-Overflow and indexes are checked at run time. A failed check ends the call with an error.
+These have worked examples, or are covered by generated races. Those are audited against the rules, and
+each report has to equal that of tests/plain.tests, a plain version of the whole model. It shares no
+code with the library, but it does share its guesses. The Rust caller has its own tests.
+
+## What's checked at run time
+Overflow, indexes and the ranges of numbers. A failed check ends the call with an error, and the proofs
+say nothing about such a call.
