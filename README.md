@@ -114,7 +114,7 @@ Inside the model:
 - The stomach empties at the rates for the work that a step is charged with, and more effort never
   raises them. It never holds more than its `stops_at`.
 - A limit that's named really is past its threshold.
-- Each step is spent in the weather of its own hour, with no sun in camp.
+- Each step is given the weather of its own hour, with no sun in camp. What that does is only tested.
 - A step on the course, running or resting, takes the plan's sip, as far as the bottles and the stomach
   allow. That rests are made of such steps is only tested.
 - In each day, the portions eaten and those reported as missed add up to the number that fell due.
