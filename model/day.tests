@@ -60,6 +60,16 @@ test "finishing on the stroke of the cutoff counts" {
   expect late.steps.last()?.to_ms == 150 * minute_ms
 }
 
+test "so does a pace that just meets it, over legs that don't take whole milliseconds" {
+  // That's 35 km in ten hours.
+  var stage = flat_stage()
+  stage.legs[0].segments[0].metres = 20_000
+  stage.legs[1].segments[0].metres = 15_000
+  day = run(stage, steady(3500))
+  expect day.slowdowns.is_empty()
+  expect day.outcome == :reached_finish and day.finish_ms == 10 * hour_ms
+}
+
 test "the cutoff can pass during a rest" {
   var plan = steady(8000)
   plan.legs[1].rest_minutes = 100_000
