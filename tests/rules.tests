@@ -88,8 +88,8 @@ fn audit_pace(before: Reading, step: Step, rates: BodyRates) {
   }
 }
 
-// All the time beyond the plan's is in a named slowdown. A step rounds by under a millisecond for
-// its loss, and again if it ends a segment.
+// All the time beyond the plan's is in a named slowdown. The stage's time is rounded to a
+// millisecond, and so is the sum of its losses, however many steps and segments it has.
 fn audit_time(day: StageReport, stage: Stage, plan: StagePlan) {
   finish_ms = day.finish_ms else return
   var planned_ms = 0.0
@@ -101,9 +101,7 @@ fn audit_time(day: StageReport, stage: Stage, plan: StagePlan) {
   }
 
   unexplained_ms = F64(finish_ms - day.slowdowns.sum(slowdown => slowdown.lost_ms)) - planned_ms
-  roundings =
-    day.steps.count(step => step.activity is :running(_)) + plan.legs.sum(leg => leg.speeds.size)
-  expect unexplained_ms.abs() <= F64(roundings)
+  expect unexplained_ms.abs() <= 2.0
   expect finish_ms <= stage.cutoff_minutes * 60_000
 }
 
