@@ -23,7 +23,8 @@
 - When several limits bite, the tightest is blamed for all of the loss. A tie goes to the first of
   effort, heat, water, fuel and stomach.
 - Heat or water at its `stops_at` ends the race, even in camp or on the step that reaches the finish.
-- Finishing exactly at the cutoff counts. Rests count toward the cutoff.
+- Finishing exactly at the cutoff counts. Rests count toward the cutoff. A split is rounded up to a
+  millisecond, and that doesn't add up from one segment to the next.
 - A stage and its camp last as many hours as it has weather. The last stage has no camp, so its camp
   meals stay in the pack.
 - Bottles are refilled once at a checkpoint, on arrival. Water beyond the plan's for the next leg is

@@ -21,6 +21,18 @@ import ./units { Calories, Millilitres, Minutes, StepMs, hour_ms, in_step, milli
 // and no step has to round it.
 const parts_per_metre = hour_ms
 
+// A step lasts whole milliseconds, so the one that ends a segment runs a little past its end. The
+// next segment is credited with that, or each one would make the runner later than they planned.
+type Overrun { parts: Size = 0, planned_speed: MetresPerHour = 1 } where parts < planned_speed
+
+// Returns the distance that's worth as much of the plan's time at another speed. It's rounded up,
+// so that a plan that just meets the cutoff never misses it.
+fn Overrun.head_start(self, planned_speed: MetresPerHour) -> Int {
+  claim 0 <= result <= planned_speed
+
+  (@parts * planned_speed).ceil_div(@planned_speed)
+}
+
 type Day {
   stage: Stage,
   plan: StagePlan,
@@ -29,6 +41,7 @@ type Day {
   menu: Menu = Menu(),
   now_ms: Size = 0,
   distance: Int = 0,
+  overrun: Overrun = Overrun {},
   finish_ms: Int? = none,
   splits: List<Split> = [],
   steps: List<Step> = [],
@@ -224,7 +237,9 @@ fn Day.run_segment(edit self, leg: Size, part: Size) {
 
   segment = @stage.legs[leg].segments[part]
   planned_speed = @plan.legs[leg].speeds[part]
-  var left = segment.metres * parts_per_metre
+  head_start = @overrun.head_start(planned_speed)
+  @distance += head_start
+  var left = segment.metres * parts_per_metre - head_start
   while left > 0 {
     // A runner who's held at a standstill is still caught by the cutoff.
     decreases max(@stage.cutoff_minutes * minute_ms - @now_ms, 0)
@@ -237,6 +252,7 @@ fn Day.run_segment(edit self, leg: Size, part: Size) {
     distance = min(pace.speed * ms, left)
     @step_on_course(:running(pace), ms, distance, work: cost * pace.speed / 1000)
     left -= distance
+    @overrun = Overrun { parts: pace.speed * ms - distance, planned_speed }
   }
 }
 

@@ -3,20 +3,31 @@
 import ./limits { Limit }
 import ./report { Slowdown, Step }
 
+const ns_per_ms = 1_000_000
+
 pub fn find_slowdowns(steps: [Step]) -> List<Slowdown> {
   // **Named slowdowns.** None is left out, and no limit is blamed for time that wasn't its own.
   claim every step in steps { is_explained(step, result) }
   claim every limit: Limit { ms_blamed_on(limit, result) == ms_held_by(limit, steps) }
 
-  var slowdowns = List<Slowdown>()
+  // What's left over from a step's whole milliseconds is carried, so that the losses add up.
+  var slowdowns = List<Slowdown>(), odd_ns = 0
   for step in steps {
-    if slowdown_in(step) is some(slowdown) { append(edit slowdowns, slowdown) }
+    lost_ns = odd_ns + ns_lost_in(step)
+    odd_ns = lost_ns % ns_per_ms
+    if slowdown_in(step, lost_ns / ns_per_ms) is some(slowdown) { append(edit slowdowns, slowdown) }
   }
 
   slowdowns
 }
 
-fn slowdown_in(step: Step) -> Slowdown? {
+fn ns_lost_in(step: Step) -> Int {
+  :running(pace) = step.activity else return 0
+  ns = (step.to_ms - step.from_ms) * ns_per_ms
+  (ns * (pace.planned_speed - pace.speed)).ceil_div(pace.planned_speed)
+}
+
+fn slowdown_in(step: Step, lost_ms: Int) -> Slowdown? {
   :running(pace) = step.activity else return none
   Slowdown {
     limit: try pace.limit,
@@ -24,7 +35,7 @@ fn slowdown_in(step: Step) -> Slowdown? {
     to_ms: step.to_ms,
     from_metre: step.from_metre,
     to_metre: step.to_metre,
-    lost_ms: (step.to_ms - step.from_ms) * (pace.planned_speed - pace.speed) / pace.planned_speed,
+    lost_ms,
   }
 }
 

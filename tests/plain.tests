@@ -36,7 +36,13 @@ type Plain {
 }
 
 // `position` is in 3,600,000ths of a metre, and `menu` has names and the times that they're due.
-type Log { report: StageReport, now: Int = 0, position: Int = 0, menu: List<(Text, Int)> = [] }
+type Log {
+  report: StageReport,
+  now: Int = 0,
+  position: Int = 0,
+  menu: List<(Text, Int)> = [],
+  lost_ns: Int = 0,
+}
 
 type Over { outcome: Outcome }
 
@@ -81,6 +87,8 @@ fn Plain.run(edit self, edit log: Log, stage: Stage, plan: StagePlan) {
     log.menu.push((name, (at + 1) * plan.snack_every_minutes * minute))
   }
 
+  // How far the last step went beyond its segment, and the speed that was planned for it.
+  var beyond = 0, beyond_speed = 1
   for at, leg in stage.legs {
     @refill(edit log, leg.from, plan.legs[at].water_ml)
     leaves_at = log.now + plan.legs[at].rest_minutes * minute
@@ -92,6 +100,7 @@ fn Plain.run(edit self, edit log: Log, stage: Stage, plan: StagePlan) {
 
     for part, segment in leg.segments {
       goal = log.position + segment.metres * hour
+      log.position += (beyond * plan.legs[at].speeds[part]).ceil_div(beyond_speed)
       while log.position < goal {
         cost = @cost(segment)
         pace = @pace(cost, plan.legs[at].speeds[part])
@@ -99,6 +108,8 @@ fn Plain.run(edit self, edit log: Log, stage: Stage, plan: StagePlan) {
         if log.position + pace.speed * ms > goal { ms = (goal - log.position).ceil_div(pace.speed) }
         weather = @prepare(edit log, stage, plan, ms)
         reached = min(log.position + pace.speed * ms, goal)
+        beyond = log.position + pace.speed * ms - reached
+        beyond_speed = pace.planned_speed
         @live(edit log, :running(pace), weather, ms, work: cost * pace.speed / 1000, reached)
       }
     }
@@ -304,13 +315,16 @@ fn Log.record(edit self, step: Step) {
   @report.steps.push(step)
   :running(pace) = step.activity else return
   limit = pace.limit else return
+  blamed_ms = @lost_ns / 1_000_000
+  shortfall = (step.to_ms - step.from_ms) * (pace.planned_speed - pace.speed)
+  @lost_ns += (shortfall * 1_000_000).ceil_div(pace.planned_speed)
   var slowdown = Slowdown {
     limit,
     from_ms: step.from_ms,
     to_ms: step.to_ms,
     from_metre: step.from_metre,
     to_metre: step.to_metre,
-    lost_ms: (step.to_ms - step.from_ms) * (pace.planned_speed - pace.speed) / pace.planned_speed,
+    lost_ms: @lost_ns / 1_000_000 - blamed_ms,
   }
 
   if @report.slowdowns.last() is some(last) and last.to_ms == step.from_ms and last.limit == limit {
