@@ -76,27 +76,46 @@ fn a_route_that_breaks_its_types_is_rejected() {
     assert!(rejection(|stage| stage.hourly_weather.truncate(9)).contains("until the cutoff"));
 }
 
-#[test]
-fn a_route_with_a_segment_for_every_metre_is_run_to_its_end() {
+/// The demo's route in equal segments. A climb can't be shared out evenly among short ones, so it
+/// becomes harder ground, with a metre of it as ten along a track.
+fn level_race(segment_metres: i64) -> Vec<Stage> {
     let mut race = race();
     for leg in race.iter_mut().flat_map(|stage| &mut stage.legs) {
         let cut = |whole: &Segment| {
             vec![
                 Segment {
-                    metres: 1,
+                    metres: segment_metres,
                     climb_metres: 0,
-                    ..*whole
+                    ground_cost_percent: whole.ground_cost_percent
+                        + whole.climb_metres * 1000 / whole.metres,
                 };
-                whole.metres as usize
+                (whole.metres / segment_metres) as usize
             ]
         };
         leg.segments = leg.segments.iter().flat_map(cut).collect();
     }
+    race
+}
 
+#[test]
+fn a_route_with_a_segment_for_every_metre_is_run_to_its_end() {
+    let race = level_race(1);
     let report = run(&race, &plans(&race)[0].1).unwrap();
     let metres = report
         .stages
         .iter()
         .map(|stage| stage.splits.last().unwrap().metre);
     assert_eq!(metres.sum::<i64>(), 225_000);
+}
+
+#[test]
+fn the_same_ground_gets_the_same_speed_however_short_its_segments() {
+    let speeds = |segment_metres| {
+        let (_, steady) = plans(&level_race(segment_metres)).remove(0);
+        let legs = steady.stages.into_iter().flat_map(|stage| stage.legs);
+        let mut speeds: Vec<_> = legs.flat_map(|leg| leg.speeds).collect();
+        speeds.dedup();
+        speeds
+    };
+    assert_eq!(speeds(1), speeds(1000));
 }
