@@ -77,9 +77,8 @@ fn stage_plan(stage: &Stage, track_speed: i64) -> StagePlan {
 /// Aims for an even effort, counting a metre of climb as ten along a track.
 fn leg_plan(leg: &Leg, track_speed: i64) -> LegPlan {
     let speed = |segment: &Segment| {
-        let as_track =
-            segment.metres * segment.ground_cost_percent / 100 + segment.climb_metres * 10;
-        track_speed * segment.metres / as_track
+        let track_cm = segment.metres * segment.ground_cost_percent + segment.climb_metres * 1000;
+        track_speed * segment.metres * 100 / track_cm
     };
     LegPlan {
         water_ml: 2000,
