@@ -119,3 +119,16 @@ fn the_same_ground_gets_the_same_speed_however_short_its_segments() {
     };
     assert_eq!(speeds(1), speeds(1000));
 }
+
+#[test]
+fn a_heavy_pack_costs_as_much_on_a_route_that_is_cut_finely() {
+    let long_stage_ms = |segment_metres| {
+        let race = level_race(segment_metres);
+        let (_, heavy) = &plans(&race)[2];
+        let long = &run(&race, heavy).unwrap().stages[3];
+        assert_eq!(long.slowdowns[0].limit, Limit::Fuel);
+        long.finish_ms.unwrap()
+    };
+    let (coarse, fine) = (long_stage_ms(1000), long_stage_ms(1));
+    assert!((coarse - fine).abs() < 60_000, "{coarse} ms, and {fine} ms");
+}
