@@ -4,11 +4,13 @@
 import random
 import ../stagerace { simulate }
 import ../model/bottles { Checkpoint }
-import ../model/fixtures { mild }
+import ../model/fixtures { dates, mild }
+import ../model/heat { Weather }
 import ../model/limits { MetresPerHour }
+import ../model/pack { Food }
 import ../model/plan { LegPlan, Plan, StagePlan }
 import ../model/rates { BodyRates }
-import ../model/report { StageReport }
+import ../model/report { Reading, StageReport }
 import ../model/route { Leg, Length, Segment, Stage }
 import ../model/units { Minutes }
 
@@ -72,4 +74,58 @@ test "a plan that adds up to the cutoff just makes it, however it's cut up" (see
 
   legs[0][0].metres += 1
   expect run_track(legs, minutes).outcome == :missed_cutoff
+}
+
+// Runs 12 km in segments of this length. The seed decides everything else, and keeps the effort
+// easy enough that no limit bites, since a longer step would be slower to notice one.
+fn finish_after_cutting(seed: u64, metres: Length) -> Reading {
+  var rng = random.new(seed)
+  count = 12_000 / metres
+  segment = Segment { metres, climb_metres: 0, ground_cost_percent: rng.between(90, 120) }
+  well = Checkpoint { name: "Well", ration_ml: 3000 }
+  stage = Stage {
+    name: "Cut",
+    legs: [Leg { from: well, segments: List.filled(count, segment) }],
+    finish: well,
+    cutoff_minutes: 240,
+    hourly_weather: List.filled_by(4, _ => Weather {
+      celsius: rng.between(20, 38),
+      humidity_percent: rng.between(0, 30),
+      sun_watts: rng.between(0, 1000),
+    }),
+  }
+
+  speeds = List.filled(count, MetresPerHour(rng.between(3000, 6000)))
+  plan = StagePlan {
+    legs: [LegPlan { water_ml: 3000, rest_minutes: 0, speeds }],
+    drink_ml_per_hour: rng.between(400, 800),
+    snacks: ["dates", "dates", "dates"],
+    snack_every_minutes: rng.between(10, 60),
+  }
+
+  rates = BodyRates {
+    resting_kcal_per_hour: rng.between(50, 100),
+    resting_ml_per_hour: rng.between(20, 80),
+    gut_kcal_per_hour: rng.between(60, 400),
+  }
+
+  foods = [Food { ..dates, carb_percent: rng.between(0, 100) }]
+  day = simulate([stage], rates, Plan { gear_grams: 5000, foods, stages: [plan] }).stages[0]
+  expect day.outcome == :reached_finish and day.slowdowns.is_empty()
+  day.end
+}
+
+test "the same ground costs the same fuel and water, however it's cut up" (seed: u64) {
+  // Both have short steps, because rates are steady in a step. Over a whole minute, that lag is
+  // worth a kcal or a millilitre or two, which would hide a small drift.
+  coarse = finish_after_cutting(seed, 10)
+  fine = finish_after_cutting(seed, [1, 2, 5][Int(seed % 3)])
+
+  // Readings are rounded down, so two that all but agree can be 1 apart.
+  expect (fine.burned_kcal - coarse.burned_kcal).abs() <= 1
+  expect (fine.absorbed_kcal - coarse.absorbed_kcal).abs() <= 1
+  expect (fine.condition.glycogen_kcal - coarse.condition.glycogen_kcal).abs() <= 1
+  expect (fine.water_drunk_ml - coarse.water_drunk_ml).abs() <= 1
+  expect (fine.water_absorbed_ml - coarse.water_absorbed_ml).abs() <= 1
+  expect (fine.water_lost_ml - coarse.water_lost_ml).abs() <= 1
 }
