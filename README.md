@@ -16,10 +16,10 @@ The eager runner pushes on the first two days, and is still paying for it in the
 
     eager: reached the finish in 45:32
       Plains   4:21  began with 2000 kcal  Stomach +18.1 min
-      Dunes    8:44  began with  947 kcal  Fuel +177.4 min
+      Dunes    8:44  began with  947 kcal  Fuel +177.5 min
       Hills    6:18  began with  673 kcal  Fuel +0.1 min
-      Long    18:03  began with  743 kcal  Fuel +74.0 min
-      Last     8:05  began with 1354 kcal
+      Long    18:03  began with  743 kcal  Fuel +74.2 min
+      Last     8:05  began with 1355 kcal
 
 ## Call it
 Add `stet_stagerace = { path = "dist/rust" }` to your dependencies. There's one function, `simulate`.

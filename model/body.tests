@@ -5,33 +5,33 @@ const noon = Weather { celsius: 42, humidity_percent: 10, sun_watts: 1000 }
 
 fn after(minutes: Int, work_kcal: Int, weather: Weather = mild) -> Body {
   var body = Body(round_rates)
-  for _ in 0..minutes { body.exert(round_rates, work_kcal * milli, weather, 60_000) }
+  for _ in 0..minutes { body.exert(round_rates, work_kcal * micro, weather, 60_000) }
   body
 }
 
 test "harder work takes a larger share from glycogen" {
   (work, burned, from_glycogen) = each((0, 60, 12), (540, 600, 240), (1080, 1140, 1140))
   body = after(60, work)
-  expect body.burned == burned * milli
-  expect body.glycogen == (2000 - from_glycogen) * milli
+  expect body.burned == burned * micro
+  expect body.glycogen == (2000 - from_glycogen) * micro
 }
 
 test "fat pays once glycogen is gone" {
   body = after(120, 1080)
-  expect body.glycogen == 0 and body.burned == 2280 * milli
+  expect body.glycogen == 0 and body.burned == 2280 * micro
 }
 
 test "only carbohydrate refills glycogen, and only until it's full" {
   var body = after(60, 540)
-  body.absorb(round_rates, Nutrients { carbs: 40_000, fat: 500_000 })
-  expect body.glycogen == 1800 * milli
-  body.absorb(round_rates, Nutrients { carbs: 900_000 })
-  expect body.glycogen == 2000 * milli and body.energy_absorbed == 1440 * milli
+  body.absorb(round_rates, Nutrients { carbs: 40 * micro, fat: 500 * micro })
+  expect body.glycogen == 1800 * micro
+  body.absorb(round_rates, Nutrients { carbs: 900 * micro })
+  expect body.glycogen == 2000 * micro and body.energy_absorbed == 1440 * micro
 }
 
 test "resting in mild air costs no sweat" {
   body = after(60, 0)
-  expect body.stored_heat == 0 and body.water_deficit == 60 * 833
+  expect body.stored_heat == 0 and body.water_deficit == 60 * 833_333
 }
 
 test "sweat holds the temperature steady at an easy effort, but not flat out at noon" {
@@ -48,7 +48,7 @@ test "the same work costs more water in the heat, and more again in damp heat" {
 
 test "water can't be stored up ahead of need" {
   var body = Body(round_rates)
-  body.absorb(round_rates, Nutrients { water: 900_000 })
+  body.absorb(round_rates, Nutrients { water: 900 * micro })
   body.exert(round_rates, 0, mild, 60_000)
-  expect body.water_deficit == 833
+  expect body.water_deficit == 833_333
 }

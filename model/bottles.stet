@@ -1,6 +1,6 @@
 // The runner's water, and an account of where it went.
 
-import ./units { Milligrams, Millilitres, milli }
+import ./units { Micrograms, Millilitres, micro }
 
 pub data Checkpoint {
   name: Text,
@@ -9,13 +9,13 @@ pub data Checkpoint {
 }
 
 pub type Bottles {
-  pub readonly water: Milligrams = 0,
+  pub readonly water: Micrograms = 0,
   pub readonly taken_ml: Int = 0,
-  pub readonly drunk: Milligrams = 0,
-  pub readonly poured_away: Milligrams = 0,
+  pub readonly drunk: Micrograms = 0,
+  pub readonly poured_away: Micrograms = 0,
 }
   // **Rations.** All of the water came from `refill`.
-  claim @water + @drunk + @poured_away == @taken_ml * milli
+  claim @water + @drunk + @poured_away == @taken_ml * micro
   claim every method except [refill] { @taken_ml == old @taken_ml }
 
 pub fn Bottles.new() -> Bottles { Bottles {} }
@@ -28,22 +28,22 @@ pub fn Bottles.refill(edit self, checkpoint: Checkpoint, wanted_ml: Millilitres?
   claim @taken_ml == old @taken_ml + result
 
   // The runner leaves short of water only if the ration is used up.
-  claim result == checkpoint.ration_ml or (wanted_ml is some(ml) and @water == ml * milli)
-  claim if wanted_ml is some(ml) { @water <= ml * milli }
+  claim result == checkpoint.ration_ml or (wanted_ml is some(ml) and @water == ml * micro)
+  claim if wanted_ml is some(ml) { @water <= ml * micro }
 
-  available = @water + checkpoint.ration_ml * milli
-  kept = if wanted_ml is some(ml) { min(ml * milli, available) } else { available }
+  available = @water + checkpoint.ration_ml * micro
+  kept = if wanted_ml is some(ml) { min(ml * micro, available) } else { available }
 
   // A ration is given in whole millilitres, and the odd drops are spilled.
-  taken = max(kept - @water, 0).ceil_div(milli)
-  @poured_away += @water + taken * milli - kept
+  taken = max(kept - @water, 0).ceil_div(micro)
+  @poured_away += @water + taken * micro - kept
   @water = kept
   @taken_ml += taken
   taken
 }
 
 // Returns what was wanted, or all that's left if that's less.
-pub fn Bottles.draw(edit self, wanted: Milligrams) -> Milligrams {
+pub fn Bottles.draw(edit self, wanted: Micrograms) -> Micrograms {
   drawn = min(wanted, @water)
   @water -= drawn
   @drunk += drawn

@@ -15,7 +15,7 @@ import ./rules {
 }
 import ./runner { Runner }
 import ./slowdowns { find_slowdowns }
-import ./units { Calories, Millilitres, Minutes, StepMs, hour_ms, in_step, milli, minute_ms }
+import ./units { Millicalories, Millilitres, Minutes, StepMs, hour_ms, in_step, micro, minute_ms }
 
 // Distance is kept in parts this small so that a speed is also the distance gone in a millisecond,
 // and no step has to round it.
@@ -250,7 +250,7 @@ fn Day.run_segment(edit self, leg: Size, part: Size) {
     pace = choose_pace(@runner.rates, @runner.condition(), cost, planned_speed)
     ms = @step_length(if pace.speed == 0 { minute_ms } else { left.ceil_div(pace.speed) })
     distance = min(pace.speed * ms, left)
-    @step_on_course(:running(pace), ms, distance, work: cost * pace.speed / 1000)
+    @step_on_course(:running(pace), ms, distance, work: cost * pace.speed)
     left -= distance
     @overrun = Overrun { parts: pace.speed * ms - distance, planned_speed }
   }
@@ -276,7 +276,7 @@ fn Day.camp(edit self) {
 
     ms = @step_length(until_ms - @now_ms)
     @menu.serve(edit @runner, @now_ms)
-    @runner.drink(min(@runner.thirst(), in_step(@runner.rates.gut_ml_per_hour * milli, ms)))
+    @runner.drink(min(@runner.thirst(), in_step(@runner.rates.gut_ml_per_hour * micro, ms)))
     @step(:in_camp, ms, Weather { ..@weather(), sun_watts: 0 })
   }
 }
@@ -291,7 +291,7 @@ fn Day.step_on_course(
   activity: Activity,
   ms: StepMs,
   distance: Int = 0,
-  work: Calories = 0,
+  work: Millicalories = 0,
 ) {
   proved require is_within_a_minute(@now_ms, ms) and activity is not :in_camp
   proved require @may_go(activity)
@@ -306,17 +306,17 @@ fn Day.step_on_course(
   // Running or resting, the runner takes as much of the plan's sip as the bottles hold, and as the
   // stomach has room for after any food.
   spec was = old @runner
-  spec sip = min((old @plan).drink_ml_per_hour * ms / 3600, was.bottles.water)
-  spec room = was.rates.stomach_ml.stops_at * milli - was.stomach.contents.mass()
+  spec sip = min((old @plan).drink_ml_per_hour * ms * 1_000_000 / 3_600_000, was.bottles.water)
+  spec room = was.rates.stomach_ml.stops_at * micro - was.stomach.contents.mass()
   claim if succeeds {
     @runner.bottles.drunk - was.bottles.drunk
-      == min(sip, room - (was.pack.food_grams() - @runner.pack.food_grams()) * milli)
+      == min(sip, room - (was.pack.food_grams() - @runner.pack.food_grams()) * micro)
   }
 
   if @now_ms >= @stage.cutoff_minutes * minute_ms { fail Halt.missed_cutoff }
 
   @menu.serve(edit @runner, @now_ms)
-  @runner.drink(in_step(@plan.drink_ml_per_hour * milli, ms))
+  @runner.drink(in_step(@plan.drink_ml_per_hour * micro, ms))
   @step(activity, ms, @weather(), distance, work)
 }
 
@@ -326,7 +326,7 @@ fn Day.step(
   ms: StepMs,
   weather: Weather,
   distance: Int = 0,
-  work: Calories = 0,
+  work: Millicalories = 0,
 ) {
   // The whole step is spent in the weather of its own hour.
   proved require is_within_a_minute(@now_ms, ms)

@@ -1,7 +1,7 @@
 // How a body gains heat from the weather, and sheds it by sweating.
 
 import ./rates { BodyRates }
-import ./units { Calories, Milligrams, Percent, milli }
+import ./units { Micrograms, Millicalories, Percent, micro }
 
 pub type Celsius = Int where -90 <= it <= 90
 pub type SunWatts = Int where 0 <= it <= 2000
@@ -20,24 +20,25 @@ const rise_for_full_sweat: Millidegrees = 1500
 const calories_per_kg_per_degree = 830
 const calories_per_ml_evaporated = 580
 
-pub fn core_rise(rates: BodyRates, stored_heat: Calories) -> Millidegrees {
+pub fn core_rise(rates: BodyRates, stored_heat: Millicalories) -> Millidegrees {
   calories_per_degree = rates.grams * calories_per_kg_per_degree / 1000
-  stored_heat * milli / calories_per_degree
+  stored_heat / calories_per_degree
 }
 
 // Returns the sweat of an hour.
-pub fn sweat_rate(rates: BodyRates, rise: Millidegrees) -> Milligrams {
-  rates.max_sweat_ml_per_hour * milli * min(rise, rise_for_full_sweat) / rise_for_full_sweat
+pub fn sweat_rate(rates: BodyRates, rise: Millidegrees) -> Micrograms {
+  rates.max_sweat_ml_per_hour * micro * min(rise, rise_for_full_sweat) / rise_for_full_sweat
 }
 
-// Returns the calories that sun and air add in an hour. It's negative if they cool the runner.
+// Returns the heat that sun and air add in an hour. It's negative if they cool the runner.
 pub fn gain_from_weather(rates: BodyRates, weather: Weather, rise: Millidegrees) -> Int {
-  from_air = rates.air_kcal_per_hour_per_degree * (weather.celsius * milli - normal_skin - rise)
-  from_air + rates.full_sun_kcal_per_hour * weather.sun_watts
+  from_air = rates.air_kcal_per_hour_per_degree * (weather.celsius * 1000 - normal_skin - rise)
+  calories = from_air + rates.full_sun_kcal_per_hour * weather.sun_watts
+  calories * 1000
 }
 
 // Only sweat that evaporates cools. The share that drips off is the square of the humidity.
-pub fn shed_by_sweat(sweat: Milligrams, weather: Weather) -> Calories {
+pub fn shed_by_sweat(sweat: Micrograms, weather: Weather) -> Millicalories {
   dripped = sweat * (weather.humidity_percent * weather.humidity_percent) / (100 * 100)
-  (sweat - dripped) * calories_per_ml_evaporated / milli
+  (sweat - dripped) * calories_per_ml_evaporated / 1000
 }

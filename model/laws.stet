@@ -7,7 +7,7 @@ import ./rates { BodyRates, Tolerance }
 import ./route { Segment, Stage }
 import ./stomach { Nutrients }
 
-// In a step, a stomach passes on all that it can at this effort, and no more. It may be a calorie
+// In a step, a stomach passes on all that it can at this effort, and no more. It may be a unit
 // short, since carbohydrate and fat are each rounded down.
 pub spec fn is_digested(
   before: Nutrients,
@@ -22,10 +22,11 @@ pub spec fn is_digested(
   before.water - after.water == water and energy - 1 <= held - after.carbs - after.fat <= energy
 }
 
-// This is in thousandths of the unit of `per_hour_at_rest`.
+// This is in millionths of the unit of `per_hour_at_rest`.
 spec fn gut_allowance(per_hour_at_rest: Int, rates: BodyRates, effort: Int, ms: Int) -> Int {
-  lost_flat_out = per_hour_at_rest * 10 * (100 - rates.gut_percent_flat_out)
-  (per_hour_at_rest * 1000 - lost_flat_out * (effort * effort) / 1_000_000) * ms / 3_600_000
+  lost_flat_out = per_hour_at_rest * 10_000 * (100 - rates.gut_percent_flat_out)
+  per_hour = per_hour_at_rest * 1_000_000 - lost_flat_out * (effort * effort) / 1_000_000
+  per_hour * ms / 3_600_000
 }
 
 pub spec fn is_within_a_minute(from_ms: Int, ms: Int) -> Bool { from_ms % 60_000 + ms <= 60_000 }
@@ -44,11 +45,11 @@ pub spec fn cost_per_km(rates: BodyRates, load_grams: Int, segment: Segment) -> 
     + grams * rates.climbing_cost * segment.climb_metres / segment.metres
 }
 
-// The most that a limit lets the runner burn on moving, in thousandths of a kcal an hour.
+// The most that a limit lets the runner burn on moving, in millionths of a kcal an hour.
 pub spec fn work_limit(rates: BodyRates, condition: Condition, limit: Limit) -> Int {
   opaque
-  full = rates.max_work_kcal_per_hour * 1000
-  on_fat = rates.max_work_kcal_per_hour * 10 * rates.work_percent_on_fat
+  full = rates.max_work_kcal_per_hour * 1_000_000
+  on_fat = rates.max_work_kcal_per_hour * 10_000 * rates.work_percent_on_fat
   low = rates.low_glycogen_kcal
   match limit {
     :effort => full
@@ -80,10 +81,10 @@ pub spec fn is_fastest_allowed(
   opaque
   every limit: Limit {
     allowed = work_limit(rates, condition, limit)
-    pace.speed * cost <= allowed * 1000
+    pace.speed * cost <= allowed
       and if pace.limit is some(named) {
         least = work_limit(rates, condition, named)
-        least <= allowed and (pace.speed + 1) * cost > least * 1000
+        least <= allowed and (pace.speed + 1) * cost > least
       }
   }
 }

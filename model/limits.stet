@@ -3,7 +3,7 @@
 import ./heat { Millidegrees }
 import ./laws { is_fastest_allowed, work_limit }
 import ./rates { BodyRates, Tolerance }
-import ./units { Calories, milli }
+import ./units { Millicalories, micro }
 
 // What can force a runner to slow down.
 pub type Limit =
@@ -29,6 +29,8 @@ pub data Condition {
 }
 
 pub type MetresPerHour = Int where 1 <= it <= 100_000
+
+// In thousandths of a kcal. Multiplied by a speed, it gives the Millicalories of an hour.
 pub type CaloriesPerKm = Int where it >= 1
 
 // Speeds are in metres an hour.
@@ -64,7 +66,7 @@ pub fn choose_pace(
   }
 
   limit = tightest_limit(rates, condition)
-  speed = min(planned_speed, allowed_work(rates, condition, limit) * 1000 / cost)
+  speed = min(planned_speed, allowed_work(rates, condition, limit) / cost)
   Pace { planned_speed, speed, limit: if speed < planned_speed { limit } else { none } }
 }
 
@@ -81,11 +83,11 @@ fn tightest_limit(rates: BodyRates, condition: Condition) -> Limit {
 }
 
 // Returns the most that this limit lets the runner burn on moving, in an hour.
-fn allowed_work(rates: BodyRates, condition: Condition, limit: Limit) -> Calories {
-  claim result <= rates.max_work_kcal_per_hour * milli
+fn allowed_work(rates: BodyRates, condition: Condition, limit: Limit) -> Millicalories {
+  claim result <= rates.max_work_kcal_per_hour * micro
   claim result == work_limit(rates, condition, limit)
 
-  full = rates.max_work_kcal_per_hour * milli
+  full = rates.max_work_kcal_per_hour * micro
   match limit {
     :effort => full
     :heat => taper(full, rates.heat_millidegrees, condition.core_rise_millidegrees)
@@ -100,7 +102,7 @@ fn allowed_work(rates: BodyRates, condition: Condition, limit: Limit) -> Calorie
   }
 }
 
-fn taper(work: Calories, tolerance: Tolerance, level: Int) -> Calories {
+fn taper(work: Millicalories, tolerance: Tolerance, level: Int) -> Millicalories {
   claim result <= work
 
   if level <= tolerance.slows_at { return work }

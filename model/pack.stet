@@ -52,9 +52,9 @@ pub spec fn Pack.food_grams(self) -> Int {
 
 pub spec fn Pack.portions_eaten(self) -> Int { @supplies.sum(supply => supply.eaten) }
 
-// In thousandths of a kcal.
+// In millionths of a kcal.
 pub spec fn Pack.eaten_carbs(self) -> Int {
-  @supplies.sum(supply => supply.eaten * (supply.food.kcal * supply.food.carb_percent * 10))
+  @supplies.sum(supply => supply.eaten * (supply.food.kcal * supply.food.carb_percent * 10_000))
 }
 
 // Returns the position of the food with this name, unless none of it is left.

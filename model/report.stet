@@ -4,7 +4,7 @@ import ./limits { Condition, Limit, Pace }
 import ./menu { MissedFood }
 import ./rules { follows_from, is_accounted_for, is_after_eating, is_fed_from_pack }
 import ./runner { Runner }
-import ./units { milli }
+import ./units { micro }
 
 // How the imagined race ended. None of these says that a plan is safe.
 pub type Outcome =
@@ -31,22 +31,22 @@ pub data Reading {
 
 // Its condition and load are this runner's.
 pub spec fn Reading.shows(self, runner: Runner) -> Bool {
-  runner.is_in(@condition) and @load_grams == runner.carried() / 1000
+  runner.is_in(@condition) and @load_grams == runner.carried() / 1_000_000
 }
 
 // The runner could have come from this reading, with nothing made up for free. It's `follows_from`
 // without the later reading's rounding, so that the slack doesn't add up over many steps.
 pub spec fn Reading.leads_to(self, runner: Runner) -> Bool {
   body = runner.body
-  (@condition.water_deficit_ml + @water_absorbed_ml - @water_lost_ml - 1) * 1000
+  (@condition.water_deficit_ml + @water_absorbed_ml - @water_lost_ml - 1) * 1_000_000
       < body.water_deficit + body.water_absorbed - body.water_lost
-    and (@absorbed_kcal - @condition.glycogen_kcal - 1) * 1000
+    and (@absorbed_kcal - @condition.glycogen_kcal - 1) * 1_000_000
       < body.energy_absorbed - body.glycogen
-    and @water_lost_ml * 1000 <= body.water_lost
-    and @water_absorbed_ml * 1000 <= body.water_absorbed
-    and @absorbed_kcal * 1000 <= body.energy_absorbed
-    and @burned_kcal * 1000 <= body.burned
-    and @water_drunk_ml * 1000 <= runner.bottles.drunk
+    and @water_lost_ml * 1_000_000 <= body.water_lost
+    and @water_absorbed_ml * 1_000_000 <= body.water_absorbed
+    and @absorbed_kcal * 1_000_000 <= body.energy_absorbed
+    and @burned_kcal * 1_000_000 <= body.burned
+    and @water_drunk_ml * 1_000_000 <= runner.bottles.drunk
     and @eaten_kcal <= runner.pack.supplies.sum(supply => supply.eaten * supply.food.kcal)
 }
 
@@ -62,15 +62,15 @@ pub fn Reading.of(runner: Runner) -> Reading {
 
   Reading {
     condition: runner.condition(),
-    load_grams: runner.load() / milli,
-    water_ml: runner.bottles.water / milli,
+    load_grams: runner.load() / micro,
+    water_ml: runner.bottles.water / micro,
     water_taken_ml: runner.bottles.taken_ml,
-    water_drunk_ml: runner.bottles.drunk / milli,
-    water_absorbed_ml: runner.body.water_absorbed / milli,
-    water_lost_ml: runner.body.water_lost / milli,
+    water_drunk_ml: runner.bottles.drunk / micro,
+    water_absorbed_ml: runner.body.water_absorbed / micro,
+    water_lost_ml: runner.body.water_lost / micro,
     eaten_kcal: runner.pack.eaten_kcal(),
-    absorbed_kcal: runner.body.energy_absorbed / milli,
-    burned_kcal: runner.body.burned / milli,
+    absorbed_kcal: runner.body.energy_absorbed / micro,
+    burned_kcal: runner.body.burned / micro,
   }
 }
 

@@ -9,11 +9,11 @@ test "a reading puts each amount in its own field" {
   var runner = Runner(rates, Pack(5000, [dates]))
   _ = runner.refill(Checkpoint { name: "Well", ration_ml: 1000 }, none)
   for _ in 0..30 { runner.pass_time(0, mild, 60_000) }
-  runner.drink(300_000)
+  runner.drink(300 * micro)
   expect runner.eat("dates") == :eaten
 
   // Flat out, a minute burns 16.25 kcal, absorbs 1.8 kcal and 6 ml, and gives 3 kcal to the air.
-  runner.pass_time(900_000, mild, 60_000)
+  runner.pass_time(900 * micro, mild, 60_000)
   expect Reading.of(runner) == Reading {
     condition: Condition {
       core_rise_millidegrees: 228,

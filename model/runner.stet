@@ -10,7 +10,7 @@ import ./pack { Pack }
 import ./rates { BodyRates }
 import ./route { Segment }
 import ./stomach { Nutrients, Stomach }
-import ./units { Calories, Milligrams, Millilitres, StepMs, milli }
+import ./units { Micrograms, Millicalories, Millilitres, StepMs, micro }
 
 pub type Runner {
   pub readonly rates: BodyRates,
@@ -22,10 +22,10 @@ pub type Runner {
   // **Stomach first.** The body has absorbed just what was swallowed and has left the stomach.
   claim @body.water_absorbed == @bottles.drunk - @stomach.contents.water
   claim @body.energy_absorbed
-    == @pack.supplies.sum(supply => supply.eaten * supply.food.kcal) * milli
+    == @pack.supplies.sum(supply => supply.eaten * supply.food.kcal) * micro
       - @stomach.contents.carbs
       - @stomach.contents.fat
-  claim @stomach.contents.mass() <= @rates.stomach_ml.stops_at * milli
+  claim @stomach.contents.mass() <= @rates.stomach_ml.stops_at * micro
   claim every method { @rates == old @rates }
   claim every method except [pass_time] { identical(@body, old @body) }
   // Only carbohydrate that has left the stomach refills glycogen.
@@ -66,10 +66,10 @@ pub fn Runner.new(rates: BodyRates, take pack: Pack) -> Runner {
 
 pub spec fn Runner.is_in(self, condition: Condition) -> Bool {
   calories_per_degree = @rates.grams * 830 / 1000
-  condition.core_rise_millidegrees == @body.stored_heat * 1000 / calories_per_degree
-    and condition.water_deficit_ml == @body.water_deficit / 1000
-    and condition.glycogen_kcal == @body.glycogen / 1000
-    and condition.stomach_ml == (@stomach.contents.water + @stomach.contents.solids) / 1000
+  condition.core_rise_millidegrees == @body.stored_heat / calories_per_degree
+    and condition.water_deficit_ml == @body.water_deficit / 1_000_000
+    and condition.glycogen_kcal == @body.glycogen / 1_000_000
+    and condition.stomach_ml == (@stomach.contents.water + @stomach.contents.solids) / 1_000_000
 }
 
 pub fn Runner.condition(self) -> Condition {
@@ -77,15 +77,15 @@ pub fn Runner.condition(self) -> Condition {
 
   Condition {
     core_rise_millidegrees: @body.core_rise(@rates),
-    water_deficit_ml: @body.water_deficit / milli,
-    glycogen_kcal: @body.glycogen / milli,
-    stomach_ml: @stomach.contents.mass() / milli,
+    water_deficit_ml: @body.water_deficit / micro,
+    glycogen_kcal: @body.glycogen / micro,
+    stomach_ml: @stomach.contents.mass() / micro,
   }
 }
 
 // The load, in a form that proofs can use.
 pub spec fn Runner.carried(self) -> Int {
-  (@pack.gear_grams + @pack.food_grams()) * 1000
+  (@pack.gear_grams + @pack.food_grams()) * 1_000_000
     + @bottles.water
     + @stomach.contents.water
     + @stomach.contents.solids
@@ -95,22 +95,22 @@ pub spec fn Runner.carried(self) -> Int {
 pub fn Runner.load(self) -> Int {
   claim result == @carried()
 
-  @pack.grams() * milli + @bottles.water + @stomach.contents.mass()
+  @pack.grams() * micro + @bottles.water + @stomach.contents.mass()
 }
 
 pub fn Runner.cost_of(self, segment: Segment) -> CaloriesPerKm {
-  claim result == cost_per_km(@rates, @carried() / 1000, segment)
+  claim result == cost_per_km(@rates, @carried() / 1_000_000, segment)
 
-  grams = @rates.grams + @load() / milli
+  grams = @rates.grams + @load() / micro
   level = (grams * @rates.running_cost * segment.ground_cost_percent).ceil_div(1000 * 100)
   level + grams * @rates.climbing_cost * segment.climb_metres / segment.metres
 }
 
 // How much of the water deficit isn't already on its way.
-pub fn Runner.thirst(self) -> Milligrams { max(@body.water_deficit - @stomach.contents.water, 0) }
+pub fn Runner.thirst(self) -> Micrograms { max(@body.water_deficit - @stomach.contents.water, 0) }
 
 fn Runner.stomach_room(self) -> Int {
-  @rates.stomach_ml.stops_at * milli - @stomach.contents.mass()
+  @rates.stomach_ml.stops_at * micro - @stomach.contents.mass()
 }
 
 pub fn Runner.refill(edit self, checkpoint: Checkpoint, wanted_ml: Millilitres?) -> Millilitres {
@@ -118,7 +118,7 @@ pub fn Runner.refill(edit self, checkpoint: Checkpoint, wanted_ml: Millilitres?)
 }
 
 // Drinks as much of `wanted` as the bottles hold and the stomach has room for.
-pub fn Runner.drink(edit self, wanted: Milligrams) {
+pub fn Runner.drink(edit self, wanted: Micrograms) {
   claim @carried() == (old self).carried()
   claim @bottles.drunk - old @bottles.drunk
     == min(min(wanted, old @bottles.water), (old self).stomach_room())
@@ -144,7 +144,7 @@ pub fn Runner.eat(edit self, name: Str) -> Bite {
 }
 
 // Lives through one step. `work` is what moving costs in an hour.
-pub fn Runner.pass_time(edit self, work: Calories, weather: Weather, ms: StepMs) {
+pub fn Runner.pass_time(edit self, work: Millicalories, weather: Weather, ms: StepMs) {
   // **Stomach first.** The body gains no more than the stomach loses.
   claim old @body.water_deficit - @body.water_deficit
     <= old @stomach.contents.water - @stomach.contents.water
@@ -155,7 +155,7 @@ pub fn Runner.pass_time(edit self, work: Calories, weather: Weather, ms: StepMs)
     old @stomach.contents,
     @stomach.contents,
     @rates,
-    effort: work / @rates.max_work_kcal_per_hour,
+    effort: work / (@rates.max_work_kcal_per_hour * 1000),
     ms,
   )
 

@@ -13,11 +13,11 @@ fn loaded() -> Runner {
 
 test "food and drink help only as they leave the stomach" {
   var runner = loaded()
-  for _ in 0..90 { runner.pass_time(800_000, mild, 60_000) }
+  for _ in 0..90 { runner.pass_time(800 * micro, mild, 60_000) }
   tired = runner.condition()
   cost = runner.cost_of(track)
 
-  runner.drink(500_000)
+  runner.drink(500 * micro)
   expect runner.eat("couscous") == :eaten
   expect runner.condition() == Condition { ..tired, stomach_ml: 1300 }
   expect runner.cost_of(track) == cost
@@ -28,11 +28,12 @@ test "food and drink help only as they leave the stomach" {
 }
 
 test "a runner absorbs food and drink more slowly the harder they work" {
-  (work, water, energy) = each((0, 20_000, 6000), (450_000, 16_500, 4950), (900_000, 6000, 1800))
+  (work, water, energy) =
+    each((0, 20_000_000, 6_000_000), (450, 16_500_000, 4_950_000), (900, 6_000_000, 1_800_000))
   var runner = loaded()
-  runner.drink(500_000)
+  runner.drink(500 * micro)
   expect runner.eat("couscous") == :eaten
-  runner.pass_time(work, mild, 60_000)
+  runner.pass_time(work * micro, mild, 60_000)
   expect runner.body.water_absorbed == water and runner.body.energy_absorbed == energy
 }
 
@@ -41,8 +42,8 @@ test "a portion that doesn't fit stays in the pack, and a drink stays in the bot
   expect runner.eat("couscous") == :eaten
   expect runner.eat("couscous") == :no_room
   expect runner.eat("figs") == :none_left
-  runner.drink(2_000_000)
-  expect runner.pack.supplies[0].left() == 1 and runner.bottles.water == 1_300_000
+  runner.drink(2000 * micro)
+  expect runner.pack.supplies[0].left() == 1 and runner.bottles.water == 1300 * micro
 }
 
 test "weight, soft ground and climbing each add to the cost" {

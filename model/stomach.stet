@@ -3,27 +3,27 @@
 import ./laws { is_digested }
 import ./pack { Food }
 import ./rates { BodyRates, HourlyRate }
-import ./units { Calories, Effort, Milligrams, Percent, StepMs, by_effort, in_step, milli }
+import ./units { Effort, Micrograms, Millicalories, Percent, StepMs, by_effort, in_step, micro }
 
 pub data Nutrients {
-  water: Milligrams = 0,
-  solids: Milligrams = 0,
-  carbs: Calories = 0,
-  fat: Calories = 0,
+  water: Micrograms = 0,
+  solids: Micrograms = 0,
+  carbs: Millicalories = 0,
+  fat: Millicalories = 0,
 }
 
 pub fn Nutrients.in_portion(food: Food) -> Nutrients {
-  claim result.carbs == food.kcal * food.carb_percent * 10
-  claim result.carbs + result.fat == food.kcal * 1000
-  claim result.solids == food.grams * 1000 and result.water == 0
+  claim result.carbs == food.kcal * food.carb_percent * 10_000
+  claim result.carbs + result.fat == food.kcal * 1_000_000
+  claim result.solids == food.grams * 1_000_000 and result.water == 0
 
-  energy = food.kcal * milli
+  energy = food.kcal * micro
   carbs = energy * food.carb_percent / 100
-  Nutrients { solids: food.grams * milli, carbs, fat: energy - carbs }
+  Nutrients { solids: food.grams * micro, carbs, fat: energy - carbs }
 }
 
-pub fn Nutrients.mass(self) -> Milligrams { @water + @solids }
-pub fn Nutrients.energy(self) -> Calories { @carbs + @fat }
+pub fn Nutrients.mass(self) -> Micrograms { @water + @solids }
+pub fn Nutrients.energy(self) -> Millicalories { @carbs + @fat }
 
 pub type Stomach { pub readonly contents: Nutrients = Nutrients {} }
 
@@ -63,13 +63,14 @@ pub fn Stomach.release(edit self, rates: BodyRates, effort: Effort, ms: StepMs) 
   released
 }
 
-// Returns how much the stomach can pass on in an hour, in thousandths of the unit of `at_rest`.
+// Returns how much the stomach can pass on in an hour, in millionths of the unit of `at_rest`.
 fn gut_rate(at_rest: HourlyRate, percent_flat_out: Percent, effort: Effort) -> Int {
-  claim 0 <= result <= at_rest * milli
+  claim 0 <= result <= at_rest * micro
   claim result
-    == at_rest * 1000 - at_rest * 10 * (100 - percent_flat_out) * (effort * effort) / 1_000_000
+    == at_rest * 1_000_000
+      - at_rest * 10_000 * (100 - percent_flat_out) * (effort * effort) / 1_000_000
 
-  by_effort(at_rest * milli, at_rest * milli * percent_flat_out / 100, effort)
+  by_effort(at_rest * micro, at_rest * micro * percent_flat_out / 100, effort)
 }
 
 pub proof fn effort_never_speeds_the_gut(
@@ -85,6 +86,6 @@ pub proof fn effort_never_speeds_the_gut(
   prove easy * easy <= hard * hard
 }
 
-fn share_of(amount: Int, part: Calories, whole: Calories) -> Int {
+fn share_of(amount: Int, part: Millicalories, whole: Millicalories) -> Int {
   if part >= whole { amount } else { Int(i128(amount) * part / whole) }
 }

@@ -1,13 +1,14 @@
 // The model counts in whole numbers, so that its books balance exactly. Callers use grams,
-// millilitres and kilocalories, and the model uses thousandths of those.
+// millilitres and kilocalories, and the model uses millionths of those. They have to be that small,
+// because each step rounds down, and a step over a short segment lasts less than a second.
 
-pub const milli = 1000
+pub const micro = 1_000_000
 
 // A millilitre of water weighs a gram, so this measures water too.
-pub type Milligrams = Int where it >= 0
+pub type Micrograms = Int where it >= 0
 
-// Thousandths of a kilocalorie.
-pub type Calories = Int where it >= 0
+// Millionths of a kilocalorie.
+pub type Millicalories = Int where it >= 0
 
 // The upper ends are far beyond any race. They're there to keep the arithmetic within 64 bits.
 pub type Grams = Int where 0 <= it <= 1_000_000

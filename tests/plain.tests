@@ -1,6 +1,7 @@
 // The whole race again, written as plainly as it can be, to compare reports with. It takes only the
 // library's types. Don't share any code with the model, or one slip would change both.
 
+import arrays
 import ../model/bottles { Checkpoint }
 import ../model/heat { Weather }
 import ../model/limits { Condition, Limit, Pace }
@@ -12,8 +13,9 @@ import ../model/route { Segment, Stage }
 
 const minute = 60_000
 const hour = 3_600_000
+const million = 1_000_000
 
-// Masses are in milligrams, and energy is in thousandths of a kcal.
+// Masses are in millionths of a gram, and energy is in millionths of a kcal.
 type Plain {
   rates: BodyRates,
   plan: Plan,
@@ -48,7 +50,7 @@ type Over { outcome: Outcome }
 
 pub fn plain_stages(race: [Stage], rates: BodyRates, plan: Plan) -> List<StageReport> {
   eaten = List.filled(plan.foods.size, 0)
-  var runner = Plain { rates, plan, eaten, glycogen: rates.glycogen_kcal * 1000 }
+  var runner = Plain { rates, plan, eaten, glycogen: rates.glycogen_kcal * million }
   var days = List<StageReport>()
   for at, stage in race {
     start = runner.reading()
@@ -110,7 +112,7 @@ fn Plain.run(edit self, edit log: Log, stage: Stage, plan: StagePlan) {
         reached = min(log.position + pace.speed * ms, goal)
         beyond = log.position + pace.speed * ms - reached
         beyond_speed = pace.planned_speed
-        @live(edit log, :running(pace), weather, ms, work: cost * pace.speed / 1000, reached)
+        @live(edit log, :running(pace), weather, ms, work: cost * pace.speed, reached)
       }
     }
   }
@@ -122,7 +124,7 @@ fn Plain.run(edit self, edit log: Log, stage: Stage, plan: StagePlan) {
 fn Plain.prepare(edit self, edit log: Log, stage: Stage, plan: StagePlan, ms: Int) -> Weather {
   if log.now >= stage.cutoff_minutes * minute { fail Over { outcome: :missed_cutoff } }
   @eat(edit log)
-  @drink(plan.drink_ml_per_hour * ms / 3600)
+  @drink(plan.drink_ml_per_hour * million * ms / hour)
   stage.hourly_weather[log.now / hour]
 }
 
@@ -136,7 +138,7 @@ fn Plain.camp(edit self, edit log: Log, stage: Stage, plan: StagePlan) {
   while log.now < morning {
     ms = minute - log.now % minute
     @eat(edit log)
-    @drink(min(max(@deficit - @gut_water, 0), @rates.gut_ml_per_hour * ms / 3600))
+    @drink(min(max(@deficit - @gut_water, 0), @rates.gut_ml_per_hour * million * ms / hour))
     shade = Weather { ..stage.hourly_weather[log.now / hour], sun_watts: 0 }
     @live(edit log, :in_camp, shade, ms, work: 0, reached: log.position)
   }
@@ -145,12 +147,12 @@ fn Plain.camp(edit self, edit log: Log, stage: Stage, plan: StagePlan) {
 fn Plain.refill(edit self, edit log: Log, checkpoint: Checkpoint, wanted_ml: Int?) {
   var refill_ml = checkpoint.ration_ml
   if wanted_ml is some(ml) {
-    refill_ml = (ml - @bottles / 1000).clamp(0, checkpoint.ration_ml)
+    refill_ml = (ml - @bottles / million).clamp(0, checkpoint.ration_ml)
   }
 
   @taken_ml += refill_ml
-  @bottles += refill_ml * 1000
-  if wanted_ml is some(ml) { @bottles = min(@bottles, ml * 1000) }
+  @bottles += refill_ml * million
+  if wanted_ml is some(ml) { @bottles = min(@bottles, ml * million) }
 
   log.report.splits.push(Split {
     checkpoint: checkpoint.name,
@@ -166,7 +168,9 @@ fn Plain.refill(edit self, edit log: Log, checkpoint: Checkpoint, wanted_ml: Int
   })
 }
 
-fn Plain.room(self) -> Int { @rates.stomach_ml.stops_at * 1000 - @gut_water - @gut_solids }
+fn Plain.room(self) -> Int {
+  @rates.stomach_ml.stops_at * million - @gut_water - @gut_solids
+}
 
 fn Plain.drink(edit self, wanted: Int) {
   sip = min(wanted, min(@bottles, @room()))
@@ -181,11 +185,11 @@ fn Plain.eat(edit self, edit log: Log) {
     food = @plan.foods[at]
     if @eaten[at] == food.portions {
       log.report.missed_food.push(MissedFood { name, due_ms, because: :none_left })
-    } else if food.grams * 1000 <= @room() {
+    } else if food.grams * million <= @room() {
       @eaten[at] += 1
-      @gut_solids += food.grams * 1000
-      @gut_carbs += food.kcal * 10 * food.carb_percent
-      @gut_fat += food.kcal * 10 * (100 - food.carb_percent)
+      @gut_solids += food.grams * million
+      @gut_carbs += food.kcal * 10_000 * food.carb_percent
+      @gut_fat += food.kcal * 10_000 * (100 - food.carb_percent)
     } else {
       return
     }
@@ -218,7 +222,7 @@ fn tapered(work: Int, tolerance: Tolerance, level: Int) -> Int {
 
 fn Plain.pace(self, cost: Int, planned_speed: Int) -> Pace {
   condition = @reading().condition
-  full = @rates.max_work_kcal_per_hour * 1000
+  full = @rates.max_work_kcal_per_hour * million
   on_fat = full / 100 * @rates.work_percent_on_fat
   low = @rates.low_glycogen_kcal
   allowances: List<(Limit, Int)> = [
@@ -230,11 +234,11 @@ fn Plain.pace(self, cost: Int, planned_speed: Int) -> Pace {
   ]
 
   (limit, work) = allowances.sorted_by(((_, work)) => work)[0]
-  if planned_speed * cost <= work * 1000 {
+  if planned_speed * cost <= work {
     return Pace { planned_speed, speed: planned_speed, limit: none }
   }
 
-  Pace { planned_speed, speed: work * 1000 / cost, limit }
+  Pace { planned_speed, speed: work / cost, limit }
 }
 
 fn Plain.live(
@@ -246,7 +250,7 @@ fn Plain.live(
   work: Int,
   reached: Int,
 ) {
-  effort = work / @rates.max_work_kcal_per_hour
+  effort = work / 1000 / @rates.max_work_kcal_per_hour
   @burn(weather, ms, work, effort * effort)
   @digest(ms, effort * effort)
 
@@ -273,21 +277,21 @@ fn Plain.live(
 
 // `strain` is the square of the effort, in millionths.
 fn Plain.burn(edit self, weather: Weather, ms: Int, work: Int, strain: Int) {
-  burned = (@rates.resting_kcal_per_hour * 1000 + work) * ms / hour
+  burned = (@rates.resting_kcal_per_hour * million + work) * ms / hour
   easy_carbs = burned * @rates.carb_percent_at_rest / 100
   @glycogen = max(@glycogen - easy_carbs - (burned - easy_carbs) * strain / 1_000_000, 0)
   @burned += burned
 
   rise = @reading().condition.core_rise_millidegrees
-  sweat = @rates.max_sweat_ml_per_hour * 1000 * min(rise, 1500) / 1500 * ms / hour
-  lost = sweat + @rates.resting_ml_per_hour * ms / 3600
+  sweat = @rates.max_sweat_ml_per_hour * million * min(rise, 1500) / 1500 * ms / hour
+  lost = sweat + @rates.resting_ml_per_hour * million * ms / hour
   @deficit += lost
   @lost += lost
 
   air = @rates.air_kcal_per_hour_per_degree * ((weather.celsius - 35) * 1000 - rise)
   sun = @rates.full_sun_kcal_per_hour * weather.sun_watts
   evaporated = sweat - sweat * weather.humidity_percent * weather.humidity_percent / 10_000
-  @heat = max(@heat + burned + (air + sun) * ms / hour - evaporated * 580 / 1000, 0)
+  @heat = max(@heat + burned + (air + sun) * 1000 * ms / hour - evaporated * 580 / 1000, 0)
 }
 
 fn Plain.digest(edit self, ms: Int, strain: Int) {
@@ -299,16 +303,17 @@ fn Plain.digest(edit self, ms: Int, strain: Int) {
   energy = @gut_passes(@rates.gut_kcal_per_hour, ms, strain)
   held = @gut_carbs + @gut_fat
   (share, whole) = if energy < held { (energy, held) } else { (1, 1) }
-  (carbs, fat) = (@gut_carbs * share / whole, @gut_fat * share / whole)
-  @gut_solids -= @gut_solids * share / whole
+  [carbs, fat, solids] =
+    arrays.map([@gut_carbs, @gut_fat, @gut_solids], all => Int(i128(all) * share / whole))
+  @gut_solids -= solids
   @gut_carbs -= carbs
   @gut_fat -= fat
   @absorbed += carbs + fat
-  @glycogen = min(@glycogen + carbs, @rates.glycogen_kcal * 1000)
+  @glycogen = min(@glycogen + carbs, @rates.glycogen_kcal * million)
 }
 
 fn Plain.gut_passes(self, per_hour: Int, ms: Int, strain: Int) -> Int {
-  (per_hour * 1000 - per_hour * (100 - @rates.gut_percent_flat_out) * strain / 100_000) * ms / hour
+  (per_hour * million - per_hour * (100 - @rates.gut_percent_flat_out) * strain / 100) * ms / hour
 }
 
 fn Log.record(edit self, step: Step) {
@@ -346,19 +351,19 @@ fn Plain.reading(self) -> Reading {
 
   Reading {
     condition: Condition {
-      core_rise_millidegrees: @heat * 1000 / (@rates.grams * 83 / 100),
-      water_deficit_ml: @deficit / 1000,
-      glycogen_kcal: @glycogen / 1000,
-      stomach_ml: (@gut_water + @gut_solids) / 1000,
+      core_rise_millidegrees: @heat / (@rates.grams * 83 / 100),
+      water_deficit_ml: @deficit / million,
+      glycogen_kcal: @glycogen / million,
+      stomach_ml: (@gut_water + @gut_solids) / million,
     },
-    load_grams: pack_grams + (@bottles + @gut_water + @gut_solids) / 1000,
-    water_ml: @bottles / 1000,
+    load_grams: pack_grams + (@bottles + @gut_water + @gut_solids) / million,
+    water_ml: @bottles / million,
     water_taken_ml: @taken_ml,
-    water_drunk_ml: @drunk / 1000,
-    water_absorbed_ml: @water_absorbed / 1000,
-    water_lost_ml: @lost / 1000,
+    water_drunk_ml: @drunk / million,
+    water_absorbed_ml: @water_absorbed / million,
+    water_lost_ml: @lost / million,
     eaten_kcal,
-    absorbed_kcal: @absorbed / 1000,
-    burned_kcal: @burned / 1000,
+    absorbed_kcal: @absorbed / million,
+    burned_kcal: @burned / million,
   }
 }
