@@ -8,7 +8,7 @@ import ./route { Segment, Stage }
 import ./stomach { Nutrients }
 
 // In a step, a stomach passes on all that it can at this effort, and no more. It may be a unit
-// short, since carbohydrate and fat are each rounded down.
+// short, since carbohydrate and fat are each rounded down. Food's weight leaves with its energy.
 pub spec fn is_digested(
   before: Nutrients,
   after: Nutrients,
@@ -19,7 +19,10 @@ pub spec fn is_digested(
   held = before.carbs + before.fat
   water = min(before.water, gut_allowance(rates.gut_ml_per_hour, rates, effort, ms))
   energy = min(held, gut_allowance(rates.gut_kcal_per_hour, rates, effort, ms))
-  before.water - after.water == water and energy - 1 <= held - after.carbs - after.fat <= energy
+  solids = if energy >= held { before.solids } else { before.solids * energy / held }
+  before.water - after.water == water
+    and energy - 1 <= held - after.carbs - after.fat <= energy
+    and before.solids - after.solids == solids
 }
 
 // This is in millionths of the unit of `per_hour_at_rest`.
