@@ -7,6 +7,20 @@
   runner would otherwise have no water for the first leg or for the night.
 - What if a menu asks for more portions than were packed? Here the race goes on, the runner goes
   without, and the report says so. The plan could be refused instead.
+- Should the tightest limit be blamed for all of a loss? On 10 km of sand planned at 12 km/h, 48 of
+  the 53 minutes lost go to heat, yet without that limit the runner gains only 5, as effort then
+  holds them back. The loss could be shared among the limits.
+- Should a stage say when the next one starts? It starts when the weather runs out, so weather that
+  only reaches the cutoff takes the night away with no warning. If that leaves no camp at all, its
+  meals are neither eaten nor reported. Nor are the last stage's. Such plans could be refused.
+- Should a food hold water? Its weight leaves the stomach with its energy and never counts as a
+  drink, so a litre of broth with no kcal is gone in one step, at any effort.
+- Should drinking too much be a limit? A runner can drink 20 litres in a stage, lose under 5 and
+  reach the finish, slowed only by their stomach.
+- Should a resting runner drink from the checkpoint? They have only what they'll carry away, so six
+  hours' rest can leave them over 3 litres short beside an unused ration.
+- Is a climb in whole metres fine enough? Cut into single metres, a 5% slope is level ground with a
+  wall every 20 m. Each wall forces a slowdown, and 2 km take 28 minutes in place of 24.
 
 ## Rules that must always hold
 1. **Stomach first.** Nothing that I eat or drink helps me until it has left my stomach.
@@ -33,7 +47,8 @@
 - Water that's absorbed beyond the deficit is passed, and can't be stored up.
 - A portion is eaten whole as a step begins, and waits for room in the stomach, holding up those
   after it. Each one that falls due before its stage or camp ends is eaten or reported as missed. One
-  that's due at that very moment, or later, stays in the pack and isn't reported.
+  that's due at that very moment, or later, stays in the pack and isn't reported. One that's held up
+  to the end is reported as `no_room`, even if none of it is left.
 - A plan is refused if a menu names an unlisted food or a portion larger than the stomach, or if two
   foods share a name.
 - Numbers have generous ranges, and food is limited to a tonne, so that the arithmetic fits in 64 bits.

@@ -64,7 +64,7 @@ fn main() -> Result<(), Box<dyn std::error::Error>> {
 ```
 
 Each stage's report also has the food that was missed, and `steps`, a reading for every minute to draw
-charts from. `cargo doc` describes every field. A number that's out of its range is rejected as
+charts from. `cargo doc` lists every field. A number that's out of its range is rejected as
 `Error::Call`, and a plan that doesn't fit the race fails with a `BadPlan`. A runner who misses a
 cutoff or is stopped isn't an error, and the report's `outcome` says which it was.
 
@@ -79,7 +79,8 @@ Its shapes are guesses, and its rates are those in `BodyRates`.
   absorbed carbohydrate refills it.
 - **Heat** comes from all that's burned, the sun and hot air. Sweat rises with the core temperature,
   costs water, and cools less in damp air.
-- **The stomach** passes on water and food at rates that fall with the square of the effort.
+- **The stomach** passes on water and food at rates that fall with the square of the effort. Food's
+  rate is in kcal, and its weight leaves along with them.
 - **Five limits** each allow some amount of work: `Effort`, `Heat`, `Water`, `Fuel` and `Stomach`. The
   runner keeps the planned speed if they all allow it, and is otherwise slowed by the tightest.
 - **Camp** is stepped in the same way, at rest, and nothing is reset for the morning.
@@ -128,12 +129,15 @@ formulas are true of any runner.
 - That a step is charged with the work of its pace, and covers the distance of its speed. So too the
   lengths of rests and camps, and that all the time beyond the plan's is in a named slowdown.
 - Which portion is eaten when, the name, time and reason of one that's missed, and drinking in camp.
+- That cutting the same ground into more segments hardly changes the race, and that a plan that adds up
+  to the cutoff just makes it.
 - That a race ends early only for the reason given, and which `BadPlan` a bad plan gets.
 - That nothing else in a report, or in the demo's output, speaks of safety.
 
-These have worked examples, or are covered by generated races. Those are audited against the rules, and
-each report has to equal that of tests/plain.tests, a plain version of the whole model. It shares no
-code with the library, but it does share its guesses. The Rust caller has its own tests.
+These have worked examples, or are covered by generated races. Most of those are audited against the
+rules, and their reports have to equal those of tests/plain.tests, a plain version of the whole model.
+It shares no code with the library, but it does share its guesses and its rounding, so
+tests/cutting.tests checks the rounding without it. The Rust caller has its own tests.
 
 ## What's checked at run time
 Overflow, indexes and the ranges of numbers. A failed check ends the call with an error, and the proofs
