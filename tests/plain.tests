@@ -1,7 +1,6 @@
 // The whole race again, written as plainly as it can be, to compare reports with. It takes only the
 // library's types. Don't share any code with the model, or one slip would change both.
 
-import arrays
 import ../model/bottles { Checkpoint }
 import ../model/heat { Weather }
 import ../model/limits { Condition, Limit, Pace }
@@ -302,10 +301,9 @@ fn Plain.digest(edit self, ms: Int, strain: Int) {
 
   energy = @gut_passes(@rates.gut_kcal_per_hour, ms, strain)
   held = @gut_carbs + @gut_fat
-  (share, whole) = if energy < held { (energy, held) } else { (1, 1) }
-  [carbs, fat, solids] =
-    arrays.map([@gut_carbs, @gut_fat, @gut_solids], all => Int(i128(all) * share / whole))
-  @gut_solids -= solids
+  (share, whole) = if energy < held { (i128(energy), held) } else { (i128(1), 1) }
+  (carbs, fat) = (Int(@gut_carbs * share / whole), Int(@gut_fat * share / whole))
+  @gut_solids -= Int(@gut_solids * share / whole)
   @gut_carbs -= carbs
   @gut_fat -= fat
   @absorbed += carbs + fat
