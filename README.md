@@ -36,6 +36,7 @@ fn main() -> Result<(), Box<dyn std::error::Error>> {
         }],
         finish: Checkpoint { name: "Camp".into(), ration_ml: 5000 },
         cutoff_minutes: 300,
+        next_start_minutes: 1440, // ignored on the last stage
         hourly_weather: vec![Weather { celsius: 40, humidity_percent: 15, sun_watts: 900 }; 5],
     };
     let leg = LegPlan { water_ml: 1500, rest_minutes: 0, speeds: vec![6000] }; // metres an hour

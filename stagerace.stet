@@ -6,7 +6,7 @@ import ./model/plan { BadPlan, Plan }
 import ./model/rates { BodyRates }
 import ./model/report { Outcome, Reading, Report, StageReport }
 import ./model/route { Stage }
-import ./model/rules { is_rested, keeps_the_rules }
+import ./model/rules { ends_on_time, has_nights, is_rested, keeps_the_rules }
 import ./model/runner { Runner }
 
 const notice = "This is an imagined runner with assumed rates. It isn't medical advice, "
@@ -16,8 +16,8 @@ const notice = "This is an imagined runner with assumed rates. It isn't medical 
 export fn simulate(race: [Stage], rates: BodyRates, plan: Plan) -> Report fails BadPlan {
   claim terminates
 
-  // No plan that fits the race is refused.
-  claim succeeds == plan.fits(race, rates)
+  // No plan that fits the race is refused, so long as the race has its nights.
+  claim succeeds == (plan.fits(race, rates) and has_nights(race))
 
   spec packing = Packing { gear_grams: plan.gear_grams, foods: plan.foods }
   claim if succeeds {
@@ -31,6 +31,11 @@ export fn simulate(race: [Stage], rates: BodyRates, plan: Plan) -> Report fails 
     result.outcome == (result.stages.last()?.outcome else :reached_finish)
       and (result.outcome is not :reached_finish or result.stages.size == race.size)
       and every i in 1..result.stages.size { result.stages[i - 1].outcome is :reached_finish }
+  }
+
+  // **Whole nights.**
+  claim if succeeds {
+    every i, day in result.stages { ends_on_time(day, race[i], has_camp: i < race.size - 1) }
   }
 
   // **No fresh start,** after the first.

@@ -23,6 +23,7 @@ pub fn flat_stage(weather: Weather = mild, ration_ml: Millilitres = 1500) -> Sta
     }),
     finish: Checkpoint { name: "Camp", ration_ml: 5000 },
     cutoff_minutes: 600,
+    next_start_minutes: 24 * 60,
     hourly_weather: List.filled(24, weather),
   }
 }

@@ -31,7 +31,11 @@ pub data Stage {
   finish: Checkpoint,
   // A runner who hasn't finished this long after the start is out of the race.
   cutoff_minutes: Minutes,
-  // One entry for each hour from the start. The next stage starts when they run out.
+  // When the next stage starts, counting from this one's start. It has to be later than the cutoff.
+  // The last stage's is ignored.
+  next_start_minutes: Minutes,
+  // One entry for each hour from the start. They have to reach the next start, or on the last stage
+  // the cutoff, and any beyond that change nothing.
   hourly_weather: List<Weather>,
 }
   where not legs.is_empty(), "a stage needs a leg",

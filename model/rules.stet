@@ -167,6 +167,24 @@ spec fn is_finished(day: StageReport, stage: Stage, rates: BodyRates) -> Bool {
 // When the last of these steps ends.
 pub spec fn ends_at(steps: [Step]) -> Int { steps.last()?.to_ms else 0 }
 
+// **Whole nights.** Even a runner who finishes at the cutoff has a camp, and weather for all of it.
+pub spec fn has_night(stage: Stage) -> Bool {
+  stage.cutoff_minutes < stage.next_start_minutes <= stage.hourly_weather.size * 60
+}
+
+pub spec fn has_nights(race: [Stage]) -> Bool {
+  every i in 0..race.size - 1 { has_night(race[i]) }
+}
+
+// Unless a runner who has finished is stopped in camp, the race goes on, and their day ends just as
+// the next stage starts. The last day ends at the finish.
+pub spec fn ends_on_time(day: StageReport, stage: Stage, has_camp: Bool) -> Bool {
+  finish_ms = day.finish_ms else return true
+  if has_camp and day.outcome is :stopped(_) { return true }
+  day.outcome is :reached_finish
+    and ends_at(day.steps) == if has_camp { stage.next_start_minutes * 60_000 } else { finish_ms }
+}
+
 // How many snacks and meals fall due in a day that ends at `end_ms`.
 pub spec fn portions_due(
   stage: Stage,

@@ -20,6 +20,7 @@ fn short_stage(weather_hours: Size = 2) -> Stage {
     legs: [Leg { from: well, segments: [track] }],
     finish: well,
     cutoff_minutes: 120,
+    next_start_minutes: 1440,
     hourly_weather: List.filled(weather_hours, warm),
   }
 }

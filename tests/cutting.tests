@@ -32,6 +32,7 @@ fn run_track(legs: [List<Piece>], cutoff_minutes: Minutes) -> StageReport {
     }),
     finish: well,
     cutoff_minutes,
+    next_start_minutes: 0,
     hourly_weather: List.filled(3, mild),
   }
 
@@ -88,6 +89,7 @@ fn finish_after_cutting(seed: u64, metres: Length) -> Reading {
     legs: [Leg { from: well, segments: List.filled(count, segment) }],
     finish: well,
     cutoff_minutes: 240,
+    next_start_minutes: 0,
     hourly_weather: List.filled_by(4, _ => Weather {
       celsius: rng.between(20, 38),
       humidity_percent: rng.between(0, 30),

@@ -26,6 +26,9 @@ fn audited(race: [Stage], rates: BodyRates, plan: Plan) -> Report {
     audit_splits(day, race[at], plan.foods)
     audit_steps(day, rates)
     audit_time(day, race[at], plan.stages[at])
+    if at < report.stages.size - 1 {
+      expect day.steps.last()?.to_ms == race[at].next_start_minutes * 60_000
+    }
   }
 
   expect report.stages.size == plain.size
@@ -115,12 +118,14 @@ fn random_stage(edit rng: random.Rng) -> Stage {
     }),
   })
 
+  cutoff_minutes = 360 + rng.below(361)
   Stage {
     name: "Random",
     legs,
     finish: Checkpoint { name: "Camp", ration_ml: rng.below(8000) },
-    cutoff_minutes: 360 + rng.below(361),
-    hourly_weather: List.filled_by(12, _ => Weather {
+    cutoff_minutes,
+    next_start_minutes: rng.between(cutoff_minutes + 1, 13 * 60),
+    hourly_weather: List.filled_by(13, _ => Weather {
       celsius: 10 + rng.below(40),
       humidity_percent: rng.below(60),
       sun_watts: rng.below(1100),
@@ -215,7 +220,8 @@ fn audit_cramped_race(seed: u64) -> Report {
   for edit stage in race {
     stage.finish.ration_ml /= 20
     stage.cutoff_minutes = 45 + rng.below(76)
-    stage.hourly_weather.truncate(stage.cutoff_minutes.ceil_div(60))
+    stage.next_start_minutes = stage.cutoff_minutes + 1 + rng.below(rng.between(1, 60))
+    stage.hourly_weather.truncate(stage.next_start_minutes.ceil_div(60))
     for edit leg in stage.legs {
       for edit segment in leg.segments {
         segment.metres = 1 + segment.metres / 6
@@ -255,7 +261,7 @@ test "the cramped races end in every way, and miss food for every reason" {
   ]
 }
 
-// Two stages of two hours, each made of one segment.
+// Two stages of one segment each, with two hours to run it and the shortest night after that.
 fn audit_short_race(
   rates: BodyRates,
   segment: Segment,
@@ -272,7 +278,8 @@ fn audit_short_race(
     legs: [Leg { from: well, segments: [segment] }],
     finish: well,
     cutoff_minutes: 120,
-    hourly_weather: [weather, weather],
+    next_start_minutes: 121,
+    hourly_weather: [weather, weather, weather],
   }
 
   menu = foods.filter(food => food.grams <= rates.stomach_ml.stops_at).map(food => food.name)

@@ -37,6 +37,7 @@ fn stage(name: &str, legs: &[&[Stretch]], cutoff_hours: i64, hours: i64) -> Stag
             ration_ml: 5000 * hours / 24,
         },
         cutoff_minutes: cutoff_hours * 60,
+        next_start_minutes: hours * 60,
         hourly_weather: (8..8 + hours).map(weather_at).collect(),
     }
 }
