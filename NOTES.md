@@ -10,9 +10,6 @@
 - Should the tightest limit be blamed for all of a loss? On 10 km of sand planned at 12 km/h, 48 of
   the 53 minutes lost go to heat, yet without that limit the runner gains only 5, as effort then
   holds them back. The loss could be shared among the limits.
-- Should a stage say when the next one starts? It starts when the weather runs out, so weather that
-  only reaches the cutoff takes the night away with no warning. If that leaves no camp at all, its
-  meals are neither eaten nor reported. Nor are the last stage's. Such plans could be refused.
 - Should a food hold water? Its weight leaves the stomach with its energy and never counts as a
   drink, so a litre of broth with no kcal is gone in one step, at any effort.
 - Should drinking too much be a limit? A runner can drink 20 litres in a stage, lose under 5 and
@@ -29,6 +26,8 @@
 4. **Named slowdowns.** Whenever I'm slower than I planned, I'm told which limit caused it.
 5. **No fresh start.** What I haven't made up overnight, I still lack the next morning.
 6. **No medical verdict.** No plan is ever called medically safe.
+7. **Whole nights.** Once I've finished a stage, and unless I'm stopped in camp, the next one starts
+   exactly when the race says.
 
 ## Other rules
 - The runner begins rested, with full glycogen, an empty stomach and empty bottles.
@@ -39,8 +38,7 @@
 - Heat or water at its `stops_at` ends the race, even in camp or on the step that reaches the finish.
 - Finishing exactly at the cutoff counts. Rests count toward the cutoff. A split is rounded up to a
   millisecond, and that doesn't add up from one segment to the next.
-- A stage and its camp last as many hours as it has weather. The last stage has no camp, so its camp
-  meals stay in the pack.
+- A race is refused for its nights only once the plan fits it, and then for the first stage at fault.
 - Bottles are refilled once at a checkpoint, on arrival. Water beyond the plan's for the next leg is
   poured away, including what's left from camp. At a finish the whole ration is taken.
 - Camp is in the shade, and there the runner drinks to thirst.

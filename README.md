@@ -69,6 +69,12 @@ charts from. `cargo doc` lists every field. A number that's out of its range is 
 `Error::Call`, and a plan that doesn't fit the race fails with a `BadPlan`. A runner who misses a
 cutoff or is stopped isn't an error, and the report's `outcome` says which it was.
 
+Camp lasts from the finish until the stage's `next_start_minutes`, and its meals are spread over that
+time. A race fails with a `BadPlan` that names the stage if its next start isn't later than its cutoff
+(`NextStartTooEarly`), or if its weather doesn't reach the next start (`WeatherTooShort`). Weather that
+doesn't even reach the cutoff is an `Error::Call`, which names the stage too. The last stage has no
+camp, so its next start is ignored, and its camp meals stay in the pack, unreported.
+
 The demo's race takes about a millisecond. Cut into a segment for every metre, it takes about 60 ms
 and 100 MB.
 
@@ -90,7 +96,8 @@ It leaves out salt, the harm of drinking too much, cold, sleep, sore legs, injur
 Dehydration doesn't reduce sweating, fat never runs out, and the body's own weight doesn't change.
 
 ## What's proved
-Every call of `simulate` ends, and a plan is refused just when it doesn't fit the race. In every report:
+Every call of `simulate` ends. It fails just when the plan doesn't fit the race, or a stage before the
+last has a next start that isn't after its cutoff and within its weather. In every report:
 - **Stomach first.** At each reading, no more has been absorbed than was swallowed, and no more drunk
   than was taken.
 - **Only what's packed.** Each reading's `eaten_kcal` is the energy of whole portions that were packed,
@@ -106,6 +113,8 @@ Every call of `simulate` ends, and a plan is refused just when it doesn't fit th
   water is owed until it's absorbed, and glycogen rises by no more than the food absorbed. That's to
   within 2 ml and 1 kcal of rounding, however far apart the two are.
 - **No medical verdict.** It carries the notice, word for word, whatever the outcome.
+- **Whole nights.** Once a stage is finished, its last step ends exactly at its next start and the race
+  goes on, unless the runner is stopped in camp. The last stage's steps end at its finish.
 - If it says that the finish was reached, the runner came through every checkpoint of every stage by
   its cutoff, and no step ended with heat or water at `stops_at`.
 
@@ -119,7 +128,8 @@ Inside the model:
 - Each step is given the weather of its own hour, with no sun in camp. What that does is only tested.
 - A step on the course, running or resting, takes the plan's sip, as far as the bottles and the stomach
   allow. That rests are made of such steps is only tested.
-- In each day, the portions eaten and those reported as missed add up to the number that fell due.
+- In each day, the portions eaten and those reported as missed add up to the number that fell due. If a
+  camp lasts until the next start, all of its meals fall due.
 
 The claims take the cost of ground, the limits and the stomach's rates from model/laws.stet, which
 states them apart from the code. So they show that the code follows those formulas, and not that the
@@ -128,11 +138,12 @@ formulas are true of any runner.
 ## What's only tested
 - What's burned, heat and sweat, and so how large the deficits grow, and the heat that's carried over.
 - That a step is charged with the work of its pace, and covers the distance of its speed. So too the
-  lengths of rests and camps, and that all the time beyond the plan's is in a named slowdown.
+  lengths of rests, and that all the time beyond the plan's is in a named slowdown.
 - Which portion is eaten when, the name, time and reason of one that's missed, and drinking in camp.
 - That cutting the same ground into more segments hardly changes the race, and that a plan that adds up
   to the cutoff just makes it.
-- That a race ends early only for the reason given, and which `BadPlan` a bad plan gets.
+- That a race ends early only for the reason given, and which `BadPlan` a bad plan or race gets.
+- That weather beyond the next start, and the last stage's next start, change nothing.
 - That nothing else in a report, or in the demo's output, speaks of safety.
 
 These have worked examples, or are covered by generated races. Most of those are audited against the

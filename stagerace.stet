@@ -2,7 +2,7 @@
 
 import ./model/day { run_day }
 import ./model/pack { Pack, Packing }
-import ./model/plan { BadPlan, Plan }
+import ./model/plan { BadPlan, Plan, validate_nights }
 import ./model/rates { BodyRates }
 import ./model/report { Outcome, Reading, Report, StageReport }
 import ./model/route { Stage }
@@ -52,6 +52,7 @@ export fn simulate(race: [Stage], rates: BodyRates, plan: Plan) -> Report fails 
   }
 
   plan.validate(race, rates)
+  validate_nights(race)
 
   var runner = Runner(rates, Pack(plan.gear_grams, plan.foods))
   spec fresh = runner

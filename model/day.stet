@@ -9,9 +9,9 @@ import ./plan { LegPlan, StagePlan }
 import ./report { Activity, Outcome, Reading, Split, StageReport, Step, pack_contents }
 import ./route { Leg, Segment, Stage }
 import ./rules {
-  ends_at, follows_from, is_accounted_for, is_all_paced, is_in_order, is_paced, is_possible,
-  is_short_of_stopping, is_within_rations, keeps_the_rules, matches_packing, meals_due, metres_to,
-  metres_to_leg, portions_due,
+  ends_at, ends_on_time, follows_from, has_night, is_accounted_for, is_all_paced, is_in_order,
+  is_paced, is_possible, is_short_of_stopping, is_within_rations, keeps_the_rules, matches_packing,
+  meals_due, metres_to, metres_to_leg, portions_due,
 }
 import ./runner { Runner }
 import ./slowdowns { find_slowdowns }
@@ -121,7 +121,10 @@ spec fn Day.may_go(self, activity: Activity) -> Bool {
 type Halt = missed_cutoff | stopped(Limit)
 
 pub fn run_day(edit runner: Runner, stage: Stage, plan: StagePlan, has_camp: Bool) -> StageReport {
+  proved require if has_camp { has_night(stage) }
+
   claim keeps_the_rules(result, stage, plan, runner.rates, runner.pack.packing())
+  claim ends_on_time(result, stage, has_camp)
   claim runner.pack.packing() == (old runner).pack.packing() and runner.rates == (old runner).rates
   claim result.start == Reading.of(old runner) and result.end == Reading.of(runner)
 
@@ -155,12 +158,20 @@ pub fn run_day(edit runner: Runner, stage: Stage, plan: StagePlan, has_camp: Boo
 fn Day.run(edit self, has_camp: Bool) {
   require @splits.is_empty()
   proved require @now_ms == 0 and @distance == 0 and @finish_ms is none
+  proved require if has_camp { has_night(@stage) }
 
   claim is_within_rations(@splits, @stage)
   claim if succeeds {
     @splits.size == @stage.legs.size + 1
       and @finish_ms == @splits[@stage.legs.size].elapsed_ms
       and @splits[@stage.legs.size].elapsed_ms <= @stage.cutoff_minutes * minute_ms
+  }
+
+  // **Whole nights.** Only being stopped in camp cuts one short.
+  claim if succeeds {
+    @now_ms == if has_camp { @stage.next_start_minutes * minute_ms } else { @finish_ms }
+  } else {
+    @finish_ms is none or (has_camp and fails Halt.stopped(_))
   }
 
   claim @portions_by(@now_ms)
@@ -258,16 +269,23 @@ fn Day.run_segment(edit self, leg: Size, part: Size) {
 
 // The runner lies in the shade, and drinks to thirst as fast as the stomach can pass it on.
 fn Day.camp(edit self) {
-  proved require @splits.size > 0
+  proved require @splits.size > 0 and @now_ms < @stage.next_start_minutes * minute_ms
+
+  claim if succeeds {
+    @now_ms == @stage.next_start_minutes * minute_ms
+  } else {
+    fails Halt.stopped(_)
+  }
 
   claim @portions_by(@now_ms)
     == (old self).portions_by(old @now_ms) + meals_due(@stage, @plan, old @now_ms, @now_ms)
 
-  until_ms = @stage.hourly_weather.size * hour_ms
+  until_ms = @stage.next_start_minutes * minute_ms
   meal_ms = (until_ms - @now_ms) / max(@plan.camp_meals.size, 1)
   @menu.schedule(@now_ms, @plan.camp_meals, first_ms: @now_ms, every_ms: meal_ms)
   while @now_ms < until_ms {
-    invariant @now_ms >= old @now_ms and every end_ms: Int {
+    invariant old @now_ms <= @now_ms <= until_ms
+    invariant every end_ms: Int {
       if end_ms >= @now_ms {
         @portions_by(end_ms)
           == (old self).portions_by(old @now_ms) + meals_due(@stage, @plan, old @now_ms, end_ms)

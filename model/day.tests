@@ -1,4 +1,4 @@
-import ./fixtures { dates, flat_stage, mild, noon, steady }
+import ./fixtures { dates, flat_stage, noon, steady }
 import ./limits { Pace }
 import ./pack { Pack }
 import ./rates { BodyRates, Tolerance }
@@ -124,7 +124,7 @@ fn day_with_camp(ration_ml: Millilitres) -> StageReport {
   run(stage, steady(7000), has_camp: true)
 }
 
-test "in camp the runner drinks to thirst, until the weather runs out" {
+test "in camp the runner drinks to thirst, until the next start" {
   day = day_with_camp(9000)
   expect day.splits[2].reading.condition.water_deficit_ml > 1500
   expect day.end.condition.water_deficit_ml == 0 and day.end.water_ml > 5000
@@ -202,9 +202,9 @@ test "so is a meal that's still waiting when the camp ends" {
 }
 
 test "a meal that falls due in a camp's last step is reported" {
-  // The camp lasts for the last 40 seconds of the hour.
-  var stage = Stage { ..flat_stage(), cutoff_minutes: 60, hourly_weather: [mild] }
+  // The camp begins 40 seconds before the hour, and ends a minute after it.
+  var stage = Stage { ..flat_stage(), cutoff_minutes: 60, next_start_minutes: 61 }
   for edit leg in stage.legs { leg.segments[0].metres = 1780 }
   day = run(stage, StagePlan { ..steady(3600), camp_meals: ["dates", "dates"] }, has_camp: true)
-  expect day.end.eaten_kcal == 150 and missed(day) == [(hour_ms - 20_000, "no_time")]
+  expect day.end.eaten_kcal == 150 and missed(day) == [(hour_ms + 10_000, "no_time")]
 }

@@ -4,6 +4,7 @@ import ./limits { MetresPerHour }
 import ./pack { Food }
 import ./rates { BodyRates, HourlyRate }
 import ./route { Stage }
+import ./rules { has_nights }
 import ./units { Grams, Millilitres, Minutes }
 
 pub data LegPlan {
@@ -37,7 +38,8 @@ pub data Plan {
   stages: List<StagePlan>,
 }
 
-// Why a plan can't be tried. Stages and legs are numbered from 0 here, and from 1 in the message.
+// Why a plan can't be tried on a race. Stages and legs are numbered from 0 here, and from 1 in the
+// message.
 pub type BadPlan =
   | wrong_stage_count
   | wrong_leg_count(stage: Size)
@@ -48,6 +50,10 @@ pub type BadPlan =
   | portion_too_large(Text)
   // The food weighs over a tonne. Without a bound, the cost of carrying it could overflow.
   | food_too_heavy
+  // This stage's next start isn't later than its cutoff, so a finisher could be left with no camp.
+  | next_start_too_early(stage: Size)
+  // This stage's weather runs out before its next start.
+  | weather_too_short(stage: Size)
 
 pub BadPlan is Shown {
   fn text(self) -> Text {
@@ -60,6 +66,10 @@ pub BadPlan is Shown {
       :unknown_food(name) => "{name} is on a menu, but isn't one of the plan's foods"
       :portion_too_large(name) => "a portion of {name} is more than the stomach holds"
       :food_too_heavy => "the food weighs more than a tonne"
+      :next_start_too_early(stage) =>
+        "the next start of stage {stage + 1} has to be later than its cutoff"
+      :weather_too_short(stage) =>
+        "the weather of stage {stage + 1} has to last until its next start"
     }
   }
 }
@@ -114,5 +124,16 @@ pub fn Plan.validate(self, race: [Stage], rates: BodyRates) fails BadPlan {
       grams = portion_grams.get(name) else fail :unknown_food(name)
       if grams > rates.stomach_ml.stops_at { fail :portion_too_large(name) }
     }
+  }
+}
+
+// The last stage has no night, so its next start can be anything.
+pub fn validate_nights(race: [Stage]) fails BadPlan {
+  claim succeeds == has_nights(race)
+
+  for at in 0..race.size - 1 {
+    stage = race[at]
+    if stage.next_start_minutes <= stage.cutoff_minutes { fail :next_start_too_early(at) }
+    if stage.next_start_minutes > stage.hourly_weather.size * 60 { fail :weather_too_short(at) }
   }
 }

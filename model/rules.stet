@@ -199,8 +199,15 @@ pub spec fn portions_due(
 }
 
 pub spec fn meals_due(stage: Stage, plan: StagePlan, finish_ms: Int, end_ms: Int) -> Int {
-  gap_ms = (stage.hourly_weather.size * 3_600_000 - finish_ms) / max(plan.camp_meals.size, 1)
+  gap_ms = (stage.next_start_minutes * 60_000 - finish_ms) / max(plan.camp_meals.size, 1)
   due_by(end_ms, plan.camp_meals.size, finish_ms, gap_ms)
+}
+
+// A camp that lasts until the next start has time for every one of its meals to fall due.
+pub proof fn no_meal_outlasts_the_night(stage: Stage, plan: StagePlan, finish_ms: Int) {
+  require has_night(stage), finish_ms <= stage.cutoff_minutes * 60_000
+
+  claim meals_due(stage, plan, finish_ms, stage.next_start_minutes * 60_000) == plan.camp_meals.size
 }
 
 // The runner as the race begins.

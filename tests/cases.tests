@@ -3,32 +3,36 @@
 import ../stagerace { simulate }
 import ../model/bottles { Checkpoint }
 import ../model/heat { Weather }
+import ../model/menu { MissedBecause }
 import ../model/pack { Food }
 import ../model/plan { LegPlan, Plan, StagePlan }
 import ../model/rates { BodyRates }
-import ../model/report { Report }
+import ../model/report { Report, StageReport }
 import ../model/route { Leg, Segment, Stage }
+import ../model/units { Minutes }
 
 const warm = Weather { celsius: 25, humidity_percent: 15, sun_watts: 500 }
 const well = Checkpoint { name: "Well", ration_ml: 3000 }
 const track = Segment { metres: 6000, climb_metres: 0, ground_cost_percent: 100 }
+const dates = Food { name: "dates", grams: 45, kcal: 130, carb_percent: 95, portions: 1 }
 
 // It takes an hour, at the speed that's planned for it.
-fn short_stage(weather_hours: Size = 2) -> Stage {
+fn short_stage(next_start_minutes: Minutes = 1440, weather_hours: Size = 2) -> Stage {
   Stage {
     name: "Short",
     legs: [Leg { from: well, segments: [track] }],
     finish: well,
     cutoff_minutes: 120,
-    next_start_minutes: 1440,
+    next_start_minutes,
     hourly_weather: List.filled(weather_hours, warm),
   }
 }
 
-fn easy_day() -> StagePlan {
+fn easy_day(meals: Size = 0) -> StagePlan {
   StagePlan {
     legs: [LegPlan { water_ml: 2000, rest_minutes: 0, speeds: [6000] }],
     drink_ml_per_hour: 700,
+    camp_meals: List.filled(meals, dates.name),
   }
 }
 
@@ -36,9 +40,66 @@ fn run(race: [Stage], stages: [StagePlan], foods: [Food] = []) -> Report {
   simulate(race, BodyRates {}, Plan { gear_grams: 6000, foods, stages })
 }
 
-test "a forecast that stops at the cutoff doesn't take the night away" {
-  expect run([short_stage(), short_stage()], [easy_day(), easy_day()]) fails _
+// Runs this stage, its camp and one more stage.
+fn two_days(first: Stage, meals: Size = 0, portions: u16 = 0) -> Report {
+  run([first, short_stage()], [easy_day(meals), easy_day()], [Food { ..dates, portions }])
+}
 
-  day = run([short_stage(weather_hours: 24), short_stage()], [easy_day(), easy_day()]).stages[0]
-  expect day.finish_ms == 60 * 60_000 and day.steps.last()?.to_ms == 1440 * 60_000
+fn StageReport.end_ms(self) -> Int? { @steps.last()?.to_ms }
+
+fn StageReport.missed(self) -> List<(Int, MissedBecause)> {
+  @missed_food.map(food => (food.due_ms, food.because))
+}
+
+test "a forecast that stops at the cutoff doesn't take the night away" {
+  expect two_days(short_stage()) fails :weather_too_short(0)
+
+  day = two_days(short_stage(weather_hours: 24)).stages[0]
+  expect day.finish_ms == 60 * 60_000 and day.end_ms() == 1440 * 60_000
+}
+
+test "the weather has to reach the next start, to the minute" {
+  expect two_days(short_stage(180, weather_hours: 3)) succeeds
+  expect two_days(short_stage(181, weather_hours: 3)) fails :weather_too_short(0)
+}
+
+test "meals are spread up to the next start, and weather beyond it changes nothing" {
+  report = two_days(short_stage(150, weather_hours: 3), meals: 3, portions: 1)
+  day = report.stages[0]
+  expect day.end_ms() == 150 * 60_000 and day.end.eaten_kcal == 130
+  expect day.missed() == [(90 * 60_000, :none_left), (120 * 60_000, :none_left)]
+  expect two_days(short_stage(150, weather_hours: 24), meals: 3, portions: 1) == report
+}
+
+test "a runner who finishes at the cutoff still has a minute in camp" {
+  expect two_days(
+    Stage { ..short_stage(60), cutoff_minutes: 60 },
+    meals: 2,
+    portions: 2,
+  ) fails :next_start_too_early(0)
+
+  day = two_days(Stage { ..short_stage(61), cutoff_minutes: 60 }, meals: 2, portions: 2).stages[0]
+  expect day.finish_ms == 60 * 60_000 and day.end.eaten_kcal == 130
+  expect day.missed() == [(3_630_000, :no_time)]
+}
+
+test "the last stage's next start is ignored, and its meals stay in the pack" {
+  report = run([short_stage(0)], [easy_day(meals: 1)], [dates])
+  expect run([short_stage(1440)], [easy_day(meals: 1)], [dates]) == report
+
+  day = report.stages[0]
+  expect day.end_ms() == 60 * 60_000 and day.end.eaten_kcal == 0 and day.missed_food.is_empty()
+}
+
+test "the stage with no night is named, even if the runner would never get there" {
+  at = each(0..3)
+  var race = List.filled(4, short_stage(150, weather_hours: 3))
+  race[0].cutoff_minutes = 30
+  plans = List.filled(4, easy_day())
+  expect run(race, plans).outcome == :missed_cutoff
+
+  race[at].next_start_minutes = each(0, race[at].cutoff_minutes)
+  expect run(race, plans) fails :next_start_too_early(at)
+  race[at].next_start_minutes = 181
+  expect run(race, plans) fails :weather_too_short(at)
 }

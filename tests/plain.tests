@@ -129,7 +129,7 @@ fn Plain.prepare(edit self, edit log: Log, stage: Stage, plan: StagePlan, ms: In
 
 fn Plain.camp(edit self, edit log: Log, stage: Stage, plan: StagePlan) {
   log.clear_menu()
-  morning = stage.hourly_weather.size * hour
+  morning = stage.next_start_minutes * minute
   for at, name in plan.camp_meals {
     log.menu.push((name, log.now + at * ((morning - log.now) / plan.camp_meals.size)))
   }

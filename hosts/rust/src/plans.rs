@@ -59,7 +59,7 @@ fn steady(race: &[Stage]) -> Plan {
 }
 
 fn stage_plan(stage: &Stage, track_speed: i64) -> StagePlan {
-    let days = stage.hourly_weather.len() / 24;
+    let days = stage.next_start_minutes as usize / (24 * 60);
     let meals = ["couscous", "nuts", "couscous"].repeat(days);
     StagePlan {
         legs: stage

@@ -62,6 +62,32 @@ fn editing_the_route_under_a_plan_says_where_they_differ() {
 }
 
 #[test]
+fn a_race_that_would_lose_a_night_says_where_and_why() {
+    let refusal = |edit: fn(&mut Stage)| {
+        let mut race = race();
+        edit(&mut race[1]);
+        let Err(stet::Error::Failed(problem)) = run(&race, &plan("steady")) else {
+            panic!("the race wasn't refused");
+        };
+        problem
+    };
+
+    let short = refusal(|stage| stage.hourly_weather.truncate(11));
+    assert_eq!(short, BadPlan::WeatherTooShort { stage: 1 });
+    assert_eq!(
+        short.to_string(),
+        "the weather of stage 2 has to last until its next start"
+    );
+
+    let early = refusal(|stage| stage.next_start_minutes = stage.cutoff_minutes);
+    assert_eq!(early, BadPlan::NextStartTooEarly { stage: 1 });
+    assert_eq!(
+        early.to_string(),
+        "the next start of stage 2 has to be later than its cutoff"
+    );
+}
+
+#[test]
 fn a_route_that_breaks_its_types_is_rejected() {
     let rejection = |edit: fn(&mut Stage)| {
         let mut race = race();
@@ -72,6 +98,7 @@ fn a_route_that_breaks_its_types_is_rejected() {
         error.to_string()
     };
     assert!(rejection(|stage| stage.finish.ration_ml = -1).contains("ration_ml"));
+    assert!(rejection(|stage| stage.next_start_minutes = 100_001).contains("next_start_minutes"));
     assert!(rejection(|stage| stage.legs.clear()).contains("a stage needs a leg"));
     assert!(rejection(|stage| stage.hourly_weather.truncate(9)).contains("until the cutoff"));
 }
