@@ -103,3 +103,18 @@ test "the stage with no night is named, even if the runner would never get there
   race[at].next_start_minutes = 181
   expect run(race, plans) fails :weather_too_short(at)
 }
+
+test "a gentle slope is no harder for being cut up" {
+  // Two kilometres at 2%. The height of each point is rounded to a whole metre.
+  metres = each(2000, 10, 1)
+  var stage = short_stage(), plan = easy_day()
+  stage.legs[0].segments = List.filled_by(2000 / metres, at => Segment {
+    ..track,
+    metres,
+    climb_metres: (at + 1) * metres / 50 - at * metres / 50,
+  })
+
+  plan.legs[0].speeds = List.filled(2000 / metres, 8000)
+  day = run([stage], [plan]).stages[0]
+  expect day.finish_ms == 15 * 60_000 and day.slowdowns.is_empty() and day.end.burned_kcal == 194
+}
