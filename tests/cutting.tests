@@ -14,8 +14,8 @@ import ../model/report { Reading, StageReport }
 import ../model/route { Leg, Length, Segment, Stage }
 import ../model/units { Minutes }
 
-// A piece of level track, and the speed that's planned for it.
-data Piece { metres: Length, speed: MetresPerHour }
+// A piece of track, and the speed that's planned for it.
+data Piece { metres: Length, speed: MetresPerHour, climb_mm: Size = 0 }
 
 // Each leg begins with a minute's rest.
 fn run_track(legs: [List<Piece>], cutoff_minutes: Minutes) -> StageReport {
@@ -26,7 +26,7 @@ fn run_track(legs: [List<Piece>], cutoff_minutes: Minutes) -> StageReport {
       from: well,
       segments: pieces.map(piece => Segment {
         metres: piece.metres,
-        climb_metres: 0,
+        climb_metres: (piece.climb_mm + 500) / 1000,
         ground_cost_percent: 100,
       }),
     }),
@@ -75,6 +75,28 @@ test "a plan that adds up to the cutoff just makes it, however it's cut up" (see
 
   legs[0][0].metres += 1
   expect run_track(legs, minutes).outcome == :missed_cutoff
+}
+
+test "a slope costs just its height, however it's cut up" (seed: u64) {
+  var rng = random.new(seed)
+
+  // A kilometre at up to 10%, at a speed that's easy even there.
+  (mm_a_metre, speed) = (rng.between(1, 100), MetresPerHour(rng.between(2000, 4000)))
+  longest = [1, 10, 100, 1000][rng.below(4)]
+  var pieces = List<Piece>(), left = 1000
+  while left > 0 {
+    metres = min(rng.between(1, longest), left)
+    pieces.push(Piece { metres, speed, climb_mm: metres * mm_a_metre })
+    left -= metres
+  }
+
+  slope = run_track([pieces], 60)
+  level = run_track([[Piece { metres: 1000, speed }]], 60)
+  expect slope.slowdowns.is_empty() and slope.finish_ms == level.finish_ms
+
+  // Raising 76.5 kg costs 688.5 thousandths of a kcal a metre, and the readings are rounded down.
+  climbing_kcal = mm_a_metre * 6885 / 10_000
+  expect (slope.end.burned_kcal - level.end.burned_kcal - climbing_kcal).abs() <= 1
 }
 
 // Runs 12 km in segments of this length. The seed decides everything else, and keeps the effort
