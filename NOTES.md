@@ -16,8 +16,6 @@
   reach the finish, slowed only by their stomach.
 - Should a resting runner drink from the checkpoint? They have only what they'll carry away, so six
   hours' rest can leave them over 3 litres short beside an unused ration.
-- Is a climb in whole metres fine enough? Cut into single metres, a 5% slope is level ground with a
-  wall every 20 m. Each wall forces a slowdown, and 2 km take 28 minutes in place of 24.
 
 ## Rules that must always hold
 1. **Stomach first.** Nothing that I eat or drink helps me until it has left my stomach.

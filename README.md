@@ -32,7 +32,7 @@ fn main() -> Result<(), Box<dyn std::error::Error>> {
         name: "Dunes".into(),
         legs: vec![Leg {
             from: Checkpoint { name: "Start".into(), ration_ml: 1500 },
-            segments: vec![Segment { metres: 12_000, climb_metres: 200, ground_cost_percent: 160 }],
+            segments: vec![Segment { metres: 12_000, climb_mm: 200_000, ground_cost_percent: 160 }],
         }],
         finish: Checkpoint { name: "Camp".into(), ration_ml: 5000 },
         cutoff_minutes: 300,
@@ -140,8 +140,8 @@ formulas are true of any runner.
 - That a step is charged with the work of its pace, and covers the distance of its speed. So too the
   lengths of rests, and that all the time beyond the plan's is in a named slowdown.
 - Which portion is eaten when, the name, time and reason of one that's missed, and drinking in camp.
-- That cutting the same ground into more segments hardly changes the race, and that a plan that adds up
-  to the cutoff just makes it.
+- That cutting the same ground, level or sloping, into more segments hardly changes the race, and that
+  a plan that adds up to the cutoff just makes it.
 - That a race ends early only for the reason given, and which `BadPlan` a bad plan or race gets.
 - That weather beyond the next start, and the last stage's next start, change nothing.
 - That nothing else in a report, or in the demo's output, speaks of safety.

@@ -14,7 +14,7 @@ pub const dates = Food { name: "dates", grams: 50, kcal: 150, carb_percent: 100,
 
 // Two legs of 10 km on a level track, in a day of 24 hours.
 pub fn flat_stage(weather: Weather = mild, ration_ml: Millilitres = 1500) -> Stage {
-  track = Segment { metres: 10_000, climb_metres: 0, ground_cost_percent: 100 }
+  track = Segment { metres: 10_000, climb_mm: 0, ground_cost_percent: 100 }
   Stage {
     name: "Flat",
     legs: ["Start", "Well"].map(name => Leg {

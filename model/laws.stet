@@ -45,7 +45,7 @@ pub spec fn is_weather_at(weather: Weather, stage: Stage, now_ms: Int, is_shaded
 pub spec fn cost_per_km(rates: BodyRates, load_grams: Int, segment: Segment) -> Int {
   grams = rates.grams + load_grams
   (grams * rates.running_cost * segment.ground_cost_percent + 99_999) / 100_000
-    + grams * rates.climbing_cost * segment.climb_metres / segment.metres
+    + grams * rates.climbing_cost * segment.climb_mm / (1000 * segment.metres)
 }
 
 // The most that a limit lets the runner burn on moving, in millionths of a kcal an hour.

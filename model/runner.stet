@@ -103,7 +103,7 @@ pub fn Runner.cost_of(self, segment: Segment) -> CaloriesPerKm {
 
   grams = @rates.grams + @load() / micro
   level = (grams * @rates.running_cost * segment.ground_cost_percent).ceil_div(1000 * 100)
-  level + grams * @rates.climbing_cost * segment.climb_metres / segment.metres
+  level + grams * @rates.climbing_cost * segment.climb_mm / (segment.metres * 1000)
 }
 
 // How much of the water deficit isn't already on its way.

@@ -2,7 +2,7 @@ import ./pack { Food }
 
 const couscous = Food { name: "couscous", grams: 800, kcal: 1000, carb_percent: 80, portions: 2 }
 const mild = Weather { celsius: 20, humidity_percent: 20, sun_watts: 0 }
-const track = Segment { metres: 1000, climb_metres: 0, ground_cost_percent: 100 }
+const track = Segment { metres: 1000, climb_mm: 0, ground_cost_percent: 100 }
 
 // This runner and their load weigh 80 kg.
 fn loaded() -> Runner {
@@ -50,5 +50,5 @@ test "weight, soft ground and climbing each add to the cost" {
   expect Runner(BodyRates {}, Pack(0, [])).cost_of(track) == 66_500
   expect loaded().cost_of(track) == 76_000
   expect loaded().cost_of(Segment { ..track, ground_cost_percent: 150 }) == 114_000
-  expect loaded().cost_of(Segment { ..track, metres: 500, climb_metres: 50 }) == 76_000 + 72_000
+  expect loaded().cost_of(Segment { ..track, metres: 500, climb_mm: 50_000 }) == 76_000 + 72_000
 }

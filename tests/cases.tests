@@ -13,7 +13,7 @@ import ../model/units { Minutes }
 
 const warm = Weather { celsius: 25, humidity_percent: 15, sun_watts: 500 }
 const well = Checkpoint { name: "Well", ration_ml: 3000 }
-const track = Segment { metres: 6000, climb_metres: 0, ground_cost_percent: 100 }
+const track = Segment { metres: 6000, climb_mm: 0, ground_cost_percent: 100 }
 const dates = Food { name: "dates", grams: 45, kcal: 130, carb_percent: 95, portions: 1 }
 
 // It takes an hour, at the speed that's planned for it.
@@ -105,15 +105,11 @@ test "the stage with no night is named, even if the runner would never get there
 }
 
 test "a gentle slope is no harder for being cut up" {
-  // Two kilometres at 2%. The height of each point is rounded to a whole metre.
+  // Two kilometres at 2%.
   metres = each(2000, 10, 1)
   var stage = short_stage(), plan = easy_day()
-  stage.legs[0].segments = List.filled_by(2000 / metres, at => Segment {
-    ..track,
-    metres,
-    climb_metres: (at + 1) * metres / 50 - at * metres / 50,
-  })
-
+  stage.legs[0].segments =
+    List.filled(2000 / metres, Segment { ..track, metres, climb_mm: metres * 20 })
   plan.legs[0].speeds = List.filled(2000 / metres, 8000)
   day = run([stage], [plan]).stages[0]
   expect day.finish_ms == 15 * 60_000 and day.slowdowns.is_empty() and day.end.burned_kcal == 194

@@ -11,11 +11,11 @@ import ../model/pack { Food }
 import ../model/plan { LegPlan, Plan, StagePlan }
 import ../model/rates { BodyRates }
 import ../model/report { Reading, StageReport }
-import ../model/route { Leg, Length, Segment, Stage }
+import ../model/route { Climb, Leg, Length, Segment, Stage }
 import ../model/units { Minutes }
 
 // A piece of track, and the speed that's planned for it.
-data Piece { metres: Length, speed: MetresPerHour, climb_mm: Size = 0 }
+data Piece { metres: Length, speed: MetresPerHour, climb_mm: Climb = 0 }
 
 // Each leg begins with a minute's rest.
 fn run_track(legs: [List<Piece>], cutoff_minutes: Minutes) -> StageReport {
@@ -26,7 +26,7 @@ fn run_track(legs: [List<Piece>], cutoff_minutes: Minutes) -> StageReport {
       from: well,
       segments: pieces.map(piece => Segment {
         metres: piece.metres,
-        climb_metres: (piece.climb_mm + 500) / 1000,
+        climb_mm: piece.climb_mm,
         ground_cost_percent: 100,
       }),
     }),
@@ -104,7 +104,7 @@ test "a slope costs just its height, however it's cut up" (seed: u64) {
 fn finish_after_cutting(seed: u64, metres: Length) -> Reading {
   var rng = random.new(seed)
   count = 12_000 / metres
-  segment = Segment { metres, climb_metres: 0, ground_cost_percent: rng.between(90, 120) }
+  segment = Segment { metres, climb_mm: 0, ground_cost_percent: rng.between(90, 120) }
   well = Checkpoint { name: "Well", ration_ml: 3000 }
   stage = Stage {
     name: "Cut",

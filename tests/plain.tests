@@ -211,7 +211,7 @@ fn Log.clear_menu(edit self) {
 fn Plain.cost(self, segment: Segment) -> Int {
   grams = @rates.grams + @reading().load_grams
   (grams * @rates.running_cost * segment.ground_cost_percent).ceil_div(100_000)
-    + grams * @rates.climbing_cost * segment.climb_metres / segment.metres
+    + grams * @rates.climbing_cost * segment.climb_mm / segment.metres / 1000
 }
 
 fn tapered(work: Int, tolerance: Tolerance, level: Int) -> Int {

@@ -113,7 +113,7 @@ fn random_stage(edit rng: random.Rng) -> Stage {
     from: Checkpoint { name: "Well", ration_ml: rng.below(3000) },
     segments: List.filled_by(1 + rng.below(3), _ => Segment {
       metres: 1 + rng.below(8000),
-      climb_metres: rng.below(200),
+      climb_mm: rng.below(200_000),
       ground_cost_percent: 100 + rng.below(80),
     }),
   })
@@ -225,7 +225,7 @@ fn audit_cramped_race(seed: u64) -> Report {
     for edit leg in stage.legs {
       for edit segment in leg.segments {
         segment.metres = 1 + segment.metres / 6
-        segment.climb_metres /= 10
+        segment.climb_mm /= 10
       }
     }
   }
@@ -335,7 +335,7 @@ test "the largest numbers don't overflow" {
     stomach_ml: tough,
   }
 
-  wall = Segment { metres: each(1, 1_000_000), climb_metres: 10_000, ground_cost_percent: 1000 }
+  wall = Segment { metres: each(1, 1_000_000), climb_mm: 10_000_000, ground_cost_percent: 1000 }
   oven = Weather { celsius: 90, humidity_percent: 100, sun_watts: 2000 }
   feast = Food { name: "feast", grams: 100_000, kcal: 100_000, carb_percent: 50, portions: 10 }
   foods = [feast] + thousand_foods(grams: 0)

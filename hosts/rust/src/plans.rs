@@ -77,7 +77,7 @@ fn stage_plan(stage: &Stage, track_speed: i64) -> StagePlan {
 /// Aims for an even effort, counting a metre of climb as ten along a track.
 fn leg_plan(leg: &Leg, track_speed: i64) -> LegPlan {
     let speed = |segment: &Segment| {
-        let track_cm = segment.metres * segment.ground_cost_percent + segment.climb_metres * 1000;
+        let track_cm = segment.metres * segment.ground_cost_percent + segment.climb_mm;
         track_speed * segment.metres * 100 / track_cm
     };
     LegPlan {

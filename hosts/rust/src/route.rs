@@ -49,7 +49,7 @@ fn leg(number: usize, stretches: &[Stretch]) -> Leg {
     };
     let segment = |&(km, climb_metres, ground_cost_percent): &Stretch| Segment {
         metres: km * 1000,
-        climb_metres,
+        climb_mm: climb_metres * 1000,
         ground_cost_percent,
     };
     Leg {

@@ -103,6 +103,22 @@ fn a_route_that_breaks_its_types_is_rejected() {
     assert!(rejection(|stage| stage.hourly_weather.truncate(9)).contains("until the cutoff"));
 }
 
+#[test]
+fn a_climb_is_taken_up_to_ten_kilometres() {
+    let with_climb = |climb_mm| {
+        let mut race = race();
+        race[0].legs[0].segments[0].climb_mm = climb_mm;
+        run(&race, &plan("steady"))
+    };
+    assert!(with_climb(10_000_000).is_ok());
+    for climb_mm in [10_000_001, -1] {
+        let Err(stet::Error::Call(error)) = with_climb(climb_mm) else {
+            panic!("a climb of {climb_mm} mm wasn't rejected");
+        };
+        assert!(error.to_string().contains("climb_mm"));
+    }
+}
+
 /// The demo's route in equal segments. A climb can't be shared out evenly among short ones, so it
 /// becomes harder ground, with a metre of it as ten along a track.
 fn level_race(segment_metres: i64) -> Vec<Stage> {
@@ -112,9 +128,8 @@ fn level_race(segment_metres: i64) -> Vec<Stage> {
             vec![
                 Segment {
                     metres: segment_metres,
-                    climb_metres: 0,
-                    ground_cost_percent: whole.ground_cost_percent
-                        + whole.climb_metres * 1000 / whole.metres,
+                    climb_mm: 0,
+                    ground_cost_percent: whole.ground_cost_percent + whole.climb_mm / whole.metres,
                 };
                 (whole.metres / segment_metres) as usize
             ]
