@@ -3,7 +3,7 @@
 import ../stagerace { simulate }
 import ../model/bottles { Checkpoint }
 import ../model/heat { Weather }
-import ../model/menu { MissedBecause }
+import ../model/menu { MissedBecause, MissedFood }
 import ../model/pack { Food }
 import ../model/plan { LegPlan, Plan, StagePlan }
 import ../model/rates { BodyRates }
@@ -113,4 +113,31 @@ test "a gentle slope is no harder for being cut up" {
   plan.legs[0].speeds = List.filled(2000 / metres, 8000)
   day = run([stage], [plan]).stages[0]
   expect day.finish_ms == 15 * 60_000 and day.slowdowns.is_empty() and day.end.burned_kcal == 194
+}
+
+test "a snack that's held up is only short of room if there's some left" {
+  (gels, because) = each((0, MissedBecause.none_left), (1, MissedBecause.no_room))
+  foods = [
+    Food { name: "loaf", grams: 1000, kcal: 3000, carb_percent: 60, portions: 2 },
+    Food { name: "gel", grams: 30, kcal: 100, carb_percent: 100, portions: u16(gels) },
+  ]
+
+  var stage = short_stage()
+  stage.legs[0].segments[0].metres = 3000
+  plan = StagePlan {
+    ..easy_day(),
+    drink_ml_per_hour: 0,
+    snacks: ["loaf", "loaf", "gel"],
+    snack_every_minutes: 5,
+  }
+
+  expect run([stage], [plan], foods).stages[0].missed_food == [
+    MissedFood { name: "loaf", due_ms: 10 * 60_000, because: :no_room },
+    MissedFood { name: "gel", due_ms: 15 * 60_000, because },
+  ]
+}
+
+test "a meal that's too late is only short of time if there's some left" {
+  day = two_days(Stage { ..short_stage(61), cutoff_minutes: 60 }, meals: 2, portions: 1).stages[0]
+  expect day.end.eaten_kcal == 130 and day.missed() == [(3_630_000, :none_left)]
 }
