@@ -9,9 +9,9 @@ import ./plan { LegPlan, StagePlan }
 import ./report { Activity, Outcome, Reading, Split, StageReport, Step, pack_contents }
 import ./route { Leg, Segment, Stage }
 import ./rules {
-  ends_at, ends_on_time, follows_from, has_night, is_accounted_for, is_all_paced, is_in_order,
-  is_paced, is_possible, is_short_of_stopping, is_within_rations, keeps_the_rules, matches_packing,
-  meals_due, metres_to, metres_to_leg, portions_due,
+  ends_at, ends_on_time, follows_from, has_night, has_true_reasons, is_accounted_for, is_all_paced,
+  is_in_order, is_paced, is_possible, is_short_of_stopping, is_within_rations, keeps_the_rules,
+  matches_packing, meals_due, metres_to, metres_to_leg, portions_due,
 }
 import ./runner { Runner }
 import ./slowdowns { find_slowdowns }
@@ -131,6 +131,7 @@ pub fn run_day(edit runner: Runner, stage: Stage, plan: StagePlan, has_camp: Boo
   // Each portion that fell due was eaten, or is reported as missed.
   claim runner.pack.portions_eaten() - (old runner).pack.portions_eaten() + result.missed_food.size
     == portions_due(stage, plan, has_camp, result.finish_ms, ends_at(result.steps))
+  claim has_true_reasons(result, runner.pack)
 
   var day = Day { stage, plan, runner, start: Reading.of(runner) }
   var outcome = Outcome.reached_finish

@@ -50,6 +50,12 @@ pub spec fn Pack.food_grams(self) -> Int {
   @supplies.sum(supply => (supply.food.portions - supply.eaten) * supply.food.grams)
 }
 
+pub spec fn Pack.has_left(self, name: Str) -> Bool {
+  any supply in @supplies {
+    supply.food.name == name and supply.eaten < supply.food.portions
+  }
+}
+
 pub spec fn Pack.portions_eaten(self) -> Int { @supplies.sum(supply => supply.eaten) }
 
 // In millionths of a kcal.

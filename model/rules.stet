@@ -2,7 +2,7 @@
 
 import ./laws { cost_per_km, is_fastest_allowed }
 import ./menu { due_by }
-import ./pack { Packing }
+import ./pack { Pack, Packing }
 import ./plan { StagePlan }
 import ./rates { BodyRates }
 import ./report { Activity, Reading, Split, StageReport, Step }
@@ -208,6 +208,24 @@ pub proof fn no_meal_outlasts_the_night(stage: Stage, plan: StagePlan, finish_ms
   require has_night(stage), finish_ms <= stage.cutoff_minutes * 60_000
 
   claim meals_due(stage, plan, finish_ms, stage.next_start_minutes * 60_000) == plan.camp_meals.size
+}
+
+// **Missed food.** A portion is put down to `none_left` just when its food had run out by the end
+// of its menu. For a finisher's snacks that's the finish, and otherwise it's the end of the day.
+pub spec fn has_true_reasons(day: StageReport, pack_at_end: Pack) -> Bool {
+  every food in day.missed_food {
+    is_left = if day.finish_ms is some(ms) and food.due_ms < ms {
+      day.splits.last() is some(finish) and is_left_at(finish, food.name)
+    } else {
+      pack_at_end.has_left(food.name)
+    }
+
+    is_left == (food.because is not :none_left)
+  }
+}
+
+pub spec fn is_left_at(split: Split, name: Str) -> Bool {
+  any portions in split.pack { portions.name == name and portions.left > 0 }
 }
 
 // The runner as the race begins.

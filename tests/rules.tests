@@ -26,6 +26,7 @@ fn audited(race: [Stage], rates: BodyRates, plan: Plan) -> Report {
     audit_splits(day, race[at], plan.foods)
     audit_steps(day, rates)
     audit_time(day, race[at], plan.stages[at])
+    audit_missed_food(day, report.stages.get(at + 1))
     if at < report.stages.size - 1 {
       expect day.steps.last()?.to_ms == race[at].next_start_minutes * 60_000
     }
@@ -106,6 +107,18 @@ fn audit_time(day: StageReport, stage: Stage, plan: StagePlan) {
   unexplained_ms = F64(finish_ms - day.slowdowns.sum(slowdown => slowdown.lost_ms)) - planned_ms
   expect unexplained_ms.abs() <= 2.0
   expect finish_ms <= stage.cutoff_minutes * 60_000
+}
+
+// A report lists the pack where the snacks end, at the finish, and where the meals do, at the next
+// start line. A day that's cut short has no such list.
+fn audit_missed_food(day: StageReport, next_day: read StageReport?) {
+  finish_ms = day.finish_ms else return
+  for food in day.missed_food {
+    split = (if food.due_ms < finish_ms { day.splits.last() } else { next_day?.splits.first() })
+      else continue
+    is_gone = split.pack.any(portions => portions.name == food.name and portions.left == 0)
+    expect (food.because is :none_left) == is_gone
+  }
 }
 
 fn random_stage(edit rng: random.Rng) -> Stage {
