@@ -1,6 +1,8 @@
 # Notes
 
 ## Open questions
+- Should eating in camp change the reason for a missed snack? Here a snack is judged by the pack at the
+  finish. If it lacked room then, it stays `no_room`, even if the last of its food is eaten that night.
 - The spec gives no formulas. Those in README.md are simple guesses with plausible shapes, and
   aren't fitted to any measurements. Should they follow a published model?
 - Are the start and the finish of a stage checkpoints? Here they are, each with a ration, since the
@@ -26,6 +28,8 @@
 6. **No medical verdict.** No plan is ever called medically safe.
 7. **Whole nights.** Once I've finished a stage, and unless I'm stopped in camp, the next one starts
    exactly when the race says.
+8. **Missed food.** Every portion that falls due is eaten or reported as missed, and I'm never told
+   that I lacked room or time for a food of which none is left.
 
 ## Other rules
 - The runner begins rested, with full glycogen, an empty stomach and empty bottles.
@@ -42,9 +46,11 @@
 - Camp is in the shade, and there the runner drinks to thirst.
 - Water that's absorbed beyond the deficit is passed, and can't be stored up.
 - A portion is eaten whole as a step begins, and waits for room in the stomach, holding up those
-  after it. Each one that falls due before its stage or camp ends is eaten or reported as missed. One
-  that's due at that very moment, or later, stays in the pack and isn't reported. One that's held up
-  to the end is reported as `no_room`, even if none of it is left.
+  after it. One that's due at the very moment that its stage or camp ends, or later, stays in the pack
+  and isn't reported.
+- A missed portion is `none_left` if its food has run out when its stage or camp ends, even if it was
+  held up or out of time. Missed portions don't use up the pack, so if one is left, all that were held
+  up are `no_room`.
 - A plan is refused if a menu names an unlisted food or a portion larger than the stomach, or if two
   foods share a name.
 - Numbers have generous ranges, and food is limited to a tonne, so that the arithmetic fits in 64 bits.

@@ -128,8 +128,10 @@ Inside the model:
 - Each step is given the weather of its own hour, with no sun in camp. What that does is only tested.
 - A step on the course, running or resting, takes the plan's sip, as far as the bottles and the stomach
   allow. That rests are made of such steps is only tested.
-- In each day, the portions eaten and those reported as missed add up to the number that fell due. If a
-  camp lasts until the next start, all of its meals fall due.
+- **Missed food.** In each day, the portions eaten and those reported as missed add up to the number
+  that fell due. If a camp lasts until the next start, all of its meals fall due. One that's missed is
+  `NoneLeft` just when the pack has none of its food: at the finish if it was due before that, and
+  otherwise as the day ends.
 
 The claims take the cost of ground, the limits and the stomach's rates from model/laws.stet, which
 states them apart from the code. So they show that the code follows those formulas, and not that the
@@ -139,7 +141,8 @@ formulas are true of any runner.
 - What's burned, heat and sweat, and so how large the deficits grow, and the heat that's carried over.
 - That a step is charged with the work of its pace, and covers the distance of its speed. So too the
   lengths of rests, and that all the time beyond the plan's is in a named slowdown.
-- Which portion is eaten when, the name, time and reason of one that's missed, and drinking in camp.
+- Which portion is eaten when, and drinking in camp. So too a missed portion's name and time, and the
+  choice between `NoRoom` and `NoTime`.
 - That cutting the same ground, level or sloping, into more segments hardly changes the race, and that
   a plan that adds up to the cutoff just makes it.
 - That a race ends early only for the reason given, and which `BadPlan` a bad plan or race gets.

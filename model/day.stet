@@ -96,6 +96,23 @@ type Day {
       if end_ms >= @now_ms { @portions_by(end_ms) == (old self).portions_by(end_ms) }
     }
   }
+  // **Missed food.**
+  claim every method except [run, camp] {
+    if (old self).is_true_on_course() { @is_true_on_course() }
+  }
+
+spec fn Day.is_true_on_course(self) -> Bool { @menu.is_true_on_course(@now_ms, @runner.pack) }
+
+// The latest split lists the pack as it is now.
+spec fn Day.has_just_checked_in(self) -> Bool {
+  @splits.last() is some(split) and split.is_now(@now_ms, @runner.pack)
+}
+
+spec fn Day.is_true_in_camp(self) -> Bool {
+  @splits.last() is some(finish)
+    and @finish_ms == finish.elapsed_ms
+    and @menu.is_true_in_camp(finish, @runner.pack)
+}
 
 // How many portions are eaten or missed, if the day ends at `end_ms`.
 spec fn Day.portions_by(self, end_ms: Int) -> Int {
@@ -149,7 +166,7 @@ pub fn run_day(edit runner: Runner, stage: Stage, plan: StagePlan, has_camp: Boo
     finish_ms: day.finish_ms,
     splits: day.splits,
     slowdowns: find_slowdowns(day.steps),
-    missed_food: day.menu.missed_by(day.now_ms),
+    missed_food: day.menu.missed_by(day.now_ms, runner.pack),
     start: day.start,
     end: Reading.of(runner),
     steps: day.steps,
@@ -160,6 +177,7 @@ fn Day.run(edit self, has_camp: Bool) {
   require @splits.is_empty()
   proved require @now_ms == 0 and @distance == 0 and @finish_ms is none
   proved require if has_camp { has_night(@stage) }
+  proved require @menu.uneaten_by(0) == 0
 
   claim is_within_rations(@splits, @stage)
   claim if succeeds {
@@ -178,11 +196,18 @@ fn Day.run(edit self, has_camp: Bool) {
   claim @portions_by(@now_ms)
     == (old self).portions_by(0) + portions_due(@stage, @plan, has_camp, @finish_ms, @now_ms)
 
+  claim if has_camp and @finish_ms is not none {
+    @is_true_in_camp()
+  } else {
+    @is_true_on_course() and (@finish_ms is none or @has_just_checked_in())
+  }
+
   snack_ms = @plan.snack_every_minutes * minute_ms
-  @menu.schedule(@now_ms, @plan.snacks, first_ms: snack_ms, every_ms: snack_ms)
+  @menu.schedule(@now_ms, @runner.pack, @plan.snacks, first_ms: snack_ms, every_ms: snack_ms)
   for at in 0..@stage.legs.size {
     invariant @distance == metres_to_leg(@stage, at) * parts_per_metre
     invariant @splits.size == at and is_within_rations(@splits, @stage)
+    invariant @is_true_on_course()
     invariant every end_ms: Int {
       if end_ms >= @now_ms {
         @portions_by(end_ms)
@@ -201,6 +226,7 @@ fn Day.run(edit self, has_camp: Bool) {
 
 fn Day.check_in(edit self, checkpoint: Checkpoint, wanted_ml: Millilitres?) {
   claim @is_between_steps() and @distance == old @distance
+  claim @has_just_checked_in()
 
   metre = @metre()
   refill_ml = @runner.refill(checkpoint, wanted_ml)
@@ -270,7 +296,8 @@ fn Day.run_segment(edit self, leg: Size, part: Size) {
 
 // The runner lies in the shade, and drinks to thirst as fast as the stomach can pass it on.
 fn Day.camp(edit self) {
-  proved require @splits.size > 0 and @now_ms < @stage.next_start_minutes * minute_ms
+  proved require @finish_ms == @now_ms and @now_ms < @stage.next_start_minutes * minute_ms
+  proved require @has_just_checked_in() and @is_true_on_course()
 
   claim if succeeds {
     @now_ms == @stage.next_start_minutes * minute_ms
@@ -280,12 +307,13 @@ fn Day.camp(edit self) {
 
   claim @portions_by(@now_ms)
     == (old self).portions_by(old @now_ms) + meals_due(@stage, @plan, old @now_ms, @now_ms)
+  claim @is_true_in_camp()
 
   until_ms = @stage.next_start_minutes * minute_ms
   meal_ms = (until_ms - @now_ms) / max(@plan.camp_meals.size, 1)
-  @menu.schedule(@now_ms, @plan.camp_meals, first_ms: @now_ms, every_ms: meal_ms)
+  @menu.schedule(@now_ms, @runner.pack, @plan.camp_meals, first_ms: @now_ms, every_ms: meal_ms)
   while @now_ms < until_ms {
-    invariant old @now_ms <= @now_ms <= until_ms
+    invariant old @now_ms <= @now_ms <= until_ms and @is_true_in_camp()
     invariant every end_ms: Int {
       if end_ms >= @now_ms {
         @portions_by(end_ms)

@@ -208,3 +208,19 @@ test "a meal that falls due in a camp's last step is reported" {
   day = run(stage, StagePlan { ..steady(3600), camp_meals: ["dates", "dates"] }, has_camp: true)
   expect day.end.eaten_kcal == 150 and missed(day) == [(hour_ms + 10_000, "no_time")]
 }
+
+test "a snack that lacked room keeps that reason, though its food is finished in camp" {
+  // This stomach takes over two hours to make room for another portion.
+  rates = BodyRates { ..blocked, gut_kcal_per_hour: 50, gut_percent_flat_out: 100 }
+  plan = StagePlan {
+    ..steady(8000),
+    drink_ml_per_hour: 0,
+    snacks: ["dates", "dates"],
+    snack_every_minutes: 60,
+    camp_meals: ["dates", "dates"],
+  }
+
+  day = run(flat_stage(), plan, rates, has_camp: true)
+  expect day.splits[2].pack[0].left == 2 and day.end.eaten_kcal == 3 * dates.kcal
+  expect missed(day) == [(2 * hour_ms, "no_room")]
+}

@@ -2,6 +2,7 @@
 
 import ./limits { Condition, Limit, Pace }
 import ./menu { MissedFood }
+import ./pack { Pack }
 import ./rules { follows_from, is_accounted_for, is_after_eating, is_fed_from_pack }
 import ./runner { Runner }
 import ./units { micro }
@@ -95,6 +96,15 @@ pub data Split {
   // One for each of the plan's foods, in the same order.
   pack: List<Portions>,
   reading: Reading,
+}
+
+pub spec fn Split.has_left(self, name: Str) -> Bool {
+  any portions in @pack { portions.name == name and portions.left > 0 }
+}
+
+// It was taken at this moment, of a runner with this pack.
+pub spec fn Split.is_now(self, now_ms: Int, pack: Pack) -> Bool {
+  @elapsed_ms == now_ms and every name: Text { @has_left(name) == pack.has_left(name) }
 }
 
 pub type Activity = running(Pace) | at_checkpoint | in_camp

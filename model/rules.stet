@@ -214,18 +214,12 @@ pub proof fn no_meal_outlasts_the_night(stage: Stage, plan: StagePlan, finish_ms
 // of its menu. For a finisher's snacks that's the finish, and otherwise it's the end of the day.
 pub spec fn has_true_reasons(day: StageReport, pack_at_end: Pack) -> Bool {
   every food in day.missed_food {
-    is_left = if day.finish_ms is some(ms) and food.due_ms < ms {
-      day.splits.last() is some(finish) and is_left_at(finish, food.name)
+    if day.finish_ms is some(ms) and food.due_ms < ms {
+      day.splits.last() is some(finish) and food.is_true_at(finish)
     } else {
-      pack_at_end.has_left(food.name)
+      food.is_true_of(pack_at_end)
     }
-
-    is_left == (food.because is not :none_left)
   }
-}
-
-pub spec fn is_left_at(split: Split, name: Str) -> Bool {
-  any portions in split.pack { portions.name == name and portions.left > 0 }
 }
 
 // The runner as the race begins.

@@ -133,6 +133,10 @@ pub fn Runner.eat(edit self, name: Str) -> Bite {
   claim @carried() == (old self).carried()
   claim @pack.portions_eaten()
     == (old @pack).portions_eaten() + if result is :eaten { 1 } else { 0 }
+  claim (result is :none_left) == not (old @pack).has_left(name)
+  claim every other: Text {
+    if @pack.has_left(other) { (old @pack).has_left(other) }
+  }
 
   at = @pack.find(name) else return :none_left
   portion = Nutrients.in_portion(@pack.supplies[at].food)

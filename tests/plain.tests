@@ -74,7 +74,7 @@ pub fn plain_stages(race: [Stage], rates: BodyRates, plan: Plan) -> List<StageRe
       log.report.outcome = over.outcome
     }
 
-    log.clear_menu()
+    runner.clear_menu(edit log)
     log.report.end = runner.reading()
     days.push(log.report)
     if log.report.outcome is not :reached_finish { break }
@@ -128,7 +128,7 @@ fn Plain.prepare(edit self, edit log: Log, stage: Stage, plan: StagePlan, ms: In
 }
 
 fn Plain.camp(edit self, edit log: Log, stage: Stage, plan: StagePlan) {
-  log.clear_menu()
+  @clear_menu(edit log)
   morning = stage.next_start_minutes * minute
   for at, name in plan.camp_meals {
     log.menu.push((name, log.now + at * ((morning - log.now) / plan.camp_meals.size)))
@@ -197,15 +197,17 @@ fn Plain.eat(edit self, edit log: Log) {
   }
 }
 
-fn Log.clear_menu(edit self) {
-  last_served = @report.steps.last()?.from_ms else 0
-  for (name, due_ms) in @menu {
-    if due_ms >= @now { continue }
-    because = if due_ms <= last_served { MissedBecause.no_room } else { :no_time }
-    @report.missed_food.push(MissedFood { name, due_ms, because })
+fn Plain.clear_menu(self, edit log: Log) {
+  last_served = log.report.steps.last()?.from_ms else 0
+  for (name, due_ms) in log.menu {
+    if due_ms >= log.now { continue }
+    at = @plan.foods.find_where(food => food.name == name) else panic("the plan was checked")
+    var because = if due_ms <= last_served { MissedBecause.no_room } else { :no_time }
+    if @eaten[at] == @plan.foods[at].portions { because = :none_left }
+    log.report.missed_food.push(MissedFood { name, due_ms, because })
   }
 
-  @menu = []
+  log.menu = []
 }
 
 fn Plain.cost(self, segment: Segment) -> Int {
