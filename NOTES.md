@@ -3,21 +3,6 @@
 ## Open questions
 - Should eating in camp change the reason for a missed snack? Here a snack is judged by the pack at the
   finish. If it lacked room then, it stays `no_room`, even if the last of its food is eaten that night.
-- The spec gives no formulas. Those in README.md are simple guesses with plausible shapes, and
-  aren't fitted to any measurements. Should they follow a published model?
-- Are the start and the finish of a stage checkpoints? Here they are, each with a ration, since the
-  runner would otherwise have no water for the first leg or for the night.
-- What if a menu asks for more portions than were packed? Here the race goes on, the runner goes
-  without, and the report says so. The plan could be refused instead.
-- Should the tightest limit be blamed for all of a loss? On 10 km of sand planned at 12 km/h, 48 of
-  the 53 minutes lost go to heat, yet without that limit the runner gains only 5, as effort then
-  holds them back. The loss could be shared among the limits.
-- Should a food hold water? Its weight leaves the stomach with its energy and never counts as a
-  drink, so a litre of broth with no kcal is gone in one step, at any effort.
-- Should drinking too much be a limit? A runner can drink 20 litres in a stage, lose under 5 and
-  reach the finish, slowed only by their stomach.
-- Should a resting runner drink from the checkpoint? They have only what they'll carry away, so six
-  hours' rest can leave them over 3 litres short beside an unused ration.
 
 ## Rules that must always hold
 1. **Stomach first.** Nothing that I eat or drink helps me until it has left my stomach.
@@ -35,14 +20,13 @@
 - The runner begins rested, with full glycogen, an empty stomach and empty bottles.
 - A planned speed is the speed over that segment's ground. The library doesn't ease it for dunes, and
   never goes faster to make up lost time.
-- When several limits bite, the tightest is blamed for all of the loss. A tie goes to the first of
-  effort, heat, water, fuel and stomach.
+- A tie for the tightest limit goes to the first of effort, heat, water, fuel and stomach.
 - Heat or water at its `stops_at` ends the race, even in camp or on the step that reaches the finish.
 - Finishing exactly at the cutoff counts. Rests count toward the cutoff. A split is rounded up to a
   millisecond, and that doesn't add up from one segment to the next.
 - A race is refused for its nights only once the plan fits it, and then for the first stage at fault.
-- Bottles are refilled once at a checkpoint, on arrival. Water beyond the plan's for the next leg is
-  poured away, including what's left from camp. At a finish the whole ration is taken.
+- At a checkpoint, water beyond the plan's for the next leg is poured away, including what's left from
+  camp. At a finish the whole ration is taken.
 - Camp is in the shade, and there the runner drinks to thirst.
 - Water that's absorbed beyond the deficit is passed, and can't be stored up.
 - A portion is eaten whole as a step begins, and waits for room in the stomach, holding up those

@@ -79,7 +79,7 @@ The demo's race takes about a millisecond. Cut into a segment for every metre, i
 and 100 MB.
 
 ## The model
-Its shapes are guesses, and its rates are those in `BodyRates`.
+Its formulas are guesses that weren't fitted to any measurements, and its rates are those in `BodyRates`.
 
 - **Work** grows with speed, soft ground, climb, and the weight of body, pack, water and stomach.
 - **Fuel** is glycogen and fat. Glycogen's share rises with the square of the effort, and only
@@ -91,6 +91,17 @@ Its shapes are guesses, and its rates are those in `BodyRates`.
 - **Five limits** each allow some amount of work: `Effort`, `Heat`, `Water`, `Fuel` and `Stomach`. The
   runner keeps the planned speed if they all allow it, and is otherwise slowed by the tightest.
 - **Camp** is stepped in the same way, at rest, and nothing is reset for the morning.
+
+When you write a plan, or read its report:
+- A stage's start and its finish are checkpoints, each with a ration.
+- Bottles are filled once at a checkpoint, on arrival, so a leg's water has to cover its rest too.
+- A food is dry, and never counts as a drink. Enter a soup or a drink powder by its dry weight.
+- A menu may ask for more than was packed. The runner goes without, and the report says so.
+- The tightest limit takes all the blame for a slowdown. Its lost time isn't what lifting that limit
+  would save, since the next tightest may then hold the runner back.
+- Drinking too much isn't a limit. Only its weight and a full stomach slow the runner.
+- The core temperature can swing from minute to minute when the sweat rate is extreme for the body's
+  weight.
 
 It leaves out salt, the harm of drinking too much, cold, sleep, sore legs, injury and illness.
 Dehydration doesn't reduce sweating, fat never runs out, and the body's own weight doesn't change.
