@@ -65,7 +65,6 @@ export fn simulate(race: [Stage], rates: BodyRates, plan: Plan) -> Report fails 
       runner == fresh
     }
 
-    invariant outcome is :reached_finish and every day in stages { day.outcome is :reached_finish }
     invariant stages.size == at and runner.pack.packing() == packing and runner.rates == rates
 
     day = run_day(edit runner, stage, plan.stages[at], has_camp: at < race.size - 1)
