@@ -1,8 +1,7 @@
 # Notes
 
 ## Open questions
-- Should eating in camp change the reason for a missed snack? Here a snack is judged by the pack at the
-  finish. If it lacked room then, it stays `no_room`, even if the last of its food is eaten that night.
+None.
 
 ## Rules that must always hold
 1. **Stomach first.** Nothing that I eat or drink helps me until it has left my stomach.
@@ -15,11 +14,19 @@
    exactly when the race says.
 8. **Missed food.** Every portion that falls due is eaten or reported as missed, and I'm never told
    that I lacked room or time for a food of which none is left.
+9. **Within my effort.** On a leg with an effort, I never work harder than that effort, unless even one
+   metre an hour takes more.
+10. **Only to thirst.** Drinking to thirst on the course never gives me more water than I lack, and
+    never fills my stomach to where it slows me.
+11. **Dry spells.** Whenever a step begins with empty bottles, I'm told so, and told truly whether I
+    could have carried more.
 
 ## Other rules
 - The runner begins rested, with full glycogen, an empty stomach and empty bottles.
-- A planned speed is the speed over that segment's ground. The library doesn't ease it for dunes, and
-  never goes faster to make up lost time.
+- A plan's speed is the speed over that segment's ground. The library doesn't ease it for dunes unless
+  the leg has an effort, and never goes faster to make up lost time.
+- With an effort, a step's planned speed is the fastest whole speed whose work is within it, with the
+  load as the step begins. It's at least 1, and at most the plan's speed. Slowdowns are measured from it.
 - A tie for the tightest limit goes to the first of effort, heat, water, fuel and stomach.
 - Heat or water at its `stops_at` ends the race, even in camp or on the step that reaches the finish.
 - Finishing exactly at the cutoff counts. Rests count toward the cutoff. A split is rounded up to a
@@ -27,14 +34,20 @@
 - A race is refused for its nights only once the plan fits it, and then for the first stage at fault.
 - At a checkpoint, water beyond the plan's for the next leg is poured away, including what's left from
   camp. At a finish the whole ration is taken.
-- Camp is in the shade, and there the runner drinks to thirst.
+- A runner who drinks to thirst on the course does so as each step begins, after any food. They drink
+  their deficit less the water in their stomach, but only up to its `slows_at`, food included.
+- Camp is in the shade, and there the runner drinks to thirst, as fast as the stomach can pass it on.
+- A dry spell is made of steps that begin with under a millilitre in the bottles, after any refill.
+  Every checkpoint ends one, even if it gives no water.
+- A dry spell is put down to the plan if what the runner brought to the last checkpoint, and its ration,
+  came to at least a millilitre more than the plan asked for. Otherwise, and in camp, it's the ration.
 - Water that's absorbed beyond the deficit is passed, and can't be stored up.
 - A portion is eaten whole as a step begins, and waits for room in the stomach, holding up those
   after it. One that's due at the very moment that its stage or camp ends, or later, stays in the pack
   and isn't reported.
 - A missed portion is `none_left` if its food has run out when its stage or camp ends, even if it was
   held up or out of time. Missed portions don't use up the pack, so if one is left, all that were held
-  up are `no_room`.
+  up are `no_room`. A snack is judged by the pack at the finish, whatever is eaten that night.
 - A plan is refused if a menu names an unlisted food or a portion larger than the stomach, or if two
   foods share a name.
 - Numbers have generous ranges, and food is limited to a tonne, so that the arithmetic fits in 64 bits.
