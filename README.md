@@ -39,7 +39,12 @@ fn main() -> Result<(), Box<dyn std::error::Error>> {
         next_start_minutes: 1440, // ignored on the last stage
         hourly_weather: vec![Weather { celsius: 40, humidity_percent: 15, sun_watts: 900 }; 5],
     };
-    let leg = LegPlan { water_ml: 1500, rest_minutes: 0, speeds: vec![6000] }; // metres an hour
+    let leg = LegPlan {
+        water_ml: 1500,
+        rest_minutes: 0,
+        speeds: vec![6000],       // metres an hour
+        effort_percent: Some(60), // or None, to keep to those speeds on any ground
+    };
     let plan = Plan {
         gear_grams: 6000,
         foods: vec![Food { name: "dates".into(), grams: 45, kcal: 130, carb_percent: 95, portions: 3 }],
@@ -95,6 +100,8 @@ Its formulas are guesses that weren't fitted to any measurements, and its rates 
 When you write a plan, or read its report:
 - A stage's start and its finish are checkpoints, each with a ration.
 - Bottles are filled once at a checkpoint, on arrival, so a leg's water has to cover its rest too.
+- On a leg with an `effort_percent`, the speeds are top speeds. Easing off for sand, a climb or a heavy
+  pack is then the plan, and isn't a slowdown. Each step gives the `planned_speed` that came of it.
 - A food is dry, and never counts as a drink. Enter a soup or a drink powder by its dry weight.
 - A menu may ask for more than was packed. The runner goes without, and the report says so.
 - The tightest limit takes all the blame for a slowdown. Its lost time isn't what lifting that limit

@@ -3,7 +3,7 @@
 import ./bottles { Checkpoint }
 import ./heat { Weather }
 import ./laws { is_weather_at, is_within_a_minute }
-import ./limits { Limit, MetresPerHour, choose_pace, stopping_limit }
+import ./limits { Limit, MetresPerHour, choose_pace, speed_at_effort, stopping_limit }
 import ./menu { Menu, due_by }
 import ./plan { LegPlan, StagePlan }
 import ./report { Activity, Outcome, Reading, Split, StageReport, Step, pack_contents }
@@ -274,8 +274,7 @@ fn Day.run_segment(edit self, leg: Size, part: Size) {
   }
 
   segment = @stage.legs[leg].segments[part]
-  planned_speed = @plan.legs[leg].speeds[part]
-  head_start = @overrun.head_start(planned_speed)
+  head_start = @overrun.head_start(@planned_speed(leg, part))
   @distance += head_start
   var left = segment.metres * parts_per_metre - head_start
   while left > 0 {
@@ -285,6 +284,7 @@ fn Day.run_segment(edit self, leg: Size, part: Size) {
     invariant @distance + left == old @distance + segment.metres * parts_per_metre
 
     cost = @runner.cost_of(segment)
+    planned_speed = @planned_speed(leg, part)
     pace = choose_pace(@runner.rates, @runner.condition(), cost, planned_speed)
     ms = @step_length(if pace.speed == 0 { minute_ms } else { left.ceil_div(pace.speed) })
     distance = min(pace.speed * ms, left)
@@ -292,6 +292,14 @@ fn Day.run_segment(edit self, leg: Size, part: Size) {
     left -= distance
     @overrun = Overrun { parts: pace.speed * ms - distance, planned_speed }
   }
+}
+
+// With an effort, this changes from step to step as the load falls.
+fn Day.planned_speed(self, leg: Size, part: Size) -> MetresPerHour {
+  speed = @plan.legs[leg].speeds[part]
+  percent = @plan.legs[leg].effort_percent else return speed
+  cost = @runner.cost_of(@stage.legs[leg].segments[part])
+  speed_at_effort(@runner.rates, percent, cost, top_speed: speed)
 }
 
 // The runner lies in the shade, and drinks to thirst as fast as the stomach can pass it on.

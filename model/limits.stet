@@ -33,6 +33,21 @@ pub type MetresPerHour = Int where 1 <= it <= 100_000
 // In thousandths of a kcal. Multiplied by a speed, it gives the Millicalories of an hour.
 pub type CaloriesPerKm = Int where it >= 1
 
+// A share of full effort.
+pub type EffortPercent = Int where 1 <= it <= 100
+
+// Returns the fastest speed whose work is within this effort, but no less than 1, and no more than
+// `top_speed`.
+pub fn speed_at_effort(
+  rates: BodyRates,
+  percent: EffortPercent,
+  cost: CaloriesPerKm,
+  top_speed: MetresPerHour,
+) -> MetresPerHour {
+  work = rates.max_work_kcal_per_hour * micro * percent / 100
+  (work / cost).clamp(1, top_speed)
+}
+
 // Speeds are in metres an hour.
 pub data Pace {
   planned_speed: MetresPerHour,

@@ -48,3 +48,10 @@ test "only heat and water end a race" {
   expect stopping_limit(rates, Condition { ..nearly, core_rise_millidegrees: 3000 }) == :heat
   expect stopping_limit(rates, Condition { ..nearly, water_deficit_ml: 6000 }) == :water
 }
+
+test "an effort buys the fastest whole speed within it, from 1 up to the top speed" {
+  expect speed_at_effort(BodyRates {}, 50, 90_000, 9000) == 5000
+  expect speed_at_effort(BodyRates {}, 50, 90_001, 9000) == 4999
+  expect speed_at_effort(BodyRates {}, 100, 90_000, 9000) == 9000
+  expect speed_at_effort(BodyRates {}, 1, 9_000_001, 9000) == 1
+}

@@ -1,6 +1,6 @@
 // What the runner means to do.
 
-import ./limits { MetresPerHour }
+import ./limits { EffortPercent, MetresPerHour }
 import ./pack { Food }
 import ./rates { BodyRates, HourlyRate }
 import ./route { Stage }
@@ -12,8 +12,11 @@ pub data LegPlan {
   water_ml: Millilitres,
   // How long to rest there after filling up.
   rest_minutes: Minutes,
-  // A speed for each of the leg's segments, in metres an hour.
+  // A speed for each of the leg's segments, in metres an hour. With an effort, they're top speeds.
   speeds: List<MetresPerHour>,
+  // If this is given, each step is planned at the fastest speed whose work is within this share of
+  // full effort, on that ground and with the load as the step begins.
+  effort_percent: EffortPercent? = none,
 }
 
 pub data StagePlan {

@@ -3,11 +3,12 @@
 import ../stagerace { simulate }
 import ../model/bottles { Checkpoint }
 import ../model/heat { Weather }
+import ../model/limits { EffortPercent, Limit, MetresPerHour }
 import ../model/menu { MissedBecause, MissedFood }
 import ../model/pack { Food }
 import ../model/plan { LegPlan, Plan, StagePlan }
 import ../model/rates { BodyRates }
-import ../model/report { Report, StageReport }
+import ../model/report { Report, StageReport, Step }
 import ../model/route { Leg, Segment, Stage }
 import ../model/units { Minutes }
 
@@ -140,4 +141,69 @@ test "a snack that's held up is only short of room if there's some left" {
 test "a meal that's too late is only short of time if there's some left" {
   day = two_days(Stage { ..short_stage(61), cutoff_minutes: 60 }, meals: 2, portions: 1).stages[0]
   expect day.end.eaten_kcal == 130 and day.missed() == [(3_630_000, :none_left)]
+}
+
+fn at_effort(
+  effort_percent: EffortPercent?,
+  segments: [Segment] = [track],
+  top_speed: MetresPerHour = 12_000,
+  rates: BodyRates = BodyRates {},
+) -> StageReport {
+  var stage = short_stage(), plan = easy_day()
+  stage.legs[0].segments = segments
+  plan.legs[0].speeds = List.filled(segments.size, top_speed)
+  plan.legs[0].effort_percent = effort_percent
+  simulate([stage], rates, Plan { gear_grams: 6000, foods: [], stages: [plan] }).stages[0]
+}
+
+// The planned speed, and the speed.
+fn Step.speeds(self) -> (Int, Int)? {
+  :running(pace) = @activity else return none
+  (pace.planned_speed, pace.speed)
+}
+
+fn StageReport.slowed(self) -> List<(Limit, Int, Int?)> {
+  @slowdowns.map(slowdown => (slowdown.limit, slowdown.from_ms, some(slowdown.to_ms)))
+}
+
+test "at an even effort, the speed rises as the load falls" {
+  day = at_effort(50)
+  expect day.steps[0].speeds() == (6072, 6072) and day.steps.last()?.speeds() == (6126, 6126)
+
+  for each_day in [day, at_effort(50, List.filled(600, Segment { ..track, metres: 10 }))] {
+    expect each_day.slowdowns.is_empty()
+    expect each_day.finish_ms is some(ms) and 3_541_000 <= ms <= 3_542_000
+  }
+}
+
+test "an effort changes nothing while the top speed is within it" {
+  expect at_effort(50, top_speed: 5000) == at_effort(none, top_speed: 5000)
+}
+
+test "easing off for dunes is the plan, and only what a limit takes beyond that is a slowdown" {
+  dunes = [Segment { metres: 2000, climb_mm: 100_000, ground_cost_percent: 160 }]
+  easy = at_effort(50, dunes)
+  expect easy.steps[0].speeds() == (2928, 2928) and easy.slowdowns.is_empty()
+
+  hard = at_effort(100, dunes)
+  expect hard.steps[0].speeds() == (5857, 5857)
+  expect hard.slowed() == [(:heat, 8 * 60_000, hard.finish_ms)]
+  expect 69_000 <= hard.slowdowns[0].lost_ms <= 70_000
+
+  by_speed = at_effort(none, dunes)
+  expect by_speed.finish_ms == hard.finish_ms
+  expect by_speed.slowed()[0] == (:effort, 0, some(8 * 60_000))
+}
+
+test "lost time is measured from the speed of the effort, and not from the top speed" {
+  day = at_effort(80, [Segment { ..track, metres: 1000 }], rates: BodyRates { glycogen_kcal: 300 })
+  expect day.steps[0].speeds() == (9716, 8502)
+  expect day.slowed() == [(:fuel, 0, day.finish_ms)]
+  expect 66_000 <= day.slowdowns[0].lost_ms <= 67_000
+}
+
+test "a wall that's beyond any effort is still planned at a metre an hour" {
+  day = at_effort(1, [Segment { ..track, metres: 1, climb_mm: 10_000_000 }])
+  expect day.steps.all(step => step.speeds() == (1, 0))
+  expect day.slowed() == [(:effort, 0, some(120 * 60_000))] and day.outcome == :missed_cutoff
 }

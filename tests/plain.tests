@@ -5,7 +5,7 @@ import ../model/bottles { Checkpoint }
 import ../model/heat { Weather }
 import ../model/limits { Condition, Limit, Pace }
 import ../model/menu { MissedBecause, MissedFood }
-import ../model/plan { Plan, StagePlan }
+import ../model/plan { LegPlan, Plan, StagePlan }
 import ../model/rates { BodyRates, Tolerance }
 import ../model/report { Activity, Outcome, Portions, Reading, Slowdown, Split, StageReport, Step }
 import ../model/route { Segment, Stage }
@@ -101,10 +101,10 @@ fn Plain.run(edit self, edit log: Log, stage: Stage, plan: StagePlan) {
 
     for part, segment in leg.segments {
       goal = log.position + segment.metres * hour
-      log.position += (beyond * plan.legs[at].speeds[part]).ceil_div(beyond_speed)
+      log.position += (beyond * @aim(plan.legs[at], part, segment)).ceil_div(beyond_speed)
       while log.position < goal {
         cost = @cost(segment)
-        pace = @pace(cost, plan.legs[at].speeds[part])
+        pace = @pace(cost, @aim(plan.legs[at], part, segment))
         var ms = minute - log.now % minute
         if log.position + pace.speed * ms > goal { ms = (goal - log.position).ceil_div(pace.speed) }
         weather = @prepare(edit log, stage, plan, ms)
@@ -214,6 +214,21 @@ fn Plain.cost(self, segment: Segment) -> Int {
   grams = @rates.grams + @reading().load_grams
   (grams * @rates.running_cost * segment.ground_cost_percent).ceil_div(100_000)
     + grams * @rates.climbing_cost * segment.climb_mm / segment.metres / 1000
+}
+
+// Searches for the speed, where the library divides.
+fn Plain.aim(self, leg: LegPlan, part: Int, segment: Segment) -> Int {
+  percent = leg.effort_percent else return leg.speeds[part]
+  cost = @cost(segment)
+  var speed = 1
+  for stride in [10_000, 1000, 100, 10, 1] {
+    while speed + stride <= leg.speeds[part]
+        and (speed + stride) * cost <= @rates.max_work_kcal_per_hour * 10_000 * percent {
+      speed += stride
+    }
+  }
+
+  speed
 }
 
 fn tapered(work: Int, tolerance: Tolerance, level: Int) -> Int {

@@ -84,5 +84,6 @@ fn leg_plan(leg: &Leg, track_speed: i64) -> LegPlan {
         water_ml: 2000,
         rest_minutes: if leg.from.name == "Start" { 0 } else { 5 },
         speeds: leg.segments.iter().map(speed).collect(),
+        effort_percent: None,
     }
 }

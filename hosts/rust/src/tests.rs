@@ -119,6 +119,22 @@ fn a_climb_is_taken_up_to_ten_kilometres() {
     }
 }
 
+#[test]
+fn an_effort_is_taken_from_one_percent_to_a_hundred() {
+    let with_effort = |percent| {
+        let mut plan = plan("steady");
+        plan.stages[0].legs[0].effort_percent = Some(percent);
+        run(&race(), &plan)
+    };
+    assert!(with_effort(1).is_ok() && with_effort(100).is_ok());
+    for percent in [0, 101] {
+        let Err(stet::Error::Call(error)) = with_effort(percent) else {
+            panic!("an effort of {percent} wasn't rejected");
+        };
+        assert!(error.to_string().contains("effort_percent"));
+    }
+}
+
 /// The demo's route in equal segments. A climb can't be shared out evenly among short ones, so it
 /// becomes harder ground, with a metre of it as ten along a track.
 fn level_race(segment_metres: i64) -> Vec<Stage> {
