@@ -4,9 +4,9 @@
 import random
 import ../stagerace { simulate }
 import ../model/bottles { Checkpoint }
-import ../model/fixtures { dates, mild }
+import ../model/fixtures { dates, flat_stage, mild, steady }
 import ../model/heat { Weather }
-import ../model/limits { MetresPerHour }
+import ../model/limits { EffortPercent, MetresPerHour }
 import ../model/pack { Food }
 import ../model/plan { LegPlan, Plan, StagePlan }
 import ../model/rates { BodyRates }
@@ -152,4 +152,36 @@ test "the same ground costs the same fuel and water, however it's cut up" (seed:
   expect (fine.water_drunk_ml - coarse.water_drunk_ml).abs() <= 1
   expect (fine.water_absorbed_ml - coarse.water_absorbed_ml).abs() <= 1
   expect (fine.water_lost_ml - coarse.water_lost_ml).abs() <= 1
+}
+
+// The runner carries nothing, so their weight stays at 70 kg.
+fn run_unladen(
+  segments: [Segment],
+  speeds: [MetresPerHour],
+  effort_percent: EffortPercent?,
+) -> StageReport {
+  var stage = flat_stage()
+  stage.legs.truncate(1)
+  stage.legs[0].segments = segments
+  leg = LegPlan { water_ml: 0, rest_minutes: 0, speeds, effort_percent }
+  plan = Plan { gear_grams: 0, foods: [], stages: [StagePlan { ..steady(1), legs: [leg] }] }
+  simulate([stage], BodyRates {}, plan).stages[0]
+}
+
+test "over short pieces of mixed ground, an effort is its speeds worked out by hand" (seed: u64) {
+  var rng = random.new(seed)
+  (percent, top_speed) = (rng.between(10, 100), MetresPerHour(rng.between(2000, 15_000)))
+  segments = List.filled_by(300, _ => Segment {
+    metres: rng.between(1, 10),
+    climb_mm: 0,
+    ground_cost_percent: rng.between(80, 300),
+  })
+
+  // Full effort is 900 kcal an hour, and a kilometre of track costs 66.5.
+  by_hand = segments.map(segment => {
+    MetresPerHour(min(9_000_000 * percent / (665 * segment.ground_cost_percent), top_speed))
+  })
+
+  expect run_unladen(segments, List.filled(300, top_speed), percent)
+    == run_unladen(segments, by_hand, none)
 }

@@ -6,7 +6,7 @@ import ./plain { plain_stages }
 import ../stagerace { simulate }
 import ../model/bottles { Checkpoint }
 import ../model/heat { Weather }
-import ../model/limits { MetresPerHour }
+import ../model/limits { EffortPercent, MetresPerHour }
 import ../model/pack { Food }
 import ../model/plan { LegPlan, Plan, StagePlan }
 import ../model/rates { BodyRates, HourlyRate, Tolerance }
@@ -24,7 +24,7 @@ fn audited(race: [Stage], rates: BodyRates, plan: Plan) -> Report {
 
     if at > 0 { expect day.start == report.stages[at - 1].end }
     audit_splits(day, race[at], plan.foods)
-    audit_steps(day, rates)
+    audit_steps(day, plan.stages[at], rates)
     audit_time(day, race[at], plan.stages[at])
     audit_missed_food(day, report.stages.get(at + 1))
     if at < report.stages.size - 1 {
@@ -52,13 +52,18 @@ fn audit_splits(day: StageReport, stage: Stage, foods: [Food]) {
   }
 }
 
-fn audit_steps(day: StageReport, rates: BodyRates) {
+fn audit_steps(day: StageReport, plan: StagePlan, rates: BodyRates) {
   var before = day.splits[0].reading, now_ms = 0
   expect before.condition == day.start.condition
   for step in day.steps {
     expect step.from_ms == now_ms
     audit_intake(before, step.reading, rates)
     audit_pace(before, step, rates)
+    leg = day.splits.count(split => split.elapsed_ms <= now_ms) - 1
+    if plan.legs.get(leg)?.effort_percent is some(percent) {
+      audit_effort(before, step, rates, percent)
+    }
+
     now_ms = step.to_ms
     before = day.splits.first_where(split => split.elapsed_ms == now_ms)?.reading else step.reading
   }
@@ -92,6 +97,14 @@ fn audit_pace(before: Reading, step: Step, rates: BodyRates) {
   }
 }
 
+// This goes by what was burned, and not by the cost of the ground.
+fn audit_effort(before: Reading, step: Step, rates: BodyRates, percent: EffortPercent) {
+  if step.activity is :running(pace) and pace.speed == 1 { return }
+  kcal_in_100_hours = rates.resting_kcal_per_hour * 100 + rates.max_work_kcal_per_hour * percent
+  expect step.reading.burned_kcal - before.burned_kcal
+    <= (kcal_in_100_hours * (step.to_ms - step.from_ms)).ceil_div(100 * 3_600_000)
+}
+
 // All the time beyond the plan's is in a named slowdown. The stage's time is rounded to a
 // millisecond, and so is the sum of its losses, however many steps and segments it has.
 fn audit_time(day: StageReport, stage: Stage, plan: StagePlan) {
@@ -104,9 +117,25 @@ fn audit_time(day: StageReport, stage: Stage, plan: StagePlan) {
     }
   }
 
+  // An effort can only lengthen the plan, and it takes the steps to say by how much.
+  if plan.legs.any(leg => leg.effort_percent is not none) {
+    at_top_speeds_ms = planned_ms
+    planned_ms = day.steps.sum(step => planned_ms_of(step))
+    expect planned_ms >= at_top_speeds_ms - 1.0
+  }
+
   unexplained_ms = F64(finish_ms - day.slowdowns.sum(slowdown => slowdown.lost_ms)) - planned_ms
   expect unexplained_ms.abs() <= 2.0
   expect finish_ms <= stage.cutoff_minutes * 60_000
+}
+
+fn planned_ms_of(step: Step) -> F64 {
+  ms = F64(step.to_ms - step.from_ms)
+  match step.activity {
+    :running(pace) => ms * F64(pace.speed) / F64(pace.planned_speed)
+    :at_checkpoint => ms
+    :in_camp => 0.0
+  }
 }
 
 // A report lists the pack where the snacks end, at the finish, and where the meals do, at the next
@@ -160,7 +189,16 @@ fn random_plan(edit rng: random.Rng, stage: Stage, foods: [Food]) -> StagePlan {
   }
 }
 
-fn audit_random_race(seed: u64) -> Report {
+// Gives about half of the legs an effort.
+fn add_choices(edit rng: random.Rng, edit stages: List<StagePlan>) {
+  for edit stage in stages {
+    for edit leg in stage.legs {
+      if rng.below(2) == 0 { leg.effort_percent = rng.between(20, 100) }
+    }
+  }
+}
+
+fn audit_random_race(seed: u64, has_choices: Bool = false) -> Report {
   var rng = random.new(seed)
   foods = ["dates", "nuts"].map(name => Food {
     name,
@@ -171,11 +209,16 @@ fn audit_random_race(seed: u64) -> Report {
   })
 
   race = List.filled_by(3, _ => random_stage(edit rng))
-  stages = race.map(stage => random_plan(edit rng, stage, foods))
+  var stages = race.map(stage => random_plan(edit rng, stage, foods))
+  if has_choices { add_choices(edit rng, edit stages) }
   audited(race, BodyRates {}, Plan { gear_grams: rng.below(12_000), foods, stages })
 }
 
 test "plausible races keep the rules" (seed: u64) { _ = audit_random_race(seed) }
+
+test "plausible races keep the rules by effort" (seed: u64) {
+  _ = audit_random_race(seed, has_choices: true)
+}
 
 test "the plausible races meet every limit, and finish as well as fail" {
   var limits = Set<Text>(), finishes = 0
@@ -218,7 +261,7 @@ fn random_rates(edit rng: random.Rng) -> BodyRates {
 }
 
 // An odd body, and days of an hour or two, so that stages and camps often end with food still due.
-fn audit_cramped_race(seed: u64) -> Report {
+fn audit_cramped_race(seed: u64, has_choices: Bool = false) -> Report {
   var rng = random.new(seed)
   rates = random_rates(edit rng)
   foods = ["dates", "nuts", "soup"].map(name => Food {
@@ -245,10 +288,15 @@ fn audit_cramped_race(seed: u64) -> Report {
 
   var stages = race.map(stage => random_plan(edit rng, stage, foods))
   for edit plan in stages { plan.camp_meals += plan.snacks + plan.snacks }
+  if has_choices { add_choices(edit rng, edit stages) }
   audited(race, rates, Plan { gear_grams: rng.below(12_000), foods, stages })
 }
 
 test "cramped races keep the rules" (seed: u64) { _ = audit_cramped_race(seed) }
+
+test "cramped races keep the rules by effort" (seed: u64) {
+  _ = audit_cramped_race(seed, has_choices: true)
+}
 
 test "the cramped races end in every way, and miss food for every reason" {
   var seen = Set<Text>()
@@ -284,6 +332,7 @@ fn audit_short_race(
   gear_grams: Grams,
   water_ml: Millilitres,
   drink_ml_per_hour: HourlyRate,
+  effort_percent: EffortPercent? = none,
 ) {
   well = Checkpoint { name: "Well", ration_ml: water_ml }
   stage = Stage {
@@ -297,7 +346,7 @@ fn audit_short_race(
 
   menu = foods.filter(food => food.grams <= rates.stomach_ml.stops_at).map(food => food.name)
   plan = StagePlan {
-    legs: [LegPlan { water_ml, rest_minutes: 0, speeds: [speed] }],
+    legs: [LegPlan { water_ml, rest_minutes: 0, speeds: [speed], effort_percent }],
     drink_ml_per_hour,
     snacks: menu + menu,
     snack_every_minutes: 0,
@@ -316,6 +365,7 @@ test "so does anything that the types allow" (
   gear_grams: Grams,
   water_ml: Millilitres,
   drink: HourlyRate,
+  effort: EffortPercent?,
 ) {
   var is_refused = false
   audit_short_race(
@@ -327,6 +377,7 @@ test "so does anything that the types allow" (
     gear_grams,
     water_ml,
     drink,
+    effort,
   ) catch :food_too_heavy {
     is_refused = true
   }
@@ -353,6 +404,7 @@ test "the largest numbers don't overflow" {
   feast = Food { name: "feast", grams: 100_000, kcal: 100_000, carb_percent: 50, portions: 10 }
   foods = [feast] + thousand_foods(grams: 0)
   audit_short_race(rates, wall, oven, foods, 100_000, 1_000_000, 1_000_000, 5000)
+  audit_short_race(rates, wall, oven, foods, 100_000, 1_000_000, 1_000_000, 5000, 100)
 
   too_much = each(
     foods + [Food { ..feast, name: "crumb", grams: 1, portions: 1 }],
