@@ -50,7 +50,7 @@ fn main() -> Result<(), Box<dyn std::error::Error>> {
         foods: vec![Food { name: "dates".into(), grams: 45, kcal: 130, carb_percent: 95, portions: 3 }],
         stages: vec![StagePlan {
             legs: vec![leg],
-            drink_ml_per_hour: 700,
+            drinking: Drinking::MlPerHour(700), // or Drinking::ToThirst
             snacks: vec!["dates".into(); 2],
             snack_every_minutes: 45,
             camp_meals: vec![],
@@ -102,6 +102,8 @@ When you write a plan, or read its report:
 - Bottles are filled once at a checkpoint, on arrival, so a leg's water has to cover its rest too.
 - On a leg with an `effort_percent`, the speeds are top speeds. Easing off for sand, a climb or a heavy
   pack is then the plan, and isn't a slowdown. Each step gives the `planned_speed` that came of it.
+- `Drinking::ToThirst` drinks the water deficit, less the water in the stomach, and stops where the
+  stomach would slow the runner. Food may still fill it further. Camp is the same either way.
 - A food is dry, and never counts as a drink. Enter a soup or a drink powder by its dry weight.
 - A menu may ask for more than was packed. The runner goes without, and the report says so.
 - The tightest limit takes all the blame for a slowdown. Its lost time isn't what lifting that limit

@@ -32,7 +32,7 @@ test "each kind of mistake is named for what it is" {
   expect one_stage(flat_stage(noon, ration_ml: 0), steady(4500)).limits() == [:water]
   expect one_stage(flat_stage(), steady(9000), BodyRates { glycogen_kcal: 700 }).limits() == [:fuel]
 
-  gulping = StagePlan { ..steady(9000), drink_ml_per_hour: 3000 }
+  gulping = StagePlan { ..steady(9000), drinking: :ml_per_hour(3000) }
   expect one_stage(flat_stage(), gulping).limits() == [:stomach, :stomach]
 }
 

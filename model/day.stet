@@ -358,20 +358,33 @@ fn Day.step_on_course(
       and @now_ms <= @stage.cutoff_minutes * minute_ms
   }
 
-  // Running or resting, the runner takes as much of the plan's sip as the bottles hold, and as the
-  // stomach has room for after any food.
+  // Running or resting, the runner takes as much of the plan's sip, or of their thirst, as the
+  // bottles hold, and as the stomach has room for after any food.
   spec was = old @runner
-  spec sip = min((old @plan).drink_ml_per_hour * ms * 1_000_000 / 3_600_000, was.bottles.water)
-  spec room = was.rates.stomach_ml.stops_at * micro - was.stomach.contents.mass()
   claim if succeeds {
-    @runner.bottles.drunk - was.bottles.drunk
-      == min(sip, room - (was.pack.food_grams() - @runner.pack.food_grams()) * micro)
+    drunk = @runner.bottles.drunk - was.bottles.drunk
+    filled =
+      was.stomach.contents.mass() + (was.pack.food_grams() - @runner.pack.food_grams()) * micro
+    match @plan.drinking {
+      :ml_per_hour(rate) => {
+        sip = min(rate * ms * 1_000_000 / 3_600_000, was.bottles.water)
+        drunk == min(sip, was.rates.stomach_ml.stops_at * micro - filled)
+      }
+      :to_thirst => {
+        sip = min(was.body.water_deficit - was.stomach.contents.water, was.bottles.water)
+        drunk == max(min(sip, was.rates.stomach_ml.slows_at * micro - filled), 0)
+      }
+    }
   }
 
   if @now_ms >= @stage.cutoff_minutes * minute_ms { fail Halt.missed_cutoff }
 
   @menu.serve(edit @runner, @now_ms)
-  @runner.drink(in_step(@plan.drink_ml_per_hour * micro, ms))
+  match @plan.drinking {
+    :ml_per_hour(rate) => @runner.drink(in_step(rate * micro, ms))
+    :to_thirst => @runner.drink_to_thirst()
+  }
+
   @step(activity, ms, @weather(), distance, work)
 }
 

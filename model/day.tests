@@ -187,7 +187,7 @@ test "a snack that's still waiting for room is reported, however the course ends
   (cutoff_minutes, has_camp) = each((600, false), (600, true), (140, true))
   plan = StagePlan {
     ..steady(8000),
-    drink_ml_per_hour: 0,
+    drinking: :ml_per_hour(0),
     snacks: ["dates", "dates", "dates"],
     snack_every_minutes: 60,
   }
@@ -197,7 +197,7 @@ test "a snack that's still waiting for room is reported, however the course ends
 }
 
 test "so is a meal that's still waiting when the camp ends" {
-  plan = StagePlan { ..steady(5000), drink_ml_per_hour: 0, camp_meals: ["dates", "dates"] }
+  plan = StagePlan { ..steady(5000), drinking: :ml_per_hour(0), camp_meals: ["dates", "dates"] }
   expect missed(run(flat_stage(), plan, blocked, has_camp: true)) == [(14 * hour_ms, "no_room")]
 }
 
@@ -214,7 +214,7 @@ test "a snack that lacked room keeps that reason, though its food is finished in
   rates = BodyRates { ..blocked, gut_kcal_per_hour: 50, gut_percent_flat_out: 100 }
   plan = StagePlan {
     ..steady(8000),
-    drink_ml_per_hour: 0,
+    drinking: :ml_per_hour(0),
     snacks: ["dates", "dates"],
     snack_every_minutes: 60,
     camp_meals: ["dates", "dates"],

@@ -30,5 +30,5 @@ pub fn flat_stage(weather: Weather = mild, ration_ml: Millilitres = 1500) -> Sta
 
 pub fn steady(speed: MetresPerHour) -> StagePlan {
   leg = LegPlan { water_ml: 1500, rest_minutes: 0, speeds: [speed] }
-  StagePlan { legs: [leg, leg], drink_ml_per_hour: 600 }
+  StagePlan { legs: [leg, leg], drinking: :ml_per_hour(600) }
 }

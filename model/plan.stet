@@ -19,11 +19,19 @@ pub data LegPlan {
   effort_percent: EffortPercent? = none,
 }
 
+// How the runner drinks on the course, running or resting.
+pub type Drinking =
+  // Sipped steadily, while there's water and room for it.
+  | ml_per_hour(HourlyRate)
+  // As each step begins, the water deficit less what's already in the stomach. It never fills the
+  // stomach beyond its `slows_at`.
+  | to_thirst
+
 pub data StagePlan {
   // One for each of the stage's legs.
   legs: List<LegPlan>,
-  // Sipped steadily from the start to the finish, while there's water and room for it.
-  drink_ml_per_hour: HourlyRate,
+  // From the start to the finish. It makes no difference in camp.
+  drinking: Drinking,
   // Names of foods, with a name for each portion. They're eaten on the course in this order, and
   // any that the finish comes before stay in the pack.
   snacks: List<Text> = [],

@@ -127,6 +127,12 @@ pub fn Runner.drink(edit self, wanted: Micrograms) {
   @stomach.swallow(Nutrients { water })
 }
 
+// Drinks what the body lacks, but stops where the stomach would begin to slow the runner.
+pub fn Runner.drink_to_thirst(edit self) {
+  comfortable_room = max(@rates.stomach_ml.slows_at * micro - @stomach.contents.mass(), 0)
+  @drink(min(@thirst(), comfortable_room))
+}
+
 pub type Bite = eaten | no_room | none_left
 
 pub fn Runner.eat(edit self, name: Str) -> Bite {

@@ -16,6 +16,7 @@ const warm = Weather { celsius: 25, humidity_percent: 15, sun_watts: 500 }
 const well = Checkpoint { name: "Well", ration_ml: 3000 }
 const track = Segment { metres: 6000, climb_mm: 0, ground_cost_percent: 100 }
 const dates = Food { name: "dates", grams: 45, kcal: 130, carb_percent: 95, portions: 1 }
+const loaf = Food { name: "loaf", grams: 1000, kcal: 3000, carb_percent: 60, portions: 1 }
 
 // It takes an hour, at the speed that's planned for it.
 fn short_stage(next_start_minutes: Minutes = 1440, weather_hours: Size = 2) -> Stage {
@@ -32,7 +33,7 @@ fn short_stage(next_start_minutes: Minutes = 1440, weather_hours: Size = 2) -> S
 fn easy_day(meals: Size = 0) -> StagePlan {
   StagePlan {
     legs: [LegPlan { water_ml: 2000, rest_minutes: 0, speeds: [6000] }],
-    drink_ml_per_hour: 700,
+    drinking: :ml_per_hour(700),
     camp_meals: List.filled(meals, dates.name),
   }
 }
@@ -119,7 +120,7 @@ test "a gentle slope is no harder for being cut up" {
 test "a snack that's held up is only short of room if there's some left" {
   (gels, because) = each((0, MissedBecause.none_left), (1, MissedBecause.no_room))
   foods = [
-    Food { name: "loaf", grams: 1000, kcal: 3000, carb_percent: 60, portions: 2 },
+    Food { ..loaf, portions: 2 },
     Food { name: "gel", grams: 30, kcal: 100, carb_percent: 100, portions: u16(gels) },
   ]
 
@@ -127,7 +128,7 @@ test "a snack that's held up is only short of room if there's some left" {
   stage.legs[0].segments[0].metres = 3000
   plan = StagePlan {
     ..easy_day(),
-    drink_ml_per_hour: 0,
+    drinking: :ml_per_hour(0),
     snacks: ["loaf", "loaf", "gel"],
     snack_every_minutes: 5,
   }
@@ -206,4 +207,52 @@ test "a wall that's beyond any effort is still planned at a metre an hour" {
   day = at_effort(1, [Segment { ..track, metres: 1, climb_mm: 10_000_000 }])
   expect day.steps.all(step => step.speeds() == (1, 0))
   expect day.slowed() == [(:effort, 0, some(120 * 60_000))] and day.outcome == :missed_cutoff
+}
+
+// Nine fast kilometres with no water, and then a rest at a checkpoint that has plenty.
+fn thirsty_day() -> StageReport {
+  var stage = short_stage()
+  stage.legs = [
+    Leg { from: well, segments: [Segment { ..track, metres: 9000 }] },
+    Leg { from: well, segments: [Segment { ..track, metres: 3000 }] },
+  ]
+
+  legs = [
+    LegPlan { water_ml: 0, rest_minutes: 0, speeds: [9000] },
+    LegPlan { water_ml: 2000, rest_minutes: 10, speeds: [6000] },
+  ]
+
+  run([stage], [StagePlan { legs, drinking: :to_thirst }]).stages[0]
+}
+
+test "a thirsty runner drinks until the stomach would slow them, and then as fast as it empties" {
+  day = thirsty_day()
+  arrival = day.splits[1]
+  expect arrival.elapsed_ms == 60 * 60_000 and arrival.reading.condition.water_deficit_ml == 1075
+  expect day.steps[60..70].map(step => step.reading.water_drunk_ml)
+    == List.filled_by(10, minute => 500 + 20 * minute)
+  expect day.finish_ms == 100 * 60_000 and day.slowdowns.is_empty()
+}
+
+fn day_with_a_loaf() -> StageReport {
+  plan = StagePlan { ..easy_day(), drinking: :to_thirst, snacks: ["loaf"], snack_every_minutes: 30 }
+  run([short_stage()], [plan], [loaf]).stages[0]
+}
+
+test "food comes first, and a stomach that's full of it takes no water" {
+  day = day_with_a_loaf()
+  expect day.steps[0].reading.water_drunk_ml == 0
+  expect day.steps[29].reading.water_drunk_ml == 328 and day.steps[29].reading.eaten_kcal == 0
+  expect day.steps[30].reading.eaten_kcal == 3000
+  expect day.finish_ms == 60 * 60_000 and day.end.water_drunk_ml == 328
+}
+
+test "drinking to thirst on the course doesn't change drinking in camp" {
+  // There's no water before the finish, and the loaf fills the stomach beyond where it slows.
+  var plan = StagePlan { ..easy_day(), camp_meals: ["loaf"] }
+  plan.legs[0].water_ml = 0
+  race = [short_stage(150, weather_hours: 3), short_stage()]
+  day = run(race, [StagePlan { ..plan, drinking: :to_thirst }, easy_day()], [loaf]).stages[0]
+  expect day == run(race, [plan, easy_day()], [loaf]).stages[0]
+  expect day.steps[60].reading.water_drunk_ml == 20
 }

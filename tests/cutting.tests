@@ -4,7 +4,7 @@
 import random
 import ../stagerace { simulate }
 import ../model/bottles { Checkpoint }
-import ../model/fixtures { dates, flat_stage, mild, steady }
+import ../model/fixtures { dates, flat_stage, mild, noon, steady }
 import ../model/heat { Weather }
 import ../model/limits { EffortPercent, MetresPerHour }
 import ../model/pack { Food }
@@ -42,7 +42,7 @@ fn run_track(legs: [List<Piece>], cutoff_minutes: Minutes) -> StageReport {
       rest_minutes: 1,
       speeds: pieces.map(piece => piece.speed),
     }),
-    drink_ml_per_hour: 500,
+    drinking: :ml_per_hour(500),
   }
 
   simulate([stage], BodyRates {}, Plan { gear_grams: 5000, foods: [], stages: [plan] }).stages[0]
@@ -122,7 +122,7 @@ fn finish_after_cutting(seed: u64, metres: Length) -> Reading {
   speeds = List.filled(count, MetresPerHour(rng.between(3000, 6000)))
   plan = StagePlan {
     legs: [LegPlan { water_ml: 3000, rest_minutes: 0, speeds }],
-    drink_ml_per_hour: rng.between(400, 800),
+    drinking: :ml_per_hour(rng.between(400, 800)),
     snacks: ["dates", "dates", "dates"],
     snack_every_minutes: rng.between(10, 60),
   }
@@ -184,4 +184,30 @@ test "over short pieces of mixed ground, an effort is its speeds worked out by h
 
   expect run_unladen(segments, List.filled(300, top_speed), percent)
     == run_unladen(segments, by_hand, none)
+}
+
+// Runs 20 km of sand under the noon sun, in segments of this length. The seed decides the rest.
+fn by_effort_and_thirst(seed: u64, metres: Length) -> StageReport {
+  var rng = random.new(seed)
+  count = 10_000 / metres
+  segment = Segment { metres, climb_mm: metres * 10, ground_cost_percent: rng.between(100, 130) }
+  var stage = flat_stage(noon), plan = StagePlan { ..steady(1), drinking: :to_thirst }
+  for edit leg in stage.legs { leg.segments = List.filled(count, segment) }
+  for edit leg in plan.legs {
+    leg.speeds = List.filled(count, 12_000)
+    leg.effort_percent = rng.between(50, 100)
+    leg.water_ml = rng.between(1000, 1500)
+  }
+
+  simulate([stage], BodyRates {}, Plan { gear_grams: 5000, foods: [], stages: [plan] }).stages[0]
+}
+
+test "cutting hardly changes a race that's run by effort and thirst" (seed: u64) {
+  (whole, cut) = (by_effort_and_thirst(seed, 10_000), by_effort_and_thirst(seed, 10))
+  expect whole.outcome == :reached_finish and cut.outcome == :reached_finish
+
+  whole_ms = whole.splits[2].elapsed_ms
+  expect (cut.splits[2].elapsed_ms - whole_ms).abs() < whole_ms / 200
+  expect (cut.end.burned_kcal - whole.end.burned_kcal).abs() < 5
+  expect (cut.end.water_lost_ml - whole.end.water_lost_ml).abs() < whole.end.water_lost_ml / 200
 }

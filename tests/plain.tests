@@ -123,7 +123,15 @@ fn Plain.run(edit self, edit log: Log, stage: Stage, plan: StagePlan) {
 fn Plain.prepare(edit self, edit log: Log, stage: Stage, plan: StagePlan, ms: Int) -> Weather {
   if log.now >= stage.cutoff_minutes * minute { fail Over { outcome: :missed_cutoff } }
   @eat(edit log)
-  @drink(plan.drink_ml_per_hour * million * ms / hour)
+  if plan.drinking is :ml_per_hour(rate) {
+    @drink(rate * million * ms / hour)
+  } else {
+    below_slowing = @rates.stomach_ml.slows_at * million - @gut_water - @gut_solids
+    if @deficit > @gut_water and below_slowing > 0 {
+      @drink(min(@deficit - @gut_water, below_slowing))
+    }
+  }
+
   stage.hourly_weather[log.now / hour]
 }
 

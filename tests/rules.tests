@@ -8,8 +8,8 @@ import ../model/bottles { Checkpoint }
 import ../model/heat { Weather }
 import ../model/limits { EffortPercent, MetresPerHour }
 import ../model/pack { Food }
-import ../model/plan { LegPlan, Plan, StagePlan }
-import ../model/rates { BodyRates, HourlyRate, Tolerance }
+import ../model/plan { Drinking, LegPlan, Plan, StagePlan }
+import ../model/rates { BodyRates, Tolerance }
 import ../model/report { Reading, Report, StageReport, Step }
 import ../model/route { Leg, Segment, Stage }
 import ../model/units { Grams, Millilitres }
@@ -59,6 +59,10 @@ fn audit_steps(day: StageReport, plan: StagePlan, rates: BodyRates) {
     expect step.from_ms == now_ms
     audit_intake(before, step.reading, rates)
     audit_pace(before, step, rates)
+    if plan.drinking is :to_thirst and step.activity is not :in_camp {
+      audit_thirst(before, step.reading, rates)
+    }
+
     leg = day.splits.count(split => split.elapsed_ms <= now_ms) - 1
     if plan.legs.get(leg)?.effort_percent is some(percent) {
       audit_effort(before, step, rates, percent)
@@ -82,6 +86,14 @@ fn audit_intake(before: Reading, after: Reading, rates: BodyRates) {
     <= after.water_absorbed_ml - before.water_absorbed_ml + 1
   expect after.condition.glycogen_kcal - before.condition.glycogen_kcal
     <= after.absorbed_kcal - before.absorbed_kcal + 1
+}
+
+// What's been drunk and not absorbed is in the stomach. It's a difference of numbers that were
+// rounded down, so it can be 1 too high.
+fn audit_thirst(before: Reading, after: Reading, rates: BodyRates) {
+  if after.water_drunk_ml == before.water_drunk_ml { return }
+  expect after.water_drunk_ml - before.water_absorbed_ml <= before.condition.water_deficit_ml + 1
+  expect after.condition.stomach_ml <= rates.stomach_ml.slows_at
 }
 
 fn audit_pace(before: Reading, step: Step, rates: BodyRates) {
@@ -182,16 +194,17 @@ fn random_plan(edit rng: random.Rng, stage: Stage, foods: [Food]) -> StagePlan {
       rest_minutes: rng.below(15),
       speeds: leg.segments.map(_ => 3000 + rng.below(9000)),
     }),
-    drink_ml_per_hour: rng.below(2000),
+    drinking: :ml_per_hour(rng.below(2000)),
     snacks: List.filled_by(rng.below(10), _ => foods[rng.below(foods.size)].name),
     snack_every_minutes: rng.below(60),
     camp_meals: List.filled_by(rng.below(5), _ => foods[rng.below(foods.size)].name),
   }
 }
 
-// Gives about half of the legs an effort.
+// Has about half of the stages drink to thirst, and gives about half of the legs an effort.
 fn add_choices(edit rng: random.Rng, edit stages: List<StagePlan>) {
   for edit stage in stages {
+    if rng.below(2) == 0 { stage.drinking = :to_thirst }
     for edit leg in stage.legs {
       if rng.below(2) == 0 { leg.effort_percent = rng.between(20, 100) }
     }
@@ -216,7 +229,7 @@ fn audit_random_race(seed: u64, has_choices: Bool = false) -> Report {
 
 test "plausible races keep the rules" (seed: u64) { _ = audit_random_race(seed) }
 
-test "plausible races keep the rules by effort" (seed: u64) {
+test "plausible races keep the rules by effort and thirst" (seed: u64) {
   _ = audit_random_race(seed, has_choices: true)
 }
 
@@ -294,7 +307,7 @@ fn audit_cramped_race(seed: u64, has_choices: Bool = false) -> Report {
 
 test "cramped races keep the rules" (seed: u64) { _ = audit_cramped_race(seed) }
 
-test "cramped races keep the rules by effort" (seed: u64) {
+test "cramped races keep the rules by effort and thirst" (seed: u64) {
   _ = audit_cramped_race(seed, has_choices: true)
 }
 
@@ -331,7 +344,7 @@ fn audit_short_race(
   speed: MetresPerHour,
   gear_grams: Grams,
   water_ml: Millilitres,
-  drink_ml_per_hour: HourlyRate,
+  drinking: Drinking,
   effort_percent: EffortPercent? = none,
 ) {
   well = Checkpoint { name: "Well", ration_ml: water_ml }
@@ -347,7 +360,7 @@ fn audit_short_race(
   menu = foods.filter(food => food.grams <= rates.stomach_ml.stops_at).map(food => food.name)
   plan = StagePlan {
     legs: [LegPlan { water_ml, rest_minutes: 0, speeds: [speed], effort_percent }],
-    drink_ml_per_hour,
+    drinking,
     snacks: menu + menu,
     snack_every_minutes: 0,
     camp_meals: menu,
@@ -364,7 +377,7 @@ test "so does anything that the types allow" (
   speed: MetresPerHour,
   gear_grams: Grams,
   water_ml: Millilitres,
-  drink: HourlyRate,
+  drink: Drinking,
   effort: EffortPercent?,
 ) {
   var is_refused = false
@@ -403,8 +416,8 @@ test "the largest numbers don't overflow" {
   oven = Weather { celsius: 90, humidity_percent: 100, sun_watts: 2000 }
   feast = Food { name: "feast", grams: 100_000, kcal: 100_000, carb_percent: 50, portions: 10 }
   foods = [feast] + thousand_foods(grams: 0)
-  audit_short_race(rates, wall, oven, foods, 100_000, 1_000_000, 1_000_000, 5000)
-  audit_short_race(rates, wall, oven, foods, 100_000, 1_000_000, 1_000_000, 5000, 100)
+  audit_short_race(rates, wall, oven, foods, 100_000, 1_000_000, 1_000_000, :ml_per_hour(5000))
+  audit_short_race(rates, wall, oven, foods, 100_000, 1_000_000, 1_000_000, :to_thirst, 100)
 
   too_much = each(
     foods + [Food { ..feast, name: "crumb", grams: 1, portions: 1 }],
@@ -419,7 +432,7 @@ test "the largest numbers don't overflow" {
     100_000,
     1_000_000,
     1_000_000,
-    5000,
+    :ml_per_hour(5000),
   ) fails :food_too_heavy
 }
 

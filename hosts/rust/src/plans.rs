@@ -1,6 +1,6 @@
 //! A steady plan, and three that each differ from it in one way.
 
-use stet_stagerace::{Food, Leg, LegPlan, Plan, Segment, Stage, StagePlan};
+use stet_stagerace::{Drinking, Food, Leg, LegPlan, Plan, Segment, Stage, StagePlan};
 
 const STEADY_SPEED: i64 = 6500;
 
@@ -67,7 +67,7 @@ fn stage_plan(stage: &Stage, track_speed: i64) -> StagePlan {
             .iter()
             .map(|leg| leg_plan(leg, track_speed))
             .collect(),
-        drink_ml_per_hour: 900,
+        drinking: Drinking::MlPerHour(900),
         snacks: vec!["dates".into(); stage.legs.len() * 5 / 2],
         snack_every_minutes: 45,
         camp_meals: meals.into_iter().map(String::from).collect(),
