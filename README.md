@@ -69,8 +69,8 @@ fn main() -> Result<(), Box<dyn std::error::Error>> {
 }
 ```
 
-Each stage's report also has the food that was missed, and `steps`, a reading for every minute to draw
-charts from. `cargo doc` lists every field. A number that's out of its range is rejected as
+Each stage's report also has its dry spells, the food that was missed, and `steps`, a reading for every
+minute to draw charts from. `cargo doc` lists every field. A number that's out of its range is rejected as
 `Error::Call`, and a plan that doesn't fit the race fails with a `BadPlan`. A runner who misses a
 cutoff or is stopped isn't an error, and the report's `outcome` says which it was.
 
@@ -104,6 +104,9 @@ When you write a plan, or read its report:
   pack is then the plan, and isn't a slowdown. Each step gives the `planned_speed` that came of it.
 - `Drinking::ToThirst` drinks the water deficit, less the water in the stomach, and stops where the
   stomach would slow the runner. Food may still fill it further. Camp is the same either way.
+- A dry spell is a stretch with less than a millilitre in the bottles. It's put down to the `Plan` if
+  asking for more at the last checkpoint would have given more to carry, and otherwise to the `Ration`.
+  That doesn't say that the extra would have lasted, or been worth its weight.
 - A food is dry, and never counts as a drink. Enter a soup or a drink powder by its dry weight.
 - A menu may ask for more than was packed. The runner goes without, and the report says so.
 - The tightest limit takes all the blame for a slowdown. Its lost time isn't what lifting that limit

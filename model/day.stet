@@ -1,6 +1,7 @@
 // Steps a runner through one stage, and the camp that follows it.
 
 import ./bottles { Checkpoint }
+import ./dry_spells { find_dry_spells }
 import ./heat { Weather }
 import ./laws { is_weather_at, is_within_a_minute }
 import ./limits { Limit, MetresPerHour, choose_pace, speed_at_effort, stopping_limit }
@@ -160,12 +161,14 @@ pub fn run_day(edit runner: Runner, stage: Stage, plan: StagePlan, has_camp: Boo
   }
 
   runner = day.runner
+  dry_spells = find_dry_spells(stage, plan, day.start, day.splits, day.steps)
   StageReport {
     name: stage.name,
     outcome,
     finish_ms: day.finish_ms,
     splits: day.splits,
     slowdowns: find_slowdowns(day.steps),
+    dry_spells,
     missed_food: day.menu.missed_by(day.now_ms, runner.pack),
     start: day.start,
     end: Reading.of(runner),

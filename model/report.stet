@@ -131,6 +131,27 @@ pub data Slowdown {
   lost_ms: Int,
 } where from_ms < to_ms
 
+pub type DryBecause =
+  // Asking for more at the checkpoint would have given at least a millilitre more to carry,
+  // counting any that was poured away.
+  | plan
+  // There was no more to be had. It's always so in camp.
+  | ration
+
+// Steps that began with less than a millilitre in the bottles. It lasts until the next checkpoint,
+// even one that gives no water, or else until the next start or the end of the race.
+pub data DrySpell {
+  // The one that was last reached.
+  checkpoint: Text,
+  from_ms: Int,
+  to_ms: Int,
+  from_metre: Int,
+  to_metre: Int,
+  // What the body lost meanwhile.
+  water_lost_ml: Int,
+  because: DryBecause,
+} where from_ms < to_ms
+
 pub data StageReport {
   name: Text,
   outcome: Outcome,
@@ -139,6 +160,7 @@ pub data StageReport {
   // One for each checkpoint that was reached, beginning with the start line.
   splits: List<Split>,
   slowdowns: List<Slowdown>,
+  dry_spells: List<DrySpell>,
   missed_food: List<MissedFood>,
   // The runner on coming to the start line.
   start: Reading,

@@ -8,9 +8,9 @@ import ../model/menu { MissedBecause, MissedFood }
 import ../model/pack { Food }
 import ../model/plan { LegPlan, Plan, StagePlan }
 import ../model/rates { BodyRates }
-import ../model/report { Report, StageReport, Step }
+import ../model/report { DryBecause, DrySpell, Report, StageReport, Step }
 import ../model/route { Leg, Segment, Stage }
-import ../model/units { Minutes }
+import ../model/units { Millilitres, Minutes }
 
 const warm = Weather { celsius: 25, humidity_percent: 15, sun_watts: 500 }
 const well = Checkpoint { name: "Well", ration_ml: 3000 }
@@ -232,6 +232,7 @@ test "a thirsty runner drinks until the stomach would slow them, and then as fas
   expect day.steps[60..70].map(step => step.reading.water_drunk_ml)
     == List.filled_by(10, minute => 500 + 20 * minute)
   expect day.finish_ms == 100 * 60_000 and day.slowdowns.is_empty()
+  expect day.dry_spells == [dry("Well", minutes: (0, 60), metres: (0, 9000), 1075, :plan)]
 }
 
 fn day_with_a_loaf() -> StageReport {
@@ -245,6 +246,7 @@ test "food comes first, and a stomach that's full of it takes no water" {
   expect day.steps[29].reading.water_drunk_ml == 328 and day.steps[29].reading.eaten_kcal == 0
   expect day.steps[30].reading.eaten_kcal == 3000
   expect day.finish_ms == 60 * 60_000 and day.end.water_drunk_ml == 328
+  expect day.dry_spells.is_empty()
 }
 
 test "drinking to thirst on the course doesn't change drinking in camp" {
@@ -255,4 +257,93 @@ test "drinking to thirst on the course doesn't change drinking in camp" {
   day = run(race, [StagePlan { ..plan, drinking: :to_thirst }, easy_day()], [loaf]).stages[0]
   expect day == run(race, [plan, easy_day()], [loaf]).stages[0]
   expect day.steps[60].reading.water_drunk_ml == 20
+}
+
+fn dry(
+  checkpoint: Str,
+  minutes: (Int, Int),
+  metres: (Int, Int),
+  water_lost_ml: Int,
+  because: DryBecause,
+) -> DrySpell {
+  DrySpell {
+    checkpoint,
+    from_ms: minutes.0 * 60_000,
+    to_ms: minutes.1 * 60_000,
+    from_metre: metres.0,
+    to_metre: metres.1,
+    water_lost_ml,
+    because,
+  }
+}
+
+fn dry_spells(
+  water_ml: Millilitres,
+  ration_ml: Millilitres = 3000,
+  cutoff_minutes: Minutes = 120,
+) -> List<DrySpell> {
+  var stage = Stage { ..short_stage(), cutoff_minutes }, plan = easy_day()
+  stage.legs[0].from.ration_ml = ration_ml
+  plan.legs[0].water_ml = water_ml
+  run([stage], [plan]).stages[0].dry_spells
+}
+
+test "running dry is put down to the plan just when there was a millilitre more to be had" {
+  (water_ml, ration_ml, because) = each(
+    (350, 3000, DryBecause.plan),
+    (350, 351, DryBecause.plan),
+    (350, 350, DryBecause.ration),
+    (2000, 350, DryBecause.ration),
+  )
+  expect dry_spells(water_ml, ration_ml)
+    == [dry("Well", minutes: (30, 60), metres: (3000, 6000), 407, because)]
+}
+
+test "a dry spell ends with the race" {
+  expect dry_spells(350, cutoff_minutes: 45)
+    == [dry("Well", minutes: (30, 45), metres: (3000, 4500), 203, :plan)]
+  expect dry_spells(0, cutoff_minutes: 0).is_empty()
+}
+
+test "bottles that empty just at the finish make no dry spell" { expect dry_spells(700).is_empty() }
+
+test "empty bottles are reported even if the runner meant to drink nothing" {
+  var plan = StagePlan { ..easy_day(), drinking: :ml_per_hour(0) }
+  plan.legs[0].water_ml = 0
+  spells = run([short_stage()], [plan]).stages[0].dry_spells
+  expect spells.map(spell => (spell.from_ms, spell.to_ms)) == [(0, 60 * 60_000)]
+
+  plan.legs[0].water_ml = 1
+  expect run([short_stage()], [plan]).stages[0].dry_spells.is_empty()
+}
+
+test "each checkpoint ends a dry spell, and water that's poured away is the plan's doing" {
+  var stage = short_stage(180, weather_hours: 3)
+  stage.finish = Checkpoint { name: "Finish", ration_ml: 0 }
+  stage.legs = [("Start", 3000), ("Second", 0), ("Third", 0)].map(((name, ration_ml)) => Leg {
+    from: Checkpoint { name, ration_ml },
+    segments: [Segment { ..track, metres: 3000 }],
+  })
+
+  legs = [(2000, 0), (0, 0), (2000, 10)].map(((water_ml, rest_minutes)) => LegPlan {
+    water_ml,
+    rest_minutes,
+    speeds: [6000],
+  })
+
+  report = run([stage, short_stage()], [StagePlan { ..easy_day(), legs }, easy_day()])
+  expect report.stages[0].dry_spells == [
+    dry("Second", minutes: (30, 60), metres: (3000, 6000), 409, :plan),
+    dry("Third", minutes: (60, 100), metres: (6000, 9000), 419, :ration),
+    dry("Finish", minutes: (100, 180), metres: (9000, 9000), 127, :ration),
+  ]
+  expect report.stages[1].dry_spells.is_empty()
+}
+
+test "what's left from camp could have been carried from a start line with no ration" {
+  var second = short_stage(), plan = easy_day()
+  second.legs[0].from.ration_ml = 0
+  plan.legs[0].water_ml = 350
+  report = run([short_stage(150, weather_hours: 3), second], [easy_day(), plan])
+  expect report.stages[1].dry_spells.map(spell => spell.because) == [:plan]
 }

@@ -7,7 +7,9 @@ import ../model/limits { Condition, Limit, Pace }
 import ../model/menu { MissedBecause, MissedFood }
 import ../model/plan { LegPlan, Plan, StagePlan }
 import ../model/rates { BodyRates, Tolerance }
-import ../model/report { Activity, Outcome, Portions, Reading, Slowdown, Split, StageReport, Step }
+import ../model/report {
+  Activity, DryBecause, DrySpell, Outcome, Portions, Reading, Slowdown, Split, StageReport, Step,
+}
 import ../model/route { Segment, Stage }
 
 const minute = 60_000
@@ -43,6 +45,10 @@ type Log {
   position: Int = 0,
   menu: List<(Text, Int)> = [],
   lost_ns: Int = 0,
+  // The dry spell that's under way, with the water lost before it, and what the next is put down
+  // to.
+  dry: (DrySpell, Int)? = none,
+  dry_because: DryBecause = :ration,
 }
 
 type Over { outcome: Outcome }
@@ -60,6 +66,7 @@ pub fn plain_stages(race: [Stage], rates: BodyRates, plan: Plan) -> List<StageRe
         finish_ms: none,
         splits: [],
         slowdowns: [],
+        dry_spells: [],
         missed_food: [],
         start,
         end: start,
@@ -75,6 +82,7 @@ pub fn plain_stages(race: [Stage], rates: BodyRates, plan: Plan) -> List<StageRe
     }
 
     runner.clear_menu(edit log)
+    runner.end_dry_spell(edit log)
     log.report.end = runner.reading()
     days.push(log.report)
     if log.report.outcome is not :reached_finish { break }
@@ -122,6 +130,7 @@ fn Plain.run(edit self, edit log: Log, stage: Stage, plan: StagePlan) {
 
 fn Plain.prepare(edit self, edit log: Log, stage: Stage, plan: StagePlan, ms: Int) -> Weather {
   if log.now >= stage.cutoff_minutes * minute { fail Over { outcome: :missed_cutoff } }
+  @check_bottles(edit log)
   @eat(edit log)
   if plan.drinking is :ml_per_hour(rate) {
     @drink(rate * million * ms / hour)
@@ -144,6 +153,7 @@ fn Plain.camp(edit self, edit log: Log, stage: Stage, plan: StagePlan) {
 
   while log.now < morning {
     ms = minute - log.now % minute
+    @check_bottles(edit log)
     @eat(edit log)
     @drink(min(max(@deficit - @gut_water, 0), @rates.gut_ml_per_hour * million * ms / hour))
     shade = Weather { ..stage.hourly_weather[log.now / hour], sun_watts: 0 }
@@ -152,6 +162,9 @@ fn Plain.camp(edit self, edit log: Log, stage: Stage, plan: StagePlan) {
 }
 
 fn Plain.refill(edit self, edit log: Log, checkpoint: Checkpoint, wanted_ml: Int?) {
+  @end_dry_spell(edit log)
+  most = @bottles + checkpoint.ration_ml * million
+
   var refill_ml = checkpoint.ration_ml
   if wanted_ml is some(ml) {
     refill_ml = (ml - @bottles / million).clamp(0, checkpoint.ration_ml)
@@ -160,6 +173,7 @@ fn Plain.refill(edit self, edit log: Log, checkpoint: Checkpoint, wanted_ml: Int
   @taken_ml += refill_ml
   @bottles += refill_ml * million
   if wanted_ml is some(ml) { @bottles = min(@bottles, ml * million) }
+  log.dry_because = if most - @bottles >= million { :plan } else { :ration }
 
   log.report.splits.push(Split {
     checkpoint: checkpoint.name,
@@ -172,6 +186,31 @@ fn Plain.refill(edit self, edit log: Log, checkpoint: Checkpoint, wanted_ml: Int
       left: Int(@plan.foods[at].portions) - @eaten[at],
     }),
     reading: @reading(),
+  })
+}
+
+fn Plain.check_bottles(self, edit log: Log) {
+  if @bottles >= million or log.dry is not none { return }
+  spell = DrySpell {
+    checkpoint: log.report.splits[log.report.splits.size - 1].checkpoint,
+    from_ms: log.now,
+    to_ms: log.now + 1,
+    from_metre: log.position / hour,
+    to_metre: 0,
+    water_lost_ml: 0,
+    because: log.dry_because,
+  }
+
+  log.dry = (spell, @lost / million)
+}
+
+fn Plain.end_dry_spell(self, edit log: Log) {
+  (spell, lost_before_ml) = log.dry.take() else return
+  log.report.dry_spells.push(DrySpell {
+    ..spell,
+    to_ms: log.now,
+    to_metre: log.position / hour,
+    water_lost_ml: @lost / million - lost_before_ml,
   })
 }
 
