@@ -10,7 +10,7 @@ import ../model/limits { EffortPercent, MetresPerHour }
 import ../model/pack { Food }
 import ../model/plan { Drinking, LegPlan, Plan, StagePlan }
 import ../model/rates { BodyRates, Tolerance }
-import ../model/report { Reading, Report, StageReport, Step }
+import ../model/report { DryBecause, Reading, Report, StageReport, Step }
 import ../model/route { Leg, Segment, Stage }
 import ../model/units { Grams, Millilitres }
 
@@ -26,6 +26,7 @@ fn audited(race: [Stage], rates: BodyRates, plan: Plan) -> Report {
     audit_splits(day, race[at], plan.foods)
     audit_steps(day, plan.stages[at], rates)
     audit_time(day, race[at], plan.stages[at])
+    audit_dry_spells(day)
     audit_missed_food(day, report.stages.get(at + 1))
     if at < report.stages.size - 1 {
       expect day.steps.last()?.to_ms == race[at].next_start_minutes * 60_000
@@ -150,6 +151,21 @@ fn planned_ms_of(step: Step) -> F64 {
   }
 }
 
+// The spells are in order, and hold just the steps that began with empty bottles.
+fn audit_dry_spells(day: StageReport) {
+  for at in 1..day.dry_spells.size {
+    expect day.dry_spells[at - 1].to_ms <= day.dry_spells[at].from_ms
+  }
+
+  var before = day.start
+  for step in day.steps {
+    before = day.splits.first_where(split => split.elapsed_ms == step.from_ms)?.reading else before
+    expect (before.water_ml == 0)
+      == day.dry_spells.any(spell => spell.from_ms <= step.from_ms and step.to_ms <= spell.to_ms)
+    before = step.reading
+  }
+}
+
 // A report lists the pack where the snacks end, at the finish, and where the meals do, at the next
 // start line. A day that's cut short has no such list.
 fn audit_missed_food(day: StageReport, next_day: read StageReport?) {
@@ -211,7 +227,7 @@ fn add_choices(edit rng: random.Rng, edit stages: List<StagePlan>) {
   }
 }
 
-fn audit_random_race(seed: u64, has_choices: Bool = false) -> Report {
+fn plausible_race(seed: u64, has_choices: Bool) -> (List<Stage>, Plan) {
   var rng = random.new(seed)
   foods = ["dates", "nuts"].map(name => Food {
     name,
@@ -224,7 +240,12 @@ fn audit_random_race(seed: u64, has_choices: Bool = false) -> Report {
   race = List.filled_by(3, _ => random_stage(edit rng))
   var stages = race.map(stage => random_plan(edit rng, stage, foods))
   if has_choices { add_choices(edit rng, edit stages) }
-  audited(race, BodyRates {}, Plan { gear_grams: rng.below(12_000), foods, stages })
+  (race, Plan { gear_grams: rng.below(12_000), foods, stages })
+}
+
+fn audit_random_race(seed: u64, has_choices: Bool = false) -> Report {
+  (race, plan) = plausible_race(seed, has_choices)
+  audited(race, BodyRates {}, plan)
 }
 
 test "plausible races keep the rules" (seed: u64) { _ = audit_random_race(seed) }
@@ -242,6 +263,38 @@ test "the plausible races meet every limit, and finish as well as fail" {
   }
 
   expect limits.size == 5 and 0 < finishes < 40
+}
+
+// Runs the race again for each dry spell on the course, asking for more water at its checkpoint.
+// Returns what the spells were put down to.
+fn audit_by_asking_for_more(seed: u64) -> List<DryBecause> {
+  (race, plan) = plausible_race(seed, has_choices: seed % 2 == 0)
+  report = simulate(race, BodyRates {}, plan)
+  for at, day in report.stages {
+    for spell in day.dry_spells {
+      leg = day.splits.count(split => split.elapsed_ms <= spell.from_ms) - 1
+      if leg == race[at].legs.size {
+        expect spell.because == :ration
+        continue
+      }
+
+      var greedy = copy plan
+      greedy.stages[at].legs[leg].water_ml = 1_000_000
+      most_ml = simulate(race, BodyRates {}, greedy).stages[at].splits[leg].reading.water_ml
+      expect (spell.because is :plan) == (most_ml > day.splits[leg].reading.water_ml)
+    }
+  }
+
+  report.stages.flat_map(day => day.dry_spells.map(spell => spell.because))
+}
+
+test "a dry spell is put down to the plan just when asking for more gives more" (seed: u64) {
+  _ = audit_by_asking_for_more(seed)
+}
+
+test "the plausible races run dry for both reasons" {
+  reasons = List.filled_by(10, seed => audit_by_asking_for_more(u64(seed))).flat_map(list => list)
+  expect reasons.has(:plan) and reasons.has(:ration)
 }
 
 fn random_tolerance(edit rng: random.Rng, most: Int) -> Tolerance {
