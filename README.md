@@ -6,11 +6,11 @@ early pace and pack weight catch up with them. It's a library in Stet, for a pro
 **The results are illustrations. They aren't medical advice, and can't tell you that a plan is safe.**
 
 ## Try it
-Build the crate, and run the demo, which compares four plans for a race of 225 km:
+Build the crate, and run the demo, which compares five plans for a race of 225 km:
 
     stet release --lib rust stagerace.stet -o dist/rust
     cargo run --manifest-path hosts/rust/Cargo.toml
-    cargo run --manifest-path hosts/rust/Cargo.toml eager   # its splits, pack and slowdowns
+    cargo run --manifest-path hosts/rust/Cargo.toml eager   # its splits, pack, slowdowns and dry spells
 
 The eager runner pushes on the first two days, and is still paying for it in the fourth stage:
 
@@ -20,6 +20,12 @@ The eager runner pushes on the first two days, and is still paying for it in the
       Hills    6:18  began with  673 kcal  Fuel +0.1 min
       Long    18:03  began with  743 kcal  Fuel +74.2 min
       Last     8:05  began with 1355 kcal
+
+The `even` runner keeps to 55% of full effort and drinks to thirst. They finish in 44:16 with no
+slowdown, but their details show where the bottles run dry:
+
+    Dry after CP1, 3:46 to 4:08 and 18.7 to 20.0 km, losing 436 ml: could have carried more
+    Dry after CP2, 5:43 to 6:03 and 29.2 to 31.0 km, losing 426 ml: no more to be had
 
 ## Call it
 Add `stet_stagerace = { path = "dist/rust" }` to your dependencies. There's one function, `simulate`.

@@ -9,9 +9,15 @@ cargo test --offline --quiet
 # The demo shows the notice, and says nothing of its own about safety.
 notice="This is an imagined runner with assumed rates. It isn't medical advice, \
 and it can't tell you whether any plan is safe."
-for plan in "" steady eager heavy hungry; do
+for plan in "" steady eager heavy hungry even; do
   printed=$(cargo run --offline --quiet $plan)
   test "$(echo "$printed" | grep -i -e safe -e medical)" = "$notice"
 done
 
 cargo run --offline --quiet eager | grep "Fuel cost"
+
+details=$(cargo run --offline --quiet even)
+echo "$details" | grep -F \
+  "Dry after CP1, 3:46 to 4:08 and 18.7 to 20.0 km, losing 436 ml: could have carried more"
+echo "$details" | grep -F \
+  "Dry after CP2, 5:43 to 6:03 and 29.2 to 31.0 km, losing 426 ml: no more to be had"

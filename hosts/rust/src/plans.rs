@@ -1,8 +1,10 @@
-//! A steady plan, and three that each differ from it in one way.
+//! A steady plan, three that each differ from it in one way, and one that goes by effort and thirst.
 
 use stet_stagerace::{Drinking, Food, Leg, LegPlan, Plan, Segment, Stage, StagePlan};
 
 const STEADY_SPEED: i64 = 6500;
+const TOP_SPEED: i64 = 9000;
+const EVEN_EFFORT_PERCENT: i64 = 55;
 
 pub fn plans(race: &[Stage]) -> Vec<(&'static str, Plan)> {
     let steady = steady(race);
@@ -20,11 +22,21 @@ pub fn plans(race: &[Stage]) -> Vec<(&'static str, Plan)> {
         food.portions /= 2;
     }
 
+    let mut even = steady.clone();
+    for stage in &mut even.stages {
+        stage.drinking = Drinking::ToThirst;
+        for leg in &mut stage.legs {
+            leg.effort_percent = Some(EVEN_EFFORT_PERCENT);
+            leg.speeds.fill(TOP_SPEED);
+        }
+    }
+
     vec![
         ("steady", steady),
         ("eager", eager),
         ("heavy", heavy),
         ("hungry", hungry),
+        ("even", even),
     ]
 }
 

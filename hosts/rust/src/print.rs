@@ -1,7 +1,7 @@
 //! Prints reports as text.
 
 use std::collections::BTreeMap;
-use stet_stagerace::{Limit, Outcome, Report, StageReport};
+use stet_stagerace::{DryBecause, Limit, Outcome, Report, StageReport};
 
 /// A line for each stage, with the time that each limit cost.
 pub fn summary(name: &str, report: &Report) {
@@ -31,7 +31,7 @@ pub fn summary(name: &str, report: &Report) {
     println!();
 }
 
-/// A stage's splits, pack contents, slowdowns and missed food.
+/// A stage's splits, pack contents, slowdowns, dry spells and missed food.
 pub fn detail(stage: &StageReport) {
     println!("{}", stage.name);
     for split in &stage.splits {
@@ -57,6 +57,22 @@ pub fn detail(stage: &StageReport) {
             loss(slowdown.lost_ms),
             km(slowdown.from_metre),
             km(slowdown.to_metre),
+        );
+    }
+
+    for spell in &stage.dry_spells {
+        println!(
+            "  Dry after {}, {} to {} and {:.1} to {:.1} km, losing {} ml: {}",
+            spell.checkpoint,
+            clock(spell.from_ms),
+            clock(spell.to_ms),
+            km(spell.from_metre),
+            km(spell.to_metre),
+            spell.water_lost_ml,
+            match spell.because {
+                DryBecause::Plan => "could have carried more",
+                DryBecause::Ration => "no more to be had",
+            },
         );
     }
 

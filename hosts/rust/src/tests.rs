@@ -1,6 +1,7 @@
 use crate::{plans::plans, route::race};
 use stet_stagerace::{
-    simulate, stet, BadPlan, BodyRates, Limit, MissedBecause, Outcome, Plan, Report, Segment, Stage,
+    simulate, stet, BadPlan, BodyRates, DryBecause, Limit, MissedBecause, Outcome, Plan, Report,
+    Segment, Stage,
 };
 
 fn plan(name: &str) -> Plan {
@@ -45,6 +46,33 @@ fn half_the_food_runs_out() {
     assert!(last.splits[0].pack.iter().all(|food| food.left == 0));
     assert_eq!(last.end.eaten_kcal, last.start.eaten_kcal);
     assert_eq!(last.missed_food[0].because, MissedBecause::NoneLeft);
+}
+
+fn total_minutes(report: &Report) -> i64 {
+    let times = report.stages.iter().map(|stage| stage.finish_ms.unwrap());
+    (times.sum::<i64>() + 30_000) / 60_000
+}
+
+#[test]
+fn the_plans_with_set_speeds_keep_their_times() {
+    assert_eq!(
+        ["steady", "eager", "heavy", "hungry"].map(|name| total_minutes(&report(name))),
+        [46 * 60 + 7, 45 * 60 + 32, 47 * 60 + 33, 49 * 60 + 47]
+    );
+}
+
+#[test]
+fn effort_and_thirst_beat_the_steady_plan_but_empty_the_bottles() {
+    let even = report("even");
+    assert!(total_minutes(&even) < total_minutes(&report("steady")));
+    assert!(even.stages.iter().all(|stage| stage.slowdowns.is_empty()));
+
+    let spells = even.stages[0].dry_spells.iter();
+    let spells: Vec<_> = spells.map(|dry| (&*dry.checkpoint, dry.because)).collect();
+    assert_eq!(
+        spells,
+        [("CP1", DryBecause::Plan), ("CP2", DryBecause::Ration)]
+    );
 }
 
 #[test]
@@ -158,12 +186,15 @@ fn level_race(segment_metres: i64) -> Vec<Stage> {
 #[test]
 fn a_route_with_a_segment_for_every_metre_is_run_to_its_end() {
     let race = level_race(1);
-    let report = run(&race, &plans(&race)[0].1).unwrap();
-    let metres = report
-        .stages
-        .iter()
-        .map(|stage| stage.splits.last().unwrap().metre);
-    assert_eq!(metres.sum::<i64>(), 225_000);
+    let plans = plans(&race);
+    for (_, plan) in [&plans[0], &plans[4]] {
+        let report = run(&race, plan).unwrap();
+        let metres = report
+            .stages
+            .iter()
+            .map(|stage| stage.splits.last().unwrap().metre);
+        assert_eq!(metres.sum::<i64>(), 225_000);
+    }
 }
 
 #[test]
@@ -189,4 +220,17 @@ fn a_heavy_pack_costs_as_much_on_a_route_that_is_cut_finely() {
     };
     let (coarse, fine) = (long_stage_ms(1000), long_stage_ms(1));
     assert!((coarse - fine).abs() < 60_000, "{coarse} ms, and {fine} ms");
+}
+
+#[test]
+fn effort_and_thirst_take_as_long_on_a_route_that_is_cut_finely() {
+    let stage_times = |segment_metres| {
+        let race = level_race(segment_metres);
+        let (_, even) = &plans(&race)[4];
+        let stages = run(&race, even).unwrap().stages.into_iter();
+        stages.map(|stage| stage.finish_ms.unwrap())
+    };
+    for (coarse, fine) in stage_times(1000).zip(stage_times(1)) {
+        assert!((coarse - fine).abs() < 10_000, "{coarse} ms, and {fine} ms");
+    }
 }
