@@ -48,6 +48,22 @@ pub spec fn cost_per_km(rates: BodyRates, load_grams: Int, segment: Segment) -> 
     + grams * rates.climbing_cost * segment.climb_mm / (1000 * segment.metres)
 }
 
+// With an effort, the planned speed is the fastest within it, but from 1 up to the plan's speed.
+pub spec fn is_planned_speed(
+  speed: Int,
+  given: Int,
+  effort: Int?,
+  rates: BodyRates,
+  cost: Int,
+) -> Bool {
+  opaque
+  percent = effort else return speed == given
+  work = rates.max_work_kcal_per_hour * 10_000 * percent
+  1 <= speed <= given
+    and (speed == 1 or speed * cost <= work)
+    and (speed == given or (speed + 1) * cost > work)
+}
+
 // The most that a limit lets the runner burn on moving, in millionths of a kcal an hour.
 pub spec fn work_limit(rates: BodyRates, condition: Condition, limit: Limit) -> Int {
   opaque

@@ -1,7 +1,7 @@
 // Decides how fast the runner can go, and which limit is to blame if that's slower than planned.
 
 import ./heat { Millidegrees }
-import ./laws { is_fastest_allowed, work_limit }
+import ./laws { is_fastest_allowed, is_planned_speed, work_limit }
 import ./rates { BodyRates, Tolerance }
 import ./units { Millicalories, micro }
 
@@ -44,6 +44,8 @@ pub fn speed_at_effort(
   cost: CaloriesPerKm,
   top_speed: MetresPerHour,
 ) -> MetresPerHour {
+  claim is_planned_speed(result, top_speed, percent, rates, cost)
+
   work = rates.max_work_kcal_per_hour * micro * percent / 100
   (work / cost).clamp(1, top_speed)
 }

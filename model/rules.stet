@@ -1,6 +1,6 @@
 // The rules of NOTES.md, in terms of what a caller can see in a report. Only claims use these.
 
-import ./laws { cost_per_km, is_fastest_allowed }
+import ./laws { cost_per_km, is_fastest_allowed, is_planned_speed }
 import ./menu { due_by }
 import ./pack { Pack, Packing }
 import ./plan { StagePlan }
@@ -91,7 +91,7 @@ pub spec fn is_in_order(steps: [Step]) -> Bool {
   }
 }
 
-// **Named slowdowns.** A step that's run has the plan's speed for the ground where it begins, and
+// **Named slowdowns.** A step that's run has the planned speed for the ground where it begins, and
 // is as fast as the limits allow a runner who's in the state of the reading before it.
 pub spec fn is_paced(
   activity: Activity,
@@ -106,16 +106,21 @@ pub spec fn is_paced(
   any leg in 0..min(stage.legs.size, plan.legs.size) {
     any part in 0..min(stage.legs[leg].segments.size, plan.legs[leg].speeds.size) {
       segment = stage.legs[leg].segments[part]
+      cost = cost_per_km(rates, before.load_grams, segment)
+      effort = plan.legs[leg].effort_percent
       0 <= metre - metres_to(stage, leg, part) < segment.metres
-        and pace.planned_speed == plan.legs[leg].speeds[part]
-        and is_fastest_allowed(
-          pace,
-          rates,
-          before.condition,
-          cost_per_km(rates, before.load_grams, segment),
-        )
+        and is_planned_speed(pace.planned_speed, plan.legs[leg].speeds[part], effort, rates, cost)
+        and is_fastest_allowed(pace, rates, before.condition, cost)
+        and is_within_effort(pace.speed, effort, rates, cost)
     }
   }
+}
+
+// **Within my effort.** Only a metre an hour may take more work than the leg's effort.
+spec fn is_within_effort(speed: Int, effort_percent: Int?, rates: BodyRates, cost: Int) -> Bool {
+  opaque
+  percent = effort_percent else return true
+  speed == 1 or speed * cost * 100 <= rates.max_work_kcal_per_hour * 1_000_000 * percent
 }
 
 // How far it is to the beginning of a leg.

@@ -4,7 +4,7 @@
 import ./body { Body, effort_of }
 import ./bottles { Bottles, Checkpoint }
 import ./heat { Weather }
-import ./laws { cost_per_km, is_digested }
+import ./laws { cost_per_km, is_digested, work_limit }
 import ./limits { CaloriesPerKm, Condition }
 import ./pack { Pack }
 import ./rates { BodyRates }
@@ -129,6 +129,16 @@ pub fn Runner.drink(edit self, wanted: Micrograms) {
 
 // Drinks what the body lacks, but stops where the stomach would begin to slow the runner.
 pub fn Runner.drink_to_thirst(edit self) {
+  // **Only to thirst.** After a drink, no more water is on its way than the body lacks, and the
+  // stomach still allows full effort.
+  claim if @bottles.drunk > old @bottles.drunk {
+    @stomach.contents.water <= @body.water_deficit and every condition: Condition {
+      if @is_in(condition) {
+        work_limit(@rates, condition, :stomach) == work_limit(@rates, condition, :effort)
+      }
+    }
+  }
+
   comfortable_room = max(@rates.stomach_ml.slows_at * micro - @stomach.contents.mass(), 0)
   @drink(min(@thirst(), comfortable_room))
 }
