@@ -6,7 +6,7 @@ import ./model/plan { BadPlan, Plan, validate_nights }
 import ./model/rates { BodyRates }
 import ./model/report { Outcome, Reading, Report, StageReport }
 import ./model/route { Stage }
-import ./model/rules { ends_on_time, has_nights, is_rested, keeps_the_rules }
+import ./model/rules { ends_on_time, has_nights, is_rested, keeps_the_rules, tells_of_dry_spells }
 import ./model/runner { Runner }
 
 const notice = "This is an imagined runner with assumed rates. It isn't medical advice, "
@@ -36,6 +36,11 @@ export fn simulate(race: [Stage], rates: BodyRates, plan: Plan) -> Report fails 
   // **Whole nights.**
   claim if succeeds {
     every i, day in result.stages { ends_on_time(day, race[i], has_camp: i < race.size - 1) }
+  }
+
+  // **Dry spells.**
+  claim if succeeds {
+    every i, day in result.stages { tells_of_dry_spells(day, race[i], plan.stages[i]) }
   }
 
   // **No fresh start,** after the first.

@@ -12,7 +12,8 @@ import ./route { Leg, Segment, Stage }
 import ./rules {
   ends_at, ends_on_time, follows_from, has_night, has_true_reasons, is_accounted_for, is_all_paced,
   is_in_order, is_paced, is_possible, is_short_of_stopping, is_within_rations, keeps_the_rules,
-  matches_packing, meals_due, metres_to, metres_to_leg, portions_due,
+  matches_packing, meals_due, metres_to, metres_to_leg, portions_due, is_timeline,
+  is_filled_as_asked, tells_of_dry_spells, brought_ml,
 }
 import ./runner { Runner }
 import ./slowdowns { find_slowdowns }
@@ -71,6 +72,9 @@ type Day {
   claim every step in @steps { is_possible(step.reading, @runner.pack.packing()) }
   // **Rations.**
   claim @runner.bottles.taken_ml == @start.water_taken_ml + @splits.sum(split => split.refill_ml)
+  // **Dry spells.**
+  claim is_timeline(@splits, @steps)
+  claim is_filled_as_asked(@stage, @plan, @start, @splits, @steps)
   // **Named slowdowns.**
   claim is_all_paced(@splits, @steps, @stage, @plan, @runner.rates)
   // **No fresh start.**
@@ -129,6 +133,13 @@ spec fn Day.latest(self) -> Reading {
 // Between steps, the latest reading is still true of the runner.
 spec fn Day.is_between_steps(self) -> Bool { @splits.size > 0 and @latest().shows(@runner) }
 
+// No checkpoint has been reached at this moment yet, and the bottles are as the last step left
+// them.
+spec fn Day.is_arriving(self) -> Bool {
+  (every split in @splits { split.elapsed_ms < @now_ms })
+    and brought_ml(@start, @steps, @steps.size) == @runner.bottles.water / micro
+}
+
 // The next step may be spent in this way.
 spec fn Day.may_go(self, activity: Activity) -> Bool {
   @splits.size > 0
@@ -143,6 +154,7 @@ pub fn run_day(edit runner: Runner, stage: Stage, plan: StagePlan, has_camp: Boo
 
   claim keeps_the_rules(result, stage, plan, runner.rates, runner.pack.packing())
   claim ends_on_time(result, stage, has_camp)
+  claim tells_of_dry_spells(result, stage, plan)
   claim runner.pack.packing() == (old runner).pack.packing() and runner.rates == (old runner).rates
   claim result.start == Reading.of(old runner) and result.end == Reading.of(runner)
 
@@ -180,7 +192,7 @@ fn Day.run(edit self, has_camp: Bool) {
   require @splits.is_empty()
   proved require @now_ms == 0 and @distance == 0 and @finish_ms is none
   proved require if has_camp { has_night(@stage) }
-  proved require @menu.uneaten_by(0) == 0
+  proved require @menu.uneaten_by(0) == 0 and @is_arriving()
 
   claim is_within_rations(@splits, @stage)
   claim if succeeds {
@@ -210,7 +222,7 @@ fn Day.run(edit self, has_camp: Bool) {
   for at in 0..@stage.legs.size {
     invariant @distance == metres_to_leg(@stage, at) * parts_per_metre
     invariant @splits.size == at and is_within_rations(@splits, @stage)
-    invariant @is_true_on_course()
+    invariant @is_true_on_course() and @is_arriving()
     invariant every end_ms: Int {
       if end_ms >= @now_ms {
         @portions_by(end_ms)
@@ -228,6 +240,11 @@ fn Day.run(edit self, has_camp: Bool) {
 }
 
 fn Day.check_in(edit self, checkpoint: Checkpoint, wanted_ml: Millilitres?) {
+  proved require @is_arriving()
+  proved require if @splits.size < min(@stage.legs.size, @plan.legs.size) {
+    checkpoint == @stage.legs[@splits.size].from and wanted_ml == @plan.legs[@splits.size].water_ml
+  }
+
   claim @is_between_steps() and @distance == old @distance
   claim @has_just_checked_in()
 
@@ -247,12 +264,13 @@ fn Day.run_leg(edit self, leg: Size) {
   proved require @is_between_steps() and @distance == metres_to_leg(@stage, leg) * parts_per_metre
 
   claim if succeeds {
-    @distance == metres_to_leg(@stage, leg + 1) * parts_per_metre
+    @distance == metres_to_leg(@stage, leg + 1) * parts_per_metre and @is_arriving()
   }
 
   @rest(@plan.legs[leg].rest_minutes)
   for part in 0..@stage.legs[leg].segments.size {
     invariant @is_between_steps() and @distance == metres_to(@stage, leg, part) * parts_per_metre
+    invariant part == 0 or @now_ms > old @now_ms
 
     @run_segment(leg, part)
   }
@@ -276,6 +294,8 @@ fn Day.run_segment(edit self, leg: Size, part: Size) {
     @is_between_steps() and @distance == metres_to(@stage, leg, part + 1) * parts_per_metre
   }
 
+  claim if succeeds { @now_ms > old @now_ms }
+
   segment = @stage.legs[leg].segments[part]
   head_start = @overrun.head_start(@planned_speed(leg, part))
   @distance += head_start
@@ -285,6 +305,7 @@ fn Day.run_segment(edit self, leg: Size, part: Size) {
     decreases max(@stage.cutoff_minutes * minute_ms - @now_ms, 0)
     invariant @is_between_steps() and 0 <= left <= segment.metres * parts_per_metre
     invariant @distance + left == old @distance + segment.metres * parts_per_metre
+    invariant left > 0 or @now_ms > old @now_ms
 
     cost = @runner.cost_of(segment)
     planned_speed = @planned_speed(leg, part)

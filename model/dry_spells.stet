@@ -3,6 +3,9 @@
 import ./plan { StagePlan }
 import ./report { DryBecause, DrySpell, Reading, Split, Step }
 import ./route { Stage }
+import ./rules {
+  are_dry_steps, asks_too_little, begins_dry, brought_ml, ends_at, is_blamed_truly, is_timeline,
+}
 
 // `start` is the runner on coming to the start line.
 pub fn find_dry_spells(
@@ -12,13 +15,44 @@ pub fn find_dry_spells(
   splits: [Split],
   steps: [Step],
 ) -> List<DrySpell> {
+  proved require is_timeline(splits, steps)
+
+  claim are_dry_steps(result, start, splits, steps)
+  claim every spell in result { is_blamed_truly(spell, stage, plan, start, splits, steps) }
+
   var spells = List<DrySpell>(), reached = 0, because = DryBecause.ration
+  spec var left_at = 0
   for at, step in steps {
+    invariant 0 <= reached <= splits.size and (reached == 0) == (at == 0)
+    invariant every k, split in splits {
+      (k < reached) == (split.elapsed_ms < ends_at(steps[..at]))
+    }
+
+    invariant every spell in spells { spell.to_ms <= ends_at(steps[..at]) }
+    invariant every j in 0..spells.size {
+      every i in 0..j { spells[i].to_ms <= spells[j].from_ms }
+    }
+
+    invariant every i in 0..at {
+      begins_dry(start, splits, steps, i) == any spell in spells {
+        spell.from_ms <= steps[i].from_ms and steps[i].to_ms <= spell.to_ms
+      }
+    }
+
+    invariant every spell in spells { is_blamed_truly(spell, stage, plan, start, splits, steps) }
+    invariant if at > 0 {
+      0 <= left_at < at
+        and steps[left_at].from_ms == splits[reached - 1].elapsed_ms
+        and (because is :plan)
+          == asks_too_little(stage, plan, reached - 1, brought_ml(start, steps, left_at))
+    }
+
     arrival = if at == 0 { start } else { steps[at - 1].reading }
     is_refilled = reached < splits.size and splits[reached].elapsed_ms == step.from_ms
     if is_refilled {
       because = blame(stage, plan, checkpoint: reached, brought_ml: arrival.water_ml)
       reached += 1
+      spec left_at = at
     }
 
     split = splits[reached - 1]

@@ -30,9 +30,11 @@ pub data Reading {
   burned_kcal: Int,
 }
 
-// Its condition and load are this runner's.
+// Its condition, load and water are this runner's.
 pub spec fn Reading.shows(self, runner: Runner) -> Bool {
-  runner.is_in(@condition) and @load_grams == runner.carried() / 1_000_000
+  runner.is_in(@condition)
+    and @load_grams == runner.carried() / 1_000_000
+    and @water_ml == runner.bottles.water / 1_000_000
 }
 
 // The runner could have come from this reading, with nothing made up for free. It's `follows_from`

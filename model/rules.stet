@@ -5,7 +5,7 @@ import ./menu { due_by }
 import ./pack { Pack, Packing }
 import ./plan { StagePlan }
 import ./rates { BodyRates }
-import ./report { Activity, Reading, Split, StageReport, Step }
+import ./report { Activity, DrySpell, Reading, Split, StageReport, Step }
 import ./route { Stage }
 import ./slowdowns { is_explained }
 
@@ -225,6 +225,107 @@ pub spec fn has_true_reasons(day: StageReport, pack_at_end: Pack) -> Bool {
       food.is_true_of(pack_at_end)
     }
   }
+}
+
+// Each step begins as the one before ends, and checkpoints are reached between them, one at a time.
+pub spec fn is_timeline(splits: [Split], steps: [Step]) -> Bool {
+  (every i, step in steps {
+    step.from_ms == if i == 0 { 0 } else { steps[i - 1].to_ms }
+  })
+    and (every j in 0..splits.size {
+      every i in 0..j { splits[i].elapsed_ms < splits[j].elapsed_ms }
+    })
+    and every split in splits {
+      split.elapsed_ms >= 0 and every step in steps {
+        split.elapsed_ms <= step.from_ms or step.to_ms <= split.elapsed_ms
+      }
+    }
+}
+
+// What the bottles held as step `i` began, before any refill.
+pub spec fn brought_ml(start: Reading, steps: [Step], i: Int) -> Int {
+  if 0 < i <= steps.size { steps[i - 1].reading.water_ml } else { start.water_ml }
+}
+
+// Step `i` began with less than a millilitre in the bottles, after any refill.
+pub spec fn begins_dry(start: Reading, splits: [Split], steps: [Step], i: Int) -> Bool {
+  step = steps.get(i) else return false
+  (any split in splits {
+    split.elapsed_ms == step.from_ms and split.reading.water_ml < 1
+  })
+    or ((every split in splits { split.elapsed_ms != step.from_ms })
+      and brought_ml(start, steps, i) < 1)
+}
+
+// **Dry spells.** They're in order, and hold just the steps that began with empty bottles.
+pub spec fn are_dry_steps(
+  spells: [DrySpell],
+  start: Reading,
+  splits: [Split],
+  steps: [Step],
+) -> Bool {
+  (every j in 0..spells.size {
+    every i in 0..j { spells[i].to_ms <= spells[j].from_ms }
+  })
+    and every i, step in steps {
+      begins_dry(start, splits, steps, i)
+        == any spell in spells { spell.from_ms <= step.from_ms and step.to_ms <= spell.to_ms }
+    }
+}
+
+// The spell lies between the checkpoint that it names and the next. It's put down to the plan just
+// if the plan asked there for at least a millilitre less than the runner could have had.
+pub spec fn is_blamed_truly(
+  spell: DrySpell,
+  stage: Stage,
+  plan: StagePlan,
+  start: Reading,
+  splits: [Split],
+  steps: [Step],
+) -> Bool {
+  any k, split in splits {
+    split.checkpoint == spell.checkpoint
+      and split.elapsed_ms <= spell.from_ms
+      and (k + 1 == splits.size or spell.to_ms <= splits[k + 1].elapsed_ms)
+      and any i, step in steps {
+        step.from_ms == split.elapsed_ms
+          and (spell.because is :plan)
+            == asks_too_little(stage, plan, k, brought_ml(start, steps, i))
+      }
+  }
+}
+
+pub spec fn asks_too_little(stage: Stage, plan: StagePlan, leg: Int, brought_ml: Int) -> Bool {
+  0 <= leg < min(stage.legs.size, plan.legs.size)
+    and plan.legs[leg].water_ml + 1 <= brought_ml + stage.legs[leg].from.ration_ml
+}
+
+// Whatever the plan asks for, the runner gets, as far as what they brought and the ration go. So
+// asking for more would have helped just where the plan `asks_too_little`.
+pub spec fn is_filled_as_asked(
+  stage: Stage,
+  plan: StagePlan,
+  start: Reading,
+  splits: [Split],
+  steps: [Step],
+) -> Bool {
+  every k in 0..min(splits.size, min(stage.legs.size, plan.legs.size)) {
+    every i in 0..=steps.size {
+      if ends_at(steps[..i]) == splits[k].elapsed_ms {
+        splits[k].reading.water_ml
+          == min(plan.legs[k].water_ml, brought_ml(start, steps, i) + stage.legs[k].from.ration_ml)
+      }
+    }
+  }
+}
+
+pub spec fn tells_of_dry_spells(day: StageReport, stage: Stage, plan: StagePlan) -> Bool {
+  opaque
+  are_dry_steps(day.dry_spells, day.start, day.splits, day.steps)
+    and is_filled_as_asked(stage, plan, day.start, day.splits, day.steps)
+    and every spell in day.dry_spells {
+      is_blamed_truly(spell, stage, plan, day.start, day.splits, day.steps)
+    }
 }
 
 // The runner as the race begins.
