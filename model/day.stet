@@ -3,7 +3,7 @@
 import ./bottles { Checkpoint }
 import ./dry_spells { find_dry_spells }
 import ./heat { Weather }
-import ./laws { cost_per_km, is_planned_speed, is_weather_at, is_within_a_minute }
+import ./laws { is_planned_speed, is_weather_at, is_within_a_minute }
 import ./limits { Limit, MetresPerHour, choose_pace, speed_at_effort, stopping_limit }
 import ./menu { Menu, due_by }
 import ./plan { LegPlan, StagePlan }
@@ -11,8 +11,8 @@ import ./report { Activity, Outcome, Reading, Split, StageReport, Step, pack_con
 import ./route { Leg, Segment, Stage }
 import ./rules {
   ends_at, ends_on_time, follows_from, has_night, has_true_reasons, is_accounted_for, is_all_paced,
-  is_in_order, is_paced, is_possible, is_short_of_stopping, is_within_effort, is_within_rations,
-  keeps_the_rules, matches_packing, meals_due, metres_to, metres_to_leg, portions_due, is_timeline,
+  is_in_order, is_paced, is_possible, is_short_of_stopping, is_within_rations, keeps_the_rules,
+  matches_packing, meals_due, metres_to, metres_to_leg, portions_due, is_timeline,
   is_filled_as_asked, tells_of_dry_spells, brought_ml,
 }
 import ./runner { Runner }
@@ -305,14 +305,12 @@ fn Day.run_segment(edit self, leg: Size, part: Size) {
     decreases max(@stage.cutoff_minutes * minute_ms - @now_ms, 0)
     invariant @is_between_steps() and 0 <= left <= segment.metres * parts_per_metre
     invariant @distance + left == old @distance + segment.metres * parts_per_metre
-    invariant left > 0 or @now_ms > old @now_ms
 
     cost = @runner.cost_of(segment)
     planned_speed = @planned_speed(leg, part)
     pace = choose_pace(@runner.rates, @runner.condition(), cost, planned_speed)
     prove @may_go(:running(pace)) by {
       spec effort = @plan.legs[leg].effort_percent
-      prove cost == cost_per_km(@runner.rates, @latest().load_grams, segment)
       prove is_planned_speed(
         planned_speed,
         @plan.legs[leg].speeds[part],
@@ -320,7 +318,6 @@ fn Day.run_segment(edit self, leg: Size, part: Size) {
         @runner.rates,
         cost,
       )
-      prove is_within_effort(pace.speed, effort, @runner.rates, cost)
       prove 0 <= @distance / parts_per_metre - metres_to(@stage, leg, part) < segment.metres
     }
 

@@ -117,12 +117,7 @@ pub spec fn is_paced(
 }
 
 // **Within my effort.** Only a metre an hour may take more work than the leg's effort.
-pub spec fn is_within_effort(
-  speed: Int,
-  effort_percent: Int?,
-  rates: BodyRates,
-  cost: Int,
-) -> Bool {
+spec fn is_within_effort(speed: Int, effort_percent: Int?, rates: BodyRates, cost: Int) -> Bool {
   opaque
   percent = effort_percent else return true
   speed == 1 or speed * cost * 100 <= rates.max_work_kcal_per_hour * 1_000_000 * percent
