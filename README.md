@@ -109,7 +109,8 @@ When you write a plan, or read its report:
 - On a leg with an `effort_percent`, the speeds are top speeds. Easing off for sand, a climb or a heavy
   pack is then the plan, and isn't a slowdown. Each step gives the `planned_speed` that came of it.
 - `Drinking::ToThirst` drinks the water deficit, less the water in the stomach, and stops where the
-  stomach would slow the runner. Food may still fill it further. Camp is the same either way.
+  stomach would slow the runner. Food may still fill it further. A portion that only fits in an emptier
+  stomach than that may wait until the thirst eases. Camp is the same either way.
 - A dry spell is a stretch with less than a millilitre in the bottles. It's put down to the `Plan` if
   asking for more at the last checkpoint would have given more to carry, and otherwise to the `Ration`.
   That doesn't say that the extra would have lasted, or been worth its weight.
@@ -134,9 +135,16 @@ last has a next start that isn't after its cutoff and within its weather. In eve
   those are the portions that it lists as eaten and left.
 - **Rations.** The water taken in a stage is the sum of its refills. There's at most one for each
   checkpoint, at that checkpoint's place on the route, and within its ration.
-- **Named slowdowns.** Each step that's run has the plan's speed for its segment, or else the fastest
-  that every limit allows, going by the reading before it. Then it lies within a slowdown that names
-  the tightest limit.
+- **Named slowdowns.** Each step that's run has its planned speed, or else the fastest that every limit
+  allows, going by the reading before it. Then it lies within a slowdown that names the tightest limit.
+- **Within my effort.** The planned speed is the plan's speed for the segment. On a leg with an effort,
+  it's the fastest within that effort, from 1 up to the plan's speed, with the load of the reading
+  before it. No step's speed takes more than that effort, unless it's a metre an hour.
+- **Dry spells.** They're in order, and a step lies within one just when the reading before it, after
+  any refill, has less than a millilitre in the bottles. Each lies between the checkpoint that it names
+  and the next. A leg begins with the water that its plan asks for, as far as what was brought and the
+  ration go, and its spell is put down to the plan just when those came to at least a millilitre more.
+  A spell in camp never is.
 - **No fresh start.** The race begins with a rested runner, and each later stage with the very reading
   that the day before ended with. Between any two of a day's start, steps and end, camp included, lost
   water is owed until it's absorbed, and glycogen rises by no more than the food absorbed. That's to
@@ -157,6 +165,9 @@ Inside the model:
 - Each step is given the weather of its own hour, with no sun in camp. What that does is only tested.
 - A step on the course, running or resting, takes the plan's sip, as far as the bottles and the stomach
   allow. That rests are made of such steps is only tested.
+- **Only to thirst.** If the plan drinks to thirst, such a step takes the deficit less the water in the
+  stomach, as far as the bottles go and up to the stomach's `slows_at`, counting the food just eaten.
+  After a drink, the stomach holds no more water than the body lacks, and still allows full effort.
 - **Missed food.** In each day, the portions eaten and those reported as missed add up to the number
   that fell due. If a camp lasts until the next start, all of its meals fall due. One that's missed is
   `NoneLeft` just when the pack has none of its food: at the finish if it was due before that, and
@@ -172,8 +183,9 @@ formulas are true of any runner.
   lengths of rests, and that all the time beyond the plan's is in a named slowdown.
 - Which portion is eaten when, and drinking in camp. So too a missed portion's name and time, and the
   choice between `NoRoom` and `NoTime`.
-- That cutting the same ground, level or sloping, into more segments hardly changes the race, and that
-  a plan that adds up to the cutoff just makes it.
+- A dry spell's exact times, distances and lost water, and that it isn't reported in pieces.
+- That cutting the same ground, level or sloping, into more segments hardly changes the race, by effort
+  and thirst too, and that a plan that adds up to the cutoff just makes it.
 - That a race ends early only for the reason given, and which `BadPlan` a bad plan or race gets.
 - That weather beyond the next start, and the last stage's next start, change nothing.
 - That nothing else in a report, or in the demo's output, speaks of safety.
