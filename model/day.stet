@@ -10,10 +10,10 @@ import ./plan { LegPlan, StagePlan }
 import ./report { Activity, Outcome, Reading, Split, StageReport, Step, pack_contents }
 import ./route { Leg, Segment, Stage }
 import ./rules {
-  ends_at, ends_on_time, follows_from, has_night, has_true_reasons, is_accounted_for, is_all_paced,
-  is_in_order, is_paced, is_possible, is_short_of_stopping, is_within_rations, keeps_the_rules,
-  matches_packing, meals_due, metres_to, metres_to_leg, portions_due, is_timeline,
-  is_filled_as_asked, tells_of_dry_spells, brought_ml,
+  brought_ml, ends_at, ends_on_time, follows_from, has_night, has_true_reasons, is_accounted_for,
+  is_all_paced, is_filled_as_asked, is_in_order, is_paced, is_possible, is_short_of_stopping,
+  is_timeline, is_within_rations, keeps_the_rules, matches_packing, meals_due, metres_to,
+  metres_to_leg, portions_due, tells_of_dry_spells,
 }
 import ./runner { Runner }
 import ./slowdowns { find_slowdowns }

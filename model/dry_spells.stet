@@ -21,7 +21,7 @@ pub fn find_dry_spells(
   claim every spell in result { is_blamed_truly(spell, stage, plan, start, splits, steps) }
 
   var spells = List<DrySpell>(), reached = 0, because = DryBecause.ration
-  spec var left_at = 0
+  spec var left_at = 0  // The first step after the checkpoint that was last reached.
   for at, step in steps {
     invariant 0 <= reached <= splits.size and (reached == 0) == (at == 0)
     invariant every k, split in splits {
