@@ -6,7 +6,8 @@ None.
 ## Rules that must always hold
 1. **Stomach first.** Nothing that I eat or drink helps me until it has left my stomach.
 2. **Only what's packed.** I never eat anything that I didn't pack.
-3. **Rations.** I get water only at checkpoints, and never more than their ration.
+3. **Rations.** I get water only at checkpoints, and never more than their ration, counting a refill
+   and a top-up together.
 4. **Named slowdowns.** Whenever I'm slower than I planned, I'm told which limit caused it.
 5. **No fresh start.** What I haven't made up overnight, I still lack the next morning.
 6. **No medical verdict.** No plan is ever called medically safe.
@@ -20,6 +21,8 @@ None.
     never fills my stomach to where it slows me.
 11. **Dry spells.** Whenever a step begins with empty bottles, I'm told so, and told truly whether I
     could have carried more.
+12. **Top-ups.** A top-up never leaves me with more than the leg asks for, or with less than I had.
+13. **No hidden water.** All the water that I take shows in the report, as a refill or a top-up.
 
 ## Other rules
 - The runner begins rested, with full glycogen, an empty stomach and empty bottles.
@@ -34,13 +37,19 @@ None.
 - A race is refused for its nights only once the plan fits it, and then for the first stage at fault.
 - At a checkpoint, water beyond the plan's for the next leg is poured away, including what's left from
   camp. At a finish the whole ration is taken.
+- A leg that tops up fills the bottles back up to its water as its rest ends, from what the refill left
+  of the ration. That takes no time, and works at a start line too. Water that was poured away is gone.
+- Water is taken in whole millilitres, and the odd drops are spilled.
+- There's no top-up if the leg has no rest, if the cutoff cuts the rest short, or if the runner is
+  stopped in it, even on its last step. A rest that ends exactly at the cutoff has its top-up.
 - A runner who drinks to thirst on the course does so as each step begins, after any food. They drink
   their deficit less the water in their stomach, but only up to its `slows_at`, food included.
 - Camp is in the shade, and there the runner drinks to thirst, as fast as the stomach can pass it on.
-- A dry spell is made of steps that begin with under a millilitre in the bottles, after any refill.
-  Every checkpoint ends one, even if it gives no water.
-- A dry spell is put down to the plan if what the runner brought to the last checkpoint, and its ration,
-  came to at least a millilitre more than the plan asked for. Otherwise, and in camp, it's the ration.
+- A dry spell is made of steps that begin with under a millilitre in the bottles, after any refill or
+  top-up. Every checkpoint and every top-up ends one, even if it gives no water.
+- A dry spell is put down to the plan if asking for more would have got the runner at least a millilitre
+  more at the last checkpoint, before the spell began. That's what was then left of the ration, and what
+  had been poured away or spilled there. Otherwise, and in camp, it's the ration.
 - Water that's absorbed beyond the deficit is passed, and can't be stored up.
 - A portion is eaten whole as a step begins, and waits for room in the stomach, holding up those
   after it. One that's due at the very moment that its stage or camp ends, or later, stays in the pack
