@@ -7,7 +7,7 @@ import ./laws { is_planned_speed, is_weather_at, is_within_a_minute }
 import ./limits { Limit, MetresPerHour, choose_pace, speed_at_effort, stopping_limit }
 import ./menu { Menu, due_by }
 import ./plan { LegPlan, StagePlan }
-import ./report { Activity, Outcome, Reading, Split, StageReport, Step, pack_contents }
+import ./report { Activity, Outcome, Reading, Split, StageReport, Step, TopUp, pack_contents }
 import ./route { Leg, Segment, Stage }
 import ./rules {
   brought_ml, ends_at, ends_on_time, follows_from, has_night, has_true_reasons, is_accounted_for,
@@ -268,6 +268,7 @@ fn Day.run_leg(edit self, leg: Size) {
   }
 
   @rest(@plan.legs[leg].rest_minutes)
+  if @plan.legs[leg].tops_up and @plan.legs[leg].rest_minutes > 0 { @top_up(leg) }
   for part in 0..@stage.legs[leg].segments.size {
     invariant @is_between_steps() and @distance == metres_to(@stage, leg, part) * parts_per_metre
     invariant part == 0 or @now_ms > old @now_ms
@@ -285,6 +286,14 @@ fn Day.rest(edit self, minutes: Minutes) {
   while @now_ms < until_ms {
     @step_on_course(:at_checkpoint, @step_length(until_ms - @now_ms))
   }
+}
+
+// The checkpoint has one ration, so this gets only what the refill left of it.
+fn Day.top_up(edit self, leg: Size) {
+  checkpoint = @stage.legs[leg].from
+  left = Checkpoint { ..checkpoint, ration_ml: checkpoint.ration_ml - @splits[leg].refill_ml }
+  taken_ml = @runner.refill(left, @plan.legs[leg].water_ml)
+  @splits[leg].top_up = TopUp { elapsed_ms: @now_ms, taken_ml, reading: Reading.of(@runner) }
 }
 
 fn Day.run_segment(edit self, leg: Size, part: Size) {

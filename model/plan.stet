@@ -17,6 +17,9 @@ pub data LegPlan {
   // If this is given, each step is planned at the fastest speed whose work is within this share of
   // full effort, on that ground and with the load as the step begins.
   effort_percent: EffortPercent? = none,
+  // Whether to fill the bottles back up to `water_ml` as the rest ends, from what's left of the
+  // checkpoint's ration. With no rest, it changes nothing.
+  tops_up: Bool = false,
 }
 
 // How the runner drinks on the course, running or resting.

@@ -88,16 +88,27 @@ pub fn pack_contents(runner: Runner) -> List<Portions> {
   })
 }
 
+// The bottles being filled again as a rest ends.
+pub data TopUp {
+  elapsed_ms: Int,
+  // What was taken from the rest of the checkpoint's ration. It may be 0.
+  taken_ml: Int,
+  // The runner just after it.
+  reading: Reading,
+}
+
 // An arrival at a checkpoint, with the bottles just refilled.
 pub data Split {
   checkpoint: Text,
   metre: Int,
   elapsed_ms: Int,
-  // What was taken from this checkpoint's ration.
+  // What was taken from this checkpoint's ration on arrival.
   refill_ml: Int,
   // One for each of the plan's foods, in the same order.
   pack: List<Portions>,
   reading: Reading,
+  // There's one if the leg's plan tops up, and has a rest that the runner came through.
+  top_up: TopUp? = none,
 }
 
 pub spec fn Split.has_left(self, name: Str) -> Bool {

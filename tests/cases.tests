@@ -6,9 +6,9 @@ import ../model/heat { Weather }
 import ../model/limits { EffortPercent, Limit, MetresPerHour }
 import ../model/menu { MissedBecause, MissedFood }
 import ../model/pack { Food }
-import ../model/plan { LegPlan, Plan, StagePlan }
-import ../model/rates { BodyRates }
-import ../model/report { DryBecause, DrySpell, Report, StageReport, Step }
+import ../model/plan { Drinking, LegPlan, Plan, StagePlan }
+import ../model/rates { BodyRates, Tolerance }
+import ../model/report { DryBecause, DrySpell, Report, Split, StageReport, Step }
 import ../model/route { Leg, Segment, Stage }
 import ../model/units { Millilitres, Minutes }
 
@@ -210,7 +210,7 @@ test "a wall that's beyond any effort is still planned at a metre an hour" {
 }
 
 // Nine fast kilometres with no water, and then a rest at a checkpoint that has plenty.
-fn thirsty_day() -> StageReport {
+fn thirsty_day(tops_up: Bool = false) -> StageReport {
   var stage = short_stage()
   stage.legs = [
     Leg { from: well, segments: [Segment { ..track, metres: 9000 }] },
@@ -219,7 +219,7 @@ fn thirsty_day() -> StageReport {
 
   legs = [
     LegPlan { water_ml: 0, rest_minutes: 0, speeds: [9000] },
-    LegPlan { water_ml: 2000, rest_minutes: 10, speeds: [6000] },
+    LegPlan { water_ml: 2000, rest_minutes: 10, speeds: [6000], tops_up },
   ]
 
   run([stage], [StagePlan { legs, drinking: :to_thirst }]).stages[0]
@@ -346,4 +346,98 @@ test "what's left from camp could have been carried from a start line with no ra
   plan.legs[0].water_ml = 350
   report = run([short_stage(150, weather_hours: 3), second], [easy_day(), plan])
   expect report.stages[1].dry_spells.map(spell => spell.because) == [:plan]
+}
+
+const rest_and_top_up = LegPlan { water_ml: 2000, rest_minutes: 30, speeds: [6000], tops_up: true }
+
+fn resting_day(
+  leg: LegPlan = rest_and_top_up,
+  ration_ml: Millilitres = 3000,
+  cutoff_minutes: Minutes = 180,
+  drinking: Drinking = :ml_per_hour(700),
+  rates: BodyRates = BodyRates {},
+) -> StageReport {
+  var stage = Stage { ..short_stage(weather_hours: 3), cutoff_minutes }
+  stage.legs[0].from.ration_ml = ration_ml
+  plan = Plan { gear_grams: 6000, foods: [], stages: [StagePlan { legs: [leg], drinking }] }
+  simulate([stage], rates, plan).stages[0]
+}
+
+// The time of each top-up, and the water that it took.
+fn StageReport.top_ups(self) -> List<(Int, Int)> {
+  @splits.filter_map(split => split.top_up.map(top_up => (top_up.elapsed_ms, top_up.taken_ml)))
+}
+
+test "a top-up makes up for what was drunk in the rest, and the split stays as it was on arrival" {
+  day = resting_day()
+  start = day.splits[0]
+  expect start.elapsed_ms == 0 and start.refill_ml == 2000
+  expect day.top_ups() == [(30 * 60_000, 350)]
+  expect start.top_up?.reading is some(after)
+    and (after.water_ml, after.water_taken_ml, after.load_grams) == (2000, 2350, 8000)
+  expect day.end_ms() == 90 * 60_000 and day.steps.last()?.reading.water_ml == 1300
+
+  without = resting_day(LegPlan { ..rest_and_top_up, tops_up: false })
+  expect without.steps.last()?.reading.water_ml == 950
+  expect without.splits[0] == Split { ..start, top_up: none }
+}
+
+test "with no rest there's no top-up" {
+  leg = LegPlan { ..rest_and_top_up, rest_minutes: 0 }
+  expect resting_day(leg).top_ups().is_empty()
+  expect resting_day(leg) == resting_day(LegPlan { ..leg, tops_up: false })
+}
+
+test "a top-up is reported even if nothing was drunk" {
+  expect resting_day(drinking: :ml_per_hour(0)).top_ups() == [(30 * 60_000, 0)]
+}
+
+test "a thirsty runner tops up at a checkpoint on the way" {
+  day = thirsty_day(tops_up: true)
+  expect day.splits[1].elapsed_ms == 60 * 60_000 and day.splits[1].refill_ml == 2000
+  expect day.splits[1].top_up is not none and day.top_ups() == [(70 * 60_000, 680)]
+  expect day.end_ms() == 100 * 60_000 and day.steps.last()?.reading.water_ml == 1499
+}
+
+test "a top-up is carried from the very next step" {
+  leg = LegPlan { ..rest_and_top_up, rest_minutes: 60, speeds: [12_000], effort_percent: 50 }
+  day = resting_day(leg)
+  expect day.top_ups() == [(60 * 60_000, 700)] and day.steps[60].speeds() == (6072, 6072)
+  expect resting_day(LegPlan { ..leg, tops_up: false }).steps[60].speeds() == (6127, 6127)
+}
+
+test "a rest that ends at the cutoff has its top-up, and one that's cut short has none" {
+  short = resting_day(cutoff_minutes: 29)
+  expect short.outcome == :missed_cutoff and short.top_ups().is_empty()
+
+  whole = resting_day(cutoff_minutes: 30)
+  expect whole.outcome == :missed_cutoff and whole.top_ups() == [(30 * 60_000, 350)]
+  expect whole.end.water_ml == 2000
+}
+
+test "a runner who's stopped in the rest doesn't top up, even on its last step" {
+  // This runner loses a millilitre a minute.
+  (stops_at, top_ups) = each((29, 0), (30, 0), (31, 1))
+  rates = BodyRates {
+    max_sweat_ml_per_hour: 0,
+    resting_ml_per_hour: 60,
+    water_deficit_ml: Tolerance { slows_at: 0, stops_at },
+  }
+
+  day = resting_day(drinking: :ml_per_hour(0), rates: rates)
+  expect day.outcome == :stopped(:water) and day.end_ms() == stops_at * 60_000
+  expect day.top_ups().size == top_ups
+}
+
+test "a refill and a top-up share one ration" {
+  (ration_ml, taken_ml) = each((1500, 0), (2000, 0), (2100, 100), (2350, 350), (2351, 350))
+  day = resting_day(ration_ml: ration_ml)
+  expect day.top_ups() == [(30 * 60_000, taken_ml)]
+  expect day.splits[0].top_up?.reading.water_ml == min(ration_ml, 2000) - 350 + taken_ml
+}
+
+test "a top-up takes whole millilitres, and spills the odd drops" {
+  // A minute's sip is 11⅔ ml.
+  day = resting_day(LegPlan { ..rest_and_top_up, rest_minutes: 1 })
+  expect day.top_ups() == [(60_000, 12)] and day.splits[0].top_up?.reading.water_ml == 2000
 }

@@ -97,5 +97,6 @@ fn leg_plan(leg: &Leg, track_speed: i64) -> LegPlan {
         rest_minutes: if leg.from.name == "Start" { 0 } else { 5 },
         speeds: leg.segments.iter().map(speed).collect(),
         effort_percent: None,
+        tops_up: false,
     }
 }
