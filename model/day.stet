@@ -17,7 +17,9 @@ import ./rules {
 }
 import ./runner { Runner }
 import ./slowdowns { find_slowdowns }
-import ./units { Millicalories, Millilitres, Minutes, StepMs, hour_ms, in_step, micro, minute_ms }
+import ./units {
+  Micrograms, Millicalories, Millilitres, Minutes, StepMs, hour_ms, in_step, micro, minute_ms,
+}
 
 // Distance is kept in parts this small so that a speed is also the distance gone in a millisecond,
 // and no step has to round it.
@@ -46,6 +48,8 @@ type Day {
   overrun: Overrun = Overrun {},
   finish_ms: Int? = none,
   splits: List<Split> = [],
+  // For each split, the water that was poured away or spilled there. Readings round the drops off.
+  wasted: List<Micrograms> = [],
   steps: List<Step> = [],
 }
   // What the methods leave alone.
@@ -173,7 +177,7 @@ pub fn run_day(edit runner: Runner, stage: Stage, plan: StagePlan, has_camp: Boo
   }
 
   runner = day.runner
-  dry_spells = find_dry_spells(stage, plan, day.start, day.splits, day.steps)
+  dry_spells = find_dry_spells(stage, plan, day.start, day.splits, day.wasted, day.steps)
   StageReport {
     name: stage.name,
     outcome,
@@ -249,7 +253,9 @@ fn Day.check_in(edit self, checkpoint: Checkpoint, wanted_ml: Millilitres?) {
   claim @has_just_checked_in()
 
   metre = @metre()
+  poured_before = @runner.bottles.poured_away
   refill_ml = @runner.refill(checkpoint, wanted_ml)
+  @wasted.push(@runner.bottles.poured_away - poured_before)
   @splits.push(Split {
     checkpoint: checkpoint.name,
     metre,
@@ -292,7 +298,9 @@ fn Day.rest(edit self, minutes: Minutes) {
 fn Day.top_up(edit self, leg: Size) {
   checkpoint = @stage.legs[leg].from
   left = Checkpoint { ..checkpoint, ration_ml: checkpoint.ration_ml - @splits[leg].refill_ml }
+  poured_before = @runner.bottles.poured_away
   taken_ml = @runner.refill(left, @plan.legs[leg].water_ml)
+  @wasted[leg] += @runner.bottles.poured_away - poured_before
   @splits[leg].top_up = TopUp { elapsed_ms: @now_ms, taken_ml, reading: Reading.of(@runner) }
 }
 

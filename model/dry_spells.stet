@@ -6,13 +6,16 @@ import ./route { Stage }
 import ./rules {
   are_dry_steps, asks_too_little, begins_dry, brought_ml, ends_at, is_blamed_truly, is_timeline,
 }
+import ./units { Micrograms, micro }
 
-// `start` is the runner on coming to the start line.
+// `start` is the runner on coming to the start line, and `wasted` has the water that was poured
+// away or spilled at each split's checkpoint.
 pub fn find_dry_spells(
   stage: Stage,
   plan: StagePlan,
   start: Reading,
   splits: [Split],
+  wasted: [Micrograms],
   steps: [Step],
 ) -> List<DrySpell> {
   proved require is_timeline(splits, steps)
@@ -56,11 +59,18 @@ pub fn find_dry_spells(
     }
 
     split = splits[reached - 1]
-    before = if is_refilled { split.reading } else { arrival }
+    var before = if is_refilled { split.reading } else { arrival }, is_filled = is_refilled
+    if split.top_up is some(top_up) and top_up.elapsed_ms == step.from_ms {
+      left_ml = stage.legs[reached - 1].from.ration_ml - split.refill_ml - top_up.taken_ml
+      because = if left_ml > 0 or wasted[reached - 1] >= micro { :plan } else { :ration }
+      before = top_up.reading
+      is_filled = true
+    }
+
     if before.water_ml > 0 { continue }
 
     water_lost_ml = step.reading.water_lost_ml - before.water_lost_ml
-    if not is_refilled and spells.last()?.to_ms == step.from_ms {
+    if not is_filled and spells.last()?.to_ms == step.from_ms {
       edit spell = spells[spells.size - 1]
       spell.to_ms = step.to_ms
       spell.to_metre = step.to_metre

@@ -145,14 +145,14 @@ pub data Slowdown {
 } where from_ms < to_ms
 
 pub type DryBecause =
-  // Asking for more at the checkpoint would have given at least a millilitre more to carry,
-  // counting any that was poured away.
+  // Asking for more at the checkpoint would have given at least a millilitre more before the spell
+  // began, counting any that was poured away or spilled.
   | plan
   // There was no more to be had. It's always so in camp.
   | ration
 
-// Steps that began with less than a millilitre in the bottles. It lasts until the next checkpoint,
-// even one that gives no water, or else until the next start or the end of the race.
+// Steps that began with less than a millilitre in the bottles. It lasts until the next checkpoint
+// or top-up, even one that gives no water, or else until the next start or the end of the race.
 pub data DrySpell {
   // The one that was last reached.
   checkpoint: Text,

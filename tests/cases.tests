@@ -441,3 +441,69 @@ test "a top-up takes whole millilitres, and spills the odd drops" {
   day = resting_day(LegPlan { ..rest_and_top_up, rest_minutes: 1 })
   expect day.top_ups() == [(60_000, 12)] and day.splits[0].top_up?.reading.water_ml == 2000
 }
+
+test "a top-up ends a dry spell" {
+  leg = LegPlan { ..rest_and_top_up, water_ml: 350, rest_minutes: 60 }
+  day = resting_day(leg)
+  expect day.top_ups() == [(60 * 60_000, 350)]
+  expect day.dry_spells == [
+    dry("Well", minutes: (30, 60), metres: (0, 0), 34, :plan),
+    dry("Well", minutes: (90, 120), metres: (3000, 6000), 407, :plan),
+  ]
+  expect resting_day(LegPlan { ..leg, tops_up: false }).dry_spells
+    == [dry("Well", minutes: (30, 120), metres: (0, 6000), 774, :plan)]
+}
+
+test "another spell begins if a top-up leaves the bottles empty" {
+  day = resting_day(LegPlan { ..rest_and_top_up, water_ml: 0, rest_minutes: 10 })
+  expect day.top_ups() == [(10 * 60_000, 0)]
+  expect day.dry_spells == [
+    dry("Well", minutes: (0, 10), metres: (0, 0), 9, :plan),
+    dry("Well", minutes: (10, 70), metres: (0, 6000), 740, :plan),
+  ]
+}
+
+test "a spell after a top-up is put down to the ration once that's used up" {
+  (ration_ml, in_the_rest, after_it) = each(
+    (350, DryBecause.ration, DryBecause.ration),
+    (351, DryBecause.plan, DryBecause.ration),
+    (700, DryBecause.plan, DryBecause.ration),
+    (701, DryBecause.plan, DryBecause.plan),
+  )
+  day = resting_day(LegPlan { ..rest_and_top_up, water_ml: 350, rest_minutes: 60 }, ration_ml)
+  expect day.dry_spells.map(spell => spell.because) == [in_the_rest, after_it]
+}
+
+// The runner comes to a second checkpoint after a minute, with 11⅔ ml less than they set off with.
+// They fill up to 100 ml there, rest, top up with the last of its ration, and later run dry.
+fn blame_at_second_well(
+  set_off_ml: Millilitres,
+  rest_minutes: Minutes,
+  ration_ml: Millilitres,
+) -> List<DryBecause> {
+  var stage = short_stage()
+  stage.legs = [
+    Leg { from: well, segments: [Segment { ..track, metres: 100 }] },
+    Leg { from: Checkpoint { ..well, ration_ml }, segments: [track] },
+  ]
+
+  legs = [
+    LegPlan { water_ml: set_off_ml, rest_minutes: 0, speeds: [6000] },
+    LegPlan { ..rest_and_top_up, water_ml: 100, rest_minutes },
+  ]
+
+  day = run([stage], [StagePlan { ..easy_day(), legs }]).stages[0]
+  expect day.splits[1].top_up?.taken_ml == ration_ml - day.splits[1].refill_ml
+  day.dry_spells.map(spell => spell.because)
+}
+
+test "water that was poured away on arrival is still the plan's doing after a top-up" {
+  expect blame_at_second_well(113, rest_minutes: 3, ration_ml: 10) == [:plan]
+  expect blame_at_second_well(112, rest_minutes: 3, ration_ml: 10) == [:ration]
+}
+
+test "so are the drops that are spilled at a refill and its top-up, if they make a millilitre" {
+  // The refill of 12 ml spills a third of one. The top-up spills another third, or two.
+  expect blame_at_second_well(100, rest_minutes: 1, ration_ml: 12 + 12) == [:ration]
+  expect blame_at_second_well(100, rest_minutes: 2, ration_ml: 12 + 24) == [:plan]
+}
