@@ -9,6 +9,7 @@ import ../model/plan { LegPlan, Plan, StagePlan }
 import ../model/rates { BodyRates, Tolerance }
 import ../model/report {
   Activity, DryBecause, DrySpell, Outcome, Portions, Reading, Slowdown, Split, StageReport, Step,
+  TopUp,
 }
 import ../model/route { Segment, Stage }
 
@@ -99,12 +100,18 @@ fn Plain.run(edit self, edit log: Log, stage: Stage, plan: StagePlan) {
   // How far the last step went beyond its segment, and the speed that was planned for it.
   var beyond = 0, beyond_speed = 1
   for at, leg in stage.legs {
+    most = @bottles + leg.from.ration_ml * million
     @refill(edit log, leg.from, plan.legs[at].water_ml)
+    passed_up = most - @bottles
     leaves_at = log.now + plan.legs[at].rest_minutes * minute
     while log.now < leaves_at {
       ms = min(leaves_at - log.now, minute - log.now % minute)
       weather = @prepare(edit log, stage, plan, ms)
       @live(edit log, :at_checkpoint, weather, ms, work: 0, reached: log.position)
+    }
+
+    if plan.legs[at].tops_up and plan.legs[at].rest_minutes != 0 {
+      @top_up(edit log, leg.from, plan.legs[at].water_ml, passed_up)
     }
 
     for part, segment in leg.segments {
@@ -187,6 +194,18 @@ fn Plain.refill(edit self, edit log: Log, checkpoint: Checkpoint, wanted_ml: Int
     }),
     reading: @reading(),
   })
+}
+
+// `passed_up` is how much more the runner could have had on arrival.
+fn Plain.top_up(edit self, edit log: Log, checkpoint: Checkpoint, wanted_ml: Int, passed_up: Int) {
+  @end_dry_spell(edit log)
+  edit split = log.report.splits[log.report.splits.size - 1]
+  taken_ml = min(wanted_ml - @bottles / million, checkpoint.ration_ml - split.refill_ml)
+  gained = min(taken_ml * million, wanted_ml * million - @bottles)
+  @taken_ml += taken_ml
+  @bottles += gained
+  split.top_up = TopUp { elapsed_ms: log.now, taken_ml, reading: @reading() }
+  log.dry_because = if passed_up - gained >= million { :plan } else { :ration }
 }
 
 fn Plain.check_bottles(self, edit log: Log) {

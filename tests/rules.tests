@@ -24,6 +24,7 @@ fn audited(race: [Stage], rates: BodyRates, plan: Plan) -> Report {
 
     if at > 0 { expect day.start == report.stages[at - 1].end }
     audit_splits(day, race[at], plan.foods)
+    audit_top_ups(day, race[at], plan.stages[at])
     audit_steps(day, plan.stages[at], rates)
     audit_time(day, race[at], plan.stages[at])
     audit_dry_spells(day)
@@ -53,6 +54,51 @@ fn audit_splits(day: StageReport, stage: Stage, foods: [Food]) {
   }
 }
 
+fn audit_top_ups(day: StageReport, stage: Stage, plan: StagePlan) {
+  taken_ml = day.splits.sum(split => split.refill_ml + (split.top_up?.taken_ml else 0))
+  expect day.end.water_taken_ml == day.start.water_taken_ml + taken_ml
+
+  for at, split in day.splits {
+    leg = plan.legs.get(at) else {
+      expect split.top_up is none
+      continue
+    }
+
+    leaves_ms = split.elapsed_ms + leg.rest_minutes * 60_000
+    is_stopped_by_then = day.outcome is :stopped(_) and day.steps.last()?.to_ms == leaves_ms
+    is_rested = leg.rest_minutes > 0 and day.steps.any(step => step.to_ms == leaves_ms)
+    expect (split.top_up is not none) == (leg.tops_up and is_rested and not is_stopped_by_then)
+
+    top_up = split.top_up else continue
+    expect top_up.elapsed_ms == leaves_ms
+    before = day.steps.first_where(step => step.to_ms == leaves_ms)?.reading
+      else panic("the rest was just found")
+    left_ml = stage.legs[at].from.ration_ml - split.refill_ml - top_up.taken_ml
+    expect before.water_ml <= top_up.reading.water_ml <= leg.water_ml
+    expect left_ml == 0 or (left_ml > 0 and top_up.reading.water_ml == leg.water_ml)
+
+    // Only the bottles change. The load is rounded down apart from them, so it can be 1 short.
+    load_grams = top_up.reading.load_grams
+    expect top_up.taken_ml - 1 <= load_grams - before.load_grams <= top_up.taken_ml
+    expect top_up.reading == Reading {
+      ..before,
+      load_grams,
+      water_ml: before.water_ml + top_up.taken_ml,
+      water_taken_ml: before.water_taken_ml + top_up.taken_ml,
+    }
+  }
+}
+
+// The reading of a refill or a top-up at this moment.
+fn filled_at(day: StageReport, ms: Int) -> Reading? {
+  for split in day.splits {
+    if split.elapsed_ms == ms { return split.reading }
+    if split.top_up is some(top_up) and top_up.elapsed_ms == ms { return top_up.reading }
+  }
+
+  none
+}
+
 fn audit_steps(day: StageReport, plan: StagePlan, rates: BodyRates) {
   var before = day.splits[0].reading, now_ms = 0
   expect before.condition == day.start.condition
@@ -70,7 +116,7 @@ fn audit_steps(day: StageReport, plan: StagePlan, rates: BodyRates) {
     }
 
     now_ms = step.to_ms
-    before = day.splits.first_where(split => split.elapsed_ms == now_ms)?.reading else step.reading
+    before = filled_at(day, now_ms) else step.reading
   }
 
   expect day.end == before
@@ -159,7 +205,7 @@ fn audit_dry_spells(day: StageReport) {
 
   var before = day.start
   for step in day.steps {
-    before = day.splits.first_where(split => split.elapsed_ms == step.from_ms)?.reading else before
+    before = filled_at(day, step.from_ms) else before
     expect (before.water_ml == 0)
       == day.dry_spells.any(spell => spell.from_ms <= step.from_ms and step.to_ms <= spell.to_ms)
     before = step.reading
@@ -227,7 +273,18 @@ fn add_choices(edit rng: random.Rng, edit stages: List<StagePlan>) {
   }
 }
 
-fn plausible_race(seed: u64, has_choices: Bool) -> (List<Stage>, Plan) {
+// Has most of the legs top up, and lengthens the rests so that some run dry.
+fn add_top_ups(edit rng: random.Rng, edit stages: List<StagePlan>) {
+  for edit stage in stages {
+    for edit leg in stage.legs {
+      leg.tops_up = rng.below(4) > 0
+      leg.rest_minutes *= rng.between(1, 4)
+      leg.water_ml /= rng.between(1, 6)
+    }
+  }
+}
+
+fn plausible_race(seed: u64, has_choices: Bool, has_top_ups: Bool = false) -> (List<Stage>, Plan) {
   var rng = random.new(seed)
   foods = ["dates", "nuts"].map(name => Food {
     name,
@@ -240,6 +297,7 @@ fn plausible_race(seed: u64, has_choices: Bool) -> (List<Stage>, Plan) {
   race = List.filled_by(3, _ => random_stage(edit rng))
   var stages = race.map(stage => random_plan(edit rng, stage, foods))
   if has_choices { add_choices(edit rng, edit stages) }
+  if has_top_ups { add_top_ups(edit rng, edit stages) }
   (race, Plan { gear_grams: rng.below(12_000), foods, stages })
 }
 
@@ -252,6 +310,25 @@ test "plausible races keep the rules" (seed: u64) { _ = audit_random_race(seed) 
 
 test "plausible races keep the rules by effort and thirst" (seed: u64) {
   _ = audit_random_race(seed, has_choices: true)
+}
+
+test "plausible races keep the rules with top-ups" (seed: u64) {
+  (race, plan) = plausible_race(seed, has_choices: seed % 2 == 0, has_top_ups: true)
+  _ = audited(race, BodyRates {}, plan)
+}
+
+// Cuts each ration to just what was taken from it, where odd drops can decide a dry spell's blame.
+test "and with rations that the top-ups just use up" (seed: u64) {
+  (race, plan) = plausible_race(seed, has_choices: seed % 2 == 0, has_top_ups: true)
+  var tight = copy race
+  for at, day in simulate(race, BodyRates {}, plan).stages {
+    for leg, split in day.splits {
+      top_up = split.top_up else continue
+      tight[at].legs[leg].from.ration_ml = split.refill_ml + top_up.taken_ml
+    }
+  }
+
+  _ = audited(tight, BodyRates {}, plan)
 }
 
 test "the plausible races meet every limit, and finish as well as fail" {
@@ -267,8 +344,8 @@ test "the plausible races meet every limit, and finish as well as fail" {
 
 // Runs the race again for each dry spell on the course, asking for more water at its checkpoint.
 // Returns what the spells were put down to.
-fn audit_by_asking_for_more(seed: u64) -> List<DryBecause> {
-  (race, plan) = plausible_race(seed, has_choices: seed % 2 == 0)
+fn audit_by_asking_for_more(seed: u64, has_top_ups: Bool = false) -> List<DryBecause> {
+  (race, plan) = plausible_race(seed, has_choices: seed % 2 == 0, has_top_ups)
   report = simulate(race, BodyRates {}, plan)
   for at, day in report.stages {
     for spell in day.dry_spells {
@@ -281,7 +358,16 @@ fn audit_by_asking_for_more(seed: u64) -> List<DryBecause> {
       var greedy = copy plan
       greedy.stages[at].legs[leg].water_ml = 1_000_000
       most_ml = simulate(race, BodyRates {}, greedy).stages[at].splits[leg].reading.water_ml
-      expect (spell.because is :plan) == (most_ml > day.splits[leg].reading.water_ml)
+      split = day.splits[leg]
+      if split.top_up is some(top_up) and top_up.elapsed_ms <= spell.from_ms {
+        // With full bottles and no ration left, it's down to drops that the readings don't show.
+        got_ml = split.reading.water_ml + top_up.taken_ml
+        is_full = top_up.reading.water_ml == plan.stages[at].legs[leg].water_ml
+        if is_full and most_ml == got_ml { continue }
+        expect (spell.because is :plan) == (most_ml > got_ml)
+      } else {
+        expect (spell.because is :plan) == (most_ml > split.reading.water_ml)
+      }
     }
   }
 
@@ -290,6 +376,28 @@ fn audit_by_asking_for_more(seed: u64) -> List<DryBecause> {
 
 test "a dry spell is put down to the plan just when asking for more gives more" (seed: u64) {
   _ = audit_by_asking_for_more(seed)
+}
+
+test "so is one before or after a top-up" (seed: u64) {
+  _ = audit_by_asking_for_more(seed, has_top_ups: true)
+}
+
+test "the plausible races run dry before and after a top-up, for both reasons" {
+  var seen = Set<Text>()
+  for seed in 0..40 {
+    (race, plan) = plausible_race(u64(seed), has_choices: seed % 2 == 0, has_top_ups: true)
+    for day in simulate(race, BodyRates {}, plan).stages {
+      for spell in day.dry_spells {
+        split = day.splits[day.splits.count(other => other.elapsed_ms <= spell.from_ms) - 1]
+        top_up = split.top_up else continue
+        seen.add(
+          "{spell.because} {if spell.from_ms < top_up.elapsed_ms { "before" } else { "after" }}"
+        )
+      }
+    }
+  }
+
+  expect seen.keys().sorted() == ["plan after", "plan before", "ration after", "ration before"]
 }
 
 test "the plausible races run dry for both reasons" {
@@ -327,7 +435,7 @@ fn random_rates(edit rng: random.Rng) -> BodyRates {
 }
 
 // An odd body, and days of an hour or two, so that stages and camps often end with food still due.
-fn audit_cramped_race(seed: u64, has_choices: Bool = false) -> Report {
+fn audit_cramped_race(seed: u64, has_choices: Bool = false, has_top_ups: Bool = false) -> Report {
   var rng = random.new(seed)
   rates = random_rates(edit rng)
   foods = ["dates", "nuts", "soup"].map(name => Food {
@@ -355,6 +463,7 @@ fn audit_cramped_race(seed: u64, has_choices: Bool = false) -> Report {
   var stages = race.map(stage => random_plan(edit rng, stage, foods))
   for edit plan in stages { plan.camp_meals += plan.snacks + plan.snacks }
   if has_choices { add_choices(edit rng, edit stages) }
+  if has_top_ups { add_top_ups(edit rng, edit stages) }
   audited(race, rates, Plan { gear_grams: rng.below(12_000), foods, stages })
 }
 
@@ -362,6 +471,10 @@ test "cramped races keep the rules" (seed: u64) { _ = audit_cramped_race(seed) }
 
 test "cramped races keep the rules by effort and thirst" (seed: u64) {
   _ = audit_cramped_race(seed, has_choices: true)
+}
+
+test "cramped races keep the rules with top-ups" (seed: u64) {
+  _ = audit_cramped_race(seed, has_choices: seed % 2 == 0, has_top_ups: true)
 }
 
 test "the cramped races end in every way, and miss food for every reason" {
