@@ -76,6 +76,31 @@ fn effort_and_thirst_beat_the_steady_plan_but_empty_the_bottles() {
 }
 
 #[test]
+fn a_top_up_after_sitting_out_the_heat_refills_as_far_as_the_ration_goes() {
+    let sit_out = |ration_ml, tops_up| {
+        let (mut race, mut plan) = (race(), plan("even"));
+        race[3].legs[2].from.ration_ml = ration_ml;
+        let leg = &mut plan.stages[3].legs[2];
+        (leg.water_ml, leg.rest_minutes, leg.tops_up) = (3000, 180, tops_up);
+        let long = run(&race, &plan).unwrap().stages.remove(3);
+        let runs_dry = long.dry_spells.iter().any(|dry| dry.checkpoint == "CP2");
+        (long.splits[2].clone(), runs_dry)
+    };
+
+    let (split, runs_dry) = sit_out(6000, false);
+    assert!(split.top_up.is_none() && runs_dry);
+
+    let (split, runs_dry) = sit_out(6000, true);
+    let top_up = split.top_up.unwrap();
+    assert_eq!(top_up.elapsed_ms, split.elapsed_ms + 180 * 60_000);
+    assert!(top_up.reading.water_ml == 3000 && !runs_dry);
+
+    let (split, runs_dry) = sit_out(3000, true);
+    assert_eq!(split.refill_ml + split.top_up.unwrap().taken_ml, 3000);
+    assert!(runs_dry);
+}
+
+#[test]
 fn editing_the_route_under_a_plan_says_where_they_differ() {
     let mut race = race();
     race[1].legs[2].segments.pop();
