@@ -12,8 +12,8 @@ import ./route { Leg, Segment, Stage }
 import ./rules {
   brought_ml, ends_at, ends_on_time, follows_from, has_night, has_true_reasons, is_accounted_for,
   is_all_paced, is_filled_as_asked, is_in_order, is_paced, is_possible, is_short_of_stopping,
-  is_timeline, is_within_rations, keeps_the_rules, matches_packing, meals_due, metres_to,
-  metres_to_leg, portions_due, tells_of_dry_spells,
+  is_timeline, is_topped_up_as_asked, is_wasted, is_within_rations, keeps_the_rules,
+  matches_packing, meals_due, metres_to, metres_to_leg, portions_due, tells_of_dry_spells,
 }
 import ./runner { Runner }
 import ./slowdowns { find_slowdowns }
@@ -59,14 +59,17 @@ type Day {
   claim every method {
     @runner.pack.packing() == (old @runner).pack.packing() and @runner.rates == old @runner.rates
   }
-  claim every method except [run, check_in] { @splits == old @splits }
+  claim every method except [run, check_in, run_leg, top_up] {
+    @splits == old @splits and @wasted == old @wasted
+  }
   claim every method except [run] { @finish_ms == old @finish_ms }
   // Time only goes forward, and splits and steps are recorded in order.
   claim every method { @now_ms >= old @now_ms }
   claim @now_ms == ends_at(@steps)
   claim every step in @steps { step.from_ms < @now_ms }
   claim every split in @splits {
-    split.elapsed_ms <= @splits[@splits.size - 1].elapsed_ms <= @now_ms
+    split.elapsed_ms <= @splits[@splits.size - 1].elapsed_ms
+      and split.elapsed_ms <= split.filled_ms() <= @now_ms
   }
   claim if @splits.size > 0 { @splits[0].elapsed_ms == 0 } else { @now_ms == 0 }
   // **Stomach first,** and **only what's packed.**
@@ -74,17 +77,28 @@ type Day {
     is_accounted_for(split.reading) and matches_packing(split, @runner.pack.packing())
   }
   claim every step in @steps { is_possible(step.reading, @runner.pack.packing()) }
-  // **Rations.**
-  claim @runner.bottles.taken_ml == @start.water_taken_ml + @splits.sum(split => split.refill_ml)
+  claim every split in @splits {
+    if split.top_up is some(top_up) { is_possible(top_up.reading, @runner.pack.packing()) }
+  }
+  // **Rations,** and **no hidden water.**
+  claim @runner.bottles.taken_ml == @start.water_taken_ml + @splits.sum(split => split.taken_ml())
+  // **Top-ups.**
+  claim is_topped_up_as_asked(@stage, @plan, @splits, @steps)
   // **Dry spells.**
   claim is_timeline(@splits, @steps)
   claim is_filled_as_asked(@stage, @plan, @start, @splits, @steps)
+  claim is_wasted(@wasted, @stage, @plan, @start, @splits, @steps)
   // **Named slowdowns.**
   claim is_all_paced(@splits, @steps, @stage, @plan, @runner.rates)
   // **No fresh start.**
   claim @start.leads_to(@runner)
   claim every split in @splits {
     follows_from(@start, split.reading) and split.reading.leads_to(@runner)
+  }
+  claim every split in @splits {
+    if split.top_up is some(top_up) {
+      follows_from(@start, top_up.reading) and top_up.reading.leads_to(@runner)
+    }
   }
   claim every step in @steps {
     follows_from(@start, step.reading) and step.reading.leads_to(@runner)
@@ -130,7 +144,7 @@ spec fn Day.portions_by(self, end_ms: Int) -> Int {
 
 // The reading that the next step follows.
 spec fn Day.latest(self) -> Reading {
-  if @splits.last() is some(split) and split.elapsed_ms == @now_ms { return split.reading }
+  if @splits.last() is some(split) and split.fills_at(@now_ms) { return split.reading_at(@now_ms) }
   @steps.last()?.reading else @start
 }
 
@@ -140,8 +154,15 @@ spec fn Day.is_between_steps(self) -> Bool { @splits.size > 0 and @latest().show
 // No checkpoint has been reached at this moment yet, and the bottles are as the last step left
 // them.
 spec fn Day.is_arriving(self) -> Bool {
-  (every split in @splits { split.elapsed_ms < @now_ms })
+  (every split in @splits { split.filled_ms() < @now_ms })
     and brought_ml(@start, @steps, @steps.size) == @runner.bottles.water / micro
+}
+
+// The runner is at this leg's checkpoint, with no more than its water, and hasn't topped up.
+spec fn Day.is_yet_to_top_up(self, leg: Int) -> Bool {
+  0 <= leg == @splits.size - 1
+    and @splits[leg].top_up is none
+    and (leg >= @plan.legs.size or @runner.bottles.water <= @plan.legs[leg].water_ml * micro)
 }
 
 // The next step may be spent in this way.
@@ -268,7 +289,10 @@ fn Day.check_in(edit self, checkpoint: Checkpoint, wanted_ml: Millilitres?) {
 
 fn Day.run_leg(edit self, leg: Size) {
   proved require @is_between_steps() and @distance == metres_to_leg(@stage, leg) * parts_per_metre
+  proved require @is_yet_to_top_up(leg) and @splits[leg].elapsed_ms == @now_ms
+  proved require is_within_rations(@splits, @stage)
 
+  claim @splits.size == (old @splits).size and is_within_rations(@splits, @stage)
   claim if succeeds {
     @distance == metres_to_leg(@stage, leg + 1) * parts_per_metre and @is_arriving()
   }
@@ -277,7 +301,7 @@ fn Day.run_leg(edit self, leg: Size) {
   if @plan.legs[leg].tops_up and @plan.legs[leg].rest_minutes > 0 { @top_up(leg) }
   for part in 0..@stage.legs[leg].segments.size {
     invariant @is_between_steps() and @distance == metres_to(@stage, leg, part) * parts_per_metre
-    invariant part == 0 or @now_ms > old @now_ms
+    invariant part == 0 or @splits[leg].filled_ms() < @now_ms
 
     @run_segment(leg, part)
   }
@@ -287,6 +311,10 @@ fn Day.rest(edit self, minutes: Minutes) {
   proved require @is_between_steps()
 
   claim if succeeds { @is_between_steps() and @distance == old @distance }
+  claim if succeeds {
+    @now_ms == old @now_ms + minutes * minute_ms
+      and @runner.bottles.water <= old @runner.bottles.water
+  }
 
   until_ms = @now_ms + minutes * minute_ms
   while @now_ms < until_ms {
@@ -296,6 +324,19 @@ fn Day.rest(edit self, minutes: Minutes) {
 
 // The checkpoint has one ration, so this gets only what the refill left of it.
 fn Day.top_up(edit self, leg: Size) {
+  proved require @is_between_steps() and @is_yet_to_top_up(leg)
+  proved require leg < @plan.legs.size
+    and @plan.legs[leg].tops_up
+    and @plan.legs[leg].rest_minutes > 0
+  proved require @now_ms == @splits[leg].elapsed_ms + @plan.legs[leg].rest_minutes * minute_ms
+  proved require is_within_rations(@splits, @stage)
+
+  claim @is_between_steps() and @distance == old @distance
+  claim @splits.size == (old @splits).size and is_within_rations(@splits, @stage)
+
+  // **Top-ups,** to the last drop.
+  claim old @runner.bottles.water <= @runner.bottles.water <= @plan.legs[leg].water_ml * micro
+
   checkpoint = @stage.legs[leg].from
   left = Checkpoint { ..checkpoint, ration_ml: checkpoint.ration_ml - @splits[leg].refill_ml }
   poured_before = @runner.bottles.poured_away
@@ -408,6 +449,7 @@ fn Day.step_on_course(
       and @distance == old @distance + distance
       and @now_ms == old @now_ms + ms
       and @now_ms <= @stage.cutoff_minutes * minute_ms
+      and @runner.bottles.water <= old @runner.bottles.water
   }
 
   // Running or resting, the runner takes as much of the plan's sip, or of their thirst, as the

@@ -4,7 +4,8 @@ import ./plan { StagePlan }
 import ./report { DryBecause, DrySpell, Reading, Split, Step }
 import ./route { Stage }
 import ./rules {
-  are_dry_steps, asks_too_little, begins_dry, brought_ml, ends_at, is_blamed_truly, is_timeline,
+  are_dry_steps, asks_too_little, begins_dry, brought_ml, ends_at, is_blamed_after_top_up,
+  is_blamed_truly, is_timeline, is_topped_up_as_asked, is_wasted, is_within_rations,
 }
 import ./units { Micrograms, micro }
 
@@ -18,7 +19,9 @@ pub fn find_dry_spells(
   wasted: [Micrograms],
   steps: [Step],
 ) -> List<DrySpell> {
-  proved require is_timeline(splits, steps)
+  proved require is_timeline(splits, steps) and is_within_rations(splits, stage)
+  proved require is_topped_up_as_asked(stage, plan, splits, steps)
+  proved require is_wasted(wasted, stage, plan, start, splits, steps)
 
   claim are_dry_steps(result, start, splits, steps)
   claim every spell in result { is_blamed_truly(spell, stage, plan, start, splits, steps) }
@@ -44,10 +47,15 @@ pub fn find_dry_spells(
 
     invariant every spell in spells { is_blamed_truly(spell, stage, plan, start, splits, steps) }
     invariant if at > 0 {
+      split = splits[reached - 1]
+      brought = brought_ml(start, steps, left_at)
       0 <= left_at < at
-        and steps[left_at].from_ms == splits[reached - 1].elapsed_ms
-        and (because is :plan)
-          == asks_too_little(stage, plan, reached - 1, brought_ml(start, steps, left_at))
+        and steps[left_at].from_ms == split.elapsed_ms
+        and if split.top_up is some(top_up) and top_up.elapsed_ms < ends_at(steps[..at]) {
+          is_blamed_after_top_up(because, stage, plan, reached - 1, split, brought)
+        } else {
+          (because is :plan) == asks_too_little(stage, plan, reached - 1, brought)
+        }
     }
 
     arrival = if at == 0 { start } else { steps[at - 1].reading }

@@ -111,6 +111,21 @@ pub data Split {
   top_up: TopUp? = none,
 }
 
+pub spec fn Split.taken_ml(self) -> Int { @refill_ml + (@top_up?.taken_ml else 0) }
+
+// The bottles were filled at this moment, on arrival or by the top-up.
+pub spec fn Split.fills_at(self, ms: Int) -> Bool {
+  @elapsed_ms == ms or (@top_up is some(top_up) and top_up.elapsed_ms == ms)
+}
+
+// The reading of the last filling here, as of this moment.
+pub spec fn Split.reading_at(self, ms: Int) -> Reading {
+  if @top_up is some(top_up) and top_up.elapsed_ms <= ms { top_up.reading } else { @reading }
+}
+
+// When the bottles were last filled here.
+pub spec fn Split.filled_ms(self) -> Int { @top_up?.elapsed_ms else @elapsed_ms }
+
 pub spec fn Split.has_left(self, name: Str) -> Bool {
   any portions in @pack { portions.name == name and portions.left > 0 }
 }

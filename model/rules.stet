@@ -5,7 +5,7 @@ import ./menu { due_by }
 import ./pack { Pack, Packing }
 import ./plan { StagePlan }
 import ./rates { BodyRates }
-import ./report { Activity, DrySpell, Reading, Split, StageReport, Step }
+import ./report { Activity, DryBecause, DrySpell, Reading, Split, StageReport, Step }
 import ./route { Stage }
 import ./slowdowns { is_explained }
 
@@ -47,13 +47,14 @@ pub spec fn matches_packing(split: Split, packing: Packing) -> Bool {
     }
 }
 
-// **Rations.** Each checkpoint gives water once, where it stands, and within its ration.
+// **Rations.** Each checkpoint gives water where it stands, and its refill and top-up together are
+// within its ration.
 pub spec fn is_within_rations(splits: [Split], stage: Stage) -> Bool {
   splits.size <= stage.legs.size + 1 and every i, split in splits {
     checkpoint = if i < stage.legs.size { stage.legs[i].from } else { stage.finish }
     split.checkpoint == checkpoint.name
       and split.metre == metres_to_leg(stage, i)
-      and 0 <= split.refill_ml <= checkpoint.ration_ml
+      and 0 <= split.refill_ml <= split.taken_ml() <= checkpoint.ration_ml
   }
 }
 
@@ -77,6 +78,9 @@ pub spec fn follows_from(earlier: Reading, later: Reading) -> Bool {
 spec fn carries_its_deficits(day: StageReport) -> Bool {
   follows_from(day.start, day.end)
     and (every split in day.splits { is_between(day.start, split.reading, day.end) })
+    and (every split in day.splits {
+      if split.top_up is some(top_up) { is_between(day.start, top_up.reading, day.end) }
+    })
     and (every step in day.steps { is_between(day.start, step.reading, day.end) })
     and is_in_order(day.steps)
 }
@@ -135,7 +139,8 @@ pub spec fn metres_to(stage: Stage, leg: Int, part: Int) -> Int {
   metres_to_leg(stage, leg) + stage.legs[leg].segments[..part].sum(segment => segment.metres)
 }
 
-// The reading before a step is that of a split at that moment, or else that of the step before.
+// The reading before a step is that of a refill or a top-up at that moment, or else that of the
+// step before.
 pub spec fn is_all_paced(
   splits: [Split],
   steps: [Step],
@@ -145,11 +150,18 @@ pub spec fn is_all_paced(
 ) -> Bool {
   every i, step in steps {
     (any split in splits {
-      split.elapsed_ms == step.from_ms
-        and is_paced(step.activity, step.from_metre, split.reading, stage, plan, rates)
+      split.fills_at(step.from_ms)
+        and is_paced(
+          step.activity,
+          step.from_metre,
+          split.reading_at(step.from_ms),
+          stage,
+          plan,
+          rates,
+        )
     })
       or (i > 0
-        and (every split in splits { split.elapsed_ms != step.from_ms })
+        and (every split in splits { not split.fills_at(step.from_ms) })
         and is_paced(step.activity, step.from_metre, steps[i - 1].reading, stage, plan, rates))
   }
 }
@@ -228,12 +240,20 @@ pub spec fn has_true_reasons(day: StageReport, pack_at_end: Pack) -> Bool {
 }
 
 // Each step begins as the one before ends, and checkpoints are reached between them, one at a time.
+// A top-up comes between steps too, after its checkpoint is reached and before the next is.
 pub spec fn is_timeline(splits: [Split], steps: [Step]) -> Bool {
   (every i, step in steps {
     step.from_ms == if i == 0 { 0 } else { steps[i - 1].to_ms }
   })
     and (every j in 0..splits.size {
-      every i in 0..j { splits[i].elapsed_ms < splits[j].elapsed_ms }
+      every i in 0..j { splits[i].filled_ms() < splits[j].elapsed_ms }
+    })
+    and (every split in splits {
+      if split.top_up is some(top_up) {
+        split.elapsed_ms < top_up.elapsed_ms and every step in steps {
+          top_up.elapsed_ms <= step.from_ms or step.to_ms <= top_up.elapsed_ms
+        }
+      }
     })
     and every split in splits {
       split.elapsed_ms >= 0 and every step in steps {
@@ -242,18 +262,18 @@ pub spec fn is_timeline(splits: [Split], steps: [Step]) -> Bool {
     }
 }
 
-// What the bottles held as step `i` began, before any refill.
+// What the bottles held as step `i` began, before any refill or top-up.
 pub spec fn brought_ml(start: Reading, steps: [Step], i: Int) -> Int {
   if 0 < i <= steps.size { steps[i - 1].reading.water_ml } else { start.water_ml }
 }
 
-// Step `i` began with less than a millilitre in the bottles, after any refill.
+// Step `i` began with less than a millilitre in the bottles, after any refill or top-up.
 pub spec fn begins_dry(start: Reading, splits: [Split], steps: [Step], i: Int) -> Bool {
   step = steps.get(i) else return false
   (any split in splits {
-    split.elapsed_ms == step.from_ms and split.reading.water_ml < 1
+    split.fills_at(step.from_ms) and split.reading_at(step.from_ms).water_ml < 1
   })
-    or ((every split in splits { split.elapsed_ms != step.from_ms })
+    or ((every split in splits { not split.fills_at(step.from_ms) })
       and brought_ml(start, steps, i) < 1)
 }
 
@@ -273,8 +293,8 @@ pub spec fn are_dry_steps(
     }
 }
 
-// The spell lies between the checkpoint that it names and the next. It's put down to the plan just
-// if the plan asked there for at least a millilitre less than the runner could have had.
+// The spell lies between the checkpoint that it names and the next, and on one side of any top-up.
+// It's put down to the plan just if the runner could by then have had a millilitre more there.
 pub spec fn is_blamed_truly(
   spell: DrySpell,
   stage: Stage,
@@ -288,11 +308,34 @@ pub spec fn is_blamed_truly(
       and split.elapsed_ms <= spell.from_ms
       and (k + 1 == splits.size or spell.to_ms <= splits[k + 1].elapsed_ms)
       and any i, step in steps {
+        brought = brought_ml(start, steps, i)
         step.from_ms == split.elapsed_ms
-          and (spell.because is :plan)
-            == asks_too_little(stage, plan, k, brought_ml(start, steps, i))
+          and if split.top_up is some(top_up) and top_up.elapsed_ms < spell.to_ms {
+            top_up.elapsed_ms <= spell.from_ms
+              and is_blamed_after_top_up(spell.because, stage, plan, k, split, brought)
+          } else {
+            (spell.because is :plan) == asks_too_little(stage, plan, k, brought)
+          }
       }
   }
+}
+
+// If a top-up just fills the bottles with the last of the ration, the blame turns on spilled drops,
+// which a report doesn't show. This leaves that one case open.
+pub spec fn is_blamed_after_top_up(
+  because: DryBecause,
+  stage: Stage,
+  plan: StagePlan,
+  leg: Int,
+  split: Split,
+  brought_ml: Int,
+) -> Bool {
+  top_up = split.top_up else return false
+  if not (0 <= leg < min(stage.legs.size, plan.legs.size)) { return false }
+
+  got_ml = split.reading.water_ml + top_up.taken_ml
+  if got_ml + 1 <= brought_ml + stage.legs[leg].from.ration_ml { return because is :plan }
+  because is :ration or top_up.reading.water_ml == plan.legs[leg].water_ml
 }
 
 pub spec fn asks_too_little(stage: Stage, plan: StagePlan, leg: Int, brought_ml: Int) -> Bool {
@@ -315,6 +358,57 @@ pub spec fn is_filled_as_asked(
         splits[k].reading.water_ml
           == min(plan.legs[k].water_ml, brought_ml(start, steps, i) + stage.legs[k].from.ration_ml)
       }
+    }
+  }
+}
+
+// Each of `wasted` is what was poured away on arrival, and under a millilitre for each filling that
+// spilled its odd drops.
+pub spec fn is_wasted(
+  wasted: [Int],
+  stage: Stage,
+  plan: StagePlan,
+  start: Reading,
+  splits: [Split],
+  steps: [Step],
+) -> Bool {
+  wasted.size == splits.size
+    and every k in 0..min(splits.size, min(stage.legs.size, plan.legs.size)) {
+      every i in 0..=steps.size {
+        if ends_at(steps[..i]) == splits[k].elapsed_ms {
+          poured_ml = brought_ml(start, steps, i) + splits[k].refill_ml - splits[k].reading.water_ml
+          0 <= poured_ml
+            and poured_ml * 1_000_000 <= wasted[k]
+            and (wasted[k] < (poured_ml + 1) * 1_000_000
+              or splits[k].top_up?.reading.water_ml == plan.legs[k].water_ml)
+        }
+      }
+    }
+}
+
+// **Top-ups.** One comes only as a rest ends, on a leg that asks for it. It fills the bottles back
+// up as far as the rest of the ration goes, and never lowers them or takes them past the leg's
+// water.
+pub spec fn is_topped_up_as_asked(
+  stage: Stage,
+  plan: StagePlan,
+  splits: [Split],
+  steps: [Step],
+) -> Bool {
+  every k, split in splits {
+    if split.top_up is some(top_up) {
+      k < min(stage.legs.size, plan.legs.size)
+        and plan.legs[k].tops_up
+        and plan.legs[k].rest_minutes > 0
+        and top_up.elapsed_ms == split.elapsed_ms + plan.legs[k].rest_minutes * 60_000
+        and any step in steps {
+          had_ml = step.reading.water_ml
+          left_ml = stage.legs[k].from.ration_ml - split.refill_ml
+          step.to_ms == top_up.elapsed_ms
+            and had_ml <= top_up.reading.water_ml <= plan.legs[k].water_ml
+            and top_up.reading.water_ml == min(plan.legs[k].water_ml, had_ml + left_ml)
+            and top_up.reading.water_ml == had_ml + top_up.taken_ml
+        }
     }
   }
 }
@@ -360,7 +454,11 @@ pub spec fn keeps_the_rules(
   opaque
   is_within_rations(day.splits, stage)
     and day.end.water_taken_ml
-      == day.start.water_taken_ml + day.splits.sum(split => split.refill_ml)
+      == day.start.water_taken_ml + day.splits.sum(split => split.taken_ml())
+    and is_topped_up_as_asked(stage, plan, day.splits, day.steps)
+    and (every split in day.splits {
+      if split.top_up is some(top_up) { is_possible(top_up.reading, packing) }
+    })
     and (every split in day.splits {
       is_accounted_for(split.reading) and matches_packing(split, packing)
     })
