@@ -11,9 +11,10 @@ import ./report { Activity, Outcome, Reading, Split, StageReport, Step, TopUp, p
 import ./route { Leg, Segment, Stage }
 import ./rules {
   brought_ml, ends_at, ends_on_time, follows_from, has_night, has_true_reasons, is_accounted_for,
-  is_all_paced, is_filled_as_asked, is_in_order, is_paced, is_possible, is_short_of_stopping,
-  is_timeline, is_topped_up_as_asked, is_wasted, is_within_rations, keeps_the_rules,
-  matches_packing, meals_due, metres_to, metres_to_leg, portions_due, tells_of_dry_spells,
+  is_all_paced, is_filled_as_asked, is_in_order, is_owed_a_top_up, misses_no_top_up, is_paced,
+  is_possible, is_short_of_stopping, is_timeline, is_topped_up_as_asked, is_wasted,
+  is_within_rations, keeps_the_rules, matches_packing, meals_due, metres_to, metres_to_leg,
+  portions_due, tells_of_dry_spells,
 }
 import ./runner { Runner }
 import ./slowdowns { find_slowdowns }
@@ -220,6 +221,7 @@ fn Day.run(edit self, has_camp: Bool) {
   proved require @menu.uneaten_by(0) == 0 and @is_arriving()
 
   claim is_within_rations(@splits, @stage)
+  claim misses_no_top_up(@stage, @plan, @splits, @now_ms, is_stopped: fails Halt.stopped(_))
   claim if succeeds {
     @splits.size == @stage.legs.size + 1
       and @finish_ms == @splits[@stage.legs.size].elapsed_ms
@@ -248,6 +250,8 @@ fn Day.run(edit self, has_camp: Bool) {
     invariant @distance == metres_to_leg(@stage, at) * parts_per_metre
     invariant @splits.size == at and is_within_rations(@splits, @stage)
     invariant @is_true_on_course() and @is_arriving()
+    invariant @now_ms <= @stage.cutoff_minutes * minute_ms
+    invariant every k in 0..at { not is_owed_a_top_up(@stage, @plan, @splits, k) }
     invariant every end_ms: Int {
       if end_ms >= @now_ms {
         @portions_by(end_ms)
@@ -260,16 +264,24 @@ fn Day.run(edit self, has_camp: Bool) {
   }
 
   @check_in(@stage.finish, none)
+  prove @splits.size == @stage.legs.size + 1
+  prove @splits[@stage.legs.size].elapsed_ms == @now_ms <= @stage.cutoff_minutes * minute_ms
+  prove is_within_rations(@splits, @stage)
+  prove every k in 0..@splits.size { not is_owed_a_top_up(@stage, @plan, @splits, k) }
   @finish_ms = @now_ms
   if has_camp { @camp() }
 }
 
 fn Day.check_in(edit self, checkpoint: Checkpoint, wanted_ml: Millilitres?) {
-  proved require @is_arriving()
+  proved require @is_arriving() and is_within_rations(@splits, @stage)
+  proved require @splits.size <= @stage.legs.size
+  proved require @distance == metres_to_leg(@stage, @splits.size) * parts_per_metre
+  proved require checkpoint == (@stage.legs.get(@splits.size)?.from else @stage.finish)
   proved require if @splits.size < min(@stage.legs.size, @plan.legs.size) {
-    checkpoint == @stage.legs[@splits.size].from and wanted_ml == @plan.legs[@splits.size].water_ml
+    wanted_ml == @plan.legs[@splits.size].water_ml
   }
 
+  claim @splits.size == (old @splits).size + 1 and is_within_rations(@splits, @stage)
   claim @is_between_steps() and @distance == old @distance
   claim @has_just_checked_in()
 
@@ -291,8 +303,14 @@ fn Day.run_leg(edit self, leg: Size) {
   proved require @is_between_steps() and @distance == metres_to_leg(@stage, leg) * parts_per_metre
   proved require @is_yet_to_top_up(leg) and @splits[leg].elapsed_ms == @now_ms
   proved require is_within_rations(@splits, @stage)
+  proved require every k in 0..leg { not is_owed_a_top_up(@stage, @plan, @splits, k) }
 
   claim @splits.size == (old @splits).size and is_within_rations(@splits, @stage)
+  claim misses_no_top_up(@stage, @plan, @splits, @now_ms, is_stopped: fails Halt.stopped(_))
+  claim if succeeds {
+    every k in 0..=leg { not is_owed_a_top_up(@stage, @plan, @splits, k) }
+  }
+
   claim if succeeds {
     @distance == metres_to_leg(@stage, leg + 1) * parts_per_metre and @is_arriving()
   }
@@ -314,6 +332,9 @@ fn Day.rest(edit self, minutes: Minutes) {
   claim if succeeds {
     @now_ms == old @now_ms + minutes * minute_ms
       and @runner.bottles.water <= old @runner.bottles.water
+  } else {
+    @now_ms < old @now_ms + minutes * minute_ms
+      or (@now_ms == old @now_ms + minutes * minute_ms and fails Halt.stopped(_))
   }
 
   until_ms = @now_ms + minutes * minute_ms
@@ -333,6 +354,10 @@ fn Day.top_up(edit self, leg: Size) {
 
   claim @is_between_steps() and @distance == old @distance
   claim @splits.size == (old @splits).size and is_within_rations(@splits, @stage)
+  claim @now_ms == old @now_ms
+  claim every k in 0..@splits.size {
+    (@splits[k].top_up is not none) == (k == leg or (old @splits)[k].top_up is not none)
+  }
 
   // **Top-ups,** to the last drop.
   claim old @runner.bottles.water <= @runner.bottles.water <= @plan.legs[leg].water_ml * micro

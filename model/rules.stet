@@ -413,6 +413,30 @@ pub spec fn is_topped_up_as_asked(
   }
 }
 
+// A top-up that's asked for is missed only if the day ends before its rest does, or if the runner
+// is stopped on the rest's last step.
+pub spec fn misses_no_top_up(
+  stage: Stage,
+  plan: StagePlan,
+  splits: [Split],
+  end_ms: Int,
+  is_stopped: Bool,
+) -> Bool {
+  every k in 0..min(splits.size, plan.legs.size) {
+    due_ms = splits[k].elapsed_ms + plan.legs[k].rest_minutes * 60_000
+    if is_owed_a_top_up(stage, plan, splits, k) {
+      end_ms < due_ms or (end_ms == due_ms and is_stopped)
+    }
+  }
+}
+
+pub spec fn is_owed_a_top_up(stage: Stage, plan: StagePlan, splits: [Split], leg: Int) -> Bool {
+  0 <= leg < min(splits.size, min(stage.legs.size, plan.legs.size))
+    and plan.legs[leg].tops_up
+    and plan.legs[leg].rest_minutes > 0
+    and splits[leg].top_up is none
+}
+
 pub spec fn tells_of_dry_spells(day: StageReport, stage: Stage, plan: StagePlan) -> Bool {
   opaque
   are_dry_steps(day.dry_spells, day.start, day.splits, day.steps)
@@ -456,6 +480,7 @@ pub spec fn keeps_the_rules(
     and day.end.water_taken_ml
       == day.start.water_taken_ml + day.splits.sum(split => split.taken_ml())
     and is_topped_up_as_asked(stage, plan, day.splits, day.steps)
+    and misses_no_top_up(stage, plan, day.splits, ends_at(day.steps), day.outcome is :stopped(_))
     and (every split in day.splits {
       if split.top_up is some(top_up) { is_possible(top_up.reading, packing) }
     })
