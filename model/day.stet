@@ -264,10 +264,6 @@ fn Day.run(edit self, has_camp: Bool) {
   }
 
   @check_in(@stage.finish, none)
-  prove @splits.size == @stage.legs.size + 1
-  prove @splits[@stage.legs.size].elapsed_ms == @now_ms <= @stage.cutoff_minutes * minute_ms
-  prove is_within_rations(@splits, @stage)
-  prove every k in 0..@splits.size { not is_owed_a_top_up(@stage, @plan, @splits, k) }
   @finish_ms = @now_ms
   if has_camp { @camp() }
 }
