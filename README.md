@@ -48,6 +48,7 @@ fn main() -> Result<(), Box<dyn std::error::Error>> {
     let leg = LegPlan {
         water_ml: 1500,
         rest_minutes: 0,
+        tops_up: false,           // or true, to fill up again as a rest ends
         speeds: vec![6000],       // metres an hour
         effort_percent: Some(60), // or None, to keep to those speeds on any ground
     };
@@ -105,15 +106,20 @@ Its formulas are guesses that weren't fitted to any measurements, and its rates 
 
 When you write a plan, or read its report:
 - A stage's start and its finish are checkpoints, each with a ration.
-- Bottles are filled once at a checkpoint, on arrival, so a leg's water has to cover its rest too.
+- Bottles are filled on arrival at a checkpoint, so a leg's water has to cover its rest too, unless the
+  leg `tops_up`. Then they're filled back up to its `water_ml` as the rest ends. The split still shows
+  the arrival, and its `top_up` gives the time, the water taken and the reading just after.
+- A refill and its top-up share the checkpoint's one ration. So a top-up gets nothing if the refill took
+  it all, and it may be reported with 0 ml.
 - On a leg with an `effort_percent`, the speeds are top speeds. Easing off for sand, a climb or a heavy
   pack is then the plan, and isn't a slowdown. Each step gives the `planned_speed` that came of it.
 - `Drinking::ToThirst` drinks the water deficit, less the water in the stomach, and stops where the
   stomach would slow the runner. Food may still fill it further. A portion that only fits in an emptier
   stomach than that may wait until the thirst eases. Camp is the same either way.
 - A dry spell is a stretch with less than a millilitre in the bottles. It's put down to the `Plan` if
-  asking for more at the last checkpoint would have given more to carry, and otherwise to the `Ration`.
-  That doesn't say that the extra would have lasted, or been worth its weight.
+  asking for more at the last checkpoint would have given more before the spell began, and otherwise to
+  the `Ration`. That doesn't say that the extra would have lasted, or been worth its weight. A top-up
+  ends a spell, so one checkpoint can have two, with different causes.
 - A food is dry, and never counts as a drink. Enter a soup or a drink powder by its dry weight.
 - A menu may ask for more than was packed. The runner goes without, and the report says so.
 - The tightest limit takes all the blame for a slowdown. Its lost time isn't what lifting that limit
@@ -133,18 +139,24 @@ last has a next start that isn't after its cutoff and within its weather. In eve
 - **Only what's packed.** Each reading's `eaten_kcal` is the energy of whole portions that were packed,
   and its load is the rest of the pack, the bottles and the stomach, to within a gram. At a split,
   those are the portions that it lists as eaten and left.
-- **Rations.** The water taken in a stage is the sum of its refills. There's at most one for each
-  checkpoint, at that checkpoint's place on the route, and within its ration.
+- **Rations.** The water taken in a stage is the sum of its refills and top-ups. There's at most one
+  refill for each checkpoint, at that checkpoint's place on the route, and it and any top-up together
+  are within its ration.
+- **Top-ups.** One comes only on a leg that asks for it and has a rest, just that long after the
+  arrival. It brings the bottles up to the leg's water as far as the rest of the ration goes, never
+  above that, and never below what they held. None is left out, unless the race ends before the rest
+  does, or the runner is stopped on its last step.
 - **Named slowdowns.** Each step that's run has its planned speed, or else the fastest that every limit
   allows, going by the reading before it. Then it lies within a slowdown that names the tightest limit.
 - **Within my effort.** The planned speed is the plan's speed for the segment. On a leg with an effort,
   it's the fastest within that effort, from 1 up to the plan's speed, with the load of the reading
   before it. No step's speed takes more than that effort, unless it's a metre an hour.
 - **Dry spells.** They're in order, and a step lies within one just when the reading before it, after
-  any refill, has less than a millilitre in the bottles. Each lies between the checkpoint that it names
-  and the next. A leg begins with the water that its plan asks for, as far as what was brought and the
-  ration go, and its spell is put down to the plan just when those came to at least a millilitre more.
-  A spell in camp never is.
+  any refill or top-up, has less than a millilitre in the bottles. Each lies between the checkpoint that
+  it names and the next, and on one side of any top-up. A leg begins with the water that its plan asks
+  for, as far as what was brought and the ration go. Its spell is put down to the plan just when those
+  came to at least a millilitre more than the runner had got there before it began. A spell in camp
+  never is. One case is only tested: a top-up that fills the bottles with the very last of the ration.
 - **No fresh start.** The race begins with a rested runner, and each later stage with the very reading
   that the day before ended with. Between any two of a day's start, steps and end, camp included, lost
   water is owed until it's absorbed, and glycogen rises by no more than the food absorbed. That's to
@@ -184,6 +196,8 @@ formulas are true of any runner.
 - Which portion is eaten when, and drinking in camp. So too a missed portion's name and time, and the
   choice between `NoRoom` and `NoTime`.
 - A dry spell's exact times, distances and lost water, and that it isn't reported in pieces.
+- That spilled drops count toward the blame when a top-up just uses up the ration, and that a runner
+  who's stopped on a rest's last step has no top-up.
 - That cutting the same ground, level or sloping, into more segments hardly changes the race, by effort
   and thirst too, and that a plan that adds up to the cutoff just makes it.
 - That a race ends early only for the reason given, and which `BadPlan` a bad plan or race gets.
