@@ -132,75 +132,86 @@ It leaves out salt, the harm of drinking too much, cold, sleep, sore legs, injur
 Dehydration doesn't reduce sweating, fat never runs out, and the body's own weight doesn't change.
 
 ## What's proved
-Every call of `simulate` ends. It fails just when the plan doesn't fit the race, or a stage before the
-last has a next start that isn't after its cutoff and within its weather. In every report:
+Every call of `simulate` ends. It gives a `BadPlan` just when the plan doesn't fit the race, or a stage
+before the last has a next start that's too early or beyond its weather.
+
+A *reading* is the runner's state at one moment, and a *day* is a stage and its camp. A step is judged
+by the reading just before it, after any refill or top-up. In every report:
 - **Stomach first.** At each reading, no more has been absorbed than was swallowed, and no more drunk
   than was taken.
-- **Only what's packed.** Each reading's `eaten_kcal` is the energy of whole portions that were packed,
-  and its load is the rest of the pack, the bottles and the stomach, to within a gram. At a split,
-  those are the portions that it lists as eaten and left.
-- **Rations.** The water taken in a stage is the sum of its refills and top-ups. There's at most one
-  refill for each checkpoint, at that checkpoint's place on the route, and it and any top-up together
-  are within its ration.
-- **Top-ups.** One comes only on a leg that asks for it and has a rest, just that long after the
-  arrival. It brings the bottles up to the leg's water as far as the rest of the ration goes, never
-  above that, and never below what they held. None is left out, unless the race ends before the rest
-  does, or the runner is stopped on its last step.
+- **Only what's packed.** What's been eaten is always whole portions that were packed. The load is the
+  rest of the pack, the bottles and the stomach, to within a gram. Each split's list of portions agrees
+  with its reading.
+- **Rations.** All the water that's taken in a stage shows as a refill or a top-up. Each checkpoint
+  gives one refill at most, where it stands on the route. That and any top-up are together within its
+  ration.
+- **Refills.** A leg begins with the water that it asks for. If the ration and what the runner brought
+  don't come to that, it begins with all of both.
+- **Top-ups.** One comes only as a rest ends, on a leg that asks for it. It fills the bottles back up to
+  the leg's water, as far as the rest of the ration goes. It never leaves more than that water, or less
+  than they held. None is left out, unless the race ends during the rest, or the runner is stopped on
+  its last step.
 - **Named slowdowns.** Each step that's run has its planned speed, or else the fastest that every limit
-  allows, going by the reading before it. Then it lies within a slowdown that names the tightest limit.
-- **Within my effort.** The planned speed is the plan's speed for the segment. On a leg with an effort,
-  it's the fastest within that effort, from 1 up to the plan's speed, with the load of the reading
-  before it. No step's speed takes more than that effort, unless it's a metre an hour.
-- **Dry spells.** They're in order, and a step lies within one just when the reading before it, after
-  any refill or top-up, has less than a millilitre in the bottles. Each lies between the checkpoint that
-  it names and the next, and on one side of any top-up. A leg begins with the water that its plan asks
-  for, as far as what was brought and the ration go. Its spell is put down to the plan just when those
-  came to at least a millilitre more than the runner had got there before it began. A spell in camp
-  never is. One case is only tested: a top-up that fills the bottles with the very last of the ration.
-- **No fresh start.** The race begins with a rested runner, and each later stage with the very reading
-  that the day before ended with. Between any two of a day's start, steps and end, camp included, lost
-  water is owed until it's absorbed, and glycogen rises by no more than the food absorbed. That's to
-  within 2 ml and 1 kcal of rounding, however far apart the two are.
-- **No medical verdict.** It carries the notice, word for word, whatever the outcome.
-- **Whole nights.** Once a stage is finished, its last step ends exactly at its next start and the race
-  goes on, unless the runner is stopped in camp. The last stage's steps end at its finish.
-- If it says that the finish was reached, the runner came through every checkpoint of every stage by
-  its cutoff, and no step ended with heat or water at `stops_at`.
+  allows. A slower step lies within a slowdown that names the tightest limit.
+- **Within my effort.** With no effort given, the planned speed is the plan's speed. With one, it's the
+  fastest within that effort, from a metre an hour up to the plan's speed. Only a metre an hour ever
+  takes more than the effort.
+- **Dry spells.** A step lies within a dry spell just when it begins with under a millilitre in the
+  bottles. Spells are in order. Each names the checkpoint before it, and none runs on past a checkpoint
+  or a top-up.
+- **Blame for a dry spell.** It's put down to the plan just when the runner could have had a millilitre
+  more at that checkpoint before the spell began. Water that earlier checkpoints could have given doesn't
+  count, and a spell in camp is always put down to the ration. One case is only tested: the blame after
+  a top-up that just fills the bottles with the last of the ration.
+- **No fresh start.** The race begins with a rested runner, and each later day begins with the very
+  reading that the one before ended with. From a day's start, through its steps, to its end, lost water
+  is owed until it's absorbed, and glycogen rises by no more than the food absorbed. That's to within
+  2 ml and 1 kcal, however long the day.
+- **Whole nights.** After a stage is finished, camp lasts exactly until the next start and the race goes
+  on, unless the runner is stopped in camp. The last stage ends at its finish.
+- **A true finish.** If the report says that the finish was reached, the runner came through every
+  checkpoint within its stage's cutoff, and no step ended with heat or water at `stops_at`.
+- **No medical verdict.** The report carries the notice, word for word, whatever the outcome.
 
-Inside the model:
-- Swallowing changes neither the body nor the load. In a step, the body gains no more water than the
-  stomach loses, and no more glycogen than the carbohydrate that it loses. A portion brings just its
-  food's share of carbohydrate.
-- The stomach empties at the rates for the work that a step is charged with, and more effort never
-  raises them. It never holds more than its `stops_at`.
-- A limit that's named really is past its threshold.
-- Each step is given the weather of its own hour, with no sun in camp. What that does is only tested.
-- A step on the course, running or resting, takes the plan's sip, as far as the bottles and the stomach
-  allow. That rests are made of such steps is only tested.
-- **Only to thirst.** If the plan drinks to thirst, such a step takes the deficit less the water in the
-  stomach, as far as the bottles go and up to the stomach's `slows_at`, counting the food just eaten.
-  After a drink, the stomach holds no more water than the body lacks, and still allows full effort.
-- **Missed food.** In each day, the portions eaten and those reported as missed add up to the number
-  that fell due. If a camp lasts until the next start, all of its meals fall due. One that's missed is
-  `NoneLeft` just when the pack has none of its food: at the finish if it was due before that, and
-  otherwise as the day ends.
+These are proved of the model's parts:
+- **Digestion.** Swallowing changes neither the body nor the load. The body gains no more water than
+  leaves the stomach, and no more glycogen than the carbohydrate that leaves it. A portion brings just
+  its food's share of carbohydrate.
+- **The stomach** empties at the rates for the step's work, and more effort never raises them. It never
+  holds more than its `stops_at`.
+- **A named limit** really is past its threshold.
+- **Weather.** Each step is given the weather of its own hour, with no sun in camp.
+- **Steady drinking.** A sip on the course is the plan's amount, as far as the bottles and the room in
+  the stomach allow.
+- **Only to thirst.** Drinking to thirst on the course takes the deficit, less the water in the stomach.
+  It stops when the bottles are empty, or when the stomach reaches its `slows_at`, food included. After
+  such a drink, the stomach holds no more water than the body lacks, and still allows full effort.
+- **Missed food.** Each day, the portions eaten and those reported as missed add up to the number that
+  fell due. All of a camp's meals fall due if it lasts until the next start. A missed portion is
+  `NoneLeft` just when the pack has none of its food as its stage, or its camp, ends.
 
-The claims take the cost of ground, the limits and the stomach's rates from model/laws.stet, which
+The proofs take the cost of ground, the limits and the stomach's rates from model/laws.stet, which
 states them apart from the code. So they show that the code follows those formulas, and not that the
 formulas are true of any runner.
 
 ## What's only tested
-- What's burned, heat and sweat, and so how large the deficits grow, and the heat that's carried over.
-- That a step is charged with the work of its pace, and covers the distance of its speed. So too the
-  lengths of rests, and that all the time beyond the plan's is in a named slowdown.
-- Which portion is eaten when, and drinking in camp. So too a missed portion's name and time, and the
-  choice between `NoRoom` and `NoTime`.
+- What's burned, heat, sweat and the effect of the weather. So too how large the deficits grow, and the
+  heat that's carried over.
+- The split times: that a step covers the distance of its speed, and that a rest lasts as planned.
+- That a step is charged with the work of its speed.
+- The time that a slowdown lost, and that all the time beyond the plan's is in a named slowdown.
+- That the runner gets to drink at every step on the course, running or resting.
+- That the whole ration is taken at a finish, and how it's drunk in camp.
+- Which portion is eaten when. So too a missed portion's name and time, and the choice between `NoRoom`
+  and `NoTime`.
 - A dry spell's exact times, distances and lost water, and that it isn't reported in pieces.
-- That spilled drops count toward the blame when a top-up just uses up the ration, and that a runner
-  who's stopped on a rest's last step has no top-up.
+- That a runner who's stopped on a rest's last step has no top-up.
 - That cutting the same ground, level or sloping, into more segments hardly changes the race, by effort
-  and thirst too, and that a plan that adds up to the cutoff just makes it.
-- That a race ends early only for the reason given, and which `BadPlan` a bad plan or race gets.
+  and thirst too. The tests don't cover a runner who's almost stopped for lack of water, whose time has
+  been seen to move by 5%.
+- That a plan that adds up to the cutoff just makes it.
+- That a runner who misses a cutoff or is stopped really had to be, for the reason given.
+- Which `BadPlan` a bad plan or race gets.
 - That weather beyond the next start, and the last stage's next start, change nothing.
 - That nothing else in a report, or in the demo's output, speaks of safety.
 
