@@ -1,0 +1,76 @@
+// Worked cases on a firm, level track, in weather that never changes.
+
+import ../stagerace { simulate }
+import ../model/bottles { Checkpoint }
+import ../model/heat { Celsius, SunWatts, Weather }
+import ../model/pack { Food }
+import ../model/plan { LegPlan, Plan, StagePlan }
+import ../model/rates { BodyRates }
+import ../model/report { StageReport }
+import ../model/route { Leg, Segment, Stage }
+import ../model/units { Percent }
+
+const well = Checkpoint { name: "Well", ration_ml: 3000 }
+const ten_km = Segment { metres: 10_000, climb_mm: 0, ground_cost_percent: 100 }
+
+fn air(celsius: Celsius = 35, humidity_percent: Percent = 15, sun_watts: SunWatts = 0) -> Weather {
+  Weather { celsius, humidity_percent, sun_watts }
+}
+
+fn track(legs: Size, weather: Weather = air()) -> Stage {
+  Stage {
+    name: "Track",
+    legs: List.filled(legs, Leg { from: well, segments: [ten_km] }),
+    finish: well,
+    cutoff_minutes: 720,
+    next_start_minutes: 780,
+    hourly_weather: List.filled(13, weather),
+  }
+}
+
+// Each leg takes 100 minutes.
+fn to_thirst(legs: Size) -> StagePlan {
+  leg = LegPlan { water_ml: 3000, rest_minutes: 0, speeds: [6000] }
+  StagePlan { legs: List.filled(legs, leg), drinking: :to_thirst }
+}
+
+fn run(
+  stage: Stage,
+  plan: StagePlan,
+  foods: [Food] = [],
+  rates: BodyRates = BodyRates {},
+) -> StageReport {
+  simulate([stage], rates, Plan { gear_grams: 6000, foods, stages: [plan] }).stages[0]
+}
+
+fn three_legs_in(weather: Weather) -> StageReport { run(track(3, weather), to_thirst(3)) }
+
+// The minute and the metre.
+fn StageReport.ended_at(self) -> (Int, Int)? {
+  @steps.last().map(step => (step.to_ms / 60_000, step.to_metre))
+}
+
+test "cool air costs less water than hot air, however misty it is" {
+  (weather, lost_ml) = each(
+    (air(40, 15), 5250),
+    (air(20, 47), 3193),
+    (air(10, 90), 2170),
+    (air(0, 100), 1123),
+    (air(15, 100), 2817),
+  )
+  day = three_legs_in(weather)
+  expect day.finish_ms == 300 * 60_000 and day.slowdowns.is_empty()
+  expect (day.end.water_lost_ml - lost_ml).abs() * 100 <= lost_ml
+}
+
+test "at 35 °C, humidity counts just as it's given" {
+  day = three_legs_in(air(35, 60))
+  expect day.finish_ms == 300 * 60_000 and day.end.water_lost_ml == 6863
+}
+
+test "in air that holds more water than it could at 35 °C, sweat doesn't cool at all" {
+  day = three_legs_in(air(45, 70))
+  expect day.outcome == :stopped(:heat) and day.ended_at() == (21, 1541)
+  expect day.end.water_lost_ml == 427
+  expect day == three_legs_in(air(45, 100))
+}
