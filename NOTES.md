@@ -23,6 +23,8 @@ None.
     could have carried more.
 12. **Top-ups.** A top-up never leaves me with more than the leg asks for, or with less than I had.
 13. **No hidden water.** All the water that I take shows in the report, as a refill or a top-up.
+14. **Kinder air.** From the same state and in the same sun, a step in air that's no warmer and holds no
+    more water never leaves me hotter.
 
 ## Other rules
 - The runner begins rested, with full glycogen, an empty stomach and empty bottles.

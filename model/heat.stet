@@ -13,6 +13,20 @@ pub data Weather {
   sun_watts: SunWatts,
 }
 
+const coldest: Celsius = -90
+
+// The water vapour in saturated air, in thousandths of a pascal, for each degree from the coldest.
+const saturation: List<Size> = List.filled_by(181, at => saturation_at(coldest + at))
+
+// This is Magnus's formula, with Alduchov and Eskridge's constants.
+fn saturation_at(celsius: Celsius) -> Size {
+  pascals = 610.94 * (17.625 * F64(celsius) / (F64(celsius) + 243.04)).exp()
+  (pascals * 1000.0).round().to_int() else panic("it's under an atmosphere")
+}
+
+// How much water the air holds, as the pressure of its vapour, in 100,000ths of a pascal.
+pub fn Weather.vapour(self) -> Int { saturation[@celsius - coldest] * @humidity_percent }
+
 pub type Millidegrees = Int where it >= 0
 
 const normal_skin: Millidegrees = 35_000

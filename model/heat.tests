@@ -2,6 +2,31 @@ const dry_shade = Weather { celsius: 35, humidity_percent: 0, sun_watts: 0 }
 
 expect core_rise(BodyRates { grams: 100_000 }, 83 * micro) == 1000
 
+fn saturated_hpa(celsius: Celsius) -> F64 {
+  F64(Weather { ..dry_shade, celsius, humidity_percent: 100 }.vapour()) / 10_000_000.0
+}
+
+test "saturated air holds what the tables say, to within 2%" {
+  (celsius, hpa) = each(
+    (0, 6.1),
+    (5, 8.7),
+    (10, 12.3),
+    (15, 17.0),
+    (20, 23.4),
+    (25, 31.7),
+    (30, 42.4),
+    (35, 56.2),
+    (40, 73.8),
+    (45, 95.9),
+    (50, 123.5),
+  )
+  expect (saturated_hpa(celsius) - hpa).abs() <= hpa * 0.02
+}
+
+test "it holds more with every degree" {
+  for celsius in -90..90 { expect saturated_hpa(celsius) < saturated_hpa(celsius + 1) }
+}
+
 test sweat_rate {
   BodyRates {}, 0    => 0
   BodyRates {}, 500  => 500_000_000

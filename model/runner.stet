@@ -183,3 +183,22 @@ pub fn Runner.pass_time(edit self, work: Millicalories, weather: Weather, ms: St
   absorbed = @stomach.release(@rates, effort_of(@rates, work), ms)
   @body.absorb(@rates, absorbed)
 }
+
+// **Kinder air.** This is here for its claim, which can't itself take two steps.
+pub fn kinder_air_is_no_hotter(
+  runner: Runner,
+  work: Millicalories,
+  kinder: Weather,
+  harsher: Weather,
+  ms: StepMs,
+) -> Bool {
+  require kinder.sun_watts == harsher.sun_watts
+  require kinder.celsius <= harsher.celsius and kinder.vapour() <= harsher.vapour()
+
+  claim result
+
+  var cooler = copy runner, hotter = copy runner
+  cooler.pass_time(work, kinder, ms)
+  hotter.pass_time(work, harsher, ms)
+  cooler.condition().core_rise_millidegrees <= hotter.condition().core_rise_millidegrees
+}

@@ -74,3 +74,29 @@ test "in air that holds more water than it could at 35 °C, sweat doesn't cool a
   expect day.end.water_lost_ml == 427
   expect day == three_legs_in(air(45, 100))
 }
+
+// The water in saturated air, in tenths of a hPa, from the tables and not from the library.
+const saturated = [(0, 61), (10, 123), (20, 234), (30, 424), (35, 562), (40, 738), (50, 1235)]
+
+type Row = Int where 0 <= it < 7
+
+// Two runners share a first hour, and the air differs in the second.
+test "air that's no warmer and holds no more water leaves the runner no hotter" (
+  one: Row,
+  other: Row,
+  humidity_percent: Percent,
+  sun_watts: SunWatts,
+) {
+  (cool, cool_holds) = saturated[min(one, other)]
+  (warm, warm_holds) = saturated[max(one, other)]
+
+  // The cooler air is as damp as it can be, while the library may be 2% out for each of them.
+  as_damp = min(humidity_percent * warm_holds * 96 / (cool_holds * 100), 100)
+  rises = [air(cool, as_damp, sun_watts), air(warm, humidity_percent, sun_watts)].map(weather => {
+    var stage = track(1)
+    stage.hourly_weather[1] = weather
+    run(stage, to_thirst(1)).steps[60].reading.condition.core_rise_millidegrees
+  })
+
+  expect rises[0] <= rises[1]
+}
