@@ -52,6 +52,8 @@ None.
 - A dry spell is put down to the plan if asking for more would have got the runner at least a millilitre
   more at the last checkpoint, before the spell began. That's what was then left of the ration, and what
   had been poured away or spilled there. Otherwise, and in camp, it's the ration.
+- Saturated air holds the water that Magnus's formula gives, at every temperature, and not just from 0
+  to 50 °C.
 - Water that's absorbed beyond the deficit is passed, and can't be stored up.
 - A portion is eaten whole as a step begins, and waits for room in the stomach, holding up those
   after it. One that's due at the very moment that its stage or camp ends, or later, stays in the pack

@@ -24,8 +24,8 @@ The eager runner pushes on the first two days, and is still paying for it in the
 The `even` runner keeps to 55% of full effort and drinks to thirst. They finish in 44:16 with no
 slowdown, but their details show where the bottles run dry:
 
-    Dry after CP1, 3:46 to 4:08 and 18.7 to 20.0 km, losing 436 ml: could have carried more
-    Dry after CP2, 5:43 to 6:03 and 29.2 to 31.0 km, losing 426 ml: no more to be had
+    Dry after CP1, 3:46 to 4:08 and 18.7 to 20.0 km, losing 435 ml: could have carried more
+    Dry after CP2, 5:43 to 6:03 and 29.2 to 31.0 km, losing 430 ml: no more to be had
 
 ## Call it
 Add `stet_stagerace = { path = "dist/rust" }` to your dependencies. There's one function, `simulate`.
@@ -98,6 +98,8 @@ Its formulas are guesses that weren't fitted to any measurements, and its rates 
   absorbed carbohydrate refills it.
 - **Heat** comes from all that's burned, the sun and hot air. Sweat rises with the core temperature,
   costs water, and cools less in damp air.
+- **Dampness** goes by the water that the air holds, so a cold mist is dry air to warm skin. Sweat cools
+  as it would in air at 35 °C with as much water vapour, and not at all if that would be 100% or more.
 - **The stomach** passes on water and food at rates that fall with the square of the effort. Food's
   rate is in kcal, and its weight leaves along with them.
 - **Five limits** each allow some amount of work: `Effort`, `Heat`, `Water`, `Fuel` and `Stomach`. The
@@ -181,6 +183,9 @@ These are proved of the model's parts:
   holds more than its `stops_at`.
 - **A named limit** really is past its threshold.
 - **Weather.** Each step is given the weather of its own hour, with no sun in camp.
+- **Kinder air.** From the same state, at the same work and in the same sun, a step in air that's no
+  warmer and holds no more water never leaves the runner hotter. That's by the library's own measure of
+  the water in air, which is only tested.
 - **Steady drinking.** A sip on the course is the plan's amount, as far as the bottles and the room in
   the stomach allow.
 - **Only to thirst.** Drinking to thirst on the course takes the deficit, less the water in the stomach.
@@ -195,8 +200,10 @@ states them apart from the code. So they show that the code follows those formul
 formulas are true of any runner.
 
 ## What's only tested
-- What's burned, heat, sweat and the effect of the weather. So too how large the deficits grow, and the
-  heat that's carried over.
+- What's burned, heat, sweat and how much the weather matters. So too how large the deficits grow, and
+  the heat that's carried over.
+- That the water in saturated air is within 2% of the tables at every fifth degree from 0 to 50 °C, and
+  rises with every degree from -90 to 90.
 - The split times: that a step covers the distance of its speed, and that a rest lasts as planned.
 - That a step is charged with the work of its speed.
 - The time that a slowdown lost, and that all the time beyond the plan's is in a named slowdown.

@@ -35,8 +35,11 @@ test "resting in mild air costs no sweat" {
 }
 
 test "sweat holds the temperature steady at an easy effort, but not flat out at noon" {
-  expect after(120, 400, noon).core_rise(round_rates)
-    == after(180, 400, noon).core_rise(round_rates)
+  // Sweat goes by whole thousandths of a degree, so the temperature settles between two of them.
+  for minutes in 120..=180 {
+    expect after(minutes, 400, noon).core_rise(round_rates) is 1128 | 1129
+  }
+
   expect after(30, 1080, noon).core_rise(round_rates) > 4000
 }
 

@@ -8,6 +8,7 @@ pub type SunWatts = Int where 0 <= it <= 2000
 
 pub data Weather {
   celsius: Celsius,
+  // The relative humidity, as a forecast gives it.
   humidity_percent: Percent,
   // The sunshine on a square metre. A clear desert noon has about 1,000 W.
   sun_watts: SunWatts,
@@ -30,6 +31,7 @@ pub fn Weather.vapour(self) -> Int { saturation[@celsius - coldest] * @humidity_
 pub type Millidegrees = Int where it >= 0
 
 const normal_skin: Millidegrees = 35_000
+const most_vapour_at_skin = saturation_at(normal_skin / 1000) * 100
 const rise_for_full_sweat: Millidegrees = 1500
 const calories_per_kg_per_degree = 830
 const calories_per_ml_evaporated = 580
@@ -51,8 +53,27 @@ pub fn gain_from_weather(rates: BodyRates, weather: Weather, rise: Millidegrees)
   calories * 1000
 }
 
-// Only sweat that evaporates cools. The share that drips off is the square of the humidity.
+// A humidity, in hundredths of a percent.
+const sodden = 10_000
+type Dampness = Int where 0 <= it <= sodden
+
+// Sweat evaporates from warm skin, so what counts is how humid this air would be at that warmth.
+fn dampness(weather: Weather) -> Dampness {
+  min(weather.vapour() * sodden / most_vapour_at_skin, sodden)
+}
+
+// Only sweat that evaporates cools. The share that drips off is the square of the dampness.
 pub fn shed_by_sweat(sweat: Micrograms, weather: Weather) -> Millicalories {
-  dripped = sweat * (weather.humidity_percent * weather.humidity_percent) / (100 * 100)
+  damp = dampness(weather)
+  dripped = sweat * (damp * damp) / (sodden * sodden)
   (sweat - dripped) * calories_per_ml_evaporated / 1000
+}
+
+pub proof fn drier_air_cools_no_less(sweat: Micrograms, drier: Weather, damper: Weather) {
+  require drier.vapour() <= damper.vapour()
+
+  claim shed_by_sweat(sweat, drier) >= shed_by_sweat(sweat, damper)
+
+  prove dampness(drier) <= dampness(damper)
+  prove dampness(drier) * dampness(drier) <= dampness(damper) * dampness(damper)
 }

@@ -45,3 +45,11 @@ test shed_by_sweat {
   1000, Weather { ..dry_shade, humidity_percent: 50 }  => 435
   1000, Weather { ..dry_shade, humidity_percent: 100 } => 0
 }
+
+test "at 35 °C, the share that drips off is exactly the square of the humidity" (sweat: u32) {
+  for humidity_percent in 0..=100 {
+    evaporated = sweat - Int(sweat) * humidity_percent * humidity_percent / 10_000
+    expect shed_by_sweat(sweat, Weather { ..dry_shade, humidity_percent })
+      == evaporated * 580 / 1000
+  }
+}

@@ -10,7 +10,7 @@ import ./pack { Pack }
 import ./rates { BodyRates }
 import ./route { Segment }
 import ./stomach { Nutrients, Stomach }
-import ./units { Micrograms, Millicalories, Millilitres, StepMs, micro }
+import ./units { Micrograms, Millicalories, Millilitres, StepMs, in_step, micro }
 
 pub type Runner {
   pub readonly rates: BodyRates,
@@ -196,6 +196,13 @@ pub fn kinder_air_is_no_hotter(
   require kinder.celsius <= harsher.celsius and kinder.vapour() <= harsher.vapour()
 
   claim result
+
+  spec rise = runner.body.core_rise(runner.rates)
+  proof heat.drier_air_cools_no_less(
+    in_step(heat.sweat_rate(runner.rates, rise), ms),
+    kinder,
+    harsher,
+  )
 
   var cooler = copy runner, hotter = copy runner
   cooler.pass_time(work, kinder, ms)

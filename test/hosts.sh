@@ -18,6 +18,6 @@ cargo run --offline --quiet eager | grep "Fuel cost"
 
 details=$(cargo run --offline --quiet even)
 echo "$details" | grep -F \
-  "Dry after CP1, 3:46 to 4:08 and 18.7 to 20.0 km, losing 436 ml: could have carried more"
+  "Dry after CP1, 3:46 to 4:08 and 18.7 to 20.0 km, losing 435 ml: could have carried more"
 echo "$details" | grep -F \
-  "Dry after CP2, 5:43 to 6:03 and 29.2 to 31.0 km, losing 426 ml: no more to be had"
+  "Dry after CP2, 5:43 to 6:03 and 29.2 to 31.0 km, losing 430 ml: no more to be had"

@@ -188,12 +188,12 @@ test "easing off for dunes is the plan, and only what a limit takes beyond that 
 
   hard = at_effort(100, dunes)
   expect hard.steps[0].speeds() == (5857, 5857)
-  expect hard.slowed() == [(:heat, 8 * 60_000, hard.finish_ms)]
-  expect 69_000 <= hard.slowdowns[0].lost_ms <= 70_000
+  expect hard.slowed() == [(:heat, 9 * 60_000, hard.finish_ms)]
+  expect 64_000 <= hard.slowdowns[0].lost_ms <= 65_000
 
   by_speed = at_effort(none, dunes)
   expect by_speed.finish_ms == hard.finish_ms
-  expect by_speed.slowed()[0] == (:effort, 0, some(8 * 60_000))
+  expect by_speed.slowed()[0] == (:effort, 0, some(9 * 60_000))
 }
 
 test "lost time is measured from the speed of the effort, and not from the top speed" {
@@ -228,11 +228,11 @@ fn thirsty_day(tops_up: Bool = false) -> StageReport {
 test "a thirsty runner drinks until the stomach would slow them, and then as fast as it empties" {
   day = thirsty_day()
   arrival = day.splits[1]
-  expect arrival.elapsed_ms == 60 * 60_000 and arrival.reading.condition.water_deficit_ml == 1075
+  expect arrival.elapsed_ms == 60 * 60_000 and arrival.reading.condition.water_deficit_ml == 1061
   expect day.steps[60..70].map(step => step.reading.water_drunk_ml)
     == List.filled_by(10, minute => 500 + 20 * minute)
   expect day.finish_ms == 100 * 60_000 and day.slowdowns.is_empty()
-  expect day.dry_spells == [dry("Well", minutes: (0, 60), metres: (0, 9000), 1075, :plan)]
+  expect day.dry_spells == [dry("Well", minutes: (0, 60), metres: (0, 9000), 1061, :plan)]
 }
 
 fn day_with_a_loaf() -> StageReport {
@@ -243,9 +243,9 @@ fn day_with_a_loaf() -> StageReport {
 test "food comes first, and a stomach that's full of it takes no water" {
   day = day_with_a_loaf()
   expect day.steps[0].reading.water_drunk_ml == 0
-  expect day.steps[29].reading.water_drunk_ml == 328 and day.steps[29].reading.eaten_kcal == 0
+  expect day.steps[29].reading.water_drunk_ml == 325 and day.steps[29].reading.eaten_kcal == 0
   expect day.steps[30].reading.eaten_kcal == 3000
-  expect day.finish_ms == 60 * 60_000 and day.end.water_drunk_ml == 328
+  expect day.finish_ms == 60 * 60_000 and day.end.water_drunk_ml == 325
   expect day.dry_spells.is_empty()
 }
 
@@ -296,12 +296,12 @@ test "running dry is put down to the plan just when there was a millilitre more 
     (2000, 350, DryBecause.ration),
   )
   expect dry_spells(water_ml, ration_ml)
-    == [dry("Well", minutes: (30, 60), metres: (3000, 6000), 407, because)]
+    == [dry("Well", minutes: (30, 60), metres: (3000, 6000), 402, because)]
 }
 
 test "a dry spell ends with the race" {
   expect dry_spells(350, cutoff_minutes: 45)
-    == [dry("Well", minutes: (30, 45), metres: (3000, 4500), 203, :plan)]
+    == [dry("Well", minutes: (30, 45), metres: (3000, 4500), 201, :plan)]
   expect dry_spells(0, cutoff_minutes: 0).is_empty()
 }
 
@@ -333,9 +333,9 @@ test "each checkpoint ends a dry spell, and water that's poured away is the plan
 
   report = run([stage, short_stage()], [StagePlan { ..easy_day(), legs }, easy_day()])
   expect report.stages[0].dry_spells == [
-    dry("Second", minutes: (30, 60), metres: (3000, 6000), 409, :plan),
-    dry("Third", minutes: (60, 100), metres: (6000, 9000), 419, :ration),
-    dry("Finish", minutes: (100, 180), metres: (9000, 9000), 127, :ration),
+    dry("Second", minutes: (30, 60), metres: (3000, 6000), 404, :plan),
+    dry("Third", minutes: (60, 100), metres: (6000, 9000), 413, :ration),
+    dry("Finish", minutes: (100, 180), metres: (9000, 9000), 125, :ration),
   ]
   expect report.stages[1].dry_spells.is_empty()
 }
@@ -448,10 +448,10 @@ test "a top-up ends a dry spell" {
   expect day.top_ups() == [(60 * 60_000, 350)]
   expect day.dry_spells == [
     dry("Well", minutes: (30, 60), metres: (0, 0), 34, :plan),
-    dry("Well", minutes: (90, 120), metres: (3000, 6000), 407, :plan),
+    dry("Well", minutes: (90, 120), metres: (3000, 6000), 402, :plan),
   ]
   expect resting_day(LegPlan { ..leg, tops_up: false }).dry_spells
-    == [dry("Well", minutes: (30, 120), metres: (0, 6000), 774, :plan)]
+    == [dry("Well", minutes: (30, 120), metres: (0, 6000), 765, :plan)]
 }
 
 test "another spell begins if a top-up leaves the bottles empty" {
@@ -459,7 +459,7 @@ test "another spell begins if a top-up leaves the bottles empty" {
   expect day.top_ups() == [(10 * 60_000, 0)]
   expect day.dry_spells == [
     dry("Well", minutes: (0, 10), metres: (0, 0), 9, :plan),
-    dry("Well", minutes: (10, 70), metres: (0, 6000), 740, :plan),
+    dry("Well", minutes: (10, 70), metres: (0, 6000), 731, :plan),
   ]
 }
 

@@ -372,8 +372,17 @@ fn Plain.burn(edit self, weather: Weather, ms: Int, work: Int, strain: Int) {
 
   air = @rates.air_kcal_per_hour_per_degree * ((weather.celsius - 35) * 1000 - rise)
   sun = @rates.full_sun_kcal_per_hour * weather.sun_watts
-  evaporated = sweat - sweat * weather.humidity_percent * weather.humidity_percent / 10_000
+
+  // The humidity of air at 35 °C with as much water in it, in hundredths of a percent.
+  at_35 = min(100 * weather.humidity_percent * holds(weather.celsius) / holds(35), 10_000)
+  evaporated = sweat - sweat * at_35 * at_35 / 100_000_000
   @heat = max(@heat + burned + (air + sun) * 1000 * ms / hour - evaporated * 580 / 1000, 0)
+}
+
+// The water in saturated air, in thousandths of a pascal.
+fn holds(celsius: Int) -> Int {
+  t = F64(celsius)
+  (610_940.0 * (17.625 * t / (243.04 + t)).exp()).round().to_int() else panic("it's finite")
 }
 
 fn Plain.digest(edit self, ms: Int, strain: Int) {

@@ -64,6 +64,7 @@ fn the_plans_with_set_speeds_keep_their_times() {
 #[test]
 fn effort_and_thirst_beat_the_steady_plan_but_empty_the_bottles() {
     let even = report("even");
+    assert_eq!(total_minutes(&even), 44 * 60 + 16);
     assert!(total_minutes(&even) < total_minutes(&report("steady")));
     assert!(even.stages.iter().all(|stage| stage.slowdowns.is_empty()));
 
