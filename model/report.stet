@@ -177,7 +177,11 @@ pub data DrySpell {
   to_metre: Int,
   // What the body lost meanwhile.
   water_lost_ml: Int,
+  // This speaks only of that checkpoint.
   because: DryBecause,
+  // The water that was passed up at this stage's checkpoints before that one. It's what was left of
+  // their rations after any top-up, and what was poured away there, but not spilled drops.
+  passed_up_earlier_ml: Int = 0,
 } where from_ms < to_ms
 
 pub data StageReport {

@@ -6,9 +6,9 @@ import ../model/heat { Celsius, SunWatts, Weather }
 import ../model/pack { Food }
 import ../model/plan { LegPlan, Plan, StagePlan }
 import ../model/rates { BodyRates }
-import ../model/report { StageReport }
+import ../model/report { DryBecause, StageReport }
 import ../model/route { Leg, Segment, Stage }
-import ../model/units { Percent }
+import ../model/units { Millilitres, Percent }
 
 const well = Checkpoint { name: "Well", ration_ml: 3000 }
 const ten_km = Segment { metres: 10_000, climb_mm: 0, ground_cost_percent: 100 }
@@ -99,4 +99,83 @@ test "air that's no warmer and holds no more water leaves the runner no hotter" 
   })
 
   expect rises[0] <= rises[1]
+}
+
+// Legs of 6 km, which take an hour each.
+fn rationed(rations_ml: [Millilitres]) -> Stage {
+  legs = rations_ml.map(ration_ml => Leg {
+    from: Checkpoint { ..well, ration_ml },
+    segments: [Segment { ..ten_km, metres: 6000 }],
+  })
+
+  Stage { ..track(1), legs }
+}
+
+fn asking_for(waters_ml: [Millilitres]) -> StagePlan {
+  legs = waters_ml.map(water_ml => LegPlan { water_ml, rest_minutes: 0, speeds: [6000] })
+  StagePlan { legs, drinking: :ml_per_hour(700) }
+}
+
+// Each dry spell's first and last minute, its cause, and the water that was passed up earlier.
+fn StageReport.spells(self) -> List<(Int, Int, DryBecause, Int)> {
+  @dry_spells.map(spell => {
+    (spell.from_ms / 60_000, spell.to_ms / 60_000, spell.because, spell.passed_up_earlier_ml)
+  })
+}
+
+test "a dry spell tells of the ration that was left at an earlier checkpoint" {
+  expect run(rationed([3000, 0]), asking_for([700, 3000])).spells() == [(60, 120, :ration, 2300)]
+  expect run(rationed([700, 0]), asking_for([700, 3000])).spells() == [(60, 120, :ration, 0)]
+  expect run(rationed([3000, 0]), asking_for([3000, 3000])).spells().is_empty()
+}
+
+test "what was left at a spell's own checkpoint shows in its cause, and counts in later spells" {
+  expect run(rationed([3000, 0]), asking_for([350, 3000])).spells()
+    == [(30, 60, :plan, 0), (60, 120, :ration, 2650)]
+}
+
+test "what a top-up took wasn't passed up" {
+  var plan = asking_for([700, 3000])
+  plan.legs[0] = LegPlan { ..plan.legs[0], rest_minutes: 30, tops_up: true }
+  expect run(rationed([3000, 0]), plan).spells() == [(90, 150, :ration, 1950)]
+}
+
+test "water that was poured away was passed up" {
+  expect run(rationed([3000, 500, 0]), asking_for([3000, 700, 3000])).spells()
+    == [(120, 180, :ration, 1600 + 500)]
+}
+
+fn spells_of_two_days(
+  camp_ml: Millilitres,
+  second: Stage,
+  plan: StagePlan,
+) -> List<List<(Int, Int, DryBecause, Int)>> {
+  first = Stage { ..rationed([3000]), finish: Checkpoint { ..well, ration_ml: camp_ml } }
+  stages: List<StagePlan> = [asking_for([700]), plan]
+  report = simulate([first, second], BodyRates {}, Plan { gear_grams: 6000, foods: [], stages })
+  report.stages.map(day => day.spells())
+}
+
+test "a spell in camp tells of its own stage's water, and the next day's doesn't" {
+  expect spells_of_two_days(camp_ml: 0, rationed([0]), asking_for([700]))
+    == [[(60, 780, :ration, 2300)], [(0, 60, :ration, 0)]]
+}
+
+test "what's left from camp, and poured away at the start, was passed up that day" {
+  // The runner has 2,593 ml left in the morning.
+  expect spells_of_two_days(camp_ml: 5000, rationed([100, 0]), asking_for([700, 700]))
+    == [[], [(60, 120, :ration, 2593 - 700 + 100)]]
+}
+
+// The first four legs take a minute each, in which the runner drinks 11⅔ ml.
+fn passed_up_in_minutes(rations_ml: [Millilitres], waters_ml: [Millilitres]) -> Int? {
+  var stage = rationed(rations_ml)
+  for edit leg in stage.legs[..4] { leg.segments[0].metres = 100 }
+  run(stage, asking_for(waters_ml)).dry_spells.last()?.passed_up_earlier_ml
+}
+
+test "each pouring is rounded down, and spilled drops don't count" {
+  // A third of a millilitre is lost at each of three checkpoints.
+  expect passed_up_in_minutes([100, 0, 0, 0, 0], [100, 80, 60, 40, 40]) == 3 * 8
+  expect passed_up_in_minutes([100, 12, 12, 12, 0], [100, 100, 100, 100, 100]) == 0
 }
