@@ -20,11 +20,13 @@ None.
 10. **Only to thirst.** Drinking to thirst on the course never gives me more water than I lack, and
     never fills my stomach to where it slows me.
 11. **Dry spells.** Whenever a step begins with empty bottles, I'm told so, and told truly whether I
-    could have carried more.
+    could have carried more from the last checkpoint.
 12. **Top-ups.** A top-up never leaves me with more than the leg asks for, or with less than I had.
 13. **No hidden water.** All the water that I take shows in the report, as a refill or a top-up.
 14. **Kinder air.** From the same state and in the same sun, a step in air that's no warmer and holds no
     more water never leaves me hotter.
+15. **Passed-up water.** A dry spell tells me of all the water that I passed up at its stage's earlier
+    checkpoints.
 
 ## Other rules
 - The runner begins rested, with full glycogen, an empty stomach and empty bottles.

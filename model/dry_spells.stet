@@ -6,6 +6,7 @@ import ./route { Stage }
 import ./rules {
   are_dry_steps, asks_too_little, begins_dry, brought_ml, ends_at, is_blamed_after_top_up,
   is_blamed_truly, is_timeline, is_topped_up_as_asked, is_wasted, is_within_rations,
+  tells_what_was_passed_up,
 }
 import ./units { Micrograms, micro }
 
@@ -25,6 +26,7 @@ pub fn find_dry_spells(
 
   claim are_dry_steps(result, start, splits, steps)
   claim every spell in result { is_blamed_truly(spell, stage, plan, start, splits, steps) }
+  claim every spell in result { tells_what_was_passed_up(spell, stage, start, splits, steps) }
 
   var spells = List<DrySpell>(), reached = 0, because = DryBecause.ration
   spec var left_at = 0  // The first step after the checkpoint that was last reached.

@@ -338,6 +338,48 @@ pub spec fn is_blamed_after_top_up(
   because is :ration or top_up.reading.water_ml == plan.legs[leg].water_ml
 }
 
+// **Passed-up water.** The spell gives all that the runner could have had at the checkpoints before
+// the last one that they reached, and didn't.
+pub spec fn tells_what_was_passed_up(
+  spell: DrySpell,
+  stage: Stage,
+  start: Reading,
+  splits: [Split],
+  steps: [Step],
+) -> Bool {
+  any k, split in splits {
+    split.elapsed_ms <= spell.from_ms
+      and (k + 1 == splits.size or spell.from_ms < splits[k + 1].elapsed_ms)
+      and spell.passed_up_earlier_ml == passed_up_before(k, stage, start, splits, steps)
+  }
+}
+
+pub spec fn passed_up_before(
+  checkpoint: Int,
+  stage: Stage,
+  start: Reading,
+  splits: [Split],
+  steps: [Step],
+) -> Int {
+  range_list(0, checkpoint).sum(k => forgone_ml(k, stage, start, splits, steps))
+}
+
+// What was brought to a leg's checkpoint and its ration, less what went into the bottles there.
+// Readings are rounded down, which leaves out the odd drops.
+pub spec fn forgone_ml(
+  leg: Int,
+  stage: Stage,
+  start: Reading,
+  splits: [Split],
+  steps: [Step],
+) -> Int {
+  if not (0 <= leg < min(splits.size, stage.legs.size)) { return 0 }
+  split = splits[leg]
+  arrival = steps.first_where(step => step.to_ms == split.elapsed_ms)?.reading else start
+  arrival.water_ml + stage.legs[leg].from.ration_ml
+    - (split.reading.water_ml + (split.top_up?.taken_ml else 0))
+}
+
 pub spec fn asks_too_little(stage: Stage, plan: StagePlan, leg: Int, brought_ml: Int) -> Bool {
   0 <= leg < min(stage.legs.size, plan.legs.size)
     and plan.legs[leg].water_ml + 1 <= brought_ml + stage.legs[leg].from.ration_ml
@@ -443,6 +485,7 @@ pub spec fn tells_of_dry_spells(day: StageReport, stage: Stage, plan: StagePlan)
     and is_filled_as_asked(stage, plan, day.start, day.splits, day.steps)
     and every spell in day.dry_spells {
       is_blamed_truly(spell, stage, plan, day.start, day.splits, day.steps)
+        and tells_what_was_passed_up(spell, stage, day.start, day.splits, day.steps)
     }
 }
 

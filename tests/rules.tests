@@ -28,6 +28,7 @@ fn audited(race: [Stage], rates: BodyRates, plan: Plan) -> Report {
     audit_steps(day, plan.stages[at], rates)
     audit_time(day, race[at], plan.stages[at])
     audit_dry_spells(day)
+    audit_passed_up(day, race[at])
     audit_missed_food(day, report.stages.get(at + 1))
     if at < report.stages.size - 1 {
       expect day.steps.last()?.to_ms == race[at].next_start_minutes * 60_000
@@ -209,6 +210,20 @@ fn audit_dry_spells(day: StageReport) {
     expect (before.water_ml == 0)
       == day.dry_spells.any(spell => spell.from_ms <= step.from_ms and step.to_ms <= spell.to_ms)
     before = step.reading
+  }
+}
+
+// All the water that there was before a spell's checkpoint was drunk, carried there, or passed up.
+// Under a millilitre goes astray at each filling, and in the rounding of the readings.
+fn audit_passed_up(day: StageReport, stage: Stage) {
+  for spell in day.dry_spells {
+    earlier = day.splits.count(split => split.elapsed_ms <= spell.from_ms) - 1
+    arrival = day.steps.first_where(step => step.to_ms == day.splits[earlier].elapsed_ms)?.reading
+      else day.start
+    there_was_ml = day.start.water_ml + stage.legs[..earlier].sum(leg => Int(leg.from.ration_ml))
+    used_ml = arrival.water_drunk_ml - day.start.water_drunk_ml + arrival.water_ml
+    fillings = earlier + day.splits[..earlier].count(split => split.top_up is not none)
+    expect -1 <= there_was_ml - used_ml - spell.passed_up_earlier_ml <= fillings + 1
   }
 }
 
