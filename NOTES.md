@@ -54,6 +54,9 @@ None.
 - A dry spell is put down to the plan if asking for more would have got the runner at least a millilitre
   more at the last checkpoint, before the spell began. That's what was then left of the ration, and what
   had been poured away or spilled there. Otherwise, and in camp, it's the ration.
+- A dry spell's `passed_up_earlier_ml` is what was left of the rations of its stage's earlier checkpoints,
+  after any top-up, and what was poured away there. Each pouring is rounded down, and spilled drops don't
+  count. A spell in camp counts every checkpoint before the finish, and earlier days never count.
 - Saturated air holds the water that Magnus's formula gives, at every temperature, and not just from 0
   to 50 °C.
 - Water that's absorbed beyond the deficit is passed, and can't be stored up.

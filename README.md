@@ -122,6 +122,9 @@ When you write a plan, or read its report:
   asking for more at the last checkpoint would have given more before the spell began, and otherwise to
   the `Ration`. That doesn't say that the extra would have lasted, or been worth its weight. A top-up
   ends a spell, so one checkpoint can have two, with different causes.
+- A spell's cause speaks only of its own checkpoint. Its `passed_up_earlier_ml` is the water that was left
+  or poured away at the stage's earlier ones, including what was left from camp. That water might not have
+  lasted until the spell.
 - A food is dry, and never counts as a drink. Enter a soup or a drink powder by its dry weight.
 - A menu may ask for more than was packed. The runner goes without, and the report says so.
 - The tightest limit takes all the blame for a slowdown. Its lost time isn't what lifting that limit
@@ -165,6 +168,8 @@ by the reading just before it, after any refill or top-up. In every report:
   more at that checkpoint before the spell began. Water that earlier checkpoints could have given doesn't
   count, and a spell in camp is always put down to the ration. One case is only tested: the blame after
   a top-up that just fills the bottles with the last of the ration.
+- **Passed-up water.** Each dry spell gives just what was left of the rations, and poured away, at its
+  stage's earlier checkpoints, in whole millilitres.
 - **No fresh start.** The race begins with a rested runner, and each later day begins with the very
   reading that the one before ended with. From a day's start, through its steps, to its end, lost water
   is owed until it's absorbed, and glycogen rises by no more than the food absorbed. That's to within

@@ -176,6 +176,7 @@ spec fn Day.may_go(self, activity: Activity) -> Bool {
 type Halt = missed_cutoff | stopped(Limit)
 
 pub fn run_day(edit runner: Runner, stage: Stage, plan: StagePlan, has_camp: Bool) -> StageReport {
+  proved require plan.legs.size == stage.legs.size
   proved require if has_camp { has_night(stage) }
 
   claim keeps_the_rules(result, stage, plan, runner.rates, runner.pack.packing())

@@ -6,7 +6,7 @@ import ./route { Stage }
 import ./rules {
   are_dry_steps, asks_too_little, begins_dry, brought_ml, ends_at, is_blamed_after_top_up,
   is_blamed_truly, is_timeline, is_topped_up_as_asked, is_wasted, is_within_rations,
-  tells_what_was_passed_up,
+  tells_what_was_passed_up, is_filled_as_asked, passed_up_before, forgone_ml,
 }
 import ./units { Micrograms, micro }
 
@@ -22,6 +22,8 @@ pub fn find_dry_spells(
 ) -> List<DrySpell> {
   proved require is_timeline(splits, steps) and is_within_rations(splits, stage)
   proved require is_topped_up_as_asked(stage, plan, splits, steps)
+  proved require is_filled_as_asked(stage, plan, start, splits, steps)
+  proved require plan.legs.size == stage.legs.size
   proved require is_wasted(wasted, stage, plan, start, splits, steps)
 
   claim are_dry_steps(result, start, splits, steps)
@@ -29,6 +31,7 @@ pub fn find_dry_spells(
   claim every spell in result { tells_what_was_passed_up(spell, stage, start, splits, steps) }
 
   var spells = List<DrySpell>(), reached = 0, because = DryBecause.ration
+  var passed_up_earlier_ml = 0, passed_up_here_ml = 0
   spec var left_at = 0  // The first step after the checkpoint that was last reached.
   for at, step in steps {
     invariant 0 <= reached <= splits.size and (reached == 0) == (at == 0)
@@ -60,10 +63,23 @@ pub fn find_dry_spells(
         }
     }
 
+    invariant every spell in spells { tells_what_was_passed_up(spell, stage, start, splits, steps) }
+    invariant passed_up_earlier_ml == passed_up_before(reached - 1, stage, start, splits, steps)
+    invariant passed_up_here_ml == forgone_ml(reached - 1, stage, start, splits, steps)
+
     arrival = if at == 0 { start } else { steps[at - 1].reading }
     is_refilled = reached < splits.size and splits[reached].elapsed_ms == step.from_ms
     if is_refilled {
       because = blame(stage, plan, checkpoint: reached, brought_ml: arrival.water_ml)
+      passed_up_earlier_ml += passed_up_here_ml
+      passed_up_here_ml = passed_up(stage, reached, splits[reached], brought_ml: arrival.water_ml)
+      prove passed_up_here_ml == forgone_ml(reached, stage, start, splits, steps) by {
+        prove ends_at(steps[..at]) == step.from_ms
+        prove arrival.water_ml == brought_ml(start, steps, at)
+        prove arrival
+          == (steps.first_where(other => other.to_ms == step.from_ms)?.reading else start)
+      }
+
       reached += 1
       spec left_at = at
     }
@@ -94,6 +110,7 @@ pub fn find_dry_spells(
         to_metre: step.to_metre,
         water_lost_ml,
         because,
+        passed_up_earlier_ml,
       })
     }
   }
@@ -106,4 +123,12 @@ fn blame(stage: Stage, plan: StagePlan, checkpoint: Size, brought_ml: Int) -> Dr
   // At the finish, the runner keeps all that there is.
   leg = stage.legs.get(checkpoint) else return :ration
   if brought_ml + leg.from.ration_ml > plan.legs[checkpoint].water_ml { :plan } else { :ration }
+}
+
+// What was left of a checkpoint's ration, and what was poured away there. This goes by whole
+// millilitres, and not by `wasted`, where spilled drops could add up to one.
+fn passed_up(stage: Stage, checkpoint: Size, split: Split, brought_ml: Int) -> Int {
+  leg = stage.legs.get(checkpoint) else return 0
+  poured_ml = max(brought_ml - split.reading.water_ml, 0)
+  leg.from.ration_ml - split.refill_ml - (split.top_up?.taken_ml else 0) + poured_ml
 }

@@ -181,7 +181,7 @@ pub data DrySpell {
   because: DryBecause,
   // The water that was passed up at this stage's checkpoints before that one. It's what was left of
   // their rations after any top-up, and what was poured away there, but not spilled drops.
-  passed_up_earlier_ml: Int = 0,
+  passed_up_earlier_ml: Int,
 } where from_ms < to_ms
 
 pub data StageReport {

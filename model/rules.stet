@@ -347,6 +347,7 @@ pub spec fn tells_what_was_passed_up(
   splits: [Split],
   steps: [Step],
 ) -> Bool {
+  opaque
   any k, split in splits {
     split.elapsed_ms <= spell.from_ms
       and (k + 1 == splits.size or spell.from_ms < splits[k + 1].elapsed_ms)
@@ -373,10 +374,12 @@ pub spec fn forgone_ml(
   splits: [Split],
   steps: [Step],
 ) -> Int {
+  opaque
   if not (0 <= leg < min(splits.size, stage.legs.size)) { return 0 }
   split = splits[leg]
   arrival = steps.first_where(step => step.to_ms == split.elapsed_ms)?.reading else start
-  arrival.water_ml + stage.legs[leg].from.ration_ml
+  arrival.water_ml
+    + stage.legs[leg].from.ration_ml
     - (split.reading.water_ml + (split.top_up?.taken_ml else 0))
 }
 
@@ -386,7 +389,8 @@ pub spec fn asks_too_little(stage: Stage, plan: StagePlan, leg: Int, brought_ml:
 }
 
 // Whatever the plan asks for, the runner gets, as far as what they brought and the ration go. So
-// asking for more would have helped just where the plan `asks_too_little`.
+// asking for more would have helped just where the plan `asks_too_little`. They take no more of the
+// ration than that needs.
 pub spec fn is_filled_as_asked(
   stage: Stage,
   plan: StagePlan,
@@ -397,8 +401,12 @@ pub spec fn is_filled_as_asked(
   every k in 0..min(splits.size, min(stage.legs.size, plan.legs.size)) {
     every i in 0..=steps.size {
       if ends_at(steps[..i]) == splits[k].elapsed_ms {
-        splits[k].reading.water_ml
-          == min(plan.legs[k].water_ml, brought_ml(start, steps, i) + stage.legs[k].from.ration_ml)
+        splits[k].reading.water_ml == min(
+          plan.legs[k].water_ml,
+          brought_ml(start, steps, i) + stage.legs[k].from.ration_ml,
+        )
+          and splits[k].refill_ml
+            == max(splits[k].reading.water_ml - brought_ml(start, steps, i), 0)
       }
     }
   }

@@ -265,6 +265,7 @@ fn dry(
   metres: (Int, Int),
   water_lost_ml: Int,
   because: DryBecause,
+  passed_up_earlier_ml: Int = 0,
 ) -> DrySpell {
   DrySpell {
     checkpoint,
@@ -274,6 +275,7 @@ fn dry(
     to_metre: metres.1,
     water_lost_ml,
     because,
+    passed_up_earlier_ml,
   }
 }
 
@@ -333,9 +335,23 @@ test "each checkpoint ends a dry spell, and water that's poured away is the plan
 
   report = run([stage, short_stage()], [StagePlan { ..easy_day(), legs }, easy_day()])
   expect report.stages[0].dry_spells == [
-    dry("Second", minutes: (30, 60), metres: (3000, 6000), 404, :plan),
-    dry("Third", minutes: (60, 100), metres: (6000, 9000), 413, :ration),
-    dry("Finish", minutes: (100, 180), metres: (9000, 9000), 125, :ration),
+    dry("Second", minutes: (30, 60), metres: (3000, 6000), 404, :plan, passed_up_earlier_ml: 1000),
+    dry(
+      "Third",
+      minutes: (60, 100),
+      metres: (6000, 9000),
+      413,
+      :ration,
+      passed_up_earlier_ml: 2650,
+    ),
+    dry(
+      "Finish",
+      minutes: (100, 180),
+      metres: (9000, 9000),
+      125,
+      :ration,
+      passed_up_earlier_ml: 2650,
+    ),
   ]
   expect report.stages[1].dry_spells.is_empty()
 }

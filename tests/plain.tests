@@ -50,6 +50,8 @@ type Log {
   // to.
   dry: (DrySpell, Int)? = none,
   dry_because: DryBecause = :ration,
+  // For each checkpoint so far, what's been left of its ration or poured away there.
+  unused_ml: List<Int> = [],
 }
 
 type Over { outcome: Outcome }
@@ -179,7 +181,9 @@ fn Plain.refill(edit self, edit log: Log, checkpoint: Checkpoint, wanted_ml: Int
 
   @taken_ml += refill_ml
   @bottles += refill_ml * million
-  if wanted_ml is some(ml) { @bottles = min(@bottles, ml * million) }
+  poured = if wanted_ml is some(ml) { max(@bottles - ml * million, 0) } else { 0 }
+  @bottles -= poured
+  log.unused_ml.push(checkpoint.ration_ml - refill_ml + poured / million)
   log.dry_because = if most - @bottles >= million { :plan } else { :ration }
 
   log.report.splits.push(Split {
@@ -204,6 +208,7 @@ fn Plain.top_up(edit self, edit log: Log, checkpoint: Checkpoint, wanted_ml: Int
   gained = min(taken_ml * million, wanted_ml * million - @bottles)
   @taken_ml += taken_ml
   @bottles += gained
+  log.unused_ml[log.unused_ml.size - 1] -= taken_ml
   split.top_up = TopUp { elapsed_ms: log.now, taken_ml, reading: @reading() }
   log.dry_because = if passed_up - gained >= million { :plan } else { :ration }
 }
@@ -218,6 +223,7 @@ fn Plain.check_bottles(self, edit log: Log) {
     to_metre: 0,
     water_lost_ml: 0,
     because: log.dry_because,
+    passed_up_earlier_ml: log.unused_ml[..log.unused_ml.size - 1].sum(),
   }
 
   log.dry = (spell, @lost / million)
