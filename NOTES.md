@@ -57,6 +57,7 @@ None.
 - A dry spell's `passed_up_earlier_ml` is what was left of the rations of its stage's earlier checkpoints,
   after any top-up, and what was poured away there. Each pouring is rounded down, and spilled drops don't
   count. A spell in camp counts every checkpoint before the finish, and earlier days never count.
+- The demo gives that amount whenever it isn't 0, whatever the spell is put down to.
 - Saturated air holds the water that Magnus's formula gives, at every temperature, and not just from 0
   to 50 °C.
 - Water that's absorbed beyond the deficit is passed, and can't be stored up.

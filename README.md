@@ -25,7 +25,7 @@ The `even` runner keeps to 55% of full effort and drinks to thirst. They finish 
 slowdown, but their details show where the bottles run dry:
 
     Dry after CP1, 3:46 to 4:08 and 18.7 to 20.0 km, losing 435 ml: could have carried more
-    Dry after CP2, 5:43 to 6:03 and 29.2 to 31.0 km, losing 430 ml: no more to be had
+    Dry after CP2, 5:43 to 6:03 and 29.2 to 31.0 km, losing 430 ml: no more to be had there, with 453 ml passed up earlier
 
 ## Call it
 Add `stet_stagerace = { path = "dist/rust" }` to your dependencies. There's one function, `simulate`.

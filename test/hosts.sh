@@ -20,4 +20,5 @@ details=$(cargo run --offline --quiet even)
 echo "$details" | grep -F \
   "Dry after CP1, 3:46 to 4:08 and 18.7 to 20.0 km, losing 435 ml: could have carried more"
 echo "$details" | grep -F \
-  "Dry after CP2, 5:43 to 6:03 and 29.2 to 31.0 km, losing 430 ml: no more to be had"
+  "Dry after CP2, 5:43 to 6:03 and 29.2 to 31.0 km, losing 430 ml: no more to be had there, \
+with 453 ml passed up earlier"

@@ -1,7 +1,7 @@
 //! Prints reports as text.
 
 use std::collections::BTreeMap;
-use stet_stagerace::{DryBecause, Limit, Outcome, Report, StageReport};
+use stet_stagerace::{DryBecause, DrySpell, Limit, Outcome, Report, StageReport};
 
 /// A line for each stage, with the time that each limit cost.
 pub fn summary(name: &str, report: &Report) {
@@ -69,10 +69,7 @@ pub fn detail(stage: &StageReport) {
             km(spell.from_metre),
             km(spell.to_metre),
             spell.water_lost_ml,
-            match spell.because {
-                DryBecause::Plan => "could have carried more",
-                DryBecause::Ration => "no more to be had",
-            },
+            why_dry(spell),
         );
     }
 
@@ -85,6 +82,17 @@ pub fn detail(stage: &StageReport) {
         );
     }
     println!();
+}
+
+pub fn why_dry(spell: &DrySpell) -> String {
+    let cause = match spell.because {
+        DryBecause::Plan => "could have carried more",
+        DryBecause::Ration => "no more to be had",
+    };
+    match spell.passed_up_earlier_ml {
+        0 => cause.into(),
+        ml => format!("{cause} there, with {ml} ml passed up earlier"),
+    }
 }
 
 fn losses(stage: &StageReport) -> BTreeMap<Limit, i64> {

@@ -1,4 +1,4 @@
-use crate::{plans::plans, route::race};
+use crate::{plans::plans, print, route::race};
 use stet_stagerace::{
     simulate, stet, BadPlan, BodyRates, DryBecause, Limit, MissedBecause, Outcome, Plan, Report,
     Segment, Stage,
@@ -73,6 +73,23 @@ fn effort_and_thirst_beat_the_steady_plan_but_empty_the_bottles() {
     assert_eq!(
         spells,
         [("CP1", DryBecause::Plan), ("CP2", DryBecause::Ration)]
+    );
+}
+
+#[test]
+fn no_more_to_be_had_stands_alone_only_if_nothing_was_passed_up() {
+    let reason = |ration_ml| {
+        let (mut race, mut plan) = (race(), plan("even"));
+        race[0].legs[0].from.ration_ml = ration_ml;
+        race[0].legs[1].from.ration_ml = 0;
+        plan.stages[0].legs[0].water_ml = 700;
+        let spells = run(&race, &plan).unwrap().stages.remove(0).dry_spells;
+        print::why_dry(spells.iter().find(|dry| dry.checkpoint == "CP1").unwrap())
+    };
+    assert_eq!(reason(700), "no more to be had");
+    assert_eq!(
+        reason(3000),
+        "no more to be had there, with 2300 ml passed up earlier"
     );
 }
 
