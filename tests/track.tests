@@ -5,10 +5,10 @@ import ../model/bottles { Checkpoint }
 import ../model/heat { Celsius, SunWatts, Weather }
 import ../model/pack { Food }
 import ../model/plan { LegPlan, Plan, StagePlan }
-import ../model/rates { BodyRates }
+import ../model/rates { BodyRates, Tolerance }
 import ../model/report { DryBecause, StageReport }
 import ../model/route { Leg, Segment, Stage }
-import ../model/units { Millilitres, Percent }
+import ../model/units { Millilitres, Minutes, Percent }
 
 const well = Checkpoint { name: "Well", ration_ml: 3000 }
 const ten_km = Segment { metres: 10_000, climb_mm: 0, ground_cost_percent: 100 }
@@ -178,4 +178,81 @@ test "each pouring is rounded down, and spilled drops don't count" {
   // A third of a millilitre is lost at each of three checkpoints.
   expect passed_up_in_minutes([100, 0, 0, 0, 0], [100, 80, 60, 40, 40]) == 3 * 8
   expect passed_up_in_minutes([100, 12, 12, 12, 0], [100, 100, 100, 100, 100]) == 0
+}
+
+fn snacking(snack_every_minutes: Minutes) -> StageReport {
+  dates = Food { name: "dates", grams: 45, kcal: 130, carb_percent: 95, portions: 72 }
+  plan = StagePlan { ..to_thirst(6), snacks: List.filled(72, dates.name), snack_every_minutes }
+  run(track(6, air(sun_watts: 800)), plan, [dates])
+}
+
+test "a runner who's stopped for water with full bottles is told that food was in the way" {
+  often = snacking(10)
+  expect often.outcome == :stopped(:water) and often.ended_at() == (558, 43_192)
+  expect often.end.water_ml == 3000 and often.food_blocked_drinking_ms == 378 * 60_000
+
+  seldom = snacking(20)
+  expect seldom.finish_ms == 600 * 60_000 and seldom.food_blocked_drinking_ms == 0
+}
+
+const loaf = Food { name: "loaf", grams: 600, kcal: 600, carb_percent: 50, portions: 1 }
+
+fn loaf_at(minute: Minutes, water_ml: Millilitres = 3000) -> StagePlan {
+  StagePlan {
+    ..asking_for([water_ml]),
+    drinking: :to_thirst,
+    snacks: [loaf.name],
+    snack_every_minutes: minute,
+  }
+}
+
+test "food keeps a runner from drinking for as long as it alone fills the stomach" {
+  day = run(track(1), loaf_at(30), [loaf])
+  expect day.food_blocked_drinking_ms == 21 * 60_000
+
+  drunk_ml = day.steps.map(step => step.reading.water_drunk_ml)
+  expect drunk_ml[28] < drunk_ml[29] == drunk_ml[50] and drunk_ml[50] < drunk_ml[51]
+}
+
+test "it isn't to blame with empty bottles, or for a runner who drinks steadily" {
+  plan = each(loaf_at(30, water_ml: 0), StagePlan { ..loaf_at(30), drinking: :ml_per_hour(700) })
+  expect run(track(1), plan, [loaf]).food_blocked_drinking_ms == 0
+}
+
+test "a rest counts, once the runner lacks a millilitre, and so does part of a minute" {
+  // This runner loses a quarter of a millilitre a minute, and the loaf never leaves their stomach.
+  rates = BodyRates {
+    max_sweat_ml_per_hour: 0,
+    resting_ml_per_hour: 15,
+    gut_kcal_per_hour: 0,
+    stomach_ml: Tolerance { slows_at: loaf.grams, stops_at: 1500 },
+  }
+
+  var stage = track(1), plan = loaf_at(0)
+  stage.legs[0].segments[0].metres = 150
+  plan.legs[0].rest_minutes = 10
+  expect run(stage, plan, [loaf], rates).food_blocked_drinking_ms == (10 - 4) * 60_000 + 90_000
+  expect run(stage, plan, [Food { ..loaf, grams: 599 }], rates).food_blocked_drinking_ms == 0
+
+  // No step is taken at the cutoff.
+  stage.cutoff_minutes = 7
+  expect run(stage, plan, [loaf], rates).food_blocked_drinking_ms == (7 - 4) * 60_000
+}
+
+test "a stomach that never has room to drink is only put down to food that takes up some" {
+  rates = BodyRates { stomach_ml: Tolerance { slows_at: 0, stops_at: 1500 } }
+  expect run(track(1), to_thirst(1), [], rates).food_blocked_drinking_ms == 0
+  expect run(track(1), loaf_at(30), [Food { ..loaf, grams: 0 }], rates).food_blocked_drinking_ms
+    == 0
+  expect run(track(1), loaf_at(30), [Food { ..loaf, grams: 1 }], rates).food_blocked_drinking_ms
+    == 70 * 60_000
+}
+
+test "camp doesn't count, and each stage counts its own time" {
+  first = StagePlan { ..loaf_at(30), camp_meals: [loaf.name] }
+  foods: List<Food> = [Food { ..loaf, portions: 2 }]
+  plan = Plan { gear_grams: 6000, foods, stages: [first, to_thirst(1)] }
+  days = simulate([track(1), track(1)], BodyRates {}, plan).stages
+  expect days[0].end.eaten_kcal == 2 * loaf.kcal
+  expect days.map(day => day.food_blocked_drinking_ms) == [21 * 60_000, 0]
 }
