@@ -27,6 +27,8 @@ None.
     more water never leaves me hotter.
 15. **Passed-up water.** A dry spell tells me of all the water that I passed up at its stage's earlier
     checkpoints.
+16. **Food in the way.** Whenever food alone keeps me from drinking to thirst on the course, the report
+    counts that time.
 
 ## Other rules
 - The runner begins rested, with full glycogen, an empty stomach and empty bottles.

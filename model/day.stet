@@ -52,6 +52,7 @@ type Day {
   // For each split, the water that was poured away or spilled there. Readings round the drops off.
   wasted: List<Micrograms> = [],
   steps: List<Step> = [],
+  food_blocked_drinking_ms: Int = 0,
 }
   // What the methods leave alone.
   claim every method {
@@ -89,6 +90,11 @@ type Day {
   claim is_timeline(@splits, @steps)
   claim is_filled_as_asked(@stage, @plan, @start, @splits, @steps)
   claim is_wasted(@wasted, @stage, @plan, @start, @splits, @steps)
+  // **Food in the way.** It only counts on the course, and is never taken back.
+  claim every method { @food_blocked_drinking_ms >= old @food_blocked_drinking_ms }
+  claim every method except [run, run_leg, rest, run_segment, step_on_course] {
+    @food_blocked_drinking_ms == old @food_blocked_drinking_ms
+  }
   // **Named slowdowns.**
   claim is_all_paced(@splits, @steps, @stage, @plan, @runner.rates)
   // **No fresh start.**
@@ -208,6 +214,7 @@ pub fn run_day(edit runner: Runner, stage: Stage, plan: StagePlan, has_camp: Boo
     splits: day.splits,
     slowdowns: find_slowdowns(day.steps),
     dry_spells,
+    food_blocked_drinking_ms: day.food_blocked_drinking_ms,
     missed_food: day.menu.missed_by(day.now_ms, runner.pack),
     start: day.start,
     end: Reading.of(runner),
@@ -491,6 +498,28 @@ fn Day.step_on_course(
         drunk == max(min(sip, was.rates.stomach_ml.slows_at * micro - filled), 0)
       }
     }
+  }
+
+  // **Food in the way.** This goes for a step that ends the race too.
+  spec wants_a_drink = (old @plan).drinking is :to_thirst
+    and was.bottles.water >= 1_000_000
+    and was.body.water_deficit - was.stomach.contents.water >= 1_000_000
+  claim {
+    food = was.stomach.contents.solids + (was.pack.food_grams() - @runner.pack.food_grams()) * micro
+    is_blocked = wants_a_drink and food > 0 and food >= was.rates.stomach_ml.slows_at * micro
+    @food_blocked_drinking_ms - old @food_blocked_drinking_ms
+      == if is_blocked { @now_ms - old @now_ms } else { 0 }
+  }
+
+  // Time that's counted is time without a drink. And a runner who goes without has it counted,
+  // unless there was water in their stomach, or it never has room to drink.
+  claim if @food_blocked_drinking_ms > old @food_blocked_drinking_ms {
+    @runner.bottles.drunk == was.bottles.drunk
+  }
+
+  claim if wants_a_drink and was.stomach.contents.water == 0 and was.rates.stomach_ml.slows_at > 0 {
+    @runner.bottles.drunk > was.bottles.drunk
+      or @food_blocked_drinking_ms - old @food_blocked_drinking_ms == @now_ms - old @now_ms
   }
 
   if @now_ms >= @stage.cutoff_minutes * minute_ms { fail Halt.missed_cutoff }

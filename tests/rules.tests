@@ -29,6 +29,7 @@ fn audited(race: [Stage], rates: BodyRates, plan: Plan) -> Report {
     audit_time(day, race[at], plan.stages[at])
     audit_dry_spells(day)
     audit_passed_up(day, race[at])
+    audit_food_in_the_way(day, plan.stages[at], rates)
     audit_missed_food(day, report.stages.get(at + 1))
     if at < report.stages.size - 1 {
       expect day.steps.last()?.to_ms == race[at].next_start_minutes * 60_000
@@ -226,6 +227,29 @@ fn audit_passed_up(day: StageReport, stage: Stage) {
     expect -1 <= there_was_ml - used_ml - spell.passed_up_earlier_ml <= fillings + 1
   }
 }
+
+// The time is at least that of the steps in which the runner was surely thirsty and full of food,
+// and at most that of the steps in which they had water and drank none.
+fn audit_food_in_the_way(day: StageReport, plan: StagePlan, rates: BodyRates) {
+  var before = day.start, least_ms = 0, most_ms = 0
+  for step in day.steps {
+    before = filled_at(day, step.from_ms) else before
+    after = step.reading
+    if plan.drinking is :to_thirst and step.activity is not :in_camp and before.water_ml > 0 {
+      is_thirsty = before.condition.water_deficit_ml - stomach_water_ml(before) > 1
+      is_full = after.condition.stomach_ml - stomach_water_ml(after) > rates.stomach_ml.slows_at
+      if is_thirsty and is_full { least_ms += step.to_ms - step.from_ms }
+      if after.water_drunk_ml == before.water_drunk_ml { most_ms += step.to_ms - step.from_ms }
+    }
+
+    before = after
+  }
+
+  expect least_ms <= day.food_blocked_drinking_ms <= most_ms
+}
+
+// This is within a millilitre.
+fn stomach_water_ml(reading: Reading) -> Int { reading.water_drunk_ml - reading.water_absorbed_ml }
 
 // A report lists the pack where the snacks end, at the finish, and where the meals do, at the next
 // start line. A day that's cut short has no such list.
