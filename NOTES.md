@@ -50,6 +50,10 @@ None.
   stopped in it, even on its last step. A rest that ends exactly at the cutoff has its top-up.
 - A runner who drinks to thirst on the course does so as each step begins, after any food. They drink
   their deficit less the water in their stomach, but only up to its `slows_at`, food included.
+- A step counts in full toward its stage's `food_blocked_drinking_ms` if the runner is drinking to thirst on
+  the course, running or resting, and as it begins, after any snack: the bottles hold a millilitre; they
+  lack a millilitre beyond the water in the stomach; and food alone fills the stomach to its `slows_at`
+  or beyond. Food that weighs nothing never counts, even if `slows_at` is 0.
 - Camp is in the shade, and there the runner drinks to thirst, as fast as the stomach can pass it on.
 - A dry spell is made of steps that begin with under a millilitre in the bottles, after any refill or
   top-up. Every checkpoint and every top-up ends one, even if it gives no water.

@@ -118,6 +118,10 @@ When you write a plan, or read its report:
 - `Drinking::ToThirst` drinks the water deficit, less the water in the stomach, and stops where the
   stomach would slow the runner. Food may still fill it further. A portion that only fits in an emptier
   stomach than that may wait until the thirst eases. Camp is the same either way.
+- Food that alone fills the stomach that far leaves no room to drink to thirst, so a runner can be slowed
+  or stopped by `Water` with full bottles. A stage's `food_blocked_drinking_ms` is how long that went on,
+  while they had water and lacked it. It calls for fewer or lighter snacks. Camp and steady drinking
+  never count.
 - A dry spell is a stretch with less than a millilitre in the bottles. It's put down to the `Plan` if
   asking for more at the last checkpoint would have given more before the spell began, and otherwise to
   the `Ration`. That doesn't say that the extra would have lasted, or been worth its weight. A top-up
@@ -196,6 +200,9 @@ These are proved of the model's parts:
 - **Only to thirst.** Drinking to thirst on the course takes the deficit, less the water in the stomach.
   It stops when the bottles are empty, or when the stomach reaches its `slows_at`, food included. After
   such a drink, the stomach holds no more water than the body lacks, and still allows full effort.
+- **Food in the way.** A step on the course is counted in full just when the runner drinks to thirst, has
+  a millilitre and lacks one, and food alone fills the stomach to its `slows_at`. Nothing is drunk in such
+  a step. Camp adds nothing, and the count never falls. That the report gives the sum is only tested.
 - **Missed food.** Each day, the portions eaten and those reported as missed add up to the number that
   fell due. All of a camp's meals fall due if it lasts until the next start. A missed portion is
   `NoneLeft` just when the pack has none of its food as its stage, or its camp, ends.

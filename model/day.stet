@@ -527,7 +527,10 @@ fn Day.step_on_course(
   @menu.serve(edit @runner, @now_ms)
   match @plan.drinking {
     :ml_per_hour(rate) => @runner.drink(in_step(rate * micro, ms))
-    :to_thirst => @runner.drink_to_thirst()
+    :to_thirst => {
+      if @runner.is_too_full_of_food_to_drink() { @food_blocked_drinking_ms += ms }
+      @runner.drink_to_thirst()
+    }
   }
 
   @step(activity, ms, @weather(), distance, work)

@@ -194,7 +194,7 @@ pub data StageReport {
   slowdowns: List<Slowdown>,
   dry_spells: List<DrySpell>,
   // How long food alone left no room to drink to thirst on the course, with water at hand.
-  food_blocked_drinking_ms: Int = 0,
+  food_blocked_drinking_ms: Int,
   missed_food: List<MissedFood>,
   // The runner on coming to the start line.
   start: Reading,

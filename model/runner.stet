@@ -143,6 +143,15 @@ pub fn Runner.drink_to_thirst(edit self) {
   @drink(min(@thirst(), comfortable_room))
 }
 
+// The runner is thirsty and has water, but food alone leaves `drink_to_thirst` no room.
+pub fn Runner.is_too_full_of_food_to_drink(self) -> Bool {
+  food = @stomach.contents.solids
+  food > 0
+    and food >= @rates.stomach_ml.slows_at * micro
+    and @thirst() >= micro
+    and @bottles.water >= micro
+}
+
 pub type Bite = eaten | no_room | none_left
 
 pub fn Runner.eat(edit self, name: Str) -> Bite {

@@ -70,6 +70,7 @@ pub fn plain_stages(race: [Stage], rates: BodyRates, plan: Plan) -> List<StageRe
         splits: [],
         slowdowns: [],
         dry_spells: [],
+        food_blocked_drinking_ms: 0,
         missed_food: [],
         start,
         end: start,
@@ -144,6 +145,11 @@ fn Plain.prepare(edit self, edit log: Log, stage: Stage, plan: StagePlan, ms: In
   if plan.drinking is :ml_per_hour(rate) {
     @drink(rate * million * ms / hour)
   } else {
+    is_full = @gut_solids >= max(@rates.stomach_ml.slows_at * million, 1)
+    if is_full and min(@bottles, @deficit - @gut_water) >= million {
+      log.report.food_blocked_drinking_ms += ms
+    }
+
     below_slowing = @rates.stomach_ml.slows_at * million - @gut_water - @gut_solids
     if @deficit > @gut_water and below_slowing > 0 {
       @drink(min(@deficit - @gut_water, below_slowing))
