@@ -3,7 +3,7 @@
 use std::collections::BTreeMap;
 use stet_stagerace::{DryBecause, DrySpell, Limit, Outcome, Report, StageReport};
 
-/// A line for each stage, with the time that each limit cost.
+/// A line for each stage, with the time that each limit cost, and any that food blocked drinking.
 pub fn summary(name: &str, report: &Report) {
     let total_ms = report
         .stages
@@ -17,18 +17,26 @@ pub fn summary(name: &str, report: &Report) {
     }
 
     for stage in &report.stages {
-        let time = stage.finish_ms.map_or("out".into(), clock);
-        let glycogen = stage.start.condition.glycogen_kcal;
-        print!(
-            "  {:<7}{time:>6}  began with {glycogen:>4} kcal",
-            stage.name
-        );
-        for (limit, ms) in losses(stage) {
-            print!("  {limit:?} +{}", loss(ms));
-        }
-        println!();
+        println!("{}", stage_line(stage));
     }
     println!();
+}
+
+pub fn stage_line(stage: &StageReport) -> String {
+    let time = stage.finish_ms.map_or("out".into(), clock);
+    let glycogen = stage.start.condition.glycogen_kcal;
+    let mut line = format!(
+        "  {:<7}{time:>6}  began with {glycogen:>4} kcal",
+        stage.name
+    );
+    for (limit, ms) in losses(stage) {
+        line += &format!("  {limit:?} +{}", loss(ms));
+    }
+    if stage.food_blocked_drinking_ms > 0 {
+        let blocked = loss(stage.food_blocked_drinking_ms);
+        line += &format!("  food blocked drinking for {blocked}");
+    }
+    line
 }
 
 /// A stage's splits, pack contents, slowdowns, dry spells and missed food.

@@ -94,6 +94,28 @@ fn no_more_to_be_had_stands_alone_only_if_nothing_was_passed_up() {
 }
 
 #[test]
+fn a_summary_line_tells_of_food_that_blocked_drinking_unless_there_was_none() {
+    let mut first = report("even").stages.remove(0);
+    let plain = "  Plains   6:03  began with 2000 kcal";
+    assert_eq!(print::stage_line(&first), plain);
+
+    first.food_blocked_drinking_ms = 21 * 60_000;
+    assert_eq!(
+        print::stage_line(&first),
+        format!("{plain}  food blocked drinking for 21.0 min")
+    );
+}
+
+#[test]
+fn snacking_too_often_blocks_drinking() {
+    let mut plan = plan("even");
+    plan.stages[0].snacks = vec!["dates".into(); 50];
+    plan.stages[0].snack_every_minutes = 5;
+    let first = run(&race(), &plan).unwrap().stages.remove(0);
+    assert!(first.food_blocked_drinking_ms > 60 * 60_000);
+}
+
+#[test]
 fn a_top_up_after_sitting_out_the_heat_refills_as_far_as_the_ration_goes() {
     let sit_out = |ration_ml, tops_up| {
         let (mut race, mut plan) = (race(), plan("even"));
