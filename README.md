@@ -111,6 +111,7 @@ When you write a plan, or read its report:
 - Bottles are filled on arrival at a checkpoint, so a leg's water has to cover its rest too, unless the
   leg `tops_up`. Then they're filled back up to its `water_ml` as the rest ends. The split still shows
   the arrival, and its `top_up` gives the time, the water taken and the reading just after.
+- A rest at a checkpoint is in the sun. Only camp is in the shade.
 - A refill and its top-up share the checkpoint's one ration. So a top-up gets nothing if the refill took
   it all, and it may be reported with 0 ml.
 - On a leg with an `effort_percent`, the speeds are top speeds. Easing off for sand, a climb or a heavy
@@ -130,6 +131,8 @@ When you write a plan, or read its report:
   or poured away at the stage's earlier ones, including what was left from camp. That water might not have
   lasted until the spell.
 - A food is dry, and never counts as a drink. Enter a soup or a drink powder by its dry weight.
+- Food helps only through glycogen. So at an effort that fat alone can pay for, carrying no food looks
+  best. That's a gap in the model, and not advice.
 - A menu may ask for more than was packed. The runner goes without, and the report says so.
 - The tightest limit takes all the blame for a slowdown. Its lost time isn't what lifting that limit
   would save, since the next tightest may then hold the runner back.
