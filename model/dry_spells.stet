@@ -40,6 +40,8 @@ pub fn find_dry_spells(
     }
 
     invariant every spell in spells { spell.to_ms <= ends_at(steps[..at]) }
+
+    // So a spell that's added or lengthened keeps them in order.
     invariant every j in 0..spells.size {
       every i in 0..j { spells[i].to_ms <= spells[j].from_ms }
     }

@@ -74,6 +74,5 @@ pub proof fn drier_air_cools_no_less(sweat: Micrograms, drier: Weather, damper: 
 
   claim shed_by_sweat(sweat, drier) >= shed_by_sweat(sweat, damper)
 
-  prove dampness(drier) <= dampness(damper)
   prove dampness(drier) * dampness(drier) <= dampness(damper) * dampness(damper)
 }
