@@ -4,9 +4,9 @@ import ./plan { StagePlan }
 import ./report { DryBecause, DrySpell, Reading, Split, Step }
 import ./route { Stage }
 import ./rules {
-  are_dry_steps, asks_too_little, begins_dry, brought_ml, ends_at, is_blamed_after_top_up,
-  is_blamed_truly, is_timeline, is_topped_up_as_asked, is_wasted, is_within_rations,
-  tells_what_was_passed_up, is_filled_as_asked, passed_up_before, forgone_ml,
+  are_dry_steps, asks_too_little, begins_dry, brought_ml, ends_at, forgone_ml,
+  is_blamed_after_top_up, is_blamed_truly, is_filled_as_asked, is_timeline, is_topped_up_as_asked,
+  is_wasted, is_within_rations, passed_up_before, tells_what_was_passed_up,
 }
 import ./units { Micrograms, micro }
 
