@@ -6,29 +6,27 @@ None.
 ## Rules that must always hold
 1. **Stomach first.** Nothing that I eat or drink helps me until it has left my stomach.
 2. **Only what's packed.** I never eat anything that I didn't pack.
-3. **Rations.** I get water only at checkpoints, and never more than their ration, counting a refill
-   and a top-up together.
-4. **Named slowdowns.** Whenever I'm slower than I planned, I'm told which limit caused it.
-5. **No fresh start.** What I haven't made up overnight, I still lack the next morning.
-6. **No medical verdict.** No plan is ever called medically safe.
-7. **Whole nights.** Once I've finished a stage, and unless I'm stopped in camp, the next one starts
-   exactly when the race says.
-8. **Missed food.** Every portion that falls due is eaten or reported as missed, and I'm never told
+3. **Missed food.** Every portion that falls due is eaten or reported as missed, and I'm never told
    that I lacked room or time for a food of which none is left.
+4. **Rations.** I get water only at checkpoints, and all of it shows in the report, as a refill or a
+   top-up. Together those are never more than the checkpoint's ration. A top-up never leaves me with
+   more than the leg asks for, or with less than I had.
+5. **Dry spells.** Whenever a step begins with empty bottles, I'm told so. I'm told truly whether I
+   could have carried more from the last checkpoint, and of all the water that I passed up at the
+   stage's earlier ones.
+6. **Only to thirst.** Drinking to thirst on the course never gives me more water than I lack, and
+   never fills my stomach to where it slows me.
+7. **Food in the way.** Whenever food alone keeps me from drinking to thirst on the course, the report
+   counts that time.
+8. **Named slowdowns.** Whenever I'm slower than I planned, I'm told which limit caused it.
 9. **Within my effort.** On a leg with an effort, I never work harder than that effort, unless even one
    metre an hour takes more.
-10. **Only to thirst.** Drinking to thirst on the course never gives me more water than I lack, and
-    never fills my stomach to where it slows me.
-11. **Dry spells.** Whenever a step begins with empty bottles, I'm told so, and told truly whether I
-    could have carried more from the last checkpoint.
-12. **Top-ups.** A top-up never leaves me with more than the leg asks for, or with less than I had.
-13. **No hidden water.** All the water that I take shows in the report, as a refill or a top-up.
-14. **Kinder air.** From the same state and in the same sun, a step in air that's no warmer and holds no
+10. **Kinder air.** From the same state and in the same sun, a step in air that's no warmer and holds no
     more water never leaves me hotter.
-15. **Passed-up water.** A dry spell tells me of all the water that I passed up at its stage's earlier
-    checkpoints.
-16. **Food in the way.** Whenever food alone keeps me from drinking to thirst on the course, the report
-    counts that time.
+11. **No fresh start.** What I haven't made up overnight, I still lack the next morning.
+12. **Whole nights.** Once I've finished a stage, and unless I'm stopped in camp, the next one starts
+    exactly when the race says.
+13. **No medical verdict.** No plan is ever called medically safe.
 
 ## Other rules
 - The runner begins rested, with full glycogen, an empty stomach and empty bottles.
