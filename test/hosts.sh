@@ -15,6 +15,7 @@ for plan in "" steady eager heavy hungry even; do
 done
 
 cargo run --offline --quiet eager | grep "Fuel cost"
+cargo run --offline --quiet hungry | grep -F "No dates at 3:00: NoneLeft"
 
 details=$(cargo run --offline --quiet even)
 echo "$details" | grep -F \
@@ -22,3 +23,15 @@ echo "$details" | grep -F \
 echo "$details" | grep -F \
   "Dry after CP2, 5:43 to 6:03 and 29.2 to 31.0 km, losing 430 ml: no more to be had there, \
 with 453 ml passed up earlier"
+echo "$details" | grep -F \
+  "Dry after CP1, 3:45 to 4:06 and 18.7 to 20.0 km, losing 413 ml: could have carried more there, \
+with 1983 ml passed up earlier"
+
+# An unknown plan is refused, on standard error alone.
+errors=$(mktemp)
+trap 'rm "$errors"' EXIT
+status=0
+printed=$(cargo run --offline --quiet brisk 2>"$errors") || status=$?
+test "$status" = 1
+test -z "$printed"
+grep -F "no plan has that name" "$errors"

@@ -6,7 +6,7 @@ import ../model/heat { Celsius, SunWatts, Weather }
 import ../model/pack { Food }
 import ../model/plan { LegPlan, Plan, StagePlan }
 import ../model/rates { BodyRates, Tolerance }
-import ../model/report { DryBecause, StageReport }
+import ../model/report { DryBecause, Report, StageReport }
 import ../model/route { Leg, Segment, Stage }
 import ../model/units { Millilitres, Minutes, Percent }
 
@@ -255,4 +255,91 @@ test "camp doesn't count, and each stage counts its own time" {
   days = simulate([track(1), track(1)], BodyRates {}, plan).stages
   expect days[0].end.eaten_kcal == 2 * loaf.kcal
   expect days.map(day => day.food_blocked_drinking_ms) == [21 * 60_000, 0]
+}
+
+// This runner loses a millilitre a minute, and drinks nothing.
+fn hour_without_drinking(weather: Weather, rates: BodyRates) -> StageReport {
+  stage = Stage { ..rationed([3000]), hourly_weather: List.filled(13, weather) }
+  plan = StagePlan { ..asking_for([3000]), drinking: :ml_per_hour(0) }
+  run(stage, plan, [], BodyRates { ..rates, resting_ml_per_hour: 60 })
+}
+
+test "a runner who's stopped on the step that reaches the finish hasn't finished" {
+  var rates = BodyRates { max_sweat_ml_per_hour: 0 }
+  rates.water_deficit_ml = Tolerance { slows_at: 59, stops_at: 60 }
+  stopped = hour_without_drinking(air(0), rates)
+  expect stopped.outcome == :stopped(:water) and stopped.ended_at() == (60, 6000)
+  expect stopped.finish_ms is none and stopped.splits.map(split => split.metre) == [0]
+
+  rates.water_deficit_ml = Tolerance { slows_at: 60, stops_at: 61 }
+  finished = hour_without_drinking(air(0), rates)
+  expect finished.outcome == :reached_finish and finished.finish_ms == 60 * 60_000
+}
+
+test "a runner who's stopped by heat and water in the same step is told that it was heat" {
+  frail = Tolerance { slows_at: 0, stops_at: 1 }
+  rates = BodyRates { water_deficit_ml: frail }
+  both = hour_without_drinking(air(), BodyRates { ..rates, heat_millidegrees: frail })
+  expect both.outcome == :stopped(:heat) and both.ended_at() == (1, 100)
+
+  thirsty = hour_without_drinking(air(), rates)
+  expect thirsty.outcome == :stopped(:water) and thirsty.ended_at() == (1, 100)
+}
+
+fn run_race(race: [Stage], stages: [StagePlan], foods: [Food] = []) -> Report {
+  simulate(race, BodyRates {}, Plan { gear_grams: 6000, foods, stages })
+}
+
+test "a plan's faults come before the nights', and then the first stage at fault is named" {
+  var race = List.filled(3, rationed([3000])), plans = List.filled(3, to_thirst(1))
+  race[0].hourly_weather.truncate(12)
+  race[1].next_start_minutes = 720
+  plans[2].snacks = ["figs"]
+  expect run_race(race, plans) fails :unknown_food("figs")
+
+  plans[2].snacks = []
+  expect run_race(race, plans) fails :weather_too_short(0)
+
+  race[0].hourly_weather.push(air())
+  expect run_race(race, plans) fails :next_start_too_early(1)
+}
+
+test "a snack that's due at the very moment of the finish stays in the pack, unreported" {
+  dates = Food { name: "dates", grams: 45, kcal: 130, carb_percent: 95, portions: 2 }
+  plan = StagePlan { ..to_thirst(1), snacks: ["dates", "dates"], snack_every_minutes: 30 }
+  var stage = rationed([3000])
+  day = run(stage, plan, [dates])
+  expect day.splits[1].pack.map(food => (food.eaten, food.left)) == [(1, 1)]
+  expect day.missed_food.is_empty()
+
+  days = run_race([stage, stage], [plan, to_thirst(1)], [dates]).stages
+  expect days[1].splits[0].pack == day.splits[1].pack and days[0].missed_food.is_empty()
+
+  stage.legs[0].segments[0].metres = 6001
+  longer = run(stage, plan, [dates])
+  expect longer.finish_ms == 3_600_600 and longer.splits[1].pack[0].eaten == 2
+}
+
+test "in deep cold the core never rises, and only the resting water is lost" {
+  weather = each(air(-20, 100), air(-20, 0), air(-90, 100))
+  day = run(Stage { ..rationed([3000]), hourly_weather: List.filled(13, weather) }, to_thirst(1))
+  expect day.finish_ms == 60 * 60_000 and day.slowdowns.is_empty()
+  expect day.steps.all(step => step.reading.condition.core_rise_millidegrees == 0)
+  expect day.end.water_lost_ml == 49
+}
+
+test "water that's poured away and left at a checkpoint with a top-up counts in a later spell" {
+  var plan = asking_for([3000, 350, 3000])
+  plan.legs[1] = LegPlan { ..plan.legs[1], rest_minutes: 60, tops_up: true }
+  expect run(rationed([3000, 400, 0]), plan).spells()
+    == [(90, 120, :plan, 0), (150, 180, :plan, 0), (180, 240, :ration, 1950 + 50)]
+}
+
+test "a damp night uses up the camp's ration, where a dry one doesn't" {
+  (humidity_percent, spell_count, lost_ml) = each((60, 1, 8519), (15, 0, 4375))
+  var stage = rationed([3000])
+  for edit weather in stage.hourly_weather[1..] { weather = air(40, humidity_percent) }
+  day = run_race([stage, rationed([3000])], [to_thirst(1), to_thirst(1)]).stages[0]
+  expect day.spells() == List.filled(spell_count, (542, 780, DryBecause.ration, 0))
+  expect day.end.water_lost_ml == lost_ml
 }
