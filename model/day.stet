@@ -1,6 +1,5 @@
 // Steps a runner through one stage, and the camp that follows it.
 
-import ./bottles { Checkpoint }
 import ./dry_spells { find_dry_spells }
 import ./heat { Weather }
 import ./laws { is_planned_speed, is_weather_at, is_within_a_minute }
@@ -8,7 +7,7 @@ import ./limits { Limit, MetresPerHour, choose_pace, speed_at_effort, stopping_l
 import ./menu { Menu, due_by }
 import ./plan { LegPlan, StagePlan }
 import ./report { Activity, Outcome, Reading, Split, StageReport, Step, TopUp, pack_contents }
-import ./route { Leg, Segment, Stage }
+import ./route { Checkpoint, Stage }
 import ./rules {
   brought_ml, ends_at, ends_on_time, follows_from, has_night, has_true_reasons, is_accounted_for,
   is_all_paced, is_filled_as_asked, is_in_order, is_owed_a_top_up, misses_no_top_up, is_paced,
@@ -290,14 +289,13 @@ fn Day.check_in(edit self, checkpoint: Checkpoint, wanted_ml: Millilitres?) {
   claim @has_just_checked_in()
 
   metre = @metre()
-  poured_before = @runner.bottles.poured_away
-  refill_ml = @runner.refill(checkpoint, wanted_ml)
-  @wasted.push(@runner.bottles.poured_away - poured_before)
+  refill = @runner.fill_bottles(checkpoint.ration_ml, wanted_ml)
+  @wasted.push(refill.poured_away + refill.spilled)
   @splits.push(Split {
     checkpoint: checkpoint.name,
     metre,
     elapsed_ms: @now_ms,
-    refill_ml,
+    refill_ml: refill.taken_ml,
     pack: pack_contents(@runner),
     reading: Reading.of(@runner),
   })
@@ -366,12 +364,14 @@ fn Day.top_up(edit self, leg: Size) {
   // **Top-ups,** to the last drop.
   claim old @runner.bottles.water <= @runner.bottles.water <= @plan.legs[leg].water_ml * micro
 
-  checkpoint = @stage.legs[leg].from
-  left = Checkpoint { ..checkpoint, ration_ml: checkpoint.ration_ml - @splits[leg].refill_ml }
-  poured_before = @runner.bottles.poured_away
-  taken_ml = @runner.refill(left, @plan.legs[leg].water_ml)
-  @wasted[leg] += @runner.bottles.poured_away - poured_before
-  @splits[leg].top_up = TopUp { elapsed_ms: @now_ms, taken_ml, reading: Reading.of(@runner) }
+  left_ml = @stage.legs[leg].from.ration_ml - @splits[leg].refill_ml
+  filling = @runner.fill_bottles(left_ml, @plan.legs[leg].water_ml)
+  @wasted[leg] += filling.spilled
+  @splits[leg].top_up = TopUp {
+    elapsed_ms: @now_ms,
+    taken_ml: filling.taken_ml,
+    reading: Reading.of(@runner),
+  }
 }
 
 fn Day.run_segment(edit self, leg: Size, part: Size) {

@@ -2,6 +2,7 @@ import ./fixtures { dates, flat_stage, noon, steady }
 import ./limits { Pace }
 import ./pack { Pack }
 import ./rates { BodyRates, Tolerance }
+import ./route { Segment }
 
 fn run(
   stage: Stage,

@@ -1,11 +1,10 @@
 // A small stage and a plan for it, which the tests vary.
 
-import ./bottles { Checkpoint }
 import ./heat { Weather }
 import ./limits { MetresPerHour }
 import ./pack { Food }
 import ./plan { LegPlan, StagePlan }
-import ./route { Leg, Segment, Stage }
+import ./route { Checkpoint, Leg, Segment, Stage }
 import ./units { Millilitres }
 
 pub const mild = Weather { celsius: 20, humidity_percent: 20, sun_watts: 0 }

@@ -1,4 +1,3 @@
-import ./bottles { Checkpoint }
 import ./fixtures { dates, mild }
 import ./pack { Pack }
 import ./rates { BodyRates }
@@ -7,7 +6,7 @@ test "a reading puts each amount in its own field" {
   // With no sweat, water is lost at just the resting rate, which is 4 ml a minute here.
   rates = BodyRates { max_sweat_ml_per_hour: 0, resting_ml_per_hour: 240 }
   var runner = Runner(rates, Pack(5000, [dates]))
-  _ = runner.refill(Checkpoint { name: "Well", ration_ml: 1000 }, none)
+  _ = runner.fill_bottles(1000, none)
   for _ in 0..30 { runner.pass_time(0, mild, 60_000) }
   runner.drink(300 * micro)
   expect runner.eat("dates") == :eaten

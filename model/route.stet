@@ -1,8 +1,7 @@
 // The race as the caller lays it out.
 
-import ./bottles { Checkpoint }
 import ./heat { Weather }
-import ./units { Minutes }
+import ./units { Millilitres, Minutes }
 
 pub type Length = Int where 1 <= it <= 1_000_000
 pub type Climb = Int where 0 <= it <= 10_000_000
@@ -15,6 +14,12 @@ pub data Segment {
   climb_mm: Climb,
   // The cost of this ground, where a firm track is 100 and soft dunes might be 160.
   ground_cost_percent: GroundCost,
+}
+
+pub data Checkpoint {
+  name: Text,
+  // The most water that a runner may take here.
+  ration_ml: Millilitres,
 }
 
 // The way from one checkpoint to the next.

@@ -2,7 +2,7 @@
 // into the body.
 
 import ./body { Body, effort_of }
-import ./bottles { Bottles, Checkpoint }
+import ./bottles { Bottles, Filling }
 import ./heat { Weather }
 import ./laws { cost_per_km, is_digested, work_limit }
 import ./limits { CaloriesPerKm, Condition }
@@ -39,7 +39,7 @@ pub type Runner {
   // **No fresh start.**
   claim every method { @descends_from(old self) }
   // **Rations.**
-  claim every method except [refill] { @bottles.taken_ml == old @bottles.taken_ml }
+  claim every method except [fill_bottles] { @bottles.taken_ml == old @bottles.taken_ml }
 
 // No total has fallen, and only what was absorbed has made up for water or glycogen.
 pub spec fn Runner.descends_from(self, earlier: Runner) -> Bool {
@@ -113,8 +113,8 @@ fn Runner.stomach_room(self) -> Int {
   @rates.stomach_ml.stops_at * micro - @stomach.contents.mass()
 }
 
-pub fn Runner.refill(edit self, checkpoint: Checkpoint, wanted_ml: Millilitres?) -> Millilitres {
-  @bottles.refill(checkpoint, wanted_ml)
+pub fn Runner.fill_bottles(edit self, offered_ml: Millilitres, wanted_ml: Millilitres?) -> Filling {
+  @bottles.fill(offered_ml, wanted_ml)
 }
 
 // Drinks as much of `wanted` as the bottles hold and the stomach has room for.

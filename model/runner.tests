@@ -7,7 +7,7 @@ const track = Segment { metres: 1000, climb_mm: 0, ground_cost_percent: 100 }
 // This runner and their load weigh 80 kg.
 fn loaded() -> Runner {
   var runner = Runner(BodyRates {}, Pack(6400, [couscous]))
-  _ = runner.refill(Checkpoint { name: "Well", ration_ml: 2000 }, none)
+  _ = runner.fill_bottles(2000, none)
   runner
 }
 

@@ -1,7 +1,6 @@
 // Worked cases, which are all variations on one short stage.
 
 import ../stagerace { simulate }
-import ../model/bottles { Checkpoint }
 import ../model/heat { Weather }
 import ../model/limits { EffortPercent, Limit, MetresPerHour }
 import ../model/menu { MissedBecause, MissedFood }
@@ -9,7 +8,7 @@ import ../model/pack { Food }
 import ../model/plan { Drinking, LegPlan, Plan, StagePlan }
 import ../model/rates { BodyRates, Tolerance }
 import ../model/report { DryBecause, DrySpell, Report, Split, StageReport, Step }
-import ../model/route { Leg, Segment, Stage }
+import ../model/route { Checkpoint, Leg, Segment, Stage }
 import ../model/units { Millilitres, Minutes }
 
 const warm = Weather { celsius: 25, humidity_percent: 15, sun_watts: 500 }

@@ -3,7 +3,6 @@
 
 import random
 import ../stagerace { simulate }
-import ../model/bottles { Checkpoint }
 import ../model/fixtures { dates, flat_stage, mild, noon, steady }
 import ../model/heat { Weather }
 import ../model/limits { EffortPercent, MetresPerHour }
@@ -11,7 +10,7 @@ import ../model/pack { Food }
 import ../model/plan { LegPlan, Plan, StagePlan }
 import ../model/rates { BodyRates }
 import ../model/report { Reading, StageReport }
-import ../model/route { Climb, Leg, Length, Segment, Stage }
+import ../model/route { Checkpoint, Climb, Leg, Length, Segment, Stage }
 import ../model/units { Minutes }
 
 // A piece of track, and the speed that's planned for it.

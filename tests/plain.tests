@@ -1,7 +1,6 @@
 // The whole race again, written as plainly as it can be, to compare reports with. It takes only the
 // library's types. Don't share any code with the model, or one slip would change both.
 
-import ../model/bottles { Checkpoint }
 import ../model/heat { Weather }
 import ../model/limits { Condition, Limit, Pace }
 import ../model/menu { MissedBecause, MissedFood }
@@ -11,7 +10,7 @@ import ../model/report {
   Activity, DryBecause, DrySpell, Outcome, Portions, Reading, Slowdown, Split, StageReport, Step,
   TopUp,
 }
-import ../model/route { Segment, Stage }
+import ../model/route { Checkpoint, Segment, Stage }
 
 const minute = 60_000
 const hour = 3_600_000

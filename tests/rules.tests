@@ -4,14 +4,13 @@
 import random
 import ./plain { plain_stages }
 import ../stagerace { simulate }
-import ../model/bottles { Checkpoint }
 import ../model/heat { Weather }
 import ../model/limits { EffortPercent, MetresPerHour }
 import ../model/pack { Food }
 import ../model/plan { Drinking, LegPlan, Plan, StagePlan }
 import ../model/rates { BodyRates, Tolerance }
 import ../model/report { DryBecause, Reading, Report, StageReport, Step }
-import ../model/route { Leg, Segment, Stage }
+import ../model/route { Checkpoint, Leg, Segment, Stage }
 import ../model/units { Grams, Millilitres }
 
 fn audited(race: [Stage], rates: BodyRates, plan: Plan) -> Report {

@@ -1,13 +1,12 @@
 // Worked cases on a firm, level track, in weather that never changes.
 
 import ../stagerace { simulate }
-import ../model/bottles { Checkpoint }
 import ../model/heat { Celsius, SunWatts, Weather }
 import ../model/pack { Food }
 import ../model/plan { LegPlan, Plan, StagePlan }
 import ../model/rates { BodyRates, Tolerance }
 import ../model/report { DryBecause, Report, StageReport }
-import ../model/route { Leg, Segment, Stage }
+import ../model/route { Checkpoint, Leg, Segment, Stage }
 import ../model/units { Millilitres, Minutes, Percent }
 
 const well = Checkpoint { name: "Well", ration_ml: 3000 }
