@@ -161,7 +161,7 @@ spec fn Day.is_between_steps(self) -> Bool { @splits.size > 0 and @latest().show
 // them.
 spec fn Day.is_arriving(self) -> Bool {
   (every split in @splits { split.filled_ms() < @now_ms })
-    and brought_ml(@start, @steps, @steps.size) == @runner.bottles.water / micro
+    and brought_ml(@start, @steps, @now_ms) == @runner.bottles.water / micro
 }
 
 // The runner is at this leg's checkpoint, with no more than its water, and hasn't topped up.

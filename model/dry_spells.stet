@@ -32,7 +32,6 @@ pub fn find_dry_spells(
 
   var spells = List<DrySpell>(), reached = 0, because = DryBecause.ration
   var passed_up_earlier_ml = 0, passed_up_here_ml = 0
-  spec var left_at = 0  // The first step after the checkpoint that was last reached.
   for at, step in steps {
     invariant 0 <= reached <= splits.size and (reached == 0) == (at == 0)
     invariant every k, split in splits {
@@ -55,14 +54,12 @@ pub fn find_dry_spells(
     invariant every spell in spells { is_blamed_truly(spell, stage, plan, start, splits, steps) }
     invariant if at > 0 {
       split = splits[reached - 1]
-      brought = brought_ml(start, steps, left_at)
-      0 <= left_at < at
-        and steps[left_at].from_ms == split.elapsed_ms
-        and if split.top_up is some(top_up) and top_up.elapsed_ms < ends_at(steps[..at]) {
-          is_blamed_after_top_up(because, stage, plan, reached - 1, split, brought)
-        } else {
-          (because is :plan) == asks_too_little(stage, plan, reached - 1, brought)
-        }
+      brought = brought_ml(start, steps, split.elapsed_ms)
+      if split.top_up is some(top_up) and top_up.elapsed_ms < ends_at(steps[..at]) {
+        is_blamed_after_top_up(because, stage, plan, reached - 1, split, brought)
+      } else {
+        (because is :plan) == asks_too_little(stage, plan, reached - 1, brought)
+      }
     }
 
     invariant every spell in spells { tells_what_was_passed_up(spell, stage, start, splits, steps) }
@@ -70,20 +67,13 @@ pub fn find_dry_spells(
     invariant passed_up_here_ml == forgone_ml(reached - 1, stage, start, splits, steps)
 
     arrival = if at == 0 { start } else { steps[at - 1].reading }
+    prove arrival.water_ml == brought_ml(start, steps, step.from_ms)
     is_refilled = reached < splits.size and splits[reached].elapsed_ms == step.from_ms
     if is_refilled {
       because = blame(stage, plan, checkpoint: reached, brought_ml: arrival.water_ml)
       passed_up_earlier_ml += passed_up_here_ml
       passed_up_here_ml = passed_up(stage, reached, splits[reached], brought_ml: arrival.water_ml)
-      prove passed_up_here_ml == forgone_ml(reached, stage, start, splits, steps) by {
-        prove ends_at(steps[..at]) == step.from_ms
-        prove arrival.water_ml == brought_ml(start, steps, at)
-        prove arrival
-          == (steps.first_where(other => other.to_ms == step.from_ms)?.reading else start)
-      }
-
       reached += 1
-      spec left_at = at
     }
 
     split = splits[reached - 1]

@@ -245,6 +245,9 @@ pub spec fn is_timeline(splits: [Split], steps: [Step]) -> Bool {
   (every i, step in steps {
     step.from_ms == if i == 0 { 0 } else { steps[i - 1].to_ms }
   })
+    and (every j in 0..steps.size {
+      every i in 0..j { steps[i].to_ms <= steps[j].from_ms }
+    })
     and (every j in 0..splits.size {
       every i in 0..j { splits[i].filled_ms() < splits[j].elapsed_ms }
     })
@@ -262,9 +265,10 @@ pub spec fn is_timeline(splits: [Split], steps: [Step]) -> Bool {
     }
 }
 
-// What the bottles held as step `i` began, before any refill or top-up.
-pub spec fn brought_ml(start: Reading, steps: [Step], i: Int) -> Int {
-  if 0 < i <= steps.size { steps[i - 1].reading.water_ml } else { start.water_ml }
+// What the runner had in the bottles on coming to this moment, before any refill or top-up.
+pub spec fn brought_ml(start: Reading, steps: [Step], ms: Int) -> Int {
+  opaque
+  steps.first_where(step => step.to_ms == ms)?.reading.water_ml else start.water_ml
 }
 
 // Step `i` began with less than a millilitre in the bottles, after any refill or top-up.
@@ -274,7 +278,7 @@ pub spec fn begins_dry(start: Reading, splits: [Split], steps: [Step], i: Int) -
     split.fills_at(step.from_ms) and split.reading_at(step.from_ms).water_ml < 1
   })
     or ((every split in splits { not split.fills_at(step.from_ms) })
-      and brought_ml(start, steps, i) < 1)
+      and brought_ml(start, steps, step.from_ms) < 1)
 }
 
 // **Dry spells.** They're in order, and hold just the steps that began with empty bottles.
@@ -287,6 +291,7 @@ pub spec fn are_dry_steps(
   (every j in 0..spells.size {
     every i in 0..j { spells[i].to_ms <= spells[j].from_ms }
   })
+    and (every spell in spells { spell.to_ms <= ends_at(steps) })
     and every i, step in steps {
       begins_dry(start, splits, steps, i)
         == any spell in spells { spell.from_ms <= step.from_ms and step.to_ms <= spell.to_ms }
@@ -304,18 +309,15 @@ pub spec fn is_blamed_truly(
   steps: [Step],
 ) -> Bool {
   any k, split in splits {
+    brought = brought_ml(start, steps, split.elapsed_ms)
     split.checkpoint == spell.checkpoint
       and split.elapsed_ms <= spell.from_ms
       and (k + 1 == splits.size or spell.to_ms <= splits[k + 1].elapsed_ms)
-      and any i, step in steps {
-        brought = brought_ml(start, steps, i)
-        step.from_ms == split.elapsed_ms
-          and if split.top_up is some(top_up) and top_up.elapsed_ms < spell.to_ms {
-            top_up.elapsed_ms <= spell.from_ms
-              and is_blamed_after_top_up(spell.because, stage, plan, k, split, brought)
-          } else {
-            (spell.because is :plan) == asks_too_little(stage, plan, k, brought)
-          }
+      and if split.top_up is some(top_up) and top_up.elapsed_ms < spell.to_ms {
+        top_up.elapsed_ms <= spell.from_ms
+          and is_blamed_after_top_up(spell.because, stage, plan, k, split, brought)
+      } else {
+        (spell.because is :plan) == asks_too_little(stage, plan, k, brought)
       }
   }
 }
@@ -377,8 +379,7 @@ pub spec fn forgone_ml(
   opaque
   if not (0 <= leg < min(splits.size, stage.legs.size)) { return 0 }
   split = splits[leg]
-  arrival = steps.first_where(step => step.to_ms == split.elapsed_ms)?.reading else start
-  arrival.water_ml
+  brought_ml(start, steps, split.elapsed_ms)
     + stage.legs[leg].from.ration_ml
     - (split.reading.water_ml + (split.top_up?.taken_ml else 0))
 }
@@ -399,16 +400,10 @@ pub spec fn is_filled_as_asked(
   steps: [Step],
 ) -> Bool {
   every k in 0..min(splits.size, min(stage.legs.size, plan.legs.size)) {
-    every i in 0..=steps.size {
-      if ends_at(steps[..i]) == splits[k].elapsed_ms {
-        splits[k].reading.water_ml == min(
-          plan.legs[k].water_ml,
-          brought_ml(start, steps, i) + stage.legs[k].from.ration_ml,
-        )
-          and splits[k].refill_ml
-            == max(splits[k].reading.water_ml - brought_ml(start, steps, i), 0)
-      }
-    }
+    split = splits[k]
+    brought = brought_ml(start, steps, split.elapsed_ms)
+    split.reading.water_ml == min(plan.legs[k].water_ml, brought + stage.legs[k].from.ration_ml)
+      and split.refill_ml == max(split.reading.water_ml - brought, 0)
   }
 }
 
@@ -424,15 +419,13 @@ pub spec fn is_wasted(
 ) -> Bool {
   wasted.size == splits.size
     and every k in 0..min(splits.size, min(stage.legs.size, plan.legs.size)) {
-      every i in 0..=steps.size {
-        if ends_at(steps[..i]) == splits[k].elapsed_ms {
-          poured_ml = brought_ml(start, steps, i) + splits[k].refill_ml - splits[k].reading.water_ml
-          0 <= poured_ml
-            and poured_ml * 1_000_000 <= wasted[k]
-            and (wasted[k] < (poured_ml + 1) * 1_000_000
-              or splits[k].top_up?.reading.water_ml == plan.legs[k].water_ml)
-        }
-      }
+      split = splits[k]
+      poured_ml =
+        brought_ml(start, steps, split.elapsed_ms) + split.refill_ml - split.reading.water_ml
+      0 <= poured_ml
+        and poured_ml * 1_000_000 <= wasted[k]
+        and (wasted[k] < (poured_ml + 1) * 1_000_000
+          or split.top_up?.reading.water_ml == plan.legs[k].water_ml)
     }
 }
 
@@ -489,7 +482,8 @@ pub spec fn is_owed_a_top_up(stage: Stage, plan: StagePlan, splits: [Split], leg
 
 pub spec fn tells_of_dry_spells(day: StageReport, stage: Stage, plan: StagePlan) -> Bool {
   opaque
-  are_dry_steps(day.dry_spells, day.start, day.splits, day.steps)
+  is_timeline(day.splits, day.steps)
+    and are_dry_steps(day.dry_spells, day.start, day.splits, day.steps)
     and is_filled_as_asked(stage, plan, day.start, day.splits, day.steps)
     and every spell in day.dry_spells {
       is_blamed_truly(spell, stage, plan, day.start, day.splits, day.steps)
