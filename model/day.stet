@@ -11,15 +11,14 @@ import ./route { Checkpoint, Stage }
 import ./rules {
   brought_ml, ends_at, ends_on_time, follows_from, has_night, has_true_reasons, is_accounted_for,
   is_all_paced, is_filled_as_asked, is_in_order, is_owed_a_top_up, misses_no_top_up, is_paced,
-  is_possible, is_short_of_stopping, is_timeline, is_topped_up_as_asked, is_wasted,
-  is_within_rations, keeps_the_rules, matches_packing, meals_due, metres_to, metres_to_leg,
-  portions_due, tells_of_dry_spells,
+  is_possible, is_short_of_stopping, is_timeline, is_topped_up_as_asked, is_within_rations,
+  keeps_the_rules, matches_packing, meals_due, metres_to, metres_to_leg, portions_due,
+  tells_of_dry_spells,
 }
 import ./runner { Runner }
 import ./slowdowns { find_slowdowns }
-import ./units {
-  Micrograms, Millicalories, Millilitres, Minutes, StepMs, hour_ms, in_step, micro, minute_ms,
-}
+import ./units { Millicalories, Millilitres, Minutes, StepMs, hour_ms, in_step, micro, minute_ms }
+import ./visit { Visit, are_visits_of }
 
 // Distance is kept in parts this small so that a speed is also the distance gone in a millisecond,
 // and no step has to round it.
@@ -48,8 +47,8 @@ type Day {
   overrun: Overrun = Overrun {},
   finish_ms: Int? = none,
   splits: List<Split> = [],
-  // For each split, the water that was poured away or spilled there. Readings round the drops off.
-  wasted: List<Micrograms> = [],
+  // For each split, the account of its checkpoint's water.
+  visits: List<Visit> = [],
   steps: List<Step> = [],
   food_blocked_drinking_ms: Int = 0,
 }
@@ -61,7 +60,7 @@ type Day {
     @runner.pack.packing() == (old @runner).pack.packing() and @runner.rates == old @runner.rates
   }
   claim every method except [run, check_in, run_leg, top_up] {
-    @splits == old @splits and @wasted == old @wasted
+    @splits == old @splits and @visits == old @visits
   }
   claim every method except [run] { @finish_ms == old @finish_ms }
   // Time only goes forward, and splits and steps are recorded in order.
@@ -88,7 +87,7 @@ type Day {
   // **Dry spells.**
   claim is_timeline(@splits, @steps)
   claim is_filled_as_asked(@stage, @plan, @start, @splits, @steps)
-  claim is_wasted(@wasted, @stage, @plan, @start, @splits, @steps)
+  claim are_visits_of(@visits, @stage, @plan, @start, @splits, @steps)
   // **Food in the way.** It only counts on the course, and is never taken back.
   claim every method { @food_blocked_drinking_ms >= old @food_blocked_drinking_ms }
   claim every method except [run, run_leg, rest, run_segment, step_on_course] {
@@ -205,7 +204,7 @@ pub fn run_day(edit runner: Runner, stage: Stage, plan: StagePlan, has_camp: Boo
   }
 
   runner = day.runner
-  dry_spells = find_dry_spells(stage, plan, day.start, day.splits, day.wasted, day.steps)
+  dry_spells = find_dry_spells(stage, plan, day.start, day.splits, day.visits, day.steps)
   StageReport {
     name: stage.name,
     outcome,
@@ -284,13 +283,15 @@ fn Day.check_in(edit self, checkpoint: Checkpoint, wanted_ml: Millilitres?) {
     wanted_ml == @plan.legs[@splits.size].water_ml
   }
 
+  proved require if @splits.size == @stage.legs.size { wanted_ml is none }
+
   claim @splits.size == (old @splits).size + 1 and is_within_rations(@splits, @stage)
   claim @is_between_steps() and @distance == old @distance
   claim @has_just_checked_in()
 
   metre = @metre()
   refill = @runner.fill_bottles(checkpoint.ration_ml, wanted_ml)
-  @wasted.push(refill.poured_away + refill.spilled)
+  @visits.push(Visit.after(@visits, checkpoint.ration_ml, refill))
   @splits.push(Split {
     checkpoint: checkpoint.name,
     metre,
@@ -302,6 +303,7 @@ fn Day.check_in(edit self, checkpoint: Checkpoint, wanted_ml: Millilitres?) {
 }
 
 fn Day.run_leg(edit self, leg: Size) {
+  proved require leg < @stage.legs.size
   proved require @is_between_steps() and @distance == metres_to_leg(@stage, leg) * parts_per_metre
   proved require @is_yet_to_top_up(leg) and @splits[leg].elapsed_ms == @now_ms
   proved require is_within_rations(@splits, @stage)
@@ -348,7 +350,7 @@ fn Day.rest(edit self, minutes: Minutes) {
 // The checkpoint has one ration, so this gets only what the refill left of it.
 fn Day.top_up(edit self, leg: Size) {
   proved require @is_between_steps() and @is_yet_to_top_up(leg)
-  proved require leg < @plan.legs.size
+  proved require leg < min(@stage.legs.size, @plan.legs.size)
     and @plan.legs[leg].tops_up
     and @plan.legs[leg].rest_minutes > 0
   proved require @now_ms == @splits[leg].elapsed_ms + @plan.legs[leg].rest_minutes * minute_ms
@@ -364,9 +366,8 @@ fn Day.top_up(edit self, leg: Size) {
   // **Top-ups,** to the last drop.
   claim old @runner.bottles.water <= @runner.bottles.water <= @plan.legs[leg].water_ml * micro
 
-  left_ml = @stage.legs[leg].from.ration_ml - @splits[leg].refill_ml
-  filling = @runner.fill_bottles(left_ml, @plan.legs[leg].water_ml)
-  @wasted[leg] += filling.spilled
+  filling = @runner.fill_bottles(@visits[leg].left_ml(), @plan.legs[leg].water_ml)
+  @visits[leg].top_up = filling
   @splits[leg].top_up = TopUp {
     elapsed_ms: @now_ms,
     taken_ml: filling.taken_ml,

@@ -1,37 +1,36 @@
-// Gathers the steps that began with empty bottles into spells, and says what each is put down to.
+// Gathers the steps that began with empty bottles into spells. What each is put down to, and the
+// water that was passed up before it, come from the visit to its checkpoint.
 
 import ./plan { StagePlan }
-import ./report { DryBecause, DrySpell, Reading, Split, Step }
+import ./report { DrySpell, Reading, Split, Step }
 import ./route { Stage }
 import ./rules {
-  are_dry_steps, asks_too_little, begins_dry, brought_ml, ends_at, forgone_ml,
-  is_blamed_after_top_up, is_blamed_truly, is_filled_as_asked, is_timeline, is_topped_up_as_asked,
-  is_wasted, is_within_rations, passed_up_before, tells_what_was_passed_up,
+  are_dry_steps, begins_dry, brought_ml, ends_at, is_blamed_truly, is_filled_as_asked, is_timeline,
+  is_topped_up_as_asked, is_within_rations, passed_up_before, tells_what_was_passed_up,
 }
-import ./units { Micrograms, micro }
+import ./visit { Visit, are_visits_of }
 
-// `start` is the runner on coming to the start line, and `wasted` has the water that was poured
-// away or spilled at each split's checkpoint.
+// `start` is the runner on coming to the start line, and there's a visit for each split. Only the
+// claims use `stage` and `plan`.
 pub fn find_dry_spells(
   stage: Stage,
   plan: StagePlan,
   start: Reading,
   splits: [Split],
-  wasted: [Micrograms],
+  visits: [Visit],
   steps: [Step],
 ) -> List<DrySpell> {
   proved require is_timeline(splits, steps) and is_within_rations(splits, stage)
   proved require is_topped_up_as_asked(stage, plan, splits, steps)
   proved require is_filled_as_asked(stage, plan, start, splits, steps)
   proved require plan.legs.size == stage.legs.size
-  proved require is_wasted(wasted, stage, plan, start, splits, steps)
+  proved require are_visits_of(visits, stage, plan, start, splits, steps)
 
   claim are_dry_steps(result, start, splits, steps)
   claim every spell in result { is_blamed_truly(spell, stage, plan, start, splits, steps) }
   claim every spell in result { tells_what_was_passed_up(spell, stage, start, splits, steps) }
 
-  var spells = List<DrySpell>(), reached = 0, because = DryBecause.ration
-  var passed_up_earlier_ml = 0, passed_up_here_ml = 0
+  var spells = List<DrySpell>(), reached = 0
   for at, step in steps {
     invariant 0 <= reached <= splits.size and (reached == 0) == (at == 0)
     invariant every k, split in splits {
@@ -52,75 +51,56 @@ pub fn find_dry_spells(
     }
 
     invariant every spell in spells { is_blamed_truly(spell, stage, plan, start, splits, steps) }
-    invariant if at > 0 {
-      split = splits[reached - 1]
-      brought = brought_ml(start, steps, split.elapsed_ms)
-      if split.top_up is some(top_up) and top_up.elapsed_ms < ends_at(steps[..at]) {
-        is_blamed_after_top_up(because, stage, plan, reached - 1, split, brought)
-      } else {
-        (because is :plan) == asks_too_little(stage, plan, reached - 1, brought)
-      }
-    }
-
     invariant every spell in spells { tells_what_was_passed_up(spell, stage, start, splits, steps) }
-    invariant passed_up_earlier_ml == passed_up_before(reached - 1, stage, start, splits, steps)
-    invariant passed_up_here_ml == forgone_ml(reached - 1, stage, start, splits, steps)
-
-    arrival = if at == 0 { start } else { steps[at - 1].reading }
-    prove arrival.water_ml == brought_ml(start, steps, step.from_ms)
-    is_refilled = reached < splits.size and splits[reached].elapsed_ms == step.from_ms
-    if is_refilled {
-      because = blame(stage, plan, checkpoint: reached, brought_ml: arrival.water_ml)
-      passed_up_earlier_ml += passed_up_here_ml
-      passed_up_here_ml = passed_up(stage, reached, splits[reached], brought_ml: arrival.water_ml)
-      reached += 1
+    invariant if at > 0 {
+      visits[reached - 1].passed_up_earlier_ml
+        == passed_up_before(reached - 1, stage, start, splits, steps)
     }
 
+    if splits.get(reached)?.elapsed_ms == step.from_ms { reached += 1 }
     split = splits[reached - 1]
-    var before = if is_refilled { split.reading } else { arrival }, is_filled = is_refilled
-    if split.top_up is some(top_up) and top_up.elapsed_ms == step.from_ms {
-      left_ml = stage.legs[reached - 1].from.ration_ml - split.refill_ml - top_up.taken_ml
-      because = if left_ml > 0 or wasted[reached - 1] >= micro { :plan } else { :ration }
-      before = top_up.reading
-      is_filled = true
-    }
-
+    filled = reading_of_filling(split, step.from_ms)
+    before = filled else if at == 0 { start } else { steps[at - 1].reading }
+    prove brought_ml(start, steps, step.from_ms)
+      == (if at == 0 { start } else { steps[at - 1].reading }).water_ml
+    prove begins_dry(start, splits, steps, at) == (before.water_ml < 1)
+    prove visits[reached - 1].passed_up_earlier_ml
+      == passed_up_before(reached - 1, stage, start, splits, steps)
     if before.water_ml > 0 { continue }
 
     water_lost_ml = step.reading.water_lost_ml - before.water_lost_ml
-    if not is_filled and spells.last()?.to_ms == step.from_ms {
-      edit spell = spells[spells.size - 1]
-      spell.to_ms = step.to_ms
-      spell.to_metre = step.to_metre
-      spell.water_lost_ml += water_lost_ml
+    if filled is none and spells.last()?.to_ms == step.from_ms {
+      lengthen(edit spells[spells.size - 1], step, water_lost_ml)
     } else {
-      spells.push(DrySpell {
-        checkpoint: split.checkpoint,
-        from_ms: step.from_ms,
-        to_ms: step.to_ms,
-        from_metre: step.from_metre,
-        to_metre: step.to_metre,
-        water_lost_ml,
-        because,
-        passed_up_earlier_ml,
-      })
+      spells.push(new_spell(split, visits[reached - 1], step, water_lost_ml))
     }
   }
 
   spells
 }
 
-// Water that was brought counts as well as the ration, since the plan may have poured it away.
-fn blame(stage: Stage, plan: StagePlan, checkpoint: Size, brought_ml: Int) -> DryBecause {
-  // At the finish, the runner keeps all that there is.
-  leg = stage.legs.get(checkpoint) else return :ration
-  if brought_ml + leg.from.ration_ml > plan.legs[checkpoint].water_ml { :plan } else { :ration }
+// Returns the runner just after a refill or a top-up here, if there's one at this moment.
+fn reading_of_filling(split: Split, ms: Int) -> read Reading? {
+  if split.elapsed_ms == ms { return split.reading }
+  if split.top_up is some(top_up) and top_up.elapsed_ms == ms { top_up.reading } else { none }
 }
 
-// What was left of a checkpoint's ration, and what was poured away there. This goes by whole
-// millilitres, and not by `wasted`, where spilled drops could add up to one.
-fn passed_up(stage: Stage, checkpoint: Size, split: Split, brought_ml: Int) -> Int {
-  leg = stage.legs.get(checkpoint) else return 0
-  poured_ml = max(brought_ml - split.reading.water_ml, 0)
-  leg.from.ration_ml - split.refill_ml - (split.top_up?.taken_ml else 0) + poured_ml
+fn new_spell(split: Split, visit: Visit, step: Step, water_lost_ml: Int) -> DrySpell {
+  is_top_up_to_come = split.top_up is some(top_up) and step.from_ms < top_up.elapsed_ms
+  DrySpell {
+    checkpoint: split.checkpoint,
+    from_ms: step.from_ms,
+    to_ms: step.to_ms,
+    from_metre: step.from_metre,
+    to_metre: step.to_metre,
+    water_lost_ml,
+    because: if is_top_up_to_come { visit.before_top_up().blame() } else { visit.blame() },
+    passed_up_earlier_ml: visit.passed_up_earlier_ml,
+  }
+}
+
+fn lengthen(edit spell: DrySpell, step: Step, water_lost_ml: Int) {
+  spell.to_ms = step.to_ms
+  spell.to_metre = step.to_metre
+  spell.water_lost_ml += water_lost_ml
 }

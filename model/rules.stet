@@ -407,28 +407,6 @@ pub spec fn is_filled_as_asked(
   }
 }
 
-// Each of `wasted` is what was poured away on arrival, and under a millilitre for each filling that
-// spilled its odd drops.
-pub spec fn is_wasted(
-  wasted: [Int],
-  stage: Stage,
-  plan: StagePlan,
-  start: Reading,
-  splits: [Split],
-  steps: [Step],
-) -> Bool {
-  wasted.size == splits.size
-    and every k in 0..min(splits.size, min(stage.legs.size, plan.legs.size)) {
-      split = splits[k]
-      poured_ml =
-        brought_ml(start, steps, split.elapsed_ms) + split.refill_ml - split.reading.water_ml
-      0 <= poured_ml
-        and poured_ml * 1_000_000 <= wasted[k]
-        and (wasted[k] < (poured_ml + 1) * 1_000_000
-          or split.top_up?.reading.water_ml == plan.legs[k].water_ml)
-    }
-}
-
 // **Top-ups.** One comes only as a rest ends, on a leg that asks for it. It fills the bottles back
 // up as far as the rest of the ration goes, and never lowers them or takes them past the leg's
 // water.

@@ -50,7 +50,7 @@ type Log {
   dry: (DrySpell, Int)? = none,
   dry_because: DryBecause = :ration,
   // For each checkpoint so far, what's been left of its ration or poured away there.
-  unused_ml: List<Int> = [],
+  passed_up_ml: List<Int> = [],
 }
 
 type Over { outcome: Outcome }
@@ -104,7 +104,7 @@ fn Plain.run(edit self, edit log: Log, stage: Stage, plan: StagePlan) {
   for at, leg in stage.legs {
     most = @bottles + leg.from.ration_ml * million
     @refill(edit log, leg.from, plan.legs[at].water_ml)
-    passed_up = most - @bottles
+    gone_without = most - @bottles
     leaves_at = log.now + plan.legs[at].rest_minutes * minute
     while log.now < leaves_at {
       ms = min(leaves_at - log.now, minute - log.now % minute)
@@ -113,7 +113,7 @@ fn Plain.run(edit self, edit log: Log, stage: Stage, plan: StagePlan) {
     }
 
     if plan.legs[at].tops_up and plan.legs[at].rest_minutes != 0 {
-      @top_up(edit log, leg.from, plan.legs[at].water_ml, passed_up)
+      @top_up(edit log, leg.from, plan.legs[at].water_ml, gone_without)
     }
 
     for part, segment in leg.segments {
@@ -188,7 +188,7 @@ fn Plain.refill(edit self, edit log: Log, checkpoint: Checkpoint, wanted_ml: Int
   @bottles += refill_ml * million
   poured = if wanted_ml is some(ml) { max(@bottles - ml * million, 0) } else { 0 }
   @bottles -= poured
-  log.unused_ml.push(checkpoint.ration_ml - refill_ml + poured / million)
+  log.passed_up_ml.push(checkpoint.ration_ml - refill_ml + poured / million)
   log.dry_because = if most - @bottles >= million { :plan } else { :ration }
 
   log.report.splits.push(Split {
@@ -205,17 +205,23 @@ fn Plain.refill(edit self, edit log: Log, checkpoint: Checkpoint, wanted_ml: Int
   })
 }
 
-// `passed_up` is how much more the runner could have had on arrival.
-fn Plain.top_up(edit self, edit log: Log, checkpoint: Checkpoint, wanted_ml: Int, passed_up: Int) {
+// `gone_without` is how much more the runner could have had on arrival.
+fn Plain.top_up(
+  edit self,
+  edit log: Log,
+  checkpoint: Checkpoint,
+  wanted_ml: Int,
+  gone_without: Int,
+) {
   @end_dry_spell(edit log)
   edit split = log.report.splits[log.report.splits.size - 1]
   taken_ml = min(wanted_ml - @bottles / million, checkpoint.ration_ml - split.refill_ml)
   gained = min(taken_ml * million, wanted_ml * million - @bottles)
   @taken_ml += taken_ml
   @bottles += gained
-  log.unused_ml[log.unused_ml.size - 1] -= taken_ml
+  log.passed_up_ml[log.passed_up_ml.size - 1] -= taken_ml
   split.top_up = TopUp { elapsed_ms: log.now, taken_ml, reading: @reading() }
-  log.dry_because = if passed_up - gained >= million { :plan } else { :ration }
+  log.dry_because = if gone_without - gained >= million { :plan } else { :ration }
 }
 
 fn Plain.check_bottles(self, edit log: Log) {
@@ -228,7 +234,7 @@ fn Plain.check_bottles(self, edit log: Log) {
     to_metre: 0,
     water_lost_ml: 0,
     because: log.dry_because,
-    passed_up_earlier_ml: log.unused_ml[..log.unused_ml.size - 1].sum(),
+    passed_up_earlier_ml: log.passed_up_ml[..log.passed_up_ml.size - 1].sum(),
   }
 
   log.dry = (spell, @lost / million)
