@@ -1,7 +1,6 @@
-const round_rates = BodyRates { resting_kcal_per_hour: 60, max_work_kcal_per_hour: 1080 }
+import ./fixtures { mild, noon }
 
-const mild = Weather { celsius: 20, humidity_percent: 20, sun_watts: 0 }
-const noon = Weather { celsius: 42, humidity_percent: 10, sun_watts: 1000 }
+const round_rates = BodyRates { resting_kcal_per_hour: 60, max_work_kcal_per_hour: 1080 }
 
 fn after(minutes: Int, work_kcal: Int, weather: Weather = mild) -> Body {
   var body = Body(round_rates)

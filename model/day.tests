@@ -1,23 +1,13 @@
-import ./fixtures { dates, flat_stage, noon, steady }
+import ./fixtures { noon, sweets }
 import ./limits { Pace }
-import ./pack { Pack }
 import ./rates { BodyRates, Tolerance }
 import ./route { Segment }
-
-fn run(
-  stage: Stage,
-  plan: StagePlan,
-  rates: BodyRates = BodyRates {},
-  has_camp: Bool = false,
-) -> StageReport {
-  var runner = Runner(rates, Pack(4850, [dates]))
-  run_day(edit runner, stage, plan, has_camp)
-}
+import ../tests/helpers { run_stage, run_with_camp, steady, two_leg_stage }
 
 test "an unhindered runner's splits are the planned ones" {
   var plan = steady(8000)
   plan.legs[1] = LegPlan { water_ml: 1500, rest_minutes: 10, speeds: [5000] }
-  day = run(flat_stage(), plan)
+  day = run_stage(two_leg_stage(), plan)
   expect day.splits.map(split => (split.checkpoint, split.metre, split.elapsed_ms))
     == [("Start", 0, 0), ("Well", 10_000, 75 * minute_ms), ("Camp", 20_000, 205 * minute_ms)]
   expect day.outcome == :reached_finish and day.finish_ms == 205 * minute_ms
@@ -27,16 +17,17 @@ test "a limit is blamed only for a speed that it doesn't allow" {
   // With 1.5 kg of water the runner weighs 76.5 kg, so a kilometre costs 72.675 kcal, and full
   // effort is 12,383 metres an hour.
   (planned_speed, limit) = each((12_383, none), (12_384, some(Limit.effort)))
-  expect run(flat_stage(), steady(planned_speed)).steps[0].activity
+  expect run_stage(two_leg_stage(), steady(planned_speed), gear_grams: 5000).steps[0].activity
     == :running(Pace { planned_speed, speed: 12_383, limit })
 }
 
-test "bottles are topped up on the way, and the finish gives its whole ration" {
-  expect run(flat_stage(), steady(8000)).splits.map(split => split.refill_ml) == [1500, 750, 5000]
+test "bottles are refilled on the way, and the finish gives its whole ration" {
+  expect run_stage(two_leg_stage(), steady(8000)).splits.map(split => split.refill_ml)
+    == [1500, 750, 5000]
 }
 
 test "a short ration leaves the bottles dry until the next checkpoint" {
-  day = run(flat_stage(ration_ml: 300), steady(8000))
+  day = run_stage(two_leg_stage(ration_ml: 300), steady(8000))
   expect day.splits.map(split => split.refill_ml) == [300, 300, 5000]
   expect day.steps[29..75].all(
     step => step.reading.water_ml == 0 and step.reading.water_drunk_ml == 300
@@ -44,9 +35,9 @@ test "a short ration leaves the bottles dry until the next checkpoint" {
 }
 
 test "the runner goes on sipping and snacking through a rest" {
-  var plan = StagePlan { ..steady(8000), snacks: ["dates"], snack_every_minutes: 80 }
+  var plan = StagePlan { ..steady(8000), snacks: ["sweets"], snack_every_minutes: 80 }
   plan.legs[1].rest_minutes = 10
-  day = run(flat_stage(), plan)
+  day = run_stage(two_leg_stage(), plan, [sweets])
   expect day.steps[75..85].all(step => step.activity is :at_checkpoint)
   expect day.steps.map(step => step.reading.water_drunk_ml)
     == List.filled_by(160, minute => 10 * (minute + 1))
@@ -54,19 +45,20 @@ test "the runner goes on sipping and snacking through a rest" {
 }
 
 test "finishing on the stroke of the cutoff counts" {
-  expect run(Stage { ..flat_stage(), cutoff_minutes: 150 }, steady(8000)).outcome == :reached_finish
+  expect run_stage(Stage { ..two_leg_stage(), cutoff_minutes: 150 }, steady(8000)).outcome
+    == :reached_finish
 
-  late = run(Stage { ..flat_stage(), cutoff_minutes: 150 }, steady(7999))
+  late = run_stage(Stage { ..two_leg_stage(), cutoff_minutes: 150 }, steady(7999))
   expect late.outcome == :missed_cutoff and late.finish_ms is none and late.splits.size == 2
   expect late.steps.last()?.to_ms == 150 * minute_ms
 }
 
 test "so does a pace that just meets it, over legs that don't take whole milliseconds" {
   // That's 35 km in ten hours.
-  var stage = flat_stage()
+  var stage = two_leg_stage()
   stage.legs[0].segments[0].metres = 20_000
   stage.legs[1].segments[0].metres = 15_000
-  day = run(stage, steady(3500))
+  day = run_stage(stage, steady(3500))
   expect day.slowdowns.is_empty()
   expect day.outcome == :reached_finish and day.finish_ms == 10 * hour_ms
 }
@@ -74,25 +66,27 @@ test "so does a pace that just meets it, over legs that don't take whole millise
 test "the cutoff can pass during a rest" {
   var plan = steady(8000)
   plan.legs[1].rest_minutes = 100_000
-  day = run(flat_stage(), plan)
+  day = run_stage(two_leg_stage(), plan)
   expect day.outcome == :missed_cutoff and day.steps.last()?.to_metre == 10_000
 }
 
 test "a runner who can't sweat is stopped by heat, and one with no water by thirst" {
-  expect run(flat_stage(noon), steady(8000), BodyRates { max_sweat_ml_per_hour: 0 }).outcome
-    == :stopped(:heat)
-  expect run(flat_stage(noon, ration_ml: 0), steady(2000)).outcome == :stopped(:water)
+  expect run_stage(two_leg_stage(noon), steady(8000), rates: BodyRates {
+    max_sweat_ml_per_hour: 0,
+  }).outcome == :stopped(:heat)
+
+  expect run_stage(two_leg_stage(noon, ration_ml: 0), steady(2000)).outcome == :stopped(:water)
 }
 
 test "cutting a route into short segments hardly changes the result" {
-  var stage = flat_stage(noon), plan = steady(12_000)
-  whole = run(stage, plan).splits[2]
+  var stage = two_leg_stage(noon), plan = steady(12_000)
+  whole = run_stage(stage, plan).splits[2]
   for edit leg in stage.legs {
     leg.segments = List.filled(1000, Segment { ..leg.segments[0], metres: 10 })
   }
 
   for edit leg in plan.legs { leg.speeds = List.filled(1000, 12_000) }
-  cut = run(stage, plan).splits[2]
+  cut = run_stage(stage, plan).splits[2]
   expect (cut.elapsed_ms - whole.elapsed_ms).abs() < whole.elapsed_ms / 200
   expect (cut.reading.burned_kcal - whole.reading.burned_kcal).abs() < 5
 }
@@ -100,7 +94,7 @@ test "cutting a route into short segments hardly changes the result" {
 test "an hour's weather is felt from its first minute to its last, on the course and in camp" {
   // This runner neither sweats nor burns anything at rest, and 35 °C is their skin's temperature.
   rates = BodyRates { max_sweat_ml_per_hour: 0, resting_kcal_per_hour: 0 }
-  var stage = flat_stage(Weather { celsius: 35, humidity_percent: 0, sun_watts: 0 })
+  var stage = two_leg_stage(Weather { celsius: 35, humidity_percent: 0, sun_watts: 0 })
   var plan = steady(100_000)
   for edit leg in stage.legs { leg.segments[0].metres = 1 }
   plan.legs[0].rest_minutes = 180
@@ -108,7 +102,7 @@ test "an hour's weather is felt from its first minute to its last, on the course
   stage.hourly_weather[hot_hour].celsius = 45
 
   var minutes_of_warming = List<Int>(), rise = 0
-  for step in run(stage, plan, rates, has_camp: true).steps {
+  for step in run_with_camp(stage, plan, rates: rates).steps {
     now = step.reading.condition.core_rise_millidegrees
     if now > rise + 10 { minutes_of_warming.push(step.from_ms / minute_ms) }
     rise = now
@@ -119,10 +113,10 @@ test "an hour's weather is felt from its first minute to its last, on the course
 
 // A hot stage, and then a mild night.
 fn day_with_camp(ration_ml: Millilitres) -> StageReport {
-  var stage = flat_stage()
+  var stage = two_leg_stage()
   for hour in 0..3 { stage.hourly_weather[hour] = noon }
   stage.finish.ration_ml = ration_ml
-  run(stage, steady(7000), has_camp: true)
+  run_with_camp(stage, steady(7000))
 }
 
 test "in camp the runner drinks to thirst, until the next start" {
@@ -138,15 +132,15 @@ test "a short camp ration makes up only its own worth of the deficit" {
 }
 
 test "camp is in the shade" {
-  var sunny = flat_stage()
+  var sunny = two_leg_stage()
   for hour in 3..24 { sunny.hourly_weather[hour].sun_watts = 2000 }
-  expect run(sunny, steady(8000), has_camp: true) == run(flat_stage(), steady(8000), has_camp: true)
+  expect run_with_camp(sunny, steady(8000)) == run_with_camp(two_leg_stage(), steady(8000))
 }
 
 test "a runner who's stopped in camp keeps their time for the stage" {
-  var stage = flat_stage(noon)
+  var stage = two_leg_stage(noon)
   stage.finish.ration_ml = 0
-  day = run(stage, steady(5000), has_camp: true)
+  day = run_with_camp(stage, steady(5000))
   expect day.outcome == :stopped(:water) and day.finish_ms == 4 * hour_ms
 }
 
@@ -161,15 +155,20 @@ fn minutes_of_eating(day: StageReport) -> List<Int> {
 }
 
 test "snacks are eaten on time, and those that the finish comes before stay in the pack" {
-  plan = StagePlan { ..steady(8000), snacks: ["dates", "dates", "dates"], snack_every_minutes: 60 }
-  day = run(flat_stage(), plan, has_camp: true)
+  plan = StagePlan {
+    ..steady(8000),
+    snacks: ["sweets", "sweets", "sweets"],
+    snack_every_minutes: 60,
+  }
+
+  day = run_with_camp(two_leg_stage(), plan, [sweets])
   expect minutes_of_eating(day) == [60, 120] and day.missed_food.is_empty()
   expect day.splits.map(split => split.pack[0].left) == [3, 2, 1]
 }
 
 test "meals are spread over the camp, until the pack runs out" {
-  plan = StagePlan { ..steady(5000), camp_meals: ["dates", "dates", "dates", "dates"] }
-  day = run(flat_stage(), plan, has_camp: true)
+  plan = StagePlan { ..steady(5000), camp_meals: ["sweets", "sweets", "sweets", "sweets"] }
+  day = run_with_camp(two_leg_stage(), plan, [sweets])
   expect minutes_of_eating(day) == [4 * 60, 9 * 60, 14 * 60]
   expect missed(day) == [(19 * hour_ms, "none_left")]
 }
@@ -189,24 +188,33 @@ test "a snack that's still waiting for room is reported, however the course ends
   plan = StagePlan {
     ..steady(8000),
     drinking: :ml_per_hour(0),
-    snacks: ["dates", "dates", "dates"],
+    snacks: ["sweets", "sweets", "sweets"],
     snack_every_minutes: 60,
   }
 
-  day = run(Stage { ..flat_stage(), cutoff_minutes }, plan, blocked, has_camp)
+  stage = Stage { ..two_leg_stage(), cutoff_minutes }
+  day = if has_camp {
+    run_with_camp(stage, plan, [sweets], blocked)
+  } else {
+    run_stage(stage, plan, [sweets], blocked)
+  }
+
   expect missed(day) == [(2 * hour_ms, "no_room")]
 }
 
 test "so is a meal that's still waiting when the camp ends" {
-  plan = StagePlan { ..steady(5000), drinking: :ml_per_hour(0), camp_meals: ["dates", "dates"] }
-  expect missed(run(flat_stage(), plan, blocked, has_camp: true)) == [(14 * hour_ms, "no_room")]
+  plan = StagePlan { ..steady(5000), drinking: :ml_per_hour(0), camp_meals: ["sweets", "sweets"] }
+  expect missed(run_with_camp(two_leg_stage(), plan, [sweets], blocked))
+    == [(14 * hour_ms, "no_room")]
 }
 
 test "a meal that falls due in a camp's last step is reported" {
   // The camp begins 40 seconds before the hour, and ends a minute after it.
-  var stage = Stage { ..flat_stage(), cutoff_minutes: 60, next_start_minutes: 61 }
+  var stage = Stage { ..two_leg_stage(), cutoff_minutes: 60, next_start_minutes: 61 }
   for edit leg in stage.legs { leg.segments[0].metres = 1780 }
-  day = run(stage, StagePlan { ..steady(3600), camp_meals: ["dates", "dates"] }, has_camp: true)
+  day = run_with_camp(stage, StagePlan { ..steady(3600), camp_meals: ["sweets", "sweets"] }, [
+    sweets,
+  ])
   expect day.end.eaten_kcal == 150 and missed(day) == [(hour_ms + 10_000, "no_time")]
 }
 
@@ -216,12 +224,12 @@ test "a snack that lacked room keeps that reason, though its food is finished in
   plan = StagePlan {
     ..steady(8000),
     drinking: :ml_per_hour(0),
-    snacks: ["dates", "dates"],
+    snacks: ["sweets", "sweets"],
     snack_every_minutes: 60,
-    camp_meals: ["dates", "dates"],
+    camp_meals: ["sweets", "sweets"],
   }
 
-  day = run(flat_stage(), plan, rates, has_camp: true)
-  expect day.splits[2].pack[0].left == 2 and day.end.eaten_kcal == 3 * dates.kcal
+  day = run_with_camp(two_leg_stage(), plan, [sweets], rates)
+  expect day.splits[2].pack[0].left == 2 and day.end.eaten_kcal == 3 * sweets.kcal
   expect missed(day) == [(2 * hour_ms, "no_room")]
 }

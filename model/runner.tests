@@ -1,8 +1,7 @@
+import ./fixtures { mild, track }
 import ./pack { Food }
 
 const couscous = Food { name: "couscous", grams: 800, kcal: 1000, carb_percent: 80, portions: 2 }
-const mild = Weather { celsius: 20, humidity_percent: 20, sun_watts: 0 }
-const track = Segment { metres: 1000, climb_mm: 0, ground_cost_percent: 100 }
 
 // This runner and their load weigh 80 kg.
 fn loaded() -> Runner {
@@ -15,12 +14,12 @@ test "food and drink help only as they leave the stomach" {
   var runner = loaded()
   for _ in 0..90 { runner.pass_time(800 * micro, mild, 60_000) }
   tired = runner.condition()
-  cost = runner.cost_of(track)
+  cost = runner.cost_of(track(1000))
 
   runner.drink(500 * micro)
   expect runner.eat("couscous") == :eaten
   expect runner.condition() == Condition { ..tired, stomach_ml: 1300 }
-  expect runner.cost_of(track) == cost
+  expect runner.cost_of(track(1000)) == cost
 
   for _ in 0..30 { runner.pass_time(0, mild, 60_000) }
   expect runner.condition().water_deficit_ml < tired.water_deficit_ml
@@ -47,8 +46,8 @@ test "a portion that doesn't fit stays in the pack, and a drink stays in the bot
 }
 
 test "weight, soft ground and climbing each add to the cost" {
-  expect Runner(BodyRates {}, Pack(0, [])).cost_of(track) == 66_500
-  expect loaded().cost_of(track) == 76_000
-  expect loaded().cost_of(Segment { ..track, ground_cost_percent: 150 }) == 114_000
-  expect loaded().cost_of(Segment { ..track, metres: 500, climb_mm: 50_000 }) == 76_000 + 72_000
+  expect Runner(BodyRates {}, Pack(0, [])).cost_of(track(1000)) == 66_500
+  expect loaded().cost_of(track(1000)) == 76_000
+  expect loaded().cost_of(Segment { ..track(1000), ground_cost_percent: 150 }) == 114_000
+  expect loaded().cost_of(Segment { ..track(500), climb_mm: 50_000 }) == 76_000 + 72_000
 }

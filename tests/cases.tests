@@ -1,6 +1,9 @@
 // Worked cases, which are all variations on one short stage.
 
-import ../stagerace { simulate }
+import ./helpers {
+  end_ms, speeds_of, easy_day, level_leg, run_race, run_stage, run_with_camp, short_stage,
+}
+import ../model/fixtures { big_loaf, dates, track }
 import ../model/heat { Weather }
 import ../model/limits { EffortPercent, Limit, MetresPerHour }
 import ../model/menu { MissedBecause, MissedFood }
@@ -11,85 +14,48 @@ import ../model/report { DryBecause, DrySpell, Report, Split, StageReport, Step 
 import ../model/route { Checkpoint, Leg, Segment, Stage }
 import ../model/units { Millilitres, Minutes }
 
-const warm = Weather { celsius: 25, humidity_percent: 15, sun_watts: 500 }
-const well = Checkpoint { name: "Well", ration_ml: 3000 }
-const track = Segment { metres: 6000, climb_mm: 0, ground_cost_percent: 100 }
-const dates = Food { name: "dates", grams: 45, kcal: 130, carb_percent: 95, portions: 1 }
-const loaf = Food { name: "loaf", grams: 1000, kcal: 3000, carb_percent: 60, portions: 1 }
-
-// It takes an hour, at the speed that's planned for it.
-fn short_stage(next_start_minutes: Minutes = 1440, weather_hours: Size = 2) -> Stage {
-  Stage {
-    name: "Short",
-    legs: [Leg { from: well, segments: [track] }],
-    finish: well,
-    cutoff_minutes: 120,
-    next_start_minutes,
-    hourly_weather: List.filled(weather_hours, warm),
-  }
-}
-
-fn easy_day(meals: Size = 0) -> StagePlan {
-  StagePlan {
-    legs: [LegPlan { water_ml: 2000, rest_minutes: 0, speeds: [6000] }],
-    drinking: :ml_per_hour(700),
-    camp_meals: List.filled(meals, dates.name),
-  }
-}
-
-fn run(race: [Stage], stages: [StagePlan], foods: [Food] = []) -> Report {
-  simulate(race, BodyRates {}, Plan { gear_grams: 6000, foods, stages })
-}
-
-// Runs this stage, its camp and one more stage.
-fn two_days(first: Stage, meals: Size = 0, portions: u16 = 0) -> Report {
-  run([first, short_stage()], [easy_day(meals), easy_day()], [Food { ..dates, portions }])
-}
-
-fn StageReport.end_ms(self) -> Int? { @steps.last()?.to_ms }
-
 fn StageReport.missed(self) -> List<(Int, MissedBecause)> {
   @missed_food.map(food => (food.due_ms, food.because))
 }
 
 test "a forecast that stops at the cutoff doesn't take the night away" {
-  expect two_days(short_stage()) fails :weather_too_short(0)
+  expect run_with_camp(short_stage(), easy_day()) fails :weather_too_short(0)
 
-  day = two_days(short_stage(weather_hours: 24)).stages[0]
-  expect day.finish_ms == 60 * 60_000 and day.end_ms() == 1440 * 60_000
+  day = run_with_camp(short_stage(weather_hours: 24), easy_day())
+  expect day.finish_ms == 60 * 60_000 and end_ms(day) == 1440 * 60_000
 }
 
 test "the weather has to reach the next start, to the minute" {
-  expect two_days(short_stage(180, weather_hours: 3)) succeeds
-  expect two_days(short_stage(181, weather_hours: 3)) fails :weather_too_short(0)
+  expect run_with_camp(short_stage(180, weather_hours: 3), easy_day()) succeeds
+  expect run_with_camp(short_stage(181, weather_hours: 3), easy_day()) fails :weather_too_short(0)
 }
 
 test "meals are spread up to the next start, and weather beyond it changes nothing" {
-  report = two_days(short_stage(150, weather_hours: 3), meals: 3, portions: 1)
+  plans = [easy_day(meals: 3), easy_day()]
+  report = run_race([short_stage(150, weather_hours: 3), short_stage()], plans, [dates])
   day = report.stages[0]
-  expect day.end_ms() == 150 * 60_000 and day.end.eaten_kcal == 130
+  expect end_ms(day) == 150 * 60_000 and day.end.eaten_kcal == 130
   expect day.missed() == [(90 * 60_000, :none_left), (120 * 60_000, :none_left)]
-  expect two_days(short_stage(150, weather_hours: 24), meals: 3, portions: 1) == report
+  expect run_race([short_stage(150, weather_hours: 24), short_stage()], plans, [dates]) == report
 }
 
 test "a runner who finishes at the cutoff still has a minute in camp" {
-  expect two_days(
-    Stage { ..short_stage(60), cutoff_minutes: 60 },
-    meals: 2,
-    portions: 2,
-  ) fails :next_start_too_early(0)
+  var stage = Stage { ..short_stage(60), cutoff_minutes: 60 }
+  foods = [Food { ..dates, portions: 2 }]
+  expect run_with_camp(stage, easy_day(meals: 2), foods) fails :next_start_too_early(0)
 
-  day = two_days(Stage { ..short_stage(61), cutoff_minutes: 60 }, meals: 2, portions: 2).stages[0]
+  stage.next_start_minutes = 61
+  day = run_with_camp(stage, easy_day(meals: 2), foods)
   expect day.finish_ms == 60 * 60_000 and day.end.eaten_kcal == 130
   expect day.missed() == [(3_630_000, :no_time)]
 }
 
 test "the last stage's next start is ignored, and its meals stay in the pack" {
-  report = run([short_stage(0)], [easy_day(meals: 1)], [dates])
-  expect run([short_stage(1440)], [easy_day(meals: 1)], [dates]) == report
+  report = run_race([short_stage(0)], [easy_day(meals: 1)], [dates])
+  expect run_race([short_stage(1440)], [easy_day(meals: 1)], [dates]) == report
 
   day = report.stages[0]
-  expect day.end_ms() == 60 * 60_000 and day.end.eaten_kcal == 0 and day.missed_food.is_empty()
+  expect end_ms(day) == 60 * 60_000 and day.end.eaten_kcal == 0 and day.missed_food.is_empty()
 }
 
 test "the stage with no night is named, even if the runner would never get there" {
@@ -97,12 +63,12 @@ test "the stage with no night is named, even if the runner would never get there
   var race = List.filled(4, short_stage(150, weather_hours: 3))
   race[0].cutoff_minutes = 30
   plans = List.filled(4, easy_day())
-  expect run(race, plans).outcome == :missed_cutoff
+  expect run_race(race, plans).outcome == :missed_cutoff
 
   race[at].next_start_minutes = each(0, race[at].cutoff_minutes)
-  expect run(race, plans) fails :next_start_too_early(at)
+  expect run_race(race, plans) fails :next_start_too_early(at)
   race[at].next_start_minutes = 181
-  expect run(race, plans) fails :weather_too_short(at)
+  expect run_race(race, plans) fails :weather_too_short(at)
 }
 
 test "a gentle slope is no harder for being cut up" {
@@ -110,16 +76,16 @@ test "a gentle slope is no harder for being cut up" {
   metres = each(2000, 10, 1)
   var stage = short_stage(), plan = easy_day()
   stage.legs[0].segments =
-    List.filled(2000 / metres, Segment { ..track, metres, climb_mm: metres * 20 })
+    List.filled(2000 / metres, Segment { ..track(metres), climb_mm: metres * 20 })
   plan.legs[0].speeds = List.filled(2000 / metres, 8000)
-  day = run([stage], [plan]).stages[0]
+  day = run_stage(stage, plan)
   expect day.finish_ms == 15 * 60_000 and day.slowdowns.is_empty() and day.end.burned_kcal == 194
 }
 
 test "a snack that's held up is only short of room if there's some left" {
   (gels, because) = each((0, MissedBecause.none_left), (1, MissedBecause.no_room))
   foods = [
-    Food { ..loaf, portions: 2 },
+    Food { ..big_loaf, portions: 2 },
     Food { name: "gel", grams: 30, kcal: 100, carb_percent: 100, portions: u16(gels) },
   ]
 
@@ -128,24 +94,24 @@ test "a snack that's held up is only short of room if there's some left" {
   plan = StagePlan {
     ..easy_day(),
     drinking: :ml_per_hour(0),
-    snacks: ["loaf", "loaf", "gel"],
+    snacks: ["big loaf", "big loaf", "gel"],
     snack_every_minutes: 5,
   }
 
-  expect run([stage], [plan], foods).stages[0].missed_food == [
-    MissedFood { name: "loaf", due_ms: 10 * 60_000, because: :no_room },
+  expect run_stage(stage, plan, foods).missed_food == [
+    MissedFood { name: "big loaf", due_ms: 10 * 60_000, because: :no_room },
     MissedFood { name: "gel", due_ms: 15 * 60_000, because },
   ]
 }
 
 test "a meal that's too late is only short of time if there's some left" {
-  day = two_days(Stage { ..short_stage(61), cutoff_minutes: 60 }, meals: 2, portions: 1).stages[0]
+  day = run_with_camp(Stage { ..short_stage(61), cutoff_minutes: 60 }, easy_day(meals: 2), [dates])
   expect day.end.eaten_kcal == 130 and day.missed() == [(3_630_000, :none_left)]
 }
 
 fn at_effort(
   effort_percent: EffortPercent?,
-  segments: [Segment] = [track],
+  segments: [Segment] = [track(6000)],
   top_speed: MetresPerHour = 12_000,
   rates: BodyRates = BodyRates {},
 ) -> StageReport {
@@ -153,13 +119,7 @@ fn at_effort(
   stage.legs[0].segments = segments
   plan.legs[0].speeds = List.filled(segments.size, top_speed)
   plan.legs[0].effort_percent = effort_percent
-  simulate([stage], rates, Plan { gear_grams: 6000, foods: [], stages: [plan] }).stages[0]
-}
-
-// The planned speed, and the speed.
-fn Step.speeds(self) -> (Int, Int)? {
-  :running(pace) = @activity else return none
-  (pace.planned_speed, pace.speed)
+  run_stage(stage, plan, rates: rates)
 }
 
 fn StageReport.slowed(self) -> List<(Limit, Int, Int?)> {
@@ -168,9 +128,10 @@ fn StageReport.slowed(self) -> List<(Limit, Int, Int?)> {
 
 test "at an even effort, the speed rises as the load falls" {
   day = at_effort(50)
-  expect day.steps[0].speeds() == (6072, 6072) and day.steps.last()?.speeds() == (6126, 6126)
+  expect speeds_of(day.steps[0]) == (6072, 6072)
+    and speeds_of(day.steps[day.steps.size - 1]) == (6126, 6126)
 
-  for each_day in [day, at_effort(50, List.filled(600, Segment { ..track, metres: 10 }))] {
+  for each_day in [day, at_effort(50, List.filled(600, track(10)))] {
     expect each_day.slowdowns.is_empty()
     expect each_day.finish_ms is some(ms) and 3_541_000 <= ms <= 3_542_000
   }
@@ -183,10 +144,10 @@ test "an effort changes nothing while the top speed is within it" {
 test "easing off for dunes is the plan, and only what a limit takes beyond that is a slowdown" {
   dunes = [Segment { metres: 2000, climb_mm: 100_000, ground_cost_percent: 160 }]
   easy = at_effort(50, dunes)
-  expect easy.steps[0].speeds() == (2928, 2928) and easy.slowdowns.is_empty()
+  expect speeds_of(easy.steps[0]) == (2928, 2928) and easy.slowdowns.is_empty()
 
   hard = at_effort(100, dunes)
-  expect hard.steps[0].speeds() == (5857, 5857)
+  expect speeds_of(hard.steps[0]) == (5857, 5857)
   expect hard.slowed() == [(:heat, 9 * 60_000, hard.finish_ms)]
   expect 64_000 <= hard.slowdowns[0].lost_ms <= 65_000
 
@@ -196,32 +157,28 @@ test "easing off for dunes is the plan, and only what a limit takes beyond that 
 }
 
 test "lost time is measured from the speed of the effort, and not from the top speed" {
-  day = at_effort(80, [Segment { ..track, metres: 1000 }], rates: BodyRates { glycogen_kcal: 300 })
-  expect day.steps[0].speeds() == (9716, 8502)
+  day = at_effort(80, [track(1000)], rates: BodyRates { glycogen_kcal: 300 })
+  expect speeds_of(day.steps[0]) == (9716, 8502)
   expect day.slowed() == [(:fuel, 0, day.finish_ms)]
   expect 66_000 <= day.slowdowns[0].lost_ms <= 67_000
 }
 
 test "a wall that's beyond any effort is still planned at a metre an hour" {
-  day = at_effort(1, [Segment { ..track, metres: 1, climb_mm: 10_000_000 }])
-  expect day.steps.all(step => step.speeds() == (1, 0))
+  day = at_effort(1, [Segment { ..track(1), climb_mm: 10_000_000 }])
+  expect day.steps.all(step => speeds_of(step) == (1, 0))
   expect day.slowed() == [(:effort, 0, some(120 * 60_000))] and day.outcome == :missed_cutoff
 }
 
 // Nine fast kilometres with no water, and then a rest at a checkpoint that has plenty.
 fn thirsty_day(tops_up: Bool = false) -> StageReport {
   var stage = short_stage()
-  stage.legs = [
-    Leg { from: well, segments: [Segment { ..track, metres: 9000 }] },
-    Leg { from: well, segments: [Segment { ..track, metres: 3000 }] },
-  ]
-
+  stage.legs = [level_leg(9000), level_leg(3000)]
   legs = [
     LegPlan { water_ml: 0, rest_minutes: 0, speeds: [9000] },
     LegPlan { water_ml: 2000, rest_minutes: 10, speeds: [6000], tops_up },
   ]
 
-  run([stage], [StagePlan { legs, drinking: :to_thirst }]).stages[0]
+  run_stage(stage, StagePlan { legs, drinking: :to_thirst })
 }
 
 test "a thirsty runner drinks until the stomach would slow them, and then as fast as it empties" {
@@ -235,8 +192,14 @@ test "a thirsty runner drinks until the stomach would slow them, and then as fas
 }
 
 fn day_with_a_loaf() -> StageReport {
-  plan = StagePlan { ..easy_day(), drinking: :to_thirst, snacks: ["loaf"], snack_every_minutes: 30 }
-  run([short_stage()], [plan], [loaf]).stages[0]
+  plan = StagePlan {
+    ..easy_day(),
+    drinking: :to_thirst,
+    snacks: ["big loaf"],
+    snack_every_minutes: 30,
+  }
+
+  run_stage(short_stage(), plan, [big_loaf])
 }
 
 test "food comes first, and a stomach that's full of it takes no water" {
@@ -250,11 +213,11 @@ test "food comes first, and a stomach that's full of it takes no water" {
 
 test "drinking to thirst on the course doesn't change drinking in camp" {
   // There's no water before the finish, and the loaf fills the stomach beyond where it slows.
-  var plan = StagePlan { ..easy_day(), camp_meals: ["loaf"] }
+  var plan = StagePlan { ..easy_day(), camp_meals: ["big loaf"] }
   plan.legs[0].water_ml = 0
-  race = [short_stage(150, weather_hours: 3), short_stage()]
-  day = run(race, [StagePlan { ..plan, drinking: :to_thirst }, easy_day()], [loaf]).stages[0]
-  expect day == run(race, [plan, easy_day()], [loaf]).stages[0]
+  stage = short_stage(150, weather_hours: 3)
+  day = run_with_camp(stage, StagePlan { ..plan, drinking: :to_thirst }, [big_loaf])
+  expect day == run_with_camp(stage, plan, [big_loaf])
   expect day.steps[60].reading.water_drunk_ml == 20
 }
 
@@ -286,7 +249,7 @@ fn dry_spells(
   var stage = Stage { ..short_stage(), cutoff_minutes }, plan = easy_day()
   stage.legs[0].from.ration_ml = ration_ml
   plan.legs[0].water_ml = water_ml
-  run([stage], [plan]).stages[0].dry_spells
+  run_stage(stage, plan).dry_spells
 }
 
 test "running dry is put down to the plan just when there was a millilitre more to be had" {
@@ -311,28 +274,28 @@ test "bottles that empty just at the finish make no dry spell" { expect dry_spel
 test "empty bottles are reported even if the runner meant to drink nothing" {
   var plan = StagePlan { ..easy_day(), drinking: :ml_per_hour(0) }
   plan.legs[0].water_ml = 0
-  spells = run([short_stage()], [plan]).stages[0].dry_spells
+  spells = run_stage(short_stage(), plan).dry_spells
   expect spells.map(spell => (spell.from_ms, spell.to_ms)) == [(0, 60 * 60_000)]
 
   plan.legs[0].water_ml = 1
-  expect run([short_stage()], [plan]).stages[0].dry_spells.is_empty()
+  expect run_stage(short_stage(), plan).dry_spells.is_empty()
 }
 
 test "each checkpoint ends a dry spell, and water that's poured away is the plan's doing" {
   var stage = short_stage(180, weather_hours: 3)
   stage.finish = Checkpoint { name: "Finish", ration_ml: 0 }
-  stage.legs = [("Start", 3000), ("Second", 0), ("Third", 0)].map(((name, ration_ml)) => Leg {
-    from: Checkpoint { name, ration_ml },
-    segments: [Segment { ..track, metres: 3000 }],
-  })
-
+  stage.legs = [
+    level_leg(3000, 3000, "Start"),
+    level_leg(3000, 0, "Second"),
+    level_leg(3000, 0, "Third"),
+  ]
   legs = [(2000, 0), (0, 0), (2000, 10)].map(((water_ml, rest_minutes)) => LegPlan {
     water_ml,
     rest_minutes,
     speeds: [6000],
   })
 
-  report = run([stage, short_stage()], [StagePlan { ..easy_day(), legs }, easy_day()])
+  report = run_race([stage, short_stage()], [StagePlan { ..easy_day(), legs }, easy_day()])
   expect report.stages[0].dry_spells == [
     dry("Second", minutes: (30, 60), metres: (3000, 6000), 404, :plan, passed_up_earlier_ml: 1000),
     dry(
@@ -359,7 +322,7 @@ test "what's left from camp could have been carried from a start line with no ra
   var second = short_stage(), plan = easy_day()
   second.legs[0].from.ration_ml = 0
   plan.legs[0].water_ml = 350
-  report = run([short_stage(150, weather_hours: 3), second], [easy_day(), plan])
+  report = run_race([short_stage(150, weather_hours: 3), second], [easy_day(), plan])
   expect report.stages[1].dry_spells.map(spell => spell.because) == [:plan]
 }
 
@@ -374,8 +337,7 @@ fn resting_day(
 ) -> StageReport {
   var stage = Stage { ..short_stage(weather_hours: 3), cutoff_minutes }
   stage.legs[0].from.ration_ml = ration_ml
-  plan = Plan { gear_grams: 6000, foods: [], stages: [StagePlan { legs: [leg], drinking }] }
-  simulate([stage], rates, plan).stages[0]
+  run_stage(stage, StagePlan { legs: [leg], drinking }, rates: rates)
 }
 
 // The time of each top-up, and the water that it took.
@@ -390,7 +352,7 @@ test "a top-up makes up for what was drunk in the rest, and the split stays as i
   expect day.top_ups() == [(30 * 60_000, 350)]
   expect start.top_up?.reading is some(after)
     and (after.water_ml, after.water_taken_ml, after.load_grams) == (2000, 2350, 8000)
-  expect day.end_ms() == 90 * 60_000 and day.steps.last()?.reading.water_ml == 1300
+  expect end_ms(day) == 90 * 60_000 and day.steps.last()?.reading.water_ml == 1300
 
   without = resting_day(LegPlan { ..rest_and_top_up, tops_up: false })
   expect without.steps.last()?.reading.water_ml == 950
@@ -411,14 +373,14 @@ test "a thirsty runner tops up at a checkpoint on the way" {
   day = thirsty_day(tops_up: true)
   expect day.splits[1].elapsed_ms == 60 * 60_000 and day.splits[1].refill_ml == 2000
   expect day.splits[1].top_up is not none and day.top_ups() == [(70 * 60_000, 680)]
-  expect day.end_ms() == 100 * 60_000 and day.steps.last()?.reading.water_ml == 1499
+  expect end_ms(day) == 100 * 60_000 and day.steps.last()?.reading.water_ml == 1499
 }
 
 test "a top-up is carried from the very next step" {
   leg = LegPlan { ..rest_and_top_up, rest_minutes: 60, speeds: [12_000], effort_percent: 50 }
   day = resting_day(leg)
-  expect day.top_ups() == [(60 * 60_000, 700)] and day.steps[60].speeds() == (6072, 6072)
-  expect resting_day(LegPlan { ..leg, tops_up: false }).steps[60].speeds() == (6127, 6127)
+  expect day.top_ups() == [(60 * 60_000, 700)] and speeds_of(day.steps[60]) == (6072, 6072)
+  expect speeds_of(resting_day(LegPlan { ..leg, tops_up: false }).steps[60]) == (6127, 6127)
 }
 
 test "a rest that ends at the cutoff has its top-up, and one that's cut short has none" {
@@ -440,7 +402,7 @@ test "a runner who's stopped in the rest doesn't top up, even on its last step" 
   }
 
   day = resting_day(drinking: :ml_per_hour(0), rates: rates)
-  expect day.outcome == :stopped(:water) and day.end_ms() == stops_at * 60_000
+  expect day.outcome == :stopped(:water) and end_ms(day) == stops_at * 60_000
   expect day.top_ups().size == top_ups
 }
 
@@ -497,17 +459,13 @@ fn blame_at_second_well(
   ration_ml: Millilitres,
 ) -> List<DryBecause> {
   var stage = short_stage()
-  stage.legs = [
-    Leg { from: well, segments: [Segment { ..track, metres: 100 }] },
-    Leg { from: Checkpoint { ..well, ration_ml }, segments: [track] },
-  ]
-
+  stage.legs = [level_leg(100), level_leg(6000, ration_ml)]
   legs = [
     LegPlan { water_ml: set_off_ml, rest_minutes: 0, speeds: [6000] },
     LegPlan { ..rest_and_top_up, water_ml: 100, rest_minutes },
   ]
 
-  day = run([stage], [StagePlan { ..easy_day(), legs }]).stages[0]
+  day = run_stage(stage, StagePlan { ..easy_day(), legs })
   expect day.splits[1].top_up?.taken_ml == ration_ml - day.splits[1].refill_ml
   day.dry_spells.map(spell => spell.because)
 }

@@ -2,12 +2,12 @@
 // race. These don't use the plain version, which would share a mistake in how steps are rounded.
 
 import random
-import ../stagerace { simulate }
-import ../model/fixtures { dates, flat_stage, mild, noon, steady }
+import ./helpers { run_stage, steady, two_leg_stage }
+import ../model/fixtures { mild, noon, sweets }
 import ../model/heat { Weather }
 import ../model/limits { EffortPercent, MetresPerHour }
 import ../model/pack { Food }
-import ../model/plan { LegPlan, Plan, StagePlan }
+import ../model/plan { LegPlan, StagePlan }
 import ../model/rates { BodyRates }
 import ../model/report { Reading, StageReport }
 import ../model/route { Checkpoint, Climb, Leg, Length, Segment, Stage }
@@ -17,7 +17,7 @@ import ../model/units { Minutes }
 data Piece { metres: Length, speed: MetresPerHour, climb_mm: Climb = 0 }
 
 // Each leg begins with a minute's rest.
-fn run_track(legs: [List<Piece>], cutoff_minutes: Minutes) -> StageReport {
+fn run_pieces(legs: [List<Piece>], cutoff_minutes: Minutes) -> StageReport {
   well = Checkpoint { name: "Well", ration_ml: 1500 }
   stage = Stage {
     name: "Track",
@@ -44,7 +44,7 @@ fn run_track(legs: [List<Piece>], cutoff_minutes: Minutes) -> StageReport {
     drinking: :ml_per_hour(500),
   }
 
-  simulate([stage], BodyRates {}, Plan { gear_grams: 5000, foods: [], stages: [plan] }).stages[0]
+  run_stage(stage, plan, gear_grams: 5000)
 }
 
 test "a plan that adds up to the cutoff just makes it, however it's cut up" (seed: u64) {
@@ -68,12 +68,12 @@ test "a plan that adds up to the cutoff just makes it, however it's cut up" (see
   var legs = pieces.chunks(pieces.size.ceil_div(rng.between(1, 4))).map(chunk => copy chunk)
   minutes += legs.size
 
-  day = run_track(legs, minutes)
+  day = run_pieces(legs, minutes)
   expect day.slowdowns.is_empty()
   expect day.outcome == :reached_finish and day.finish_ms == minutes * 60_000
 
   legs[0][0].metres += 1
-  expect run_track(legs, minutes).outcome == :missed_cutoff
+  expect run_pieces(legs, minutes).outcome == :missed_cutoff
 }
 
 test "a slope costs just its height, however it's cut up" (seed: u64) {
@@ -89,8 +89,8 @@ test "a slope costs just its height, however it's cut up" (seed: u64) {
     left -= metres
   }
 
-  slope = run_track([pieces], 60)
-  level = run_track([[Piece { metres: 1000, speed }]], 60)
+  slope = run_pieces([pieces], 60)
+  level = run_pieces([[Piece { metres: 1000, speed }]], 60)
   expect slope.slowdowns.is_empty() and slope.finish_ms == level.finish_ms
 
   // Raising 76.5 kg costs 688.5 thousandths of a kcal a metre, and the readings are rounded down.
@@ -122,7 +122,7 @@ fn finish_after_cutting(seed: u64, metres: Length) -> Reading {
   plan = StagePlan {
     legs: [LegPlan { water_ml: 3000, rest_minutes: 0, speeds }],
     drinking: :ml_per_hour(rng.between(400, 800)),
-    snacks: ["dates", "dates", "dates"],
+    snacks: ["sweets", "sweets", "sweets"],
     snack_every_minutes: rng.between(10, 60),
   }
 
@@ -132,8 +132,8 @@ fn finish_after_cutting(seed: u64, metres: Length) -> Reading {
     gut_kcal_per_hour: rng.between(60, 400),
   }
 
-  foods = [Food { ..dates, carb_percent: rng.between(0, 100) }]
-  day = simulate([stage], rates, Plan { gear_grams: 5000, foods, stages: [plan] }).stages[0]
+  foods = [Food { ..sweets, carb_percent: rng.between(0, 100) }]
+  day = run_stage(stage, plan, foods, rates, gear_grams: 5000)
   expect day.outcome == :reached_finish and day.slowdowns.is_empty()
   day.end
 }
@@ -159,12 +159,11 @@ fn run_unladen(
   speeds: [MetresPerHour],
   effort_percent: EffortPercent?,
 ) -> StageReport {
-  var stage = flat_stage()
+  var stage = two_leg_stage()
   stage.legs.truncate(1)
   stage.legs[0].segments = segments
   leg = LegPlan { water_ml: 0, rest_minutes: 0, speeds, effort_percent }
-  plan = Plan { gear_grams: 0, foods: [], stages: [StagePlan { ..steady(1), legs: [leg] }] }
-  simulate([stage], BodyRates {}, plan).stages[0]
+  run_stage(stage, StagePlan { ..steady(1), legs: [leg] }, gear_grams: 0)
 }
 
 test "over short pieces of mixed ground, an effort is its speeds worked out by hand" (seed: u64) {
@@ -190,7 +189,7 @@ fn by_effort_and_thirst(seed: u64, metres: Length) -> StageReport {
   var rng = random.new(seed)
   count = 10_000 / metres
   segment = Segment { metres, climb_mm: metres * 10, ground_cost_percent: rng.between(100, 130) }
-  var stage = flat_stage(noon), plan = StagePlan { ..steady(1), drinking: :to_thirst }
+  var stage = two_leg_stage(noon), plan = StagePlan { ..steady(1), drinking: :to_thirst }
   for edit leg in stage.legs { leg.segments = List.filled(count, segment) }
   for edit leg in plan.legs {
     leg.speeds = List.filled(count, 12_000)
@@ -198,7 +197,7 @@ fn by_effort_and_thirst(seed: u64, metres: Length) -> StageReport {
     leg.water_ml = rng.between(1000, 1500)
   }
 
-  simulate([stage], BodyRates {}, Plan { gear_grams: 5000, foods: [], stages: [plan] }).stages[0]
+  run_stage(stage, plan, gear_grams: 5000)
 }
 
 test "cutting hardly changes a race that's run by effort and thirst" (seed: u64) {

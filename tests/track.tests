@@ -1,6 +1,7 @@
 // Worked cases on a firm, level track, in weather that never changes.
 
-import ../stagerace { simulate }
+import ./helpers { ended_at, level_leg, level_stage, run_race, run_stage, run_with_camp, to_thirst }
+import ../model/fixtures { air, dates, small_loaf }
 import ../model/heat { Celsius, SunWatts, Weather }
 import ../model/pack { Food }
 import ../model/plan { LegPlan, Plan, StagePlan }
@@ -9,44 +10,8 @@ import ../model/report { DryBecause, Report, StageReport }
 import ../model/route { Checkpoint, Leg, Segment, Stage }
 import ../model/units { Millilitres, Minutes, Percent }
 
-const well = Checkpoint { name: "Well", ration_ml: 3000 }
-const ten_km = Segment { metres: 10_000, climb_mm: 0, ground_cost_percent: 100 }
-
-fn air(celsius: Celsius = 35, humidity_percent: Percent = 15, sun_watts: SunWatts = 0) -> Weather {
-  Weather { celsius, humidity_percent, sun_watts }
-}
-
-fn track(legs: Size, weather: Weather = air()) -> Stage {
-  Stage {
-    name: "Track",
-    legs: List.filled(legs, Leg { from: well, segments: [ten_km] }),
-    finish: well,
-    cutoff_minutes: 720,
-    next_start_minutes: 780,
-    hourly_weather: List.filled(13, weather),
-  }
-}
-
-// Each leg takes 100 minutes.
-fn to_thirst(legs: Size) -> StagePlan {
-  leg = LegPlan { water_ml: 3000, rest_minutes: 0, speeds: [6000] }
-  StagePlan { legs: List.filled(legs, leg), drinking: :to_thirst }
-}
-
-fn run(
-  stage: Stage,
-  plan: StagePlan,
-  foods: [Food] = [],
-  rates: BodyRates = BodyRates {},
-) -> StageReport {
-  simulate([stage], rates, Plan { gear_grams: 6000, foods, stages: [plan] }).stages[0]
-}
-
-fn three_legs_in(weather: Weather) -> StageReport { run(track(3, weather), to_thirst(3)) }
-
-// The minute and the metre.
-fn StageReport.ended_at(self) -> (Int, Int)? {
-  @steps.last().map(step => (step.to_ms / 60_000, step.to_metre))
+fn three_legs_in(weather: Weather) -> StageReport {
+  run_stage(level_stage(3, 10_000, weather), to_thirst(3))
 }
 
 test "cool air costs less water than hot air, however misty it is" {
@@ -69,7 +34,7 @@ test "at 35 °C, humidity counts just as it's given" {
 
 test "in air that holds more water than it could at 35 °C, sweat doesn't cool at all" {
   day = three_legs_in(air(45, 70))
-  expect day.outcome == :stopped(:heat) and day.ended_at() == (21, 1541)
+  expect day.outcome == :stopped(:heat) and ended_at(day) == (21, 1541)
   expect day.end.water_lost_ml == 427
   expect day == three_legs_in(air(45, 100))
 }
@@ -92,9 +57,9 @@ test "air that's no warmer and holds no more water leaves the runner no hotter" 
   // The cooler air is as damp as it can be, while the library may be 2% out for each of them.
   as_damp = min(humidity_percent * warm_holds * 96 / (cool_holds * 100), 100)
   rises = [air(cool, as_damp, sun_watts), air(warm, humidity_percent, sun_watts)].map(weather => {
-    var stage = track(1)
+    var stage = level_stage(metres: 10_000)
     stage.hourly_weather[1] = weather
-    run(stage, to_thirst(1)).steps[60].reading.condition.core_rise_millidegrees
+    run_stage(stage, to_thirst()).steps[60].reading.condition.core_rise_millidegrees
   })
 
   expect rises[0] <= rises[1]
@@ -102,12 +67,7 @@ test "air that's no warmer and holds no more water leaves the runner no hotter" 
 
 // Legs of 6 km, which take an hour each.
 fn rationed(rations_ml: [Millilitres]) -> Stage {
-  legs = rations_ml.map(ration_ml => Leg {
-    from: Checkpoint { ..well, ration_ml },
-    segments: [Segment { ..ten_km, metres: 6000 }],
-  })
-
-  Stage { ..track(1), legs }
+  Stage { ..level_stage(), legs: rations_ml.map(ration_ml => level_leg(6000, ration_ml)) }
 }
 
 fn asking_for(waters_ml: [Millilitres]) -> StagePlan {
@@ -123,24 +83,25 @@ fn StageReport.spells(self) -> List<(Int, Int, DryBecause, Int)> {
 }
 
 test "a dry spell tells of the ration that was left at an earlier checkpoint" {
-  expect run(rationed([3000, 0]), asking_for([700, 3000])).spells() == [(60, 120, :ration, 2300)]
-  expect run(rationed([700, 0]), asking_for([700, 3000])).spells() == [(60, 120, :ration, 0)]
-  expect run(rationed([3000, 0]), asking_for([3000, 3000])).spells().is_empty()
+  expect run_stage(rationed([3000, 0]), asking_for([700, 3000])).spells()
+    == [(60, 120, :ration, 2300)]
+  expect run_stage(rationed([700, 0]), asking_for([700, 3000])).spells() == [(60, 120, :ration, 0)]
+  expect run_stage(rationed([3000, 0]), asking_for([3000, 3000])).spells().is_empty()
 }
 
 test "what was left at a spell's own checkpoint shows in its cause, and counts in later spells" {
-  expect run(rationed([3000, 0]), asking_for([350, 3000])).spells()
+  expect run_stage(rationed([3000, 0]), asking_for([350, 3000])).spells()
     == [(30, 60, :plan, 0), (60, 120, :ration, 2650)]
 }
 
 test "what a top-up took wasn't passed up" {
   var plan = asking_for([700, 3000])
   plan.legs[0] = LegPlan { ..plan.legs[0], rest_minutes: 30, tops_up: true }
-  expect run(rationed([3000, 0]), plan).spells() == [(90, 150, :ration, 1950)]
+  expect run_stage(rationed([3000, 0]), plan).spells() == [(90, 150, :ration, 1950)]
 }
 
 test "water that was poured away was passed up" {
-  expect run(rationed([3000, 500, 0]), asking_for([3000, 700, 3000])).spells()
+  expect run_stage(rationed([3000, 500, 0]), asking_for([3000, 700, 3000])).spells()
     == [(120, 180, :ration, 1600 + 500)]
 }
 
@@ -149,10 +110,9 @@ fn spells_of_two_days(
   second: Stage,
   plan: StagePlan,
 ) -> List<List<(Int, Int, DryBecause, Int)>> {
-  first = Stage { ..rationed([3000]), finish: Checkpoint { ..well, ration_ml: camp_ml } }
-  stages: List<StagePlan> = [asking_for([700]), plan]
-  report = simulate([first, second], BodyRates {}, Plan { gear_grams: 6000, foods: [], stages })
-  report.stages.map(day => day.spells())
+  var first = level_stage()
+  first.finish.ration_ml = camp_ml
+  run_race([first, second], [asking_for([700]), plan]).stages.map(day => day.spells())
 }
 
 test "a spell in camp tells of its own stage's water, and the next day's doesn't" {
@@ -170,7 +130,7 @@ test "what's left from camp, and poured away at the start, was passed up that da
 fn passed_up_in_minutes(rations_ml: [Millilitres], waters_ml: [Millilitres]) -> Int? {
   var stage = rationed(rations_ml)
   for edit leg in stage.legs[..4] { leg.segments[0].metres = 100 }
-  run(stage, asking_for(waters_ml)).dry_spells.last()?.passed_up_earlier_ml
+  run_stage(stage, asking_for(waters_ml)).dry_spells.last()?.passed_up_earlier_ml
 }
 
 test "each pouring is rounded down, and spilled drops don't count" {
@@ -180,33 +140,27 @@ test "each pouring is rounded down, and spilled drops don't count" {
 }
 
 fn snacking(snack_every_minutes: Minutes) -> StageReport {
-  dates = Food { name: "dates", grams: 45, kcal: 130, carb_percent: 95, portions: 72 }
   plan = StagePlan { ..to_thirst(6), snacks: List.filled(72, dates.name), snack_every_minutes }
-  run(track(6, air(sun_watts: 800)), plan, [dates])
+  run_stage(level_stage(6, 10_000, air(sun_watts: 800)), plan, [Food { ..dates, portions: 72 }])
 }
 
 test "a runner who's stopped for water with full bottles is told that food was in the way" {
   often = snacking(10)
-  expect often.outcome == :stopped(:water) and often.ended_at() == (558, 43_192)
+  expect often.outcome == :stopped(:water) and ended_at(often) == (558, 43_192)
   expect often.end.water_ml == 3000 and often.food_blocked_drinking_ms == 378 * 60_000
 
   seldom = snacking(20)
   expect seldom.finish_ms == 600 * 60_000 and seldom.food_blocked_drinking_ms == 0
 }
 
-const loaf = Food { name: "loaf", grams: 600, kcal: 600, carb_percent: 50, portions: 1 }
-
 fn loaf_at(minute: Minutes, water_ml: Millilitres = 3000) -> StagePlan {
-  StagePlan {
-    ..asking_for([water_ml]),
-    drinking: :to_thirst,
-    snacks: [loaf.name],
-    snack_every_minutes: minute,
-  }
+  var plan = StagePlan { ..to_thirst(), snacks: [small_loaf.name], snack_every_minutes: minute }
+  plan.legs[0].water_ml = water_ml
+  plan
 }
 
 test "food keeps a runner from drinking for as long as it alone fills the stomach" {
-  day = run(track(1), loaf_at(30), [loaf])
+  day = run_stage(level_stage(metres: 10_000), loaf_at(30), [small_loaf])
   expect day.food_blocked_drinking_ms == 21 * 60_000
 
   drunk_ml = day.steps.map(step => step.reading.water_drunk_ml)
@@ -215,7 +169,7 @@ test "food keeps a runner from drinking for as long as it alone fills the stomac
 
 test "it isn't to blame with empty bottles, or for a runner who drinks steadily" {
   plan = each(loaf_at(30, water_ml: 0), StagePlan { ..loaf_at(30), drinking: :ml_per_hour(700) })
-  expect run(track(1), plan, [loaf]).food_blocked_drinking_ms == 0
+  expect run_stage(level_stage(metres: 10_000), plan, [small_loaf]).food_blocked_drinking_ms == 0
 }
 
 test "a rest counts, once the runner lacks a millilitre, and so does part of a minute" {
@@ -224,50 +178,63 @@ test "a rest counts, once the runner lacks a millilitre, and so does part of a m
     max_sweat_ml_per_hour: 0,
     resting_ml_per_hour: 15,
     gut_kcal_per_hour: 0,
-    stomach_ml: Tolerance { slows_at: loaf.grams, stops_at: 1500 },
+    stomach_ml: Tolerance { slows_at: small_loaf.grams, stops_at: 1500 },
   }
 
-  var stage = track(1), plan = loaf_at(0)
+  var stage = level_stage(metres: 10_000), plan = loaf_at(0)
   stage.legs[0].segments[0].metres = 150
   plan.legs[0].rest_minutes = 10
-  expect run(stage, plan, [loaf], rates).food_blocked_drinking_ms == (10 - 4) * 60_000 + 90_000
-  expect run(stage, plan, [Food { ..loaf, grams: 599 }], rates).food_blocked_drinking_ms == 0
+  expect run_stage(stage, plan, [small_loaf], rates).food_blocked_drinking_ms
+    == (10 - 4) * 60_000 + 90_000
+  expect run_stage(stage, plan, [Food { ..small_loaf, grams: 599 }], rates).food_blocked_drinking_ms
+    == 0
 
   // No step is taken at the cutoff.
   stage.cutoff_minutes = 7
-  expect run(stage, plan, [loaf], rates).food_blocked_drinking_ms == (7 - 4) * 60_000
+  expect run_stage(stage, plan, [small_loaf], rates).food_blocked_drinking_ms == (7 - 4) * 60_000
 }
 
 test "a stomach that never has room to drink is only put down to food that takes up some" {
   rates = BodyRates { stomach_ml: Tolerance { slows_at: 0, stops_at: 1500 } }
-  expect run(track(1), to_thirst(1), [], rates).food_blocked_drinking_ms == 0
-  expect run(track(1), loaf_at(30), [Food { ..loaf, grams: 0 }], rates).food_blocked_drinking_ms
+  expect run_stage(level_stage(metres: 10_000), to_thirst(), [], rates).food_blocked_drinking_ms
     == 0
-  expect run(track(1), loaf_at(30), [Food { ..loaf, grams: 1 }], rates).food_blocked_drinking_ms
-    == 70 * 60_000
+  expect run_stage(
+    level_stage(metres: 10_000),
+    loaf_at(30),
+    [Food { ..small_loaf, grams: 0 }],
+    rates,
+  ).food_blocked_drinking_ms == 0
+  expect run_stage(
+    level_stage(metres: 10_000),
+    loaf_at(30),
+    [Food { ..small_loaf, grams: 1 }],
+    rates,
+  ).food_blocked_drinking_ms == 70 * 60_000
 }
 
 test "camp doesn't count, and each stage counts its own time" {
-  first = StagePlan { ..loaf_at(30), camp_meals: [loaf.name] }
-  foods: List<Food> = [Food { ..loaf, portions: 2 }]
-  plan = Plan { gear_grams: 6000, foods, stages: [first, to_thirst(1)] }
-  days = simulate([track(1), track(1)], BodyRates {}, plan).stages
-  expect days[0].end.eaten_kcal == 2 * loaf.kcal
+  first = StagePlan { ..loaf_at(30), camp_meals: [small_loaf.name] }
+  foods = [Food { ..small_loaf, portions: 2 }]
+  days = run_race(
+    [level_stage(metres: 10_000), level_stage(metres: 10_000)],
+    [first, to_thirst()],
+    foods,
+  ).stages
+  expect days[0].end.eaten_kcal == 2 * small_loaf.kcal
   expect days.map(day => day.food_blocked_drinking_ms) == [21 * 60_000, 0]
 }
 
 // This runner loses a millilitre a minute, and drinks nothing.
 fn hour_without_drinking(weather: Weather, rates: BodyRates) -> StageReport {
-  stage = Stage { ..rationed([3000]), hourly_weather: List.filled(13, weather) }
-  plan = StagePlan { ..asking_for([3000]), drinking: :ml_per_hour(0) }
-  run(stage, plan, [], BodyRates { ..rates, resting_ml_per_hour: 60 })
+  plan = StagePlan { ..to_thirst(), drinking: :ml_per_hour(0) }
+  run_stage(level_stage(weather: weather), plan, [], BodyRates { ..rates, resting_ml_per_hour: 60 })
 }
 
 test "a runner who's stopped on the step that reaches the finish hasn't finished" {
   var rates = BodyRates { max_sweat_ml_per_hour: 0 }
   rates.water_deficit_ml = Tolerance { slows_at: 59, stops_at: 60 }
   stopped = hour_without_drinking(air(0), rates)
-  expect stopped.outcome == :stopped(:water) and stopped.ended_at() == (60, 6000)
+  expect stopped.outcome == :stopped(:water) and ended_at(stopped) == (60, 6000)
   expect stopped.finish_ms is none and stopped.splits.map(split => split.metre) == [0]
 
   rates.water_deficit_ml = Tolerance { slows_at: 60, stops_at: 61 }
@@ -279,18 +246,14 @@ test "a runner who's stopped by heat and water in the same step is told that it 
   frail = Tolerance { slows_at: 0, stops_at: 1 }
   rates = BodyRates { water_deficit_ml: frail }
   both = hour_without_drinking(air(), BodyRates { ..rates, heat_millidegrees: frail })
-  expect both.outcome == :stopped(:heat) and both.ended_at() == (1, 100)
+  expect both.outcome == :stopped(:heat) and ended_at(both) == (1, 100)
 
   thirsty = hour_without_drinking(air(), rates)
-  expect thirsty.outcome == :stopped(:water) and thirsty.ended_at() == (1, 100)
-}
-
-fn run_race(race: [Stage], stages: [StagePlan], foods: [Food] = []) -> Report {
-  simulate(race, BodyRates {}, Plan { gear_grams: 6000, foods, stages })
+  expect thirsty.outcome == :stopped(:water) and ended_at(thirsty) == (1, 100)
 }
 
 test "a plan's faults come before the nights', and then the first stage at fault is named" {
-  var race = List.filled(3, rationed([3000])), plans = List.filled(3, to_thirst(1))
+  var race = List.filled(3, level_stage()), plans = List.filled(3, to_thirst())
   race[0].hourly_weather.truncate(12)
   race[1].next_start_minutes = 720
   plans[2].snacks = ["figs"]
@@ -304,24 +267,24 @@ test "a plan's faults come before the nights', and then the first stage at fault
 }
 
 test "a snack that's due at the very moment of the finish stays in the pack, unreported" {
-  dates = Food { name: "dates", grams: 45, kcal: 130, carb_percent: 95, portions: 2 }
-  plan = StagePlan { ..to_thirst(1), snacks: ["dates", "dates"], snack_every_minutes: 30 }
-  var stage = rationed([3000])
-  day = run(stage, plan, [dates])
+  foods = [Food { ..dates, portions: 2 }]
+  plan = StagePlan { ..to_thirst(), snacks: ["dates", "dates"], snack_every_minutes: 30 }
+  var stage = level_stage()
+  day = run_stage(stage, plan, foods)
   expect day.splits[1].pack.map(food => (food.eaten, food.left)) == [(1, 1)]
   expect day.missed_food.is_empty()
 
-  days = run_race([stage, stage], [plan, to_thirst(1)], [dates]).stages
+  days = run_race([stage, stage], [plan, to_thirst()], foods).stages
   expect days[1].splits[0].pack == day.splits[1].pack and days[0].missed_food.is_empty()
 
   stage.legs[0].segments[0].metres = 6001
-  longer = run(stage, plan, [dates])
+  longer = run_stage(stage, plan, foods)
   expect longer.finish_ms == 3_600_600 and longer.splits[1].pack[0].eaten == 2
 }
 
 test "in deep cold the core never rises, and only the resting water is lost" {
   weather = each(air(-20, 100), air(-20, 0), air(-90, 100))
-  day = run(Stage { ..rationed([3000]), hourly_weather: List.filled(13, weather) }, to_thirst(1))
+  day = run_stage(level_stage(weather: weather), to_thirst())
   expect day.finish_ms == 60 * 60_000 and day.slowdowns.is_empty()
   expect day.steps.all(step => step.reading.condition.core_rise_millidegrees == 0)
   expect day.end.water_lost_ml == 49
@@ -330,15 +293,15 @@ test "in deep cold the core never rises, and only the resting water is lost" {
 test "water that's poured away and left at a checkpoint with a top-up counts in a later spell" {
   var plan = asking_for([3000, 350, 3000])
   plan.legs[1] = LegPlan { ..plan.legs[1], rest_minutes: 60, tops_up: true }
-  expect run(rationed([3000, 400, 0]), plan).spells()
+  expect run_stage(rationed([3000, 400, 0]), plan).spells()
     == [(90, 120, :plan, 0), (150, 180, :plan, 0), (180, 240, :ration, 1950 + 50)]
 }
 
 test "a damp night uses up the camp's ration, where a dry one doesn't" {
   (humidity_percent, spell_count, lost_ml) = each((60, 1, 8519), (15, 0, 4375))
-  var stage = rationed([3000])
+  var stage = level_stage()
   for edit weather in stage.hourly_weather[1..] { weather = air(40, humidity_percent) }
-  day = run_race([stage, rationed([3000])], [to_thirst(1), to_thirst(1)]).stages[0]
+  day = run_with_camp(stage, to_thirst())
   expect day.spells() == List.filled(spell_count, (542, 780, DryBecause.ration, 0))
   expect day.end.water_lost_ml == lost_ml
 }
