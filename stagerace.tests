@@ -1,7 +1,7 @@
+import ./tests/helpers { limits_of, run_race, run_stage, steady, two_leg_stage }
 import ./model/fixtures { noon, sweets }
 import ./model/pack { Food }
 import ./model/plan { StagePlan }
-import ./tests/helpers { limits_of, run_race, run_stage, steady, two_leg_stage }
 
 fn with_dinner(plan: StagePlan) -> StagePlan {
   StagePlan { ..plan, camp_meals: ["sweets", "sweets", "sweets"] }

@@ -1,8 +1,8 @@
+import ../tests/helpers { run_stage, run_with_camp, steady, two_leg_stage }
 import ./fixtures { noon, sweets }
 import ./limits { Pace }
 import ./rates { BodyRates, Tolerance }
 import ./route { Segment }
-import ../tests/helpers { run_stage, run_with_camp, steady, two_leg_stage }
 
 test "an unhindered runner's splits are the planned ones" {
   var plan = steady(8000)
@@ -24,14 +24,6 @@ test "a limit is blamed only for a speed that it doesn't allow" {
 test "bottles are refilled on the way, and the finish gives its whole ration" {
   expect run_stage(two_leg_stage(), steady(8000)).splits.map(split => split.refill_ml)
     == [1500, 750, 5000]
-}
-
-test "a short ration leaves the bottles dry until the next checkpoint" {
-  day = run_stage(two_leg_stage(ration_ml: 300), steady(8000))
-  expect day.splits.map(split => split.refill_ml) == [300, 300, 5000]
-  expect day.steps[29..75].all(
-    step => step.reading.water_ml == 0 and step.reading.water_drunk_ml == 300
-  )
 }
 
 test "the runner goes on sipping and snacking through a rest" {

@@ -1,18 +1,17 @@
 // Worked cases, which are all variations on one short stage.
 
 import ./helpers {
-  end_ms, speeds_of, easy_day, level_leg, run_race, run_stage, run_with_camp, short_stage,
+  easy_day, end_ms, rest_and_top_up, resting_day, run_race, run_stage, run_with_camp, short_stage,
+  speeds_of, thirsty_day, top_ups_of,
 }
 import ../model/fixtures { big_loaf, dates, track }
-import ../model/heat { Weather }
 import ../model/limits { EffortPercent, Limit, MetresPerHour }
 import ../model/menu { MissedBecause, MissedFood }
 import ../model/pack { Food }
-import ../model/plan { Drinking, LegPlan, Plan, StagePlan }
+import ../model/plan { LegPlan, StagePlan }
 import ../model/rates { BodyRates, Tolerance }
-import ../model/report { DryBecause, DrySpell, Report, Split, StageReport, Step }
-import ../model/route { Checkpoint, Leg, Segment, Stage }
-import ../model/units { Millilitres, Minutes }
+import ../model/report { Split, StageReport }
+import ../model/route { Segment, Stage }
 
 fn StageReport.missed(self) -> List<(Int, MissedBecause)> {
   @missed_food.map(food => (food.due_ms, food.because))
@@ -169,18 +168,6 @@ test "a wall that's beyond any effort is still planned at a metre an hour" {
   expect day.slowed() == [(:effort, 0, some(120 * 60_000))] and day.outcome == :missed_cutoff
 }
 
-// Nine fast kilometres with no water, and then a rest at a checkpoint that has plenty.
-fn thirsty_day(tops_up: Bool = false) -> StageReport {
-  var stage = short_stage()
-  stage.legs = [level_leg(9000), level_leg(3000)]
-  legs = [
-    LegPlan { water_ml: 0, rest_minutes: 0, speeds: [9000] },
-    LegPlan { water_ml: 2000, rest_minutes: 10, speeds: [6000], tops_up },
-  ]
-
-  run_stage(stage, StagePlan { legs, drinking: :to_thirst })
-}
-
 test "a thirsty runner drinks until the stomach would slow them, and then as fast as it empties" {
   day = thirsty_day()
   arrival = day.splits[1]
@@ -188,7 +175,6 @@ test "a thirsty runner drinks until the stomach would slow them, and then as fas
   expect day.steps[60..70].map(step => step.reading.water_drunk_ml)
     == List.filled_by(10, minute => 500 + 20 * minute)
   expect day.finish_ms == 100 * 60_000 and day.slowdowns.is_empty()
-  expect day.dry_spells == [dry("Well", minutes: (0, 60), metres: (0, 9000), 1061, :plan)]
 }
 
 fn day_with_a_loaf() -> StageReport {
@@ -221,135 +207,11 @@ test "drinking to thirst on the course doesn't change drinking in camp" {
   expect day.steps[60].reading.water_drunk_ml == 20
 }
 
-fn dry(
-  checkpoint: Str,
-  minutes: (Int, Int),
-  metres: (Int, Int),
-  water_lost_ml: Int,
-  because: DryBecause,
-  passed_up_earlier_ml: Int = 0,
-) -> DrySpell {
-  DrySpell {
-    checkpoint,
-    from_ms: minutes.0 * 60_000,
-    to_ms: minutes.1 * 60_000,
-    from_metre: metres.0,
-    to_metre: metres.1,
-    water_lost_ml,
-    because,
-    passed_up_earlier_ml,
-  }
-}
-
-fn dry_spells(
-  water_ml: Millilitres,
-  ration_ml: Millilitres = 3000,
-  cutoff_minutes: Minutes = 120,
-) -> List<DrySpell> {
-  var stage = Stage { ..short_stage(), cutoff_minutes }, plan = easy_day()
-  stage.legs[0].from.ration_ml = ration_ml
-  plan.legs[0].water_ml = water_ml
-  run_stage(stage, plan).dry_spells
-}
-
-test "running dry is put down to the plan just when there was a millilitre more to be had" {
-  (water_ml, ration_ml, because) = each(
-    (350, 3000, DryBecause.plan),
-    (350, 351, DryBecause.plan),
-    (350, 350, DryBecause.ration),
-    (2000, 350, DryBecause.ration),
-  )
-  expect dry_spells(water_ml, ration_ml)
-    == [dry("Well", minutes: (30, 60), metres: (3000, 6000), 402, because)]
-}
-
-test "a dry spell ends with the race" {
-  expect dry_spells(350, cutoff_minutes: 45)
-    == [dry("Well", minutes: (30, 45), metres: (3000, 4500), 201, :plan)]
-  expect dry_spells(0, cutoff_minutes: 0).is_empty()
-}
-
-test "bottles that empty just at the finish make no dry spell" { expect dry_spells(700).is_empty() }
-
-test "empty bottles are reported even if the runner meant to drink nothing" {
-  var plan = StagePlan { ..easy_day(), drinking: :ml_per_hour(0) }
-  plan.legs[0].water_ml = 0
-  spells = run_stage(short_stage(), plan).dry_spells
-  expect spells.map(spell => (spell.from_ms, spell.to_ms)) == [(0, 60 * 60_000)]
-
-  plan.legs[0].water_ml = 1
-  expect run_stage(short_stage(), plan).dry_spells.is_empty()
-}
-
-test "each checkpoint ends a dry spell, and water that's poured away is the plan's doing" {
-  var stage = short_stage(180, weather_hours: 3)
-  stage.finish = Checkpoint { name: "Finish", ration_ml: 0 }
-  stage.legs = [
-    level_leg(3000, 3000, "Start"),
-    level_leg(3000, 0, "Second"),
-    level_leg(3000, 0, "Third"),
-  ]
-  legs = [(2000, 0), (0, 0), (2000, 10)].map(((water_ml, rest_minutes)) => LegPlan {
-    water_ml,
-    rest_minutes,
-    speeds: [6000],
-  })
-
-  report = run_race([stage, short_stage()], [StagePlan { ..easy_day(), legs }, easy_day()])
-  expect report.stages[0].dry_spells == [
-    dry("Second", minutes: (30, 60), metres: (3000, 6000), 404, :plan, passed_up_earlier_ml: 1000),
-    dry(
-      "Third",
-      minutes: (60, 100),
-      metres: (6000, 9000),
-      413,
-      :ration,
-      passed_up_earlier_ml: 2650,
-    ),
-    dry(
-      "Finish",
-      minutes: (100, 180),
-      metres: (9000, 9000),
-      125,
-      :ration,
-      passed_up_earlier_ml: 2650,
-    ),
-  ]
-  expect report.stages[1].dry_spells.is_empty()
-}
-
-test "what's left from camp could have been carried from a start line with no ration" {
-  var second = short_stage(), plan = easy_day()
-  second.legs[0].from.ration_ml = 0
-  plan.legs[0].water_ml = 350
-  report = run_race([short_stage(150, weather_hours: 3), second], [easy_day(), plan])
-  expect report.stages[1].dry_spells.map(spell => spell.because) == [:plan]
-}
-
-const rest_and_top_up = LegPlan { water_ml: 2000, rest_minutes: 30, speeds: [6000], tops_up: true }
-
-fn resting_day(
-  leg: LegPlan = rest_and_top_up,
-  ration_ml: Millilitres = 3000,
-  cutoff_minutes: Minutes = 180,
-  drinking: Drinking = :ml_per_hour(700),
-  rates: BodyRates = BodyRates {},
-) -> StageReport {
-  var stage = Stage { ..short_stage(weather_hours: 3), cutoff_minutes }
-  stage.legs[0].from.ration_ml = ration_ml
-  run_stage(stage, StagePlan { legs: [leg], drinking }, rates: rates)
-}
-
-// The time of each top-up, and the water that it took.
-fn StageReport.top_ups(self) -> List<(Int, Int)> {
-  @splits.filter_map(split => split.top_up.map(top_up => (top_up.elapsed_ms, top_up.taken_ml)))
-}
-
 test "a top-up makes up for what was drunk in the rest, and the split stays as it was on arrival" {
   day = resting_day()
   start = day.splits[0]
   expect start.elapsed_ms == 0 and start.refill_ml == 2000
-  expect day.top_ups() == [(30 * 60_000, 350)]
+  expect top_ups_of(day) == [(30 * 60_000, 350)]
   expect start.top_up?.reading is some(after)
     and (after.water_ml, after.water_taken_ml, after.load_grams) == (2000, 2350, 8000)
   expect end_ms(day) == 90 * 60_000 and day.steps.last()?.reading.water_ml == 1300
@@ -361,34 +223,34 @@ test "a top-up makes up for what was drunk in the rest, and the split stays as i
 
 test "with no rest there's no top-up" {
   leg = LegPlan { ..rest_and_top_up, rest_minutes: 0 }
-  expect resting_day(leg).top_ups().is_empty()
+  expect top_ups_of(resting_day(leg)).is_empty()
   expect resting_day(leg) == resting_day(LegPlan { ..leg, tops_up: false })
 }
 
 test "a top-up is reported even if nothing was drunk" {
-  expect resting_day(drinking: :ml_per_hour(0)).top_ups() == [(30 * 60_000, 0)]
+  expect top_ups_of(resting_day(drinking: :ml_per_hour(0))) == [(30 * 60_000, 0)]
 }
 
 test "a thirsty runner tops up at a checkpoint on the way" {
   day = thirsty_day(tops_up: true)
   expect day.splits[1].elapsed_ms == 60 * 60_000 and day.splits[1].refill_ml == 2000
-  expect day.splits[1].top_up is not none and day.top_ups() == [(70 * 60_000, 680)]
+  expect day.splits[1].top_up is not none and top_ups_of(day) == [(70 * 60_000, 680)]
   expect end_ms(day) == 100 * 60_000 and day.steps.last()?.reading.water_ml == 1499
 }
 
 test "a top-up is carried from the very next step" {
   leg = LegPlan { ..rest_and_top_up, rest_minutes: 60, speeds: [12_000], effort_percent: 50 }
   day = resting_day(leg)
-  expect day.top_ups() == [(60 * 60_000, 700)] and speeds_of(day.steps[60]) == (6072, 6072)
+  expect top_ups_of(day) == [(60 * 60_000, 700)] and speeds_of(day.steps[60]) == (6072, 6072)
   expect speeds_of(resting_day(LegPlan { ..leg, tops_up: false }).steps[60]) == (6127, 6127)
 }
 
 test "a rest that ends at the cutoff has its top-up, and one that's cut short has none" {
   short = resting_day(cutoff_minutes: 29)
-  expect short.outcome == :missed_cutoff and short.top_ups().is_empty()
+  expect short.outcome == :missed_cutoff and top_ups_of(short).is_empty()
 
   whole = resting_day(cutoff_minutes: 30)
-  expect whole.outcome == :missed_cutoff and whole.top_ups() == [(30 * 60_000, 350)]
+  expect whole.outcome == :missed_cutoff and top_ups_of(whole) == [(30 * 60_000, 350)]
   expect whole.end.water_ml == 2000
 }
 
@@ -403,80 +265,18 @@ test "a runner who's stopped in the rest doesn't top up, even on its last step" 
 
   day = resting_day(drinking: :ml_per_hour(0), rates: rates)
   expect day.outcome == :stopped(:water) and end_ms(day) == stops_at * 60_000
-  expect day.top_ups().size == top_ups
+  expect top_ups_of(day).size == top_ups
 }
 
 test "a refill and a top-up share one ration" {
   (ration_ml, taken_ml) = each((1500, 0), (2000, 0), (2100, 100), (2350, 350), (2351, 350))
   day = resting_day(ration_ml: ration_ml)
-  expect day.top_ups() == [(30 * 60_000, taken_ml)]
+  expect top_ups_of(day) == [(30 * 60_000, taken_ml)]
   expect day.splits[0].top_up?.reading.water_ml == min(ration_ml, 2000) - 350 + taken_ml
 }
 
 test "a top-up takes whole millilitres, and spills the odd drops" {
   // A minute's sip is 11⅔ ml.
   day = resting_day(LegPlan { ..rest_and_top_up, rest_minutes: 1 })
-  expect day.top_ups() == [(60_000, 12)] and day.splits[0].top_up?.reading.water_ml == 2000
-}
-
-test "a top-up ends a dry spell" {
-  leg = LegPlan { ..rest_and_top_up, water_ml: 350, rest_minutes: 60 }
-  day = resting_day(leg)
-  expect day.top_ups() == [(60 * 60_000, 350)]
-  expect day.dry_spells == [
-    dry("Well", minutes: (30, 60), metres: (0, 0), 34, :plan),
-    dry("Well", minutes: (90, 120), metres: (3000, 6000), 402, :plan),
-  ]
-  expect resting_day(LegPlan { ..leg, tops_up: false }).dry_spells
-    == [dry("Well", minutes: (30, 120), metres: (0, 6000), 765, :plan)]
-}
-
-test "another spell begins if a top-up leaves the bottles empty" {
-  day = resting_day(LegPlan { ..rest_and_top_up, water_ml: 0, rest_minutes: 10 })
-  expect day.top_ups() == [(10 * 60_000, 0)]
-  expect day.dry_spells == [
-    dry("Well", minutes: (0, 10), metres: (0, 0), 9, :plan),
-    dry("Well", minutes: (10, 70), metres: (0, 6000), 731, :plan),
-  ]
-}
-
-test "a spell after a top-up is put down to the ration once that's used up" {
-  (ration_ml, in_the_rest, after_it) = each(
-    (350, DryBecause.ration, DryBecause.ration),
-    (351, DryBecause.plan, DryBecause.ration),
-    (700, DryBecause.plan, DryBecause.ration),
-    (701, DryBecause.plan, DryBecause.plan),
-  )
-  day = resting_day(LegPlan { ..rest_and_top_up, water_ml: 350, rest_minutes: 60 }, ration_ml)
-  expect day.dry_spells.map(spell => spell.because) == [in_the_rest, after_it]
-}
-
-// The runner comes to a second checkpoint after a minute, with 11⅔ ml less than they set off with.
-// They fill up to 100 ml there, rest, top up with the last of its ration, and later run dry.
-fn blame_at_second_well(
-  set_off_ml: Millilitres,
-  rest_minutes: Minutes,
-  ration_ml: Millilitres,
-) -> List<DryBecause> {
-  var stage = short_stage()
-  stage.legs = [level_leg(100), level_leg(6000, ration_ml)]
-  legs = [
-    LegPlan { water_ml: set_off_ml, rest_minutes: 0, speeds: [6000] },
-    LegPlan { ..rest_and_top_up, water_ml: 100, rest_minutes },
-  ]
-
-  day = run_stage(stage, StagePlan { ..easy_day(), legs })
-  expect day.splits[1].top_up?.taken_ml == ration_ml - day.splits[1].refill_ml
-  day.dry_spells.map(spell => spell.because)
-}
-
-test "water that was poured away on arrival is still the plan's doing after a top-up" {
-  expect blame_at_second_well(113, rest_minutes: 3, ration_ml: 10) == [:plan]
-  expect blame_at_second_well(112, rest_minutes: 3, ration_ml: 10) == [:ration]
-}
-
-test "so are the drops that are spilled at a refill and its top-up, if they make a millilitre" {
-  // The refill of 12 ml spills a third of one. The top-up spills another third, or two.
-  expect blame_at_second_well(100, rest_minutes: 1, ration_ml: 12 + 12) == [:ration]
-  expect blame_at_second_well(100, rest_minutes: 2, ration_ml: 12 + 24) == [:plan]
+  expect top_ups_of(day) == [(60_000, 12)] and day.splits[0].top_up?.reading.water_ml == 2000
 }

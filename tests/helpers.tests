@@ -6,7 +6,7 @@ import ../model/fixtures { air, mild, track, warm }
 import ../model/heat { Weather }
 import ../model/limits { Limit, MetresPerHour }
 import ../model/pack { Food }
-import ../model/plan { LegPlan, Plan, StagePlan }
+import ../model/plan { Drinking, LegPlan, Plan, StagePlan }
 import ../model/rates { BodyRates }
 import ../model/report { Report, StageReport, Step }
 import ../model/route { Checkpoint, Leg, Length, Stage }
@@ -80,6 +80,38 @@ pub fn easy_day(meals: Size = 0) -> StagePlan {
   }
 }
 
+pub const rest_and_top_up = LegPlan {
+  water_ml: 2000,
+  rest_minutes: 30,
+  speeds: [6000],
+  tops_up: true,
+}
+
+// `short_stage`, with a rest at the start line.
+pub fn resting_day(
+  leg: LegPlan = rest_and_top_up,
+  ration_ml: Millilitres = 3000,
+  cutoff_minutes: Minutes = 180,
+  drinking: Drinking = :ml_per_hour(700),
+  rates: BodyRates = BodyRates {},
+) -> StageReport {
+  var stage = Stage { ..short_stage(weather_hours: 3), cutoff_minutes }
+  stage.legs[0].from.ration_ml = ration_ml
+  run_stage(stage, StagePlan { legs: [leg], drinking }, rates: rates)
+}
+
+// Nine fast kilometres with no water, and then a rest at a checkpoint that has plenty.
+pub fn thirsty_day(tops_up: Bool = false) -> StageReport {
+  var stage = short_stage()
+  stage.legs = [level_leg(9000), level_leg(3000)]
+  legs = [
+    LegPlan { water_ml: 0, rest_minutes: 0, speeds: [9000] },
+    LegPlan { water_ml: 2000, rest_minutes: 10, speeds: [6000], tops_up },
+  ]
+
+  run_stage(stage, StagePlan { legs, drinking: :to_thirst })
+}
+
 // Two legs of 10 km, in a day of 24 hours.
 pub fn two_leg_stage(weather: Weather = mild, ration_ml: Millilitres = 1500) -> Stage {
   Stage {
@@ -107,6 +139,11 @@ pub fn ended_at(day: StageReport) -> (Int, Int)? {
 
 // The limit of each slowdown.
 pub fn limits_of(day: StageReport) -> List<Limit> { day.slowdowns.map(slowdown => slowdown.limit) }
+
+// The time of each top-up, and the water that it took.
+pub fn top_ups_of(day: StageReport) -> List<(Int, Int)> {
+  day.splits.filter_map(split => split.top_up.map(top_up => (top_up.elapsed_ms, top_up.taken_ml)))
+}
 
 // The planned speed, and the speed.
 pub fn speeds_of(step: Step) -> (Int, Int)? {

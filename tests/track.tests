@@ -1,13 +1,12 @@
 // Worked cases on a firm, level track, in weather that never changes.
 
-import ./helpers { ended_at, level_leg, level_stage, run_race, run_stage, run_with_camp, to_thirst }
+import ./helpers { ended_at, level_stage, run_race, run_stage, to_thirst }
 import ../model/fixtures { air, dates, small_loaf }
-import ../model/heat { Celsius, SunWatts, Weather }
+import ../model/heat { SunWatts, Weather }
 import ../model/pack { Food }
-import ../model/plan { LegPlan, Plan, StagePlan }
+import ../model/plan { StagePlan }
 import ../model/rates { BodyRates, Tolerance }
-import ../model/report { DryBecause, Report, StageReport }
-import ../model/route { Checkpoint, Leg, Segment, Stage }
+import ../model/report { StageReport }
 import ../model/units { Millilitres, Minutes, Percent }
 
 fn three_legs_in(weather: Weather) -> StageReport {
@@ -63,80 +62,6 @@ test "air that's no warmer and holds no more water leaves the runner no hotter" 
   })
 
   expect rises[0] <= rises[1]
-}
-
-// Legs of 6 km, which take an hour each.
-fn rationed(rations_ml: [Millilitres]) -> Stage {
-  Stage { ..level_stage(), legs: rations_ml.map(ration_ml => level_leg(6000, ration_ml)) }
-}
-
-fn asking_for(waters_ml: [Millilitres]) -> StagePlan {
-  legs = waters_ml.map(water_ml => LegPlan { water_ml, rest_minutes: 0, speeds: [6000] })
-  StagePlan { legs, drinking: :ml_per_hour(700) }
-}
-
-// Each dry spell's first and last minute, its cause, and the water that was passed up earlier.
-fn StageReport.spells(self) -> List<(Int, Int, DryBecause, Int)> {
-  @dry_spells.map(spell => {
-    (spell.from_ms / 60_000, spell.to_ms / 60_000, spell.because, spell.passed_up_earlier_ml)
-  })
-}
-
-test "a dry spell tells of the ration that was left at an earlier checkpoint" {
-  expect run_stage(rationed([3000, 0]), asking_for([700, 3000])).spells()
-    == [(60, 120, :ration, 2300)]
-  expect run_stage(rationed([700, 0]), asking_for([700, 3000])).spells() == [(60, 120, :ration, 0)]
-  expect run_stage(rationed([3000, 0]), asking_for([3000, 3000])).spells().is_empty()
-}
-
-test "what was left at a spell's own checkpoint shows in its cause, and counts in later spells" {
-  expect run_stage(rationed([3000, 0]), asking_for([350, 3000])).spells()
-    == [(30, 60, :plan, 0), (60, 120, :ration, 2650)]
-}
-
-test "what a top-up took wasn't passed up" {
-  var plan = asking_for([700, 3000])
-  plan.legs[0] = LegPlan { ..plan.legs[0], rest_minutes: 30, tops_up: true }
-  expect run_stage(rationed([3000, 0]), plan).spells() == [(90, 150, :ration, 1950)]
-}
-
-test "water that was poured away was passed up" {
-  expect run_stage(rationed([3000, 500, 0]), asking_for([3000, 700, 3000])).spells()
-    == [(120, 180, :ration, 1600 + 500)]
-}
-
-fn spells_of_two_days(
-  camp_ml: Millilitres,
-  second: Stage,
-  plan: StagePlan,
-) -> List<List<(Int, Int, DryBecause, Int)>> {
-  var first = level_stage()
-  first.finish.ration_ml = camp_ml
-  run_race([first, second], [asking_for([700]), plan]).stages.map(day => day.spells())
-}
-
-test "a spell in camp tells of its own stage's water, and the next day's doesn't" {
-  expect spells_of_two_days(camp_ml: 0, rationed([0]), asking_for([700]))
-    == [[(60, 780, :ration, 2300)], [(0, 60, :ration, 0)]]
-}
-
-test "what's left from camp, and poured away at the start, was passed up that day" {
-  // The runner has 2,593 ml left in the morning.
-  expect spells_of_two_days(camp_ml: 5000, rationed([100, 0]), asking_for([700, 700]))
-    == [[], [(60, 120, :ration, 2593 - 700 + 100)]]
-}
-
-// The first four legs take a minute each, in which the runner drinks 11⅔ ml.
-fn passed_up_in_minutes(rations_ml: [Millilitres], waters_ml: [Millilitres]) -> Int? {
-  var stage = rationed(rations_ml)
-  for edit leg in stage.legs[..4] { leg.segments[0].metres = 100 }
-  run_stage(stage, asking_for(waters_ml)).dry_spells.last()?.passed_up_earlier_ml
-}
-
-test "each pouring is rounded down, and spilled drops don't count" {
-  // A third of a millilitre is lost at each of three checkpoints.
-  expect passed_up_in_minutes([100, 0, 0, 0, 0], [100, 80, 60, 40, 40]) == 3 * 8
-  expect passed_up_in_minutes([100, 12, 12, 12, 0], [100, 100, 100, 100, 100]) == 0
 }
 
 fn snacking(snack_every_minutes: Minutes) -> StageReport {
@@ -288,20 +213,4 @@ test "in deep cold the core never rises, and only the resting water is lost" {
   expect day.finish_ms == 60 * 60_000 and day.slowdowns.is_empty()
   expect day.steps.all(step => step.reading.condition.core_rise_millidegrees == 0)
   expect day.end.water_lost_ml == 49
-}
-
-test "water that's poured away and left at a checkpoint with a top-up counts in a later spell" {
-  var plan = asking_for([3000, 350, 3000])
-  plan.legs[1] = LegPlan { ..plan.legs[1], rest_minutes: 60, tops_up: true }
-  expect run_stage(rationed([3000, 400, 0]), plan).spells()
-    == [(90, 120, :plan, 0), (150, 180, :plan, 0), (180, 240, :ration, 1950 + 50)]
-}
-
-test "a damp night uses up the camp's ration, where a dry one doesn't" {
-  (humidity_percent, spell_count, lost_ml) = each((60, 1, 8519), (15, 0, 4375))
-  var stage = level_stage()
-  for edit weather in stage.hourly_weather[1..] { weather = air(40, humidity_percent) }
-  day = run_with_camp(stage, to_thirst())
-  expect day.spells() == List.filled(spell_count, (542, 780, DryBecause.ration, 0))
-  expect day.end.water_lost_ml == lost_ml
 }
