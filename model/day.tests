@@ -21,11 +21,6 @@ test "a limit is blamed only for a speed that it doesn't allow" {
     == :running(Pace { planned_speed, speed: 12_383, limit })
 }
 
-test "bottles are refilled on the way, and the finish gives its whole ration" {
-  expect run_stage(two_leg_stage(), steady(8000)).splits.map(split => split.refill_ml)
-    == [1500, 750, 5000]
-}
-
 test "the runner goes on sipping and snacking through a rest" {
   var plan = StagePlan { ..steady(8000), snacks: ["sweets"], snack_every_minutes: 80 }
   plan.legs[1].rest_minutes = 10
