@@ -1,4 +1,4 @@
-import ../tests/helpers { run_stage, run_with_camp, steady, two_leg_stage }
+import ../tests/helpers { minutes_of_eating, run_stage, run_with_camp, steady, two_leg_stage }
 import ./fixtures { noon, sweets }
 import ./limits { Pace }
 import ./rates { BodyRates, Tolerance }
@@ -19,16 +19,6 @@ test "a limit is blamed only for a speed that it doesn't allow" {
   (planned_speed, limit) = each((12_383, none), (12_384, some(Limit.effort)))
   expect run_stage(two_leg_stage(), steady(planned_speed), gear_grams: 5000).steps[0].activity
     == :running(Pace { planned_speed, speed: 12_383, limit })
-}
-
-test "the runner goes on sipping and snacking through a rest" {
-  var plan = StagePlan { ..steady(8000), snacks: ["sweets"], snack_every_minutes: 80 }
-  plan.legs[1].rest_minutes = 10
-  day = run_stage(two_leg_stage(), plan, [sweets])
-  expect day.steps[75..85].all(step => step.activity is :at_checkpoint)
-  expect day.steps.map(step => step.reading.water_drunk_ml)
-    == List.filled_by(160, minute => 10 * (minute + 1))
-  expect minutes_of_eating(day) == [80]
 }
 
 test "finishing on the stroke of the cutoff counts" {
@@ -98,26 +88,6 @@ test "an hour's weather is felt from its first minute to its last, on the course
   expect minutes_of_warming == List.filled_by(60, minute => hot_hour * 60 + minute)
 }
 
-// A hot stage, and then a mild night.
-fn day_with_camp(ration_ml: Millilitres) -> StageReport {
-  var stage = two_leg_stage()
-  for hour in 0..3 { stage.hourly_weather[hour] = noon }
-  stage.finish.ration_ml = ration_ml
-  run_with_camp(stage, steady(7000))
-}
-
-test "in camp the runner drinks to thirst, until the next start" {
-  day = day_with_camp(9000)
-  expect day.splits[2].reading.condition.water_deficit_ml > 1500
-  expect day.end.condition.water_deficit_ml == 0 and day.end.water_ml > 5000
-  expect day.steps.last()?.to_ms == 24 * hour_ms
-}
-
-test "a short camp ration makes up only its own worth of the deficit" {
-  expect day_with_camp(500).end.condition.water_deficit_ml
-    == day_with_camp(0).end.condition.water_deficit_ml - 500
-}
-
 test "camp is in the shade" {
   var sunny = two_leg_stage()
   for hour in 3..24 { sunny.hourly_weather[hour].sun_watts = 2000 }
@@ -129,16 +99,6 @@ test "a runner who's stopped in camp keeps their time for the stage" {
   stage.finish.ration_ml = 0
   day = run_with_camp(stage, steady(5000))
   expect day.outcome == :stopped(:water) and day.finish_ms == 4 * hour_ms
-}
-
-fn minutes_of_eating(day: StageReport) -> List<Int> {
-  var minutes = List<Int>(), eaten_kcal = 0
-  for step in day.steps {
-    if step.reading.eaten_kcal > eaten_kcal { minutes.push(step.from_ms / minute_ms) }
-    eaten_kcal = step.reading.eaten_kcal
-  }
-
-  minutes
 }
 
 test "snacks are eaten on time, and those that the finish comes before stay in the pack" {

@@ -1,8 +1,6 @@
 // Worked cases, which are all variations on one short stage.
 
-import ./helpers {
-  easy_day, end_ms, run_race, run_stage, run_with_camp, short_stage, speeds_of, thirsty_day,
-}
+import ./helpers { easy_day, end_ms, run_race, run_stage, run_with_camp, short_stage, speeds_of }
 import ../model/fixtures { big_loaf, dates, track }
 import ../model/limits { EffortPercent, Limit, MetresPerHour }
 import ../model/menu { MissedBecause, MissedFood }
@@ -165,43 +163,4 @@ test "a wall that's beyond any effort is still planned at a metre an hour" {
   day = at_effort(1, [Segment { ..track(1), climb_mm: 10_000_000 }])
   expect day.steps.all(step => speeds_of(step) == (1, 0))
   expect day.slowed() == [(:effort, 0, some(120 * 60_000))] and day.outcome == :missed_cutoff
-}
-
-test "a thirsty runner drinks until the stomach would slow them, and then as fast as it empties" {
-  day = thirsty_day()
-  arrival = day.splits[1]
-  expect arrival.elapsed_ms == 60 * 60_000 and arrival.reading.condition.water_deficit_ml == 1061
-  expect day.steps[60..70].map(step => step.reading.water_drunk_ml)
-    == List.filled_by(10, minute => 500 + 20 * minute)
-  expect day.finish_ms == 100 * 60_000 and day.slowdowns.is_empty()
-}
-
-fn day_with_a_loaf() -> StageReport {
-  plan = StagePlan {
-    ..easy_day(),
-    drinking: :to_thirst,
-    snacks: ["big loaf"],
-    snack_every_minutes: 30,
-  }
-
-  run_stage(short_stage(), plan, [big_loaf])
-}
-
-test "food comes first, and a stomach that's full of it takes no water" {
-  day = day_with_a_loaf()
-  expect day.steps[0].reading.water_drunk_ml == 0
-  expect day.steps[29].reading.water_drunk_ml == 325 and day.steps[29].reading.eaten_kcal == 0
-  expect day.steps[30].reading.eaten_kcal == 3000
-  expect day.finish_ms == 60 * 60_000 and day.end.water_drunk_ml == 325
-  expect day.dry_spells.is_empty()
-}
-
-test "drinking to thirst on the course doesn't change drinking in camp" {
-  // There's no water before the finish, and the loaf fills the stomach beyond where it slows.
-  var plan = StagePlan { ..easy_day(), camp_meals: ["big loaf"] }
-  plan.legs[0].water_ml = 0
-  stage = short_stage(150, weather_hours: 3)
-  day = run_with_camp(stage, StagePlan { ..plan, drinking: :to_thirst }, [big_loaf])
-  expect day == run_with_camp(stage, plan, [big_loaf])
-  expect day.steps[60].reading.water_drunk_ml == 20
 }

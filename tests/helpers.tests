@@ -145,6 +145,16 @@ pub fn top_ups_of(day: StageReport) -> List<(Int, Int)> {
   day.splits.filter_map(split => split.top_up.map(top_up => (top_up.elapsed_ms, top_up.taken_ml)))
 }
 
+pub fn minutes_of_eating(day: StageReport) -> List<Int> {
+  var minutes = List<Int>(), eaten_kcal = 0
+  for step in day.steps {
+    if step.reading.eaten_kcal > eaten_kcal { minutes.push(step.from_ms / 60_000) }
+    eaten_kcal = step.reading.eaten_kcal
+  }
+
+  minutes
+}
+
 // The planned speed, and the speed.
 pub fn speeds_of(step: Step) -> (Int, Int)? {
   :running(pace) = step.activity else return none

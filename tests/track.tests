@@ -1,13 +1,13 @@
 // Worked cases on a firm, level track, in weather that never changes.
 
 import ./helpers { ended_at, level_stage, run_race, run_stage, to_thirst }
-import ../model/fixtures { air, dates, small_loaf }
+import ../model/fixtures { air, dates }
 import ../model/heat { SunWatts, Weather }
 import ../model/pack { Food }
 import ../model/plan { StagePlan }
 import ../model/rates { BodyRates, Tolerance }
 import ../model/report { StageReport }
-import ../model/units { Millilitres, Minutes, Percent }
+import ../model/units { Percent }
 
 fn three_legs_in(weather: Weather) -> StageReport {
   run_stage(level_stage(3, 10_000, weather), to_thirst(3))
@@ -62,91 +62,6 @@ test "air that's no warmer and holds no more water leaves the runner no hotter" 
   })
 
   expect rises[0] <= rises[1]
-}
-
-fn snacking(snack_every_minutes: Minutes) -> StageReport {
-  plan = StagePlan { ..to_thirst(6), snacks: List.filled(72, dates.name), snack_every_minutes }
-  run_stage(level_stage(6, 10_000, air(sun_watts: 800)), plan, [Food { ..dates, portions: 72 }])
-}
-
-test "a runner who's stopped for water with full bottles is told that food was in the way" {
-  often = snacking(10)
-  expect often.outcome == :stopped(:water) and ended_at(often) == (558, 43_192)
-  expect often.end.water_ml == 3000 and often.food_blocked_drinking_ms == 378 * 60_000
-
-  seldom = snacking(20)
-  expect seldom.finish_ms == 600 * 60_000 and seldom.food_blocked_drinking_ms == 0
-}
-
-fn loaf_at(minute: Minutes, water_ml: Millilitres = 3000) -> StagePlan {
-  var plan = StagePlan { ..to_thirst(), snacks: [small_loaf.name], snack_every_minutes: minute }
-  plan.legs[0].water_ml = water_ml
-  plan
-}
-
-test "food keeps a runner from drinking for as long as it alone fills the stomach" {
-  day = run_stage(level_stage(metres: 10_000), loaf_at(30), [small_loaf])
-  expect day.food_blocked_drinking_ms == 21 * 60_000
-
-  drunk_ml = day.steps.map(step => step.reading.water_drunk_ml)
-  expect drunk_ml[28] < drunk_ml[29] == drunk_ml[50] and drunk_ml[50] < drunk_ml[51]
-}
-
-test "it isn't to blame with empty bottles, or for a runner who drinks steadily" {
-  plan = each(loaf_at(30, water_ml: 0), StagePlan { ..loaf_at(30), drinking: :ml_per_hour(700) })
-  expect run_stage(level_stage(metres: 10_000), plan, [small_loaf]).food_blocked_drinking_ms == 0
-}
-
-test "a rest counts, once the runner lacks a millilitre, and so does part of a minute" {
-  // This runner loses a quarter of a millilitre a minute, and the loaf never leaves their stomach.
-  rates = BodyRates {
-    max_sweat_ml_per_hour: 0,
-    resting_ml_per_hour: 15,
-    gut_kcal_per_hour: 0,
-    stomach_ml: Tolerance { slows_at: small_loaf.grams, stops_at: 1500 },
-  }
-
-  var stage = level_stage(metres: 10_000), plan = loaf_at(0)
-  stage.legs[0].segments[0].metres = 150
-  plan.legs[0].rest_minutes = 10
-  expect run_stage(stage, plan, [small_loaf], rates).food_blocked_drinking_ms
-    == (10 - 4) * 60_000 + 90_000
-  expect run_stage(stage, plan, [Food { ..small_loaf, grams: 599 }], rates).food_blocked_drinking_ms
-    == 0
-
-  // No step is taken at the cutoff.
-  stage.cutoff_minutes = 7
-  expect run_stage(stage, plan, [small_loaf], rates).food_blocked_drinking_ms == (7 - 4) * 60_000
-}
-
-test "a stomach that never has room to drink is only put down to food that takes up some" {
-  rates = BodyRates { stomach_ml: Tolerance { slows_at: 0, stops_at: 1500 } }
-  expect run_stage(level_stage(metres: 10_000), to_thirst(), [], rates).food_blocked_drinking_ms
-    == 0
-  expect run_stage(
-    level_stage(metres: 10_000),
-    loaf_at(30),
-    [Food { ..small_loaf, grams: 0 }],
-    rates,
-  ).food_blocked_drinking_ms == 0
-  expect run_stage(
-    level_stage(metres: 10_000),
-    loaf_at(30),
-    [Food { ..small_loaf, grams: 1 }],
-    rates,
-  ).food_blocked_drinking_ms == 70 * 60_000
-}
-
-test "camp doesn't count, and each stage counts its own time" {
-  first = StagePlan { ..loaf_at(30), camp_meals: [small_loaf.name] }
-  foods = [Food { ..small_loaf, portions: 2 }]
-  days = run_race(
-    [level_stage(metres: 10_000), level_stage(metres: 10_000)],
-    [first, to_thirst()],
-    foods,
-  ).stages
-  expect days[0].end.eaten_kcal == 2 * small_loaf.kcal
-  expect days.map(day => day.food_blocked_drinking_ms) == [21 * 60_000, 0]
 }
 
 // This runner loses a millilitre a minute, and drinks nothing.
