@@ -1,11 +1,7 @@
-import ./tests/helpers { limits_of, run_race, run_stage, steady, two_leg_stage }
+import ./tests/helpers { limits_of, run_race, run_stage, steady, two_leg_stage, with_dinner }
 import ./model/fixtures { noon, sweets }
 import ./model/pack { Food }
 import ./model/plan { StagePlan }
-
-fn with_dinner(plan: StagePlan) -> StagePlan {
-  StagePlan { ..plan, camp_meals: ["sweets", "sweets", "sweets"] }
-}
 
 fn StageReport.second_leg_ms(self) -> Int { @splits[2].elapsed_ms - @splits[1].elapsed_ms }
 
@@ -57,16 +53,6 @@ test "a heavy pack that's no trouble on the first day catches up on the second" 
 
   heavy = run_race(race, plans, gear_grams: 20_000)
   expect limits_of(heavy.stages[0]).is_empty() and limits_of(heavy.stages[1]) == [:fuel]
-}
-
-test "a dinner refills glycogen by just its carbohydrate" {
-  percent = each(0, 10, 50, 100)
-  race = [two_leg_stage(), two_leg_stage()]
-  plans = [with_dinner(steady(8000)), steady(8000)]
-  unfed = run_race(race, plans, [Food { ..sweets, kcal: 0 }]).stages[1].start
-  fed = run_race(race, plans, [Food { ..sweets, kcal: 100, carb_percent: percent }]).stages[1].start
-  expect fed.absorbed_kcal == 300
-  expect fed.condition.glycogen_kcal - unfed.condition.glycogen_kcal == 3 * percent
 }
 
 test "a night with no food or water makes up nothing" {

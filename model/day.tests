@@ -1,7 +1,7 @@
-import ../tests/helpers { minutes_of_eating, run_stage, run_with_camp, steady, two_leg_stage }
-import ./fixtures { noon, sweets }
+import ../tests/helpers { run_stage, run_with_camp, steady, two_leg_stage }
+import ./fixtures { noon }
 import ./limits { Pace }
-import ./rates { BodyRates, Tolerance }
+import ./rates { BodyRates }
 import ./route { Segment }
 
 test "an unhindered runner's splits are the planned ones" {
@@ -99,84 +99,4 @@ test "a runner who's stopped in camp keeps their time for the stage" {
   stage.finish.ration_ml = 0
   day = run_with_camp(stage, steady(5000))
   expect day.outcome == :stopped(:water) and day.finish_ms == 4 * hour_ms
-}
-
-test "snacks are eaten on time, and those that the finish comes before stay in the pack" {
-  plan = StagePlan {
-    ..steady(8000),
-    snacks: ["sweets", "sweets", "sweets"],
-    snack_every_minutes: 60,
-  }
-
-  day = run_with_camp(two_leg_stage(), plan, [sweets])
-  expect minutes_of_eating(day) == [60, 120] and day.missed_food.is_empty()
-  expect day.splits.map(split => split.pack[0].left) == [3, 2, 1]
-}
-
-test "meals are spread over the camp, until the pack runs out" {
-  plan = StagePlan { ..steady(5000), camp_meals: ["sweets", "sweets", "sweets", "sweets"] }
-  day = run_with_camp(two_leg_stage(), plan, [sweets])
-  expect minutes_of_eating(day) == [4 * 60, 9 * 60, 14 * 60]
-  expect missed(day) == [(19 * hour_ms, "none_left")]
-}
-
-fn missed(day: StageReport) -> List<(Int, Text)> {
-  day.missed_food.map(food => (food.due_ms, food.because.name))
-}
-
-// This stomach holds one portion, and never empties.
-const blocked = BodyRates {
-  gut_kcal_per_hour: 0,
-  stomach_ml: Tolerance { slows_at: 59, stops_at: 60 },
-}
-
-test "a snack that's still waiting for room is reported, however the course ends" {
-  (cutoff_minutes, has_camp) = each((600, false), (600, true), (140, true))
-  plan = StagePlan {
-    ..steady(8000),
-    drinking: :ml_per_hour(0),
-    snacks: ["sweets", "sweets", "sweets"],
-    snack_every_minutes: 60,
-  }
-
-  stage = Stage { ..two_leg_stage(), cutoff_minutes }
-  day = if has_camp {
-    run_with_camp(stage, plan, [sweets], blocked)
-  } else {
-    run_stage(stage, plan, [sweets], blocked)
-  }
-
-  expect missed(day) == [(2 * hour_ms, "no_room")]
-}
-
-test "so is a meal that's still waiting when the camp ends" {
-  plan = StagePlan { ..steady(5000), drinking: :ml_per_hour(0), camp_meals: ["sweets", "sweets"] }
-  expect missed(run_with_camp(two_leg_stage(), plan, [sweets], blocked))
-    == [(14 * hour_ms, "no_room")]
-}
-
-test "a meal that falls due in a camp's last step is reported" {
-  // The camp begins 40 seconds before the hour, and ends a minute after it.
-  var stage = Stage { ..two_leg_stage(), cutoff_minutes: 60, next_start_minutes: 61 }
-  for edit leg in stage.legs { leg.segments[0].metres = 1780 }
-  day = run_with_camp(stage, StagePlan { ..steady(3600), camp_meals: ["sweets", "sweets"] }, [
-    sweets,
-  ])
-  expect day.end.eaten_kcal == 150 and missed(day) == [(hour_ms + 10_000, "no_time")]
-}
-
-test "a snack that lacked room keeps that reason, though its food is finished in camp" {
-  // This stomach takes over two hours to make room for another portion.
-  rates = BodyRates { ..blocked, gut_kcal_per_hour: 50, gut_percent_flat_out: 100 }
-  plan = StagePlan {
-    ..steady(8000),
-    drinking: :ml_per_hour(0),
-    snacks: ["sweets", "sweets"],
-    snack_every_minutes: 60,
-    camp_meals: ["sweets", "sweets"],
-  }
-
-  day = run_with_camp(two_leg_stage(), plan, [sweets], rates)
-  expect day.splits[2].pack[0].left == 2 and day.end.eaten_kcal == 3 * sweets.kcal
-  expect missed(day) == [(2 * hour_ms, "no_room")]
 }

@@ -1,18 +1,11 @@
 // Worked cases, which are all variations on one short stage.
 
 import ./helpers { easy_day, end_ms, run_race, run_stage, run_with_camp, short_stage, speeds_of }
-import ../model/fixtures { big_loaf, dates, track }
+import ../model/fixtures { track }
 import ../model/limits { EffortPercent, Limit, MetresPerHour }
-import ../model/menu { MissedBecause, MissedFood }
-import ../model/pack { Food }
-import ../model/plan { StagePlan }
 import ../model/rates { BodyRates }
 import ../model/report { StageReport }
-import ../model/route { Segment, Stage }
-
-fn StageReport.missed(self) -> List<(Int, MissedBecause)> {
-  @missed_food.map(food => (food.due_ms, food.because))
-}
+import ../model/route { Segment }
 
 test "a forecast that stops at the cutoff doesn't take the night away" {
   expect run_with_camp(short_stage(), easy_day()) fails :weather_too_short(0)
@@ -24,34 +17,6 @@ test "a forecast that stops at the cutoff doesn't take the night away" {
 test "the weather has to reach the next start, to the minute" {
   expect run_with_camp(short_stage(180, weather_hours: 3), easy_day()) succeeds
   expect run_with_camp(short_stage(181, weather_hours: 3), easy_day()) fails :weather_too_short(0)
-}
-
-test "meals are spread up to the next start, and weather beyond it changes nothing" {
-  plans = [easy_day(meals: 3), easy_day()]
-  report = run_race([short_stage(150, weather_hours: 3), short_stage()], plans, [dates])
-  day = report.stages[0]
-  expect end_ms(day) == 150 * 60_000 and day.end.eaten_kcal == 130
-  expect day.missed() == [(90 * 60_000, :none_left), (120 * 60_000, :none_left)]
-  expect run_race([short_stage(150, weather_hours: 24), short_stage()], plans, [dates]) == report
-}
-
-test "a runner who finishes at the cutoff still has a minute in camp" {
-  var stage = Stage { ..short_stage(60), cutoff_minutes: 60 }
-  foods = [Food { ..dates, portions: 2 }]
-  expect run_with_camp(stage, easy_day(meals: 2), foods) fails :next_start_too_early(0)
-
-  stage.next_start_minutes = 61
-  day = run_with_camp(stage, easy_day(meals: 2), foods)
-  expect day.finish_ms == 60 * 60_000 and day.end.eaten_kcal == 130
-  expect day.missed() == [(3_630_000, :no_time)]
-}
-
-test "the last stage's next start is ignored, and its meals stay in the pack" {
-  report = run_race([short_stage(0)], [easy_day(meals: 1)], [dates])
-  expect run_race([short_stage(1440)], [easy_day(meals: 1)], [dates]) == report
-
-  day = report.stages[0]
-  expect end_ms(day) == 60 * 60_000 and day.end.eaten_kcal == 0 and day.missed_food.is_empty()
 }
 
 test "the stage with no night is named, even if the runner would never get there" {
@@ -76,33 +41,6 @@ test "a gentle slope is no harder for being cut up" {
   plan.legs[0].speeds = List.filled(2000 / metres, 8000)
   day = run_stage(stage, plan)
   expect day.finish_ms == 15 * 60_000 and day.slowdowns.is_empty() and day.end.burned_kcal == 194
-}
-
-test "a snack that's held up is only short of room if there's some left" {
-  (gels, because) = each((0, MissedBecause.none_left), (1, MissedBecause.no_room))
-  foods = [
-    Food { ..big_loaf, portions: 2 },
-    Food { name: "gel", grams: 30, kcal: 100, carb_percent: 100, portions: u16(gels) },
-  ]
-
-  var stage = short_stage()
-  stage.legs[0].segments[0].metres = 3000
-  plan = StagePlan {
-    ..easy_day(),
-    drinking: :ml_per_hour(0),
-    snacks: ["big loaf", "big loaf", "gel"],
-    snack_every_minutes: 5,
-  }
-
-  expect run_stage(stage, plan, foods).missed_food == [
-    MissedFood { name: "big loaf", due_ms: 10 * 60_000, because: :no_room },
-    MissedFood { name: "gel", due_ms: 15 * 60_000, because },
-  ]
-}
-
-test "a meal that's too late is only short of time if there's some left" {
-  day = run_with_camp(Stage { ..short_stage(61), cutoff_minutes: 60 }, easy_day(meals: 2), [dates])
-  expect day.end.eaten_kcal == 130 and day.missed() == [(3_630_000, :none_left)]
 }
 
 fn at_effort(

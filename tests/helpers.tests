@@ -130,6 +130,10 @@ pub fn steady(speed: MetresPerHour) -> StagePlan {
   StagePlan { legs: [leg, leg], drinking: :ml_per_hour(600) }
 }
 
+pub fn with_dinner(plan: StagePlan) -> StagePlan {
+  StagePlan { ..plan, camp_meals: ["sweets", "sweets", "sweets"] }
+}
+
 pub fn end_ms(day: StageReport) -> Int? { day.steps.last()?.to_ms }
 
 // The minute and the metre.

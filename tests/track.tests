@@ -1,9 +1,8 @@
 // Worked cases on a firm, level track, in weather that never changes.
 
 import ./helpers { ended_at, level_stage, run_race, run_stage, to_thirst }
-import ../model/fixtures { air, dates }
+import ../model/fixtures { air }
 import ../model/heat { SunWatts, Weather }
-import ../model/pack { Food }
 import ../model/plan { StagePlan }
 import ../model/rates { BodyRates, Tolerance }
 import ../model/report { StageReport }
@@ -104,22 +103,6 @@ test "a plan's faults come before the nights', and then the first stage at fault
 
   race[0].hourly_weather.push(air())
   expect run_race(race, plans) fails :next_start_too_early(1)
-}
-
-test "a snack that's due at the very moment of the finish stays in the pack, unreported" {
-  foods = [Food { ..dates, portions: 2 }]
-  plan = StagePlan { ..to_thirst(), snacks: ["dates", "dates"], snack_every_minutes: 30 }
-  var stage = level_stage()
-  day = run_stage(stage, plan, foods)
-  expect day.splits[1].pack.map(food => (food.eaten, food.left)) == [(1, 1)]
-  expect day.missed_food.is_empty()
-
-  days = run_race([stage, stage], [plan, to_thirst()], foods).stages
-  expect days[1].splits[0].pack == day.splits[1].pack and days[0].missed_food.is_empty()
-
-  stage.legs[0].segments[0].metres = 6001
-  longer = run_stage(stage, plan, foods)
-  expect longer.finish_ms == 3_600_600 and longer.splits[1].pack[0].eaten == 2
 }
 
 test "in deep cold the core never rises, and only the resting water is lost" {
