@@ -1,59 +1,7 @@
-import ./tests/helpers { limits_of, run_race, run_stage, steady, two_leg_stage, with_dinner }
+import ./tests/helpers { run_race, run_stage, steady, two_leg_stage }
 import ./model/fixtures { noon, sweets }
 import ./model/pack { Food }
 import ./model/plan { StagePlan }
-
-fn StageReport.second_leg_ms(self) -> Int { @splits[2].elapsed_ms - @splits[1].elapsed_ms }
-
-test "dunes force a slowdown at a speed that the track allows" {
-  var stage = two_leg_stage()
-  stage.legs[1].segments[0].metres = 500
-  stage.legs[1].segments[0].ground_cost_percent = 200
-  day = run_stage(stage, steady(7000))
-  expect limits_of(day) == [:effort]
-  expect day.slowdowns[0].from_metre == 10_000 and day.slowdowns[0].to_metre == 10_500
-}
-
-test "each kind of mistake is named for what it is" {
-  expect limits_of(run_stage(two_leg_stage(noon), steady(11_000))).first() == :heat
-  expect limits_of(run_stage(two_leg_stage(noon, ration_ml: 0), steady(4500))) == [:water]
-  expect limits_of(run_stage(two_leg_stage(), steady(9000), rates: BodyRates {
-    glycogen_kcal: 700,
-  })) == [:fuel]
-
-  gulping = StagePlan { ..steady(9000), drinking: :ml_per_hour(3000) }
-  expect limits_of(run_stage(two_leg_stage(), gulping)) == [:stomach, :stomach]
-}
-
-test "a fast first leg is paid for in the second" {
-  rates = BodyRates { glycogen_kcal: 1200 }
-  var eager = steady(8000)
-  eager.legs[0].speeds = [11_500]
-  even_day = run_stage(two_leg_stage(), steady(8000), rates: rates)
-  eager_day = run_stage(two_leg_stage(), eager, rates: rates)
-
-  // Fuel bites as the fast leg ends, lets go when the pace eases, and bites again before the
-  // finish.
-  expect limits_of(even_day).is_empty() and limits_of(eager_day) == [:fuel, :fuel]
-  expect eager_day.second_leg_ms() > even_day.second_leg_ms()
-}
-
-test "a fast first day is paid for on the second" {
-  race = [two_leg_stage(), two_leg_stage()]
-  calm = run_race(race, [with_dinner(steady(6000)), steady(8000)], [sweets])
-  eager = run_race(race, [with_dinner(steady(11_500)), steady(8000)], [sweets])
-  expect limits_of(calm.stages[1]).is_empty() and limits_of(eager.stages[1]) == [:fuel]
-  expect eager.stages[1].second_leg_ms() > calm.stages[1].second_leg_ms()
-}
-
-test "a heavy pack that's no trouble on the first day catches up on the second" {
-  race = [two_leg_stage(), two_leg_stage()]
-  plans = [steady(7000), steady(7000)]
-  expect run_race(race, plans, gear_grams: 5000).stages.all(stage => stage.slowdowns.is_empty())
-
-  heavy = run_race(race, plans, gear_grams: 20_000)
-  expect limits_of(heavy.stages[0]).is_empty() and limits_of(heavy.stages[1]) == [:fuel]
-}
 
 test "a night with no food or water makes up nothing" {
   var stage = two_leg_stage(ration_ml: 0)

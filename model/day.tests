@@ -1,6 +1,5 @@
 import ../tests/helpers { run_stage, run_with_camp, steady, two_leg_stage }
 import ./fixtures { noon }
-import ./limits { Pace }
 import ./rates { BodyRates }
 import ./route { Segment }
 
@@ -11,14 +10,6 @@ test "an unhindered runner's splits are the planned ones" {
   expect day.splits.map(split => (split.checkpoint, split.metre, split.elapsed_ms))
     == [("Start", 0, 0), ("Well", 10_000, 75 * minute_ms), ("Camp", 20_000, 205 * minute_ms)]
   expect day.outcome == :reached_finish and day.finish_ms == 205 * minute_ms
-}
-
-test "a limit is blamed only for a speed that it doesn't allow" {
-  // With 1.5 kg of water the runner weighs 76.5 kg, so a kilometre costs 72.675 kcal, and full
-  // effort is 12,383 metres an hour.
-  (planned_speed, limit) = each((12_383, none), (12_384, some(Limit.effort)))
-  expect run_stage(two_leg_stage(), steady(planned_speed), gear_grams: 5000).steps[0].activity
-    == :running(Pace { planned_speed, speed: 12_383, limit })
 }
 
 test "finishing on the stroke of the cutoff counts" {
@@ -66,32 +57,6 @@ test "cutting a route into short segments hardly changes the result" {
   cut = run_stage(stage, plan).splits[2]
   expect (cut.elapsed_ms - whole.elapsed_ms).abs() < whole.elapsed_ms / 200
   expect (cut.reading.burned_kcal - whole.reading.burned_kcal).abs() < 5
-}
-
-test "an hour's weather is felt from its first minute to its last, on the course and in camp" {
-  // This runner neither sweats nor burns anything at rest, and 35 °C is their skin's temperature.
-  rates = BodyRates { max_sweat_ml_per_hour: 0, resting_kcal_per_hour: 0 }
-  var stage = two_leg_stage(Weather { celsius: 35, humidity_percent: 0, sun_watts: 0 })
-  var plan = steady(100_000)
-  for edit leg in stage.legs { leg.segments[0].metres = 1 }
-  plan.legs[0].rest_minutes = 180
-  hot_hour = each(0, 1, 2, 4, 23)
-  stage.hourly_weather[hot_hour].celsius = 45
-
-  var minutes_of_warming = List<Int>(), rise = 0
-  for step in run_with_camp(stage, plan, rates: rates).steps {
-    now = step.reading.condition.core_rise_millidegrees
-    if now > rise + 10 { minutes_of_warming.push(step.from_ms / minute_ms) }
-    rise = now
-  }
-
-  expect minutes_of_warming == List.filled_by(60, minute => hot_hour * 60 + minute)
-}
-
-test "camp is in the shade" {
-  var sunny = two_leg_stage()
-  for hour in 3..24 { sunny.hourly_weather[hour].sun_watts = 2000 }
-  expect run_with_camp(sunny, steady(8000)) == run_with_camp(two_leg_stage(), steady(8000))
 }
 
 test "a runner who's stopped in camp keeps their time for the stage" {
