@@ -2,8 +2,8 @@
 // race. These don't use the plain version, which would share a mistake in how steps are rounded.
 
 import random
-import ./helpers { run_stage, steady, two_leg_stage }
-import ../model/fixtures { mild, noon, sweets }
+import ./helpers { easy_day, short_stage, run_stage, steady, two_leg_stage }
+import ../model/fixtures { mild, noon, sweets, track }
 import ../model/heat { Weather }
 import ../model/limits { EffortPercent, MetresPerHour }
 import ../model/pack { Food }
@@ -12,6 +12,30 @@ import ../model/rates { BodyRates }
 import ../model/report { Reading, StageReport }
 import ../model/route { Checkpoint, Climb, Leg, Length, Segment, Stage }
 import ../model/units { Minutes }
+
+test "cutting a route into short segments hardly changes the result" {
+  var stage = two_leg_stage(noon), plan = steady(12_000)
+  whole = run_stage(stage, plan).splits[2]
+  for edit leg in stage.legs {
+    leg.segments = List.filled(1000, Segment { ..leg.segments[0], metres: 10 })
+  }
+
+  for edit leg in plan.legs { leg.speeds = List.filled(1000, 12_000) }
+  cut = run_stage(stage, plan).splits[2]
+  expect (cut.elapsed_ms - whole.elapsed_ms).abs() < whole.elapsed_ms / 200
+  expect (cut.reading.burned_kcal - whole.reading.burned_kcal).abs() < 5
+}
+
+test "a gentle slope is no harder for being cut up" {
+  // Two kilometres at 2%.
+  metres = each(2000, 10, 1)
+  var stage = short_stage(), plan = easy_day()
+  stage.legs[0].segments =
+    List.filled(2000 / metres, Segment { ..track(metres), climb_mm: metres * 20 })
+  plan.legs[0].speeds = List.filled(2000 / metres, 8000)
+  day = run_stage(stage, plan)
+  expect day.finish_ms == 15 * 60_000 and day.slowdowns.is_empty() and day.end.burned_kcal == 194
+}
 
 // A piece of track, and the speed that's planned for it.
 data Piece { metres: Length, speed: MetresPerHour, climb_mm: Climb = 0 }
