@@ -6,7 +6,10 @@ import ./model/plan { BadPlan, Plan, validate_nights }
 import ./model/rates { BodyRates }
 import ./model/report { Outcome, Reading, Report, StageReport }
 import ./model/route { Stage }
-import ./model/rules { ends_on_time, has_nights, is_rested, keeps_the_rules, tells_of_dry_spells }
+import ./model/rules { keeps_the_rules }
+import ./model/rules/deficits { is_rested }
+import ./model/rules/endings { ends_on_time, has_nights }
+import ./model/rules/running_dry { tells_of_dry_spells }
 import ./model/runner { Runner }
 
 const notice = "This is an imagined runner with assumed rates. It isn't medical advice, "

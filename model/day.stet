@@ -8,13 +8,18 @@ import ./menu { Menu, due_by }
 import ./plan { LegPlan, StagePlan }
 import ./report { Activity, Outcome, Reading, Split, StageReport, Step, TopUp, pack_contents }
 import ./route { Checkpoint, Stage }
-import ./rules {
-  brought_ml, ends_at, ends_on_time, follows_from, has_night, has_true_reasons, is_accounted_for,
-  is_all_paced, is_filled_as_asked, is_in_order, is_owed_a_top_up, misses_no_top_up, is_paced,
-  is_possible, is_short_of_stopping, is_timeline, is_topped_up_as_asked, is_within_rations,
-  keeps_the_rules, matches_packing, meals_due, metres_to, metres_to_leg, portions_due,
-  tells_of_dry_spells,
+import ./rules { keeps_the_rules }
+import ./rules/deficits { carries_deficits_between, follows_from }
+import ./rules/eating {
+  has_true_reasons, is_accounted_for, is_possible, matches_packing, meals_due, portions_due,
 }
+import ./rules/endings { ends_on_time, has_night, is_short_of_stopping }
+import ./rules/pacing { is_all_paced, is_paced }
+import ./rules/rations {
+  is_filled_as_asked, is_owed_a_top_up, is_topped_up_as_asked, is_within_rations, misses_no_top_up,
+}
+import ./rules/running_dry { tells_of_dry_spells }
+import ./rules/timeline { brought_ml, ends_at, is_timeline, metres_to, metres_to_leg }
 import ./runner { Runner }
 import ./slowdowns { find_slowdowns }
 import ./units { Millicalories, Millilitres, Minutes, StepMs, hour_ms, in_step, micro, minute_ms }
@@ -108,7 +113,7 @@ type Day {
   claim every step in @steps {
     follows_from(@start, step.reading) and step.reading.leads_to(@runner)
   }
-  claim is_in_order(@steps)
+  claim carries_deficits_between(@steps)
   // Nobody goes on past a level that ends the race, or stays on the course past the cutoff.
   claim every method {
     if succeeds and is_short_of_stopping(old @steps, @runner.rates) {

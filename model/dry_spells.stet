@@ -4,10 +4,11 @@
 import ./plan { StagePlan }
 import ./report { DrySpell, Reading, Split, Step }
 import ./route { Stage }
-import ./rules {
-  are_dry_steps, begins_dry, brought_ml, ends_at, is_blamed_truly, is_filled_as_asked, is_timeline,
-  is_topped_up_as_asked, is_within_rations, passed_up_before, tells_what_was_passed_up,
+import ./rules/rations { is_filled_as_asked, is_topped_up_as_asked, is_within_rations }
+import ./rules/running_dry {
+  are_dry_steps, begins_dry, is_blamed_truly, passed_up_before, tells_what_was_passed_up,
 }
+import ./rules/timeline { brought_ml, ends_at, is_timeline }
 import ./visit { Visit, are_visits_of }
 
 // `start` is the runner on coming to the start line, and there's a visit for each split. Only the

@@ -4,7 +4,7 @@ import ./limits { EffortPercent, MetresPerHour }
 import ./pack { Food }
 import ./rates { BodyRates, HourlyRate }
 import ./route { Stage }
-import ./rules { has_nights }
+import ./rules/endings { has_nights }
 import ./units { Grams, Millilitres, Minutes }
 
 pub data LegPlan {

@@ -3,7 +3,8 @@
 import ./limits { Condition, Limit, Pace }
 import ./menu { MissedFood }
 import ./pack { Pack }
-import ./rules { follows_from, is_accounted_for, is_after_eating, is_fed_from_pack }
+import ./rules/deficits { follows_from }
+import ./rules/eating { is_accounted_for, is_after_eating, is_fed_from_pack }
 import ./runner { Runner }
 import ./units { micro }
 

@@ -2,6 +2,7 @@
 
 import ./limits { Limit }
 import ./report { Slowdown, Step }
+import ./rules/pacing { is_explained }
 
 const ns_per_ms = 1_000_000
 
@@ -50,16 +51,6 @@ fn append(edit slowdowns: List<Slowdown>, next: Slowdown) {
     }
   } else {
     slowdowns.push(next)
-  }
-}
-
-// If the step is slower than planned, it's within a slowdown that names its limit.
-pub spec fn is_explained(step: Step, slowdowns: [Slowdown]) -> Bool {
-  :running(pace) = step.activity else return true
-  pace.speed == pace.planned_speed or any slowdown in slowdowns {
-    pace.limit == slowdown.limit
-      and slowdown.from_ms <= step.from_ms
-      and step.to_ms <= slowdown.to_ms
   }
 }
 

@@ -11,7 +11,7 @@ import ./bottles { Filling }
 import ./plan { StagePlan }
 import ./report { DryBecause, Reading, Split, Step }
 import ./route { Stage }
-import ./rules { brought_ml }
+import ./rules/timeline { brought_ml }
 import ./units { Millilitres, micro }
 
 pub data Visit {
