@@ -8,15 +8,16 @@ import ./menu { Menu, due_by }
 import ./plan { LegPlan, StagePlan }
 import ./report { Activity, Outcome, Reading, Split, StageReport, Step, TopUp, pack_contents }
 import ./route { Checkpoint, Stage }
-import ./rules { keeps_the_rules }
-import ./rules/deficits { carries_deficits_between, follows_from }
+import ./rules/deficits { carries_deficits_between, carries_its_deficits, follows_from }
 import ./rules/eating {
-  has_true_reasons, is_accounted_for, is_possible, matches_packing, meals_due, portions_due,
+  eats_only_from_pack, goes_through_the_stomach, has_true_reasons, is_accounted_for,
+  is_fed_from_pack, matches_packing, meals_due, portions_due,
 }
-import ./rules/endings { ends_on_time, has_night, is_short_of_stopping }
-import ./rules/pacing { is_all_paced, is_paced }
+import ./rules/endings { ends_on_time, finishes_truly, has_night, is_short_of_stopping }
+import ./rules/pacing { is_all_paced, is_paced, names_its_slowdowns }
 import ./rules/rations {
-  is_filled_as_asked, is_owed_a_top_up, is_topped_up_as_asked, is_within_rations, misses_no_top_up,
+  is_filled_as_asked, is_owed_a_top_up, is_topped_up_as_asked, is_within_rations, keeps_to_rations,
+  misses_no_top_up,
 }
 import ./rules/running_dry { tells_of_dry_spells }
 import ./rules/timeline { brought_ml, ends_at, is_timeline, metres_to, metres_to_leg }
@@ -81,17 +82,20 @@ type Day {
   claim every split in @splits {
     is_accounted_for(split.reading) and matches_packing(split, @runner.pack.packing())
   }
-  claim every step in @steps { is_possible(step.reading, @runner.pack.packing()) }
-  claim every split in @splits {
-    if split.top_up is some(top_up) { is_possible(top_up.reading, @runner.pack.packing()) }
+  claim every step in @steps {
+    is_accounted_for(step.reading) and is_fed_from_pack(step.reading, @runner.pack.packing())
   }
-  // **Rations,** and **no hidden water.**
+  claim every split in @splits {
+    if split.top_up is some(top_up) {
+      is_accounted_for(top_up.reading) and is_fed_from_pack(top_up.reading, @runner.pack.packing())
+    }
+  }
+  // **Rations.**
   claim @runner.bottles.taken_ml == @start.water_taken_ml + @splits.sum(split => split.taken_ml())
-  // **Top-ups.**
+  claim is_filled_as_asked(@stage, @plan, @start, @splits, @steps)
   claim is_topped_up_as_asked(@stage, @plan, @splits, @steps)
   // **Dry spells.**
   claim is_timeline(@splits, @steps)
-  claim is_filled_as_asked(@stage, @plan, @start, @splits, @steps)
   claim are_visits_of(@visits, @stage, @plan, @start, @splits, @steps)
   // **Food in the way.** It only counts on the course, and is never taken back.
   claim every method { @food_blocked_drinking_ms >= old @food_blocked_drinking_ms }
@@ -188,13 +192,21 @@ pub fn run_day(edit runner: Runner, stage: Stage, plan: StagePlan, has_camp: Boo
   proved require plan.legs.size == stage.legs.size
   proved require if has_camp { has_night(stage) }
 
-  claim keeps_the_rules(result, stage, plan, runner.rates, runner.pack.packing())
-  claim ends_on_time(result, stage, has_camp)
-  claim tells_of_dry_spells(result, stage, plan)
   claim runner.pack.packing() == (old runner).pack.packing() and runner.rates == (old runner).rates
   claim result.start == Reading.of(old runner) and result.end == Reading.of(runner)
 
-  // Each portion that fell due was eaten, or is reported as missed.
+  // `simulate` passes these on.
+  claim is_timeline(result.splits, result.steps)
+  claim goes_through_the_stomach(result)
+  claim eats_only_from_pack(result, runner.pack.packing())
+  claim keeps_to_rations(result, stage, plan)
+  claim tells_of_dry_spells(result, stage, plan)
+  claim names_its_slowdowns(result, stage, plan, runner.rates)
+  claim carries_its_deficits(result)
+  claim ends_on_time(result, stage, has_camp)
+  claim finishes_truly(result, stage, runner.rates)
+
+  // **Missed food.** Each portion that fell due was eaten, or is reported as missed.
   claim runner.pack.portions_eaten() - (old runner).pack.portions_eaten() + result.missed_food.size
     == portions_due(stage, plan, has_camp, result.finish_ms, ends_at(result.steps))
   claim has_true_reasons(result, runner.pack)
@@ -368,7 +380,7 @@ fn Day.top_up(edit self, leg: Size) {
     (@splits[k].top_up is not none) == (k == leg or (old @splits)[k].top_up is not none)
   }
 
-  // **Top-ups,** to the last drop.
+  // **Rations,** to the last drop.
   claim old @runner.bottles.water <= @runner.bottles.water <= @plan.legs[leg].water_ml * micro
 
   filling = @runner.fill_bottles(@visits[leg].left_ml(), @plan.legs[leg].water_ml)

@@ -3,24 +3,10 @@
 import ../rates { BodyRates }
 import ../report { Reading, StageReport, Step }
 
-// The runner as the race begins.
-pub spec fn is_rested(reading: Reading, rates: BodyRates) -> Bool {
-  condition = reading.condition
-  condition.glycogen_kcal == rates.glycogen_kcal
-    and condition.core_rise_millidegrees == 0
-    and condition.water_deficit_ml == 0
-    and condition.stomach_ml == 0
-    and reading.water_ml == 0
-    and reading.water_taken_ml == 0
-    and reading.water_drunk_ml == 0
-    and reading.water_absorbed_ml == 0
-    and reading.water_lost_ml == 0
-    and reading.eaten_kcal == 0
-    and reading.absorbed_kcal == 0
-    and reading.burned_kcal == 0
-}
-
+// **No fresh start.** Nothing is made up for free within a day. `simulate` claims that the first
+// day begins rested, and each other as the one before it ended.
 pub spec fn carries_its_deficits(day: StageReport) -> Bool {
+  opaque
   follows_from(day.start, day.end)
     and (every split in day.splits { is_between(day.start, split.reading, day.end) })
     and (every split in day.splits {
@@ -40,9 +26,9 @@ pub spec fn carries_deficits_between(steps: [Step]) -> Bool {
   }
 }
 
-// **No fresh start.** From any reading to any later one, however long after, what's lost is owed
-// until it's absorbed, and nothing else refills glycogen. Each number in a reading is rounded down,
-// which is what the slack is for.
+// From any reading to any later one, however long after, what's lost is owed until it's absorbed,
+// and nothing else refills glycogen. Each number in a reading is rounded down, which is what the
+// slack is for.
 pub spec fn follows_from(earlier: Reading, later: Reading) -> Bool {
   lost = later.water_lost_ml - earlier.water_lost_ml
   absorbed = later.water_absorbed_ml - earlier.water_absorbed_ml
@@ -55,4 +41,21 @@ pub spec fn follows_from(earlier: Reading, later: Reading) -> Bool {
     and later.eaten_kcal >= earlier.eaten_kcal
     and later.water_drunk_ml >= earlier.water_drunk_ml
     and later.burned_kcal >= earlier.burned_kcal
+}
+
+// The runner as the race begins.
+pub spec fn is_rested(reading: Reading, rates: BodyRates) -> Bool {
+  condition = reading.condition
+  condition.glycogen_kcal == rates.glycogen_kcal
+    and condition.core_rise_millidegrees == 0
+    and condition.water_deficit_ml == 0
+    and condition.stomach_ml == 0
+    and reading.water_ml == 0
+    and reading.water_taken_ml == 0
+    and reading.water_drunk_ml == 0
+    and reading.water_absorbed_ml == 0
+    and reading.water_lost_ml == 0
+    and reading.eaten_kcal == 0
+    and reading.absorbed_kcal == 0
+    and reading.burned_kcal == 0
 }

@@ -7,16 +7,40 @@ import ../report { Reading, Split, StageReport }
 import ../route { Stage }
 import ./endings { has_night }
 
-// **Stomach first.** No more has been absorbed than was swallowed, nor drunk than was taken.
+// **Stomach first.** It holds at every reading of the day.
+pub spec fn goes_through_the_stomach(day: StageReport) -> Bool {
+  opaque
+  is_accounted_for(day.start)
+    and is_accounted_for(day.end)
+    and (every step in day.steps { is_accounted_for(step.reading) })
+    and every split in day.splits {
+      is_accounted_for(split.reading)
+        and if split.top_up is some(top_up) { is_accounted_for(top_up.reading) }
+    }
+}
+
+// No more has been absorbed than was swallowed, nor drunk than was taken.
 pub spec fn is_accounted_for(reading: Reading) -> Bool {
   reading.absorbed_kcal <= reading.eaten_kcal
     and reading.water_absorbed_ml <= reading.water_drunk_ml
     and reading.water_drunk_ml + reading.water_ml <= reading.water_taken_ml
 }
 
-// **Only what's packed.** `eaten` counts the portions of each food that have left the pack. The
-// reading has just their energy, and the weight of the rest. The load's gram of slack is there
-// because the bottles and the stomach are each rounded down.
+// **Only what's packed.** It holds at every reading of the day.
+pub spec fn eats_only_from_pack(day: StageReport, packing: Packing) -> Bool {
+  opaque
+  is_fed_from_pack(day.start, packing)
+    and is_fed_from_pack(day.end, packing)
+    and (every step in day.steps { is_fed_from_pack(step.reading, packing) })
+    and every split in day.splits {
+      matches_packing(split, packing)
+        and if split.top_up is some(top_up) { is_fed_from_pack(top_up.reading, packing) }
+    }
+}
+
+// `eaten` counts the portions of each food that have left the pack. The reading has just their
+// energy, and the weight of the rest. The load's gram of slack is there because the bottles and the
+// stomach are each rounded down.
 pub spec fn is_after_eating(reading: Reading, eaten: [Int], packing: Packing) -> Bool {
   foods = packing.foods
   if eaten.size != foods.size { return false }
@@ -45,12 +69,20 @@ pub spec fn matches_packing(split: Split, packing: Packing) -> Bool {
     }
 }
 
-// This holds of every reading in a report.
-pub spec fn is_possible(reading: Reading, packing: Packing) -> Bool {
-  is_accounted_for(reading) and is_fed_from_pack(reading, packing)
+// **Missed food.** A portion is put down to `none_left` just when its food had run out by the end
+// of its menu. For a finisher's snacks that's the finish, and otherwise it's the end of the day.
+pub spec fn has_true_reasons(day: StageReport, pack_at_end: Pack) -> Bool {
+  every food in day.missed_food {
+    if day.finish_ms is some(ms) and food.due_ms < ms {
+      day.splits.last() is some(finish) and food.is_true_at(finish)
+    } else {
+      food.is_true_of(pack_at_end)
+    }
+  }
 }
 
-// How many snacks and meals fall due in a day that ends at `end_ms`.
+// How many snacks and meals fall due in a day that ends at `end_ms`. `run_day` claims that each is
+// eaten or reported as missed.
 pub spec fn portions_due(
   stage: Stage,
   plan: StagePlan,
@@ -73,16 +105,4 @@ pub proof fn no_meal_outlasts_the_night(stage: Stage, plan: StagePlan, finish_ms
   require has_night(stage), finish_ms <= stage.cutoff_minutes * 60_000
 
   claim meals_due(stage, plan, finish_ms, stage.next_start_minutes * 60_000) == plan.camp_meals.size
-}
-
-// **Missed food.** A portion is put down to `none_left` just when its food had run out by the end
-// of its menu. For a finisher's snacks that's the finish, and otherwise it's the end of the day.
-pub spec fn has_true_reasons(day: StageReport, pack_at_end: Pack) -> Bool {
-  every food in day.missed_food {
-    if day.finish_ms is some(ms) and food.due_ms < ms {
-      day.splits.last() is some(finish) and food.is_true_at(finish)
-    } else {
-      food.is_true_of(pack_at_end)
-    }
-  }
 }

@@ -5,8 +5,8 @@ import ../report { StageReport, Step }
 import ../route { Stage }
 import ./timeline { ends_at }
 
-// Unless a runner who has finished is stopped in camp, the race goes on, and their day ends just as
-// the next stage starts. The last day ends at the finish.
+// **Whole nights.** Unless a runner who has finished is stopped in camp, the race goes on, and
+// their day ends just as the next stage starts. The last day ends at the finish.
 pub spec fn ends_on_time(day: StageReport, stage: Stage, has_camp: Bool) -> Bool {
   finish_ms = day.finish_ms else return true
   if has_camp and day.outcome is :stopped(_) { return true }
@@ -18,13 +18,16 @@ pub spec fn has_nights(race: [Stage]) -> Bool {
   every i in 0..race.size - 1 { has_night(race[i]) }
 }
 
-// **Whole nights.** Even a runner who finishes at the cutoff has a camp, and weather for all of it.
+// Even a runner who finishes at the cutoff has a camp, and weather for all of it.
 pub spec fn has_night(stage: Stage) -> Bool {
   stage.cutoff_minutes < stage.next_start_minutes <= stage.hourly_weather.size * 60
 }
 
-// The runner came through every checkpoint in time, and never reached a level that ends the race.
-pub spec fn is_finished(day: StageReport, stage: Stage, rates: BodyRates) -> Bool {
+// A runner who's said to have reached the finish came through every checkpoint in time, and never
+// reached a level that ends the race.
+pub spec fn finishes_truly(day: StageReport, stage: Stage, rates: BodyRates) -> Bool {
+  opaque
+  if day.outcome is not :reached_finish { return true }
   day.splits.size == stage.legs.size + 1
     and day.finish_ms == day.splits[stage.legs.size].elapsed_ms
     and day.splits[stage.legs.size].elapsed_ms <= stage.cutoff_minutes * 60_000

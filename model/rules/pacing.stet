@@ -3,9 +3,22 @@
 import ../laws { cost_per_km, is_fastest_allowed, is_planned_speed }
 import ../plan { StagePlan }
 import ../rates { BodyRates }
-import ../report { Activity, Reading, Slowdown, Split, Step }
+import ../report { Activity, Reading, Slowdown, Split, StageReport, Step }
 import ../route { Stage }
 import ./timeline { metres_to }
+
+// **Named slowdowns.** Every step is as fast as the plan and the limits allow, and each that's
+// slower than planned is reported.
+pub spec fn names_its_slowdowns(
+  day: StageReport,
+  stage: Stage,
+  plan: StagePlan,
+  rates: BodyRates,
+) -> Bool {
+  opaque
+  (every step in day.steps { is_explained(step, day.slowdowns) })
+    and is_all_paced(day.splits, day.steps, stage, plan, rates)
+}
 
 // If the step is slower than planned, it's within a slowdown that names its limit.
 pub spec fn is_explained(step: Step, slowdowns: [Slowdown]) -> Bool {
@@ -44,8 +57,8 @@ pub spec fn is_all_paced(
   }
 }
 
-// **Named slowdowns.** A step that's run has the planned speed for the ground where it begins, and
-// is as fast as the limits allow a runner who's in the state of the reading before it.
+// A step that's run has the planned speed for the ground where it begins, and is as fast as the
+// limits allow a runner who's in the state of the reading before it.
 pub spec fn is_paced(
   activity: Activity,
   metre: Int,

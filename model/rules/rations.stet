@@ -1,12 +1,23 @@
 // The water that's taken at checkpoints: **Rations.**
 
 import ../plan { StagePlan }
-import ../report { Reading, Split, Step }
+import ../report { Reading, Split, StageReport, Step }
 import ../route { Stage }
-import ./timeline { brought_ml, metres_to_leg }
+import ./timeline { brought_ml, ends_at, metres_to_leg }
 
-// **Rations.** Each checkpoint gives water where it stands, and its refill and top-up together are
-// within its ration.
+// **Rations.** All the water that's taken shows as a refill or a top-up, and each is what the plan
+// asks for, as far as the ration goes.
+pub spec fn keeps_to_rations(day: StageReport, stage: Stage, plan: StagePlan) -> Bool {
+  opaque
+  day.end.water_taken_ml == day.start.water_taken_ml + day.splits.sum(split => split.taken_ml())
+    and is_within_rations(day.splits, stage)
+    and is_filled_as_asked(stage, plan, day.start, day.splits, day.steps)
+    and is_topped_up_as_asked(stage, plan, day.splits, day.steps)
+    and misses_no_top_up(stage, plan, day.splits, ends_at(day.steps), day.outcome is :stopped(_))
+}
+
+// Each checkpoint gives water where it stands, and its refill and top-up together are within its
+// ration.
 pub spec fn is_within_rations(splits: [Split], stage: Stage) -> Bool {
   splits.size <= stage.legs.size + 1 and every i, split in splits {
     checkpoint = if i < stage.legs.size { stage.legs[i].from } else { stage.finish }
@@ -16,9 +27,8 @@ pub spec fn is_within_rations(splits: [Split], stage: Stage) -> Bool {
   }
 }
 
-// Whatever the plan asks for, the runner gets, as far as what they brought and the ration go. So
-// asking for more would have helped just where the plan `asks_too_little`. They take no more of the
-// ration than that needs.
+// A refill gives whatever the plan asks for, as far as what the runner brought and the ration go.
+// They take no more of the ration than that needs.
 pub spec fn is_filled_as_asked(
   stage: Stage,
   plan: StagePlan,
@@ -34,9 +44,8 @@ pub spec fn is_filled_as_asked(
   }
 }
 
-// **Top-ups.** One comes only as a rest ends, on a leg that asks for it. It fills the bottles back
-// up as far as the rest of the ration goes, and never lowers them or takes them past the leg's
-// water.
+// A top-up comes only as a rest ends, on a leg that asks for it. It fills the bottles back up as
+// far as the rest of the ration goes, and never lowers them or takes them past the leg's water.
 pub spec fn is_topped_up_as_asked(
   stage: Stage,
   plan: StagePlan,

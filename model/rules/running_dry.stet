@@ -3,21 +3,19 @@
 import ../plan { StagePlan }
 import ../report { DryBecause, DrySpell, Reading, Split, StageReport, Step }
 import ../route { Stage }
-import ./rations { is_filled_as_asked }
-import ./timeline { brought_ml, ends_at, is_timeline }
+import ./timeline { brought_ml, ends_at }
 
+// **Dry spells.** Each one is reported, with a true cause and all the water passed up before it.
 pub spec fn tells_of_dry_spells(day: StageReport, stage: Stage, plan: StagePlan) -> Bool {
   opaque
-  is_timeline(day.splits, day.steps)
-    and are_dry_steps(day.dry_spells, day.start, day.splits, day.steps)
-    and is_filled_as_asked(stage, plan, day.start, day.splits, day.steps)
+  are_dry_steps(day.dry_spells, day.start, day.splits, day.steps)
     and every spell in day.dry_spells {
       is_blamed_truly(spell, stage, plan, day.start, day.splits, day.steps)
         and tells_what_was_passed_up(spell, stage, day.start, day.splits, day.steps)
     }
 }
 
-// **Dry spells.** They're in order, and hold just the steps that began with empty bottles.
+// The spells are in order, and hold just the steps that began with empty bottles.
 pub spec fn are_dry_steps(
   spells: [DrySpell],
   start: Reading,
@@ -68,14 +66,15 @@ pub spec fn is_blamed_truly(
   }
 }
 
-pub spec fn asks_too_little(stage: Stage, plan: StagePlan, leg: Int, brought_ml: Int) -> Bool {
+// A refill `is_filled_as_asked`, so this is just when asking for more would have given more.
+spec fn asks_too_little(stage: Stage, plan: StagePlan, leg: Int, brought_ml: Int) -> Bool {
   0 <= leg < min(stage.legs.size, plan.legs.size)
     and plan.legs[leg].water_ml + 1 <= brought_ml + stage.legs[leg].from.ration_ml
 }
 
 // If a top-up just fills the bottles with the last of the ration, the blame turns on spilled drops,
 // which a report doesn't show. This leaves that one case open.
-pub spec fn is_blamed_after_top_up(
+spec fn is_blamed_after_top_up(
   because: DryBecause,
   stage: Stage,
   plan: StagePlan,
@@ -91,8 +90,8 @@ pub spec fn is_blamed_after_top_up(
   because is :ration or top_up.reading.water_ml == plan.legs[leg].water_ml
 }
 
-// **Passed-up water.** The spell gives all that the runner could have had at the checkpoints before
-// the last one that they reached, and didn't.
+// The spell gives all that the runner could have had at the checkpoints before the last one that
+// they reached, and didn't.
 pub spec fn tells_what_was_passed_up(
   spell: DrySpell,
   stage: Stage,
@@ -120,7 +119,7 @@ pub spec fn passed_up_before(
 
 // What was brought to a leg's checkpoint and its ration, less what went into the bottles there.
 // Readings are rounded down, which leaves out the odd drops.
-pub spec fn passed_up_at(
+spec fn passed_up_at(
   leg: Int,
   stage: Stage,
   start: Reading,
