@@ -9,6 +9,7 @@ import ./plan { LegPlan, StagePlan }
 import ./report { Activity, Outcome, Reading, Split, StageReport, Step, TopUp, pack_contents }
 import ./route { Checkpoint, Stage }
 import ./rules/deficits { carries_deficits_between, carries_its_deficits, follows_from }
+import ./rules/drinking { counts_food_in_the_way, drinks_as_planned }
 import ./rules/eating {
   eats_only_from_pack, goes_through_the_stomach, has_true_reasons, is_accounted_for,
   is_fed_from_pack, matches_packing, meals_due, portions_due,
@@ -499,46 +500,16 @@ fn Day.step_on_course(
       and @runner.bottles.water <= old @runner.bottles.water
   }
 
-  // Running or resting, the runner takes as much of the plan's sip, or of their thirst, as the
-  // bottles hold, and as the stomach has room for after any food.
-  spec was = old @runner
-  claim if succeeds {
-    drunk = @runner.bottles.drunk - was.bottles.drunk
-    filled =
-      was.stomach.contents.mass() + (was.pack.food_grams() - @runner.pack.food_grams()) * micro
-    match @plan.drinking {
-      :ml_per_hour(rate) => {
-        sip = min(rate * ms * 1_000_000 / 3_600_000, was.bottles.water)
-        drunk == min(sip, was.rates.stomach_ml.stops_at * micro - filled)
-      }
-      :to_thirst => {
-        sip = min(was.body.water_deficit - was.stomach.contents.water, was.bottles.water)
-        drunk == max(min(sip, was.rates.stomach_ml.slows_at * micro - filled), 0)
-      }
-    }
-  }
+  claim if succeeds { drinks_as_planned(old @runner, @runner, @plan.drinking, ms) }
 
-  // **Food in the way.** This goes for a step that ends the race too.
-  spec wants_a_drink = (old @plan).drinking is :to_thirst
-    and was.bottles.water >= 1_000_000
-    and was.body.water_deficit - was.stomach.contents.water >= 1_000_000
-  claim {
-    food = was.stomach.contents.solids + (was.pack.food_grams() - @runner.pack.food_grams()) * micro
-    is_blocked = wants_a_drink and food > 0 and food >= was.rates.stomach_ml.slows_at * micro
-    @food_blocked_drinking_ms - old @food_blocked_drinking_ms
-      == if is_blocked { @now_ms - old @now_ms } else { 0 }
-  }
-
-  // Time that's counted is time without a drink. And a runner who goes without has it counted,
-  // unless there was water in their stomach, or it never has room to drink.
-  claim if @food_blocked_drinking_ms > old @food_blocked_drinking_ms {
-    @runner.bottles.drunk == was.bottles.drunk
-  }
-
-  claim if wants_a_drink and was.stomach.contents.water == 0 and was.rates.stomach_ml.slows_at > 0 {
-    @runner.bottles.drunk > was.bottles.drunk
-      or @food_blocked_drinking_ms - old @food_blocked_drinking_ms == @now_ms - old @now_ms
-  }
+  // This goes for a step that ends the race too.
+  claim counts_food_in_the_way(
+    old @runner,
+    @runner,
+    @plan.drinking,
+    passed_ms: @now_ms - old @now_ms,
+    counted_ms: @food_blocked_drinking_ms - old @food_blocked_drinking_ms,
+  )
 
   if @now_ms >= @stage.cutoff_minutes * minute_ms { fail Halt.missed_cutoff }
 
