@@ -10,7 +10,7 @@ pub type Bottles {
   pub readonly spilled: Micrograms = 0,
 }
   // **Rations.** All of the water came from `fill`.
-  claim @water + @drunk + @poured_away + @spilled == @taken_ml * micro
+  claim @water + @drunk + @poured_away + @spilled == @taken_ml * 1_000_000
   claim every method except [fill] { @taken_ml == old @taken_ml }
 
 pub fn Bottles.new() -> Bottles { Bottles {} }
@@ -32,8 +32,8 @@ pub fn Bottles.fill(edit self, offered_ml: Millilitres, wanted_ml: Millilitres?)
   claim @taken_ml == old @taken_ml + result.taken_ml
 
   // The runner leaves short of water only if the ration is used up.
-  claim result.taken_ml == offered_ml or (wanted_ml is some(ml) and @water == ml * micro)
-  claim if wanted_ml is some(ml) { @water <= ml * micro }
+  claim result.taken_ml == offered_ml or (wanted_ml is some(ml) and @water == ml * 1_000_000)
+  claim if wanted_ml is some(ml) { @water <= ml * 1_000_000 }
 
   available = @water + offered_ml * micro
   kept = if wanted_ml is some(ml) { min(ml * micro, available) } else { available }

@@ -170,14 +170,14 @@ spec fn Day.is_between_steps(self) -> Bool { @splits.size > 0 and @latest().show
 // them.
 spec fn Day.is_arriving(self) -> Bool {
   (every split in @splits { split.filled_ms() < @now_ms })
-    and brought_ml(@start, @steps, @now_ms) == @runner.bottles.water / micro
+    and brought_ml(@start, @steps, @now_ms) == @runner.bottles.water / 1_000_000
 }
 
 // The runner is at this leg's checkpoint, with no more than its water, and hasn't topped up.
 spec fn Day.is_yet_to_top_up(self, leg: Int) -> Bool {
   0 <= leg == @splits.size - 1
     and @splits[leg].top_up is none
-    and (leg >= @plan.legs.size or @runner.bottles.water <= @plan.legs[leg].water_ml * micro)
+    and (leg >= @plan.legs.size or @runner.bottles.water <= @plan.legs[leg].water_ml * 1_000_000)
 }
 
 // The next step may be spent in this way.
@@ -382,7 +382,7 @@ fn Day.top_up(edit self, leg: Size) {
   }
 
   // **Rations,** to the last drop.
-  claim old @runner.bottles.water <= @runner.bottles.water <= @plan.legs[leg].water_ml * micro
+  claim old @runner.bottles.water <= @runner.bottles.water <= @plan.legs[leg].water_ml * 1_000_000
 
   filling = @runner.fill_bottles(@visits[leg].left_ml(), @plan.legs[leg].water_ml)
   @visits[leg].top_up = filling

@@ -101,7 +101,7 @@ fn tightest_limit(rates: BodyRates, condition: Condition) -> Limit {
 
 // Returns the most that this limit lets the runner burn on moving, in an hour.
 fn allowed_work(rates: BodyRates, condition: Condition, limit: Limit) -> Millicalories {
-  claim result <= rates.max_work_kcal_per_hour * micro
+  claim result <= rates.max_work_kcal_per_hour * 1_000_000
   claim result == work_limit(rates, condition, limit)
 
   full = rates.max_work_kcal_per_hour * micro

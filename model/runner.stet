@@ -22,10 +22,10 @@ pub type Runner {
   // **Stomach first.** The body has absorbed just what was swallowed and has left the stomach.
   claim @body.water_absorbed == @bottles.drunk - @stomach.contents.water
   claim @body.energy_absorbed
-    == @pack.supplies.sum(supply => supply.eaten * supply.food.kcal) * micro
+    == @pack.supplies.sum(supply => supply.eaten * supply.food.kcal) * 1_000_000
       - @stomach.contents.carbs
       - @stomach.contents.fat
-  claim @stomach.contents.mass() <= @rates.stomach_ml.stops_at * micro
+  claim @stomach.contents.mass() <= @rates.stomach_ml.stops_at * 1_000_000
   claim every method { @rates == old @rates }
   claim every method except [pass_time] { identical(@body, old @body) }
   // Only carbohydrate that has left the stomach refills glycogen.

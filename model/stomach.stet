@@ -65,7 +65,7 @@ pub fn Stomach.release(edit self, rates: BodyRates, effort: Effort, ms: StepMs) 
 
 // Returns how much the stomach can pass on in an hour, in millionths of the unit of `at_rest`.
 fn gut_rate(at_rest: HourlyRate, percent_flat_out: Percent, effort: Effort) -> Int {
-  claim 0 <= result <= at_rest * micro
+  claim 0 <= result <= at_rest * 1_000_000
   claim result
     == at_rest * 1_000_000
       - at_rest * 10_000 * (100 - percent_flat_out) * (effort * effort) / 1_000_000

@@ -2,6 +2,8 @@
 // millilitres and kilocalories, and the model uses millionths of those. They have to be that small,
 // because each step rounds down, and a step over a short segment lasts less than a second.
 
+// This is for code. Claims and spec functions write out 1_000_000 on purpose, so that a slip here
+// can't change them too.
 pub const micro = 1_000_000
 
 // A millilitre of water weighs a gram, so this measures water too.
