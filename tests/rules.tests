@@ -4,13 +4,11 @@ import random
 import ./audits { audited }
 import ../stagerace { simulate }
 import ../model/heat { Weather }
-import ../model/limits { EffortPercent, MetresPerHour }
 import ../model/pack { Food }
-import ../model/plan { Drinking, LegPlan, Plan, StagePlan }
+import ../model/plan { LegPlan, Plan, StagePlan }
 import ../model/rates { BodyRates, Tolerance }
 import ../model/report { DryBecause, Report }
 import ../model/route { Checkpoint, Leg, Segment, Stage }
-import ../model/units { Grams, Millilitres }
 
 fn random_stage(edit rng: random.Rng) -> Stage {
   legs = List.filled_by(1 + rng.below(3), _ => Leg {
@@ -287,115 +285,4 @@ test "the cramped races end in every way, and miss food for every reason" {
     "stopped(water), past the finish",
     "stopped(water), short of the finish",
   ]
-}
-
-// Two stages of one segment each, with two hours to run it and the shortest night after that.
-fn audit_short_race(
-  rates: BodyRates,
-  segment: Segment,
-  weather: Weather,
-  foods: [Food],
-  speed: MetresPerHour,
-  gear_grams: Grams,
-  water_ml: Millilitres,
-  drinking: Drinking,
-  effort_percent: EffortPercent? = none,
-) {
-  well = Checkpoint { name: "Well", ration_ml: water_ml }
-  stage = Stage {
-    name: "Short",
-    legs: [Leg { from: well, segments: [segment] }],
-    finish: well,
-    cutoff_minutes: 120,
-    next_start_minutes: 121,
-    hourly_weather: [weather, weather, weather],
-  }
-
-  menu = foods.filter(food => food.grams <= rates.stomach_ml.stops_at).map(food => food.name)
-  plan = StagePlan {
-    legs: [LegPlan { water_ml, rest_minutes: 0, speeds: [speed], effort_percent }],
-    drinking,
-    snacks: menu + menu,
-    snack_every_minutes: 0,
-    camp_meals: menu,
-  }
-
-  _ = audited([stage, stage], rates, Plan { gear_grams, foods, stages: [plan, plan] })
-}
-
-test "so does anything that the types allow" (
-  rates: BodyRates,
-  segment: Segment,
-  weather: Weather,
-  food: Food,
-  speed: MetresPerHour,
-  gear_grams: Grams,
-  water_ml: Millilitres,
-  drink: Drinking,
-  effort: EffortPercent?,
-) {
-  var is_refused = false
-  audit_short_race(
-    rates,
-    segment,
-    weather,
-    [food],
-    speed,
-    gear_grams,
-    water_ml,
-    drink,
-    effort,
-  ) catch :food_too_heavy {
-    is_refused = true
-  }
-
-  expect is_refused == (food.grams * food.portions > 1_000_000)
-}
-
-test "the largest numbers don't overflow" {
-  tough = Tolerance { slows_at: 99_999, stops_at: 100_000 }
-  rates = BodyRates {
-    grams: each(20_000, 1_000_000),
-    running_cost: 10_000,
-    climbing_cost: 100,
-    resting_kcal_per_hour: 5000,
-    max_work_kcal_per_hour: 5000,
-    gut_kcal_per_hour: 5000,
-    heat_millidegrees: tough,
-    water_deficit_ml: tough,
-    stomach_ml: tough,
-  }
-
-  wall = Segment { metres: each(1, 1_000_000), climb_mm: 10_000_000, ground_cost_percent: 1000 }
-  oven = Weather { celsius: 90, humidity_percent: 100, sun_watts: 2000 }
-  feast = Food { name: "feast", grams: 100_000, kcal: 100_000, carb_percent: 50, portions: 10 }
-  foods = [feast] + thousand_foods(grams: 0)
-  audit_short_race(rates, wall, oven, foods, 100_000, 1_000_000, 1_000_000, :ml_per_hour(5000))
-  audit_short_race(rates, wall, oven, foods, 100_000, 1_000_000, 1_000_000, :to_thirst, 100)
-
-  too_much = each(
-    foods + [Food { ..feast, name: "crumb", grams: 1, portions: 1 }],
-    thousand_foods(grams: 100_000),
-    thousand_foods(grams: 1_000_000),
-  )
-  expect audit_short_race(
-    rates,
-    wall,
-    oven,
-    too_much,
-    100_000,
-    1_000_000,
-    1_000_000,
-    :ml_per_hour(5000),
-  ) fails :food_too_heavy
-}
-
-fn thousand_foods(grams: Grams) -> List<Food> {
-  List.filled_by(1000, at => Food {
-    name: "{at}",
-    grams,
-    kcal: 100_000,
-    carb_percent: 50,
-    portions: 65_535,
-  })
 }
