@@ -7,7 +7,7 @@ import ../model/limits { EffortPercent }
 import ../model/pack { Food }
 import ../model/plan { Plan, StagePlan }
 import ../model/rates { BodyRates }
-import ../model/report { Reading, Report, StageReport, Step }
+import ../model/report { DrySpell, Reading, Report, StageReport, Step }
 import ../model/route { Stage }
 
 pub fn audited(race: [Stage], rates: BodyRates, plan: Plan) -> Report {
@@ -214,11 +214,16 @@ fn audit_dry_spells(day: StageReport, readings: [Reading]) {
   }
 }
 
+// The position of the last split before this spell.
+pub fn checkpoint_before(spell: DrySpell, day: StageReport) -> Int {
+  day.splits.count(split => split.elapsed_ms <= spell.from_ms) - 1
+}
+
 // All the water that there was before a spell's checkpoint was drunk, carried there, or passed up.
 // Under a millilitre goes astray at each filling, and in the rounding of the readings.
 fn audit_passed_up(day: StageReport, stage: Stage) {
   for spell in day.dry_spells {
-    earlier = day.splits.count(split => split.elapsed_ms <= spell.from_ms) - 1
+    earlier = checkpoint_before(spell, day)
     arrival = day.steps.first_where(step => step.to_ms == day.splits[earlier].elapsed_ms)?.reading
       else day.start
     there_was_ml = day.start.water_ml + stage.legs[..earlier].sum(leg => Int(leg.from.ration_ml))
