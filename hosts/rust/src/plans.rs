@@ -1,5 +1,6 @@
 //! A steady plan, three that each differ from it in one way, and one that goes by effort and thirst.
 
+use crate::route::track_cm;
 use stet_stagerace::{Drinking, Food, Leg, LegPlan, Plan, Segment, Stage, StagePlan};
 
 const STEADY_SPEED: i64 = 6500;
@@ -86,11 +87,11 @@ fn stage_plan(stage: &Stage, track_speed: i64) -> StagePlan {
     }
 }
 
-/// Aims for an even effort, counting a metre of climb as ten along a track.
+/// Aims for an even effort, by giving each segment the time that as hard a stretch of track takes.
 fn leg_plan(leg: &Leg, track_speed: i64) -> LegPlan {
     let speed = |segment: &Segment| {
-        let track_cm = segment.metres * segment.ground_cost_percent + segment.climb_mm;
-        track_speed * segment.metres * 100 / track_cm
+        let length_cm = segment.metres * 100;
+        track_speed * length_cm / track_cm(segment)
     };
     LegPlan {
         water_ml: 2000,

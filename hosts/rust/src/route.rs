@@ -6,12 +6,24 @@ const TRACK: i64 = 100;
 const STONES: i64 = 115;
 const DUNES: i64 = 160;
 
+const TRACK_CM_PER_MM_CLIMBED: i64 = 1;
+
 /// A segment's kilometres, metres of climb and ground cost.
 type Stretch = (i64, i64, i64);
 
 const PLAIN: &[Stretch] = &[(7, 20, TRACK), (4, 30, STONES)];
 const ERG: &[Stretch] = &[(3, 10, STONES), (6, 150, DUNES)];
 const JEBEL: &[Stretch] = &[(4, 20, TRACK), (2, 280, STONES), (4, 0, STONES)];
+
+/// How far along a firm, level track is as hard as this segment, in centimetres.
+///
+/// A hundredth of a metre is a centimetre, so metres times a percentage are centimetres. A metre of
+/// climb counts as ten along a track, so each millimetre of it is a centimetre too.
+pub fn track_cm(segment: &Segment) -> i64 {
+    let ground_cm = segment.metres * segment.ground_cost_percent;
+    let climb_cm = segment.climb_mm * TRACK_CM_PER_MM_CLIMBED;
+    ground_cm + climb_cm
+}
 
 pub fn race() -> Vec<Stage> {
     let long = [PLAIN, JEBEL, PLAIN, ERG, PLAIN, ERG, PLAIN, JEBEL];

@@ -1,4 +1,8 @@
-use crate::{plans::plans, print, route::race};
+use crate::{
+    plans::plans,
+    print,
+    route::{race, track_cm},
+};
 use stet_stagerace::{
     simulate, stet, BadPlan, BodyRates, DryBecause, Limit, MissedBecause, Outcome, Plan, Report,
     Segment, Stage,
@@ -229,7 +233,8 @@ fn an_effort_is_taken_from_one_percent_to_a_hundred() {
 }
 
 /// The demo's route in equal segments. A climb can't be shared out evenly among short ones, so it
-/// becomes harder ground, with a metre of it as ten along a track.
+/// becomes harder ground. A ground's cost in percent is the centimetres of track that a metre of it
+/// is worth.
 fn level_race(segment_metres: i64) -> Vec<Stage> {
     let mut race = race();
     for leg in race.iter_mut().flat_map(|stage| &mut stage.legs) {
@@ -238,7 +243,7 @@ fn level_race(segment_metres: i64) -> Vec<Stage> {
                 Segment {
                     metres: segment_metres,
                     climb_mm: 0,
-                    ground_cost_percent: whole.ground_cost_percent + whole.climb_mm / whole.metres,
+                    ground_cost_percent: track_cm(whole) / whole.metres,
                 };
                 (whole.metres / segment_metres) as usize
             ]
