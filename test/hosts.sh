@@ -35,3 +35,15 @@ printed=$(cargo run --offline --quiet brisk 2>"$errors") || status=$?
 test "$status" = 1
 test -z "$printed"
 grep -F "no plan has that name" "$errors"
+
+# README.md's example runs as it's shown, and prints what it's said to.
+cd ../..
+block() { sed -n "/^\`\`\`$1\$/,/^\`\`\`\$/p" README.md | sed '1d;$d'; }
+mkdir -p tmp/example/src
+block rust > tmp/example/src/main.rs
+{
+  printf '[package]\nname = "example"\nversion = "0.1.0"\nedition = "2021"\n'
+  block toml | sed 's|dist/rust|../../dist/rust|'
+} > tmp/example/Cargo.toml
+printed=$(cargo run --offline --quiet --manifest-path tmp/example/Cargo.toml)
+test "$printed" = "$(block text)"
