@@ -156,9 +156,9 @@ ask for more than was packed. The runner then goes without, and the report says 
 
 ### Camp
 Camp lasts from the finish until the stage's `next_start_minutes`, and its meals are spread over that
-time. The runner rests in the shade, and drinks to thirst as fast as the stomach passes it on, whatever
-the plan's `drinking`. Nothing is reset for the morning. The last stage has no camp, so its next start is
-ignored, and its camp meals stay in the pack, unreported.
+time. The runner takes the finish's whole ration and rests in the shade. Whatever the plan's `drinking`,
+they drink to thirst, as fast as the stomach passes it on. Nothing is reset for the morning. The last stage
+has no camp, so its next start is ignored, and its camp meals stay in the pack, unreported.
 
 ## The model and its limits
 Its formulas are guesses that weren't fitted to any measurements, and its rates are those in `BodyRates`.
@@ -201,8 +201,8 @@ top-up. NOTES.md leads to the exact statement of each rule.
 - **Rations.** All the water that's taken shows as a refill or a top-up. A checkpoint gives at most one of
   each, where it stands, and together they're within its ration.
 - **Refills.** A leg begins with the water that it asks for, as far as the ration and what was brought go.
-- **Top-ups.** One comes just when a leg asks for it and its rest ends, unless the race is over by then. It
-  fills the bottles back up to the leg's water, as far as the ration goes, and never lowers them.
+- **Top-ups.** One comes only as a rest ends, on a leg that asks for it, and none is left out while the race
+  goes on. It fills the bottles back up to the leg's water, as far as the ration goes, and never lowers them.
 - **Dry spells.** They're in order, and hold just the steps that began dry. Each names its checkpoint, ends
   by the next one or a top-up, and gives all the water that was passed up earlier.
 - **Their cause.** A spell is put down to the plan just when a millilitre more could have been had at its

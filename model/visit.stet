@@ -60,10 +60,12 @@ pub spec fn are_visits_of(
       and visit.refill.taken_ml == split.refill_ml
       and visit.top_up.taken_ml == (split.top_up?.taken_ml else 0)
       and visit.refill.poured_away / 1_000_000 == poured_ml
+      // A refill spills only if it takes water, and a top-up only if it fills the bottles.
       and visit.refill.spilled < 1_000_000
       and (visit.refill.poured_away == 0 or visit.refill.spilled == 0)
       and (visit.top_up.spilled == 0
         or (k < plan.legs.size and split.top_up?.reading.water_ml == plan.legs[k].water_ml))
+      // At the finish, the runner keeps all that there is.
       and (k < stage.legs.size or (visit.refill.taken_ml == visit.ration_ml and poured_ml == 0))
       and visit.passed_up_earlier_ml
         == if k == 0 {

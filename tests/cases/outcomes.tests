@@ -64,10 +64,8 @@ test "a missed cutoff ends the race" {
 // ---- Being stopped
 
 test "a runner who can't sweat is stopped by heat, and one with no water by thirst" {
-  expect run_stage(two_leg_stage(noon), steady(8000), rates: BodyRates {
-    max_sweat_ml_per_hour: 0,
-  }).outcome == :stopped(:heat)
-
+  rates = BodyRates { max_sweat_ml_per_hour: 0 }
+  expect run_stage(two_leg_stage(noon), steady(8000), rates: rates).outcome == :stopped(:heat)
   expect run_stage(two_leg_stage(noon, ration_ml: 0), steady(2000)).outcome == :stopped(:water)
 }
 
