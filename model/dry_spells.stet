@@ -45,6 +45,7 @@ pub fn find_dry_spells(
       every i in 0..j { spells[i].to_ms <= spells[j].from_ms }
     }
 
+    // The spells hold just the dry steps so far.
     invariant every i in 0..at {
       begins_dry(start, splits, steps, i) == any spell in spells {
         spell.from_ms <= steps[i].from_ms and steps[i].to_ms <= spell.to_ms

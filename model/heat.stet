@@ -74,5 +74,6 @@ pub proof fn drier_air_cools_no_less(sweat: Micrograms, drier: Weather, damper: 
 
   claim shed_by_sweat(sweat, drier) >= shed_by_sweat(sweat, damper)
 
+  // The share that drips off is the square of the dampness, and squaring keeps their order.
   prove dampness(drier) * dampness(drier) <= dampness(damper) * dampness(damper)
 }
