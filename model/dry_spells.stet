@@ -11,8 +11,8 @@ import ./rules/running_dry {
 import ./rules/timeline { brought_ml, ends_at, is_timeline }
 import ./visit { Visit, are_visits_of }
 
-// `start` is the runner on coming to the start line, and there's a visit for each split. Only the
-// claims use `stage` and `plan`.
+// There's a visit for each split. Only the claims use `stage`, `plan` and `start`, which is the
+// runner on coming to the start line.
 pub fn find_dry_spells(
   stage: Stage,
   plan: StagePlan,
@@ -62,7 +62,7 @@ pub fn find_dry_spells(
     if splits.get(reached)?.elapsed_ms == step.from_ms { reached += 1 }
     split = splits[reached - 1]
     filled = reading_of_filling(split, step.from_ms)
-    before = filled else if at == 0 { start } else { steps[at - 1].reading }
+    before = filled else steps[at - 1].reading  // The first step follows the start line's refill.
     prove brought_ml(start, steps, step.from_ms)
       == (if at == 0 { start } else { steps[at - 1].reading }).water_ml
     prove begins_dry(start, splits, steps, at) == (before.water_ml < 1)
