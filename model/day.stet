@@ -268,6 +268,9 @@ fn Day.run(edit self, has_camp: Bool) {
     @is_true_on_course() and (@finish_ms is none or @has_just_checked_in())
   }
 
+  @splits.reserve(@stage.legs.size + 1)
+  @visits.reserve(@stage.legs.size + 1)
+
   snack_ms = @plan.snack_every_minutes * minute_ms
   @menu.schedule(@now_ms, @runner.pack, @plan.snacks, first_ms: snack_ms, every_ms: snack_ms)
   for at in 0..@stage.legs.size {
